@@ -1,0 +1,71 @@
+// Maps every kind of number to a key: an unsigned integer of the same width, in the same order.
+//
+// A number is handled here as its bit pattern, in the low bits of a u64.
+
+pub type Family = unsigned | signed | float
+
+// The type of an array's numbers. Its position in this table is saved, so add new rows at the end.
+pub table Kind | size: Int | family: Family {
+  uint8        | 1         | :unsigned
+  uint16       | 2         | :unsigned
+  uint32       | 4         | :unsigned
+  uint64       | 8         | :unsigned
+  int8         | 1         | :signed
+  int16        | 2         | :signed
+  int32        | 4         | :signed
+  int64        | 8         | :signed
+  float32      | 4         | :float
+  float64      | 8         | :float
+}
+
+// The largest bit pattern, and so the largest key.
+pub inline fn all_ones(kind: Kind) -> u64 { u64.max_value() >> (64 - 8 * kind.size) }
+
+inline fn sign_bit(kind: Kind) -> u64 { u64(1) << (8 * kind.size - 1) }
+
+pub inline fn to_key(kind: Kind, bits: u64) -> u64 {
+  match kind.family {
+    :unsigned => bits
+    :signed => bits ^ sign_bit(kind)
+    // A negative float falls as its other bits rise, so those are flipped too.
+    :float => bits ^ (sign_bit(kind) | ones_if_negative(kind, bits))
+  }
+}
+
+// Undoes to_key. Bits of the key that are beyond the kind's width only affect those of the result.
+pub inline fn from_key(kind: Kind, key: u64) -> u64 {
+  match kind.family {
+    :unsigned => key
+    :signed => key ^ sign_bit(kind)
+    :float => key ^ (sign_bit(kind) | ones_if_negative(kind, ~key))
+  }
+}
+
+// This is arithmetic and not an `if`, since the signs of noisy data can't be predicted.
+inline fn ones_if_negative(kind: Kind, bits: u64) -> u64 {
+  (u64(0) -% ((bits >> (8 * kind.size - 1)) & 1)) & all_ones(kind)
+}
+
+// No two numbers share a key, and a key is no wider than its number.
+pub proof fn keys_are_reversible(kind: Kind, bits: u64) {
+  require bits <= all_ones(kind)
+
+  claim from_key(kind, to_key(kind, bits)) == bits
+  claim to_key(kind, bits) <= all_ones(kind)
+}
+
+pub proof fn keys_keep_order(kind: Kind, a: u64, b: u64) {
+  require a <= all_ones(kind), b <= all_ones(kind)
+
+  claim (to_key(kind, a) < to_key(kind, b)) == (rank(kind, a) < rank(kind, b))
+}
+
+// An integer's value, or a float's place in IEEE 754's total order, where -0 is just below +0.
+spec fn rank(kind: Kind, bits: u64) -> Int {
+  half = 1 << (8 * kind.size - 1)
+  match kind.family {
+    :unsigned => Int(bits)
+    :signed => if bits < half { Int(bits) } else { Int(bits) - 2 * half }
+    :float => if bits < half { Int(bits) } else { half - Int(bits) - 1 }
+  }
+}
