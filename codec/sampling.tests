@@ -1,0 +1,29 @@
+fn is_set_apart(key: u64, cuts: [u64]) -> Bool { cuts.has(key - 1) and cuts.has(key) }
+
+test propose_cuts {
+  [5]                  => [4, 5]
+  [0]                  => [0]
+  [u64.max_value(), 0] => [0, u64.max_value() - 1, u64.max_value()]
+}
+
+test "cuts rise" (first: u64, rest: List<u64>) {
+  cuts = propose_cuts([first].list() + rest)
+  for i in 1..cuts.size { expect cuts[i - 1] < cuts[i] }
+}
+
+test "a common key in a smooth spread is set apart" {
+  keys = List.filled_by(10_000, i => if i % 10 == 0 { u64(4321) } else { u64(i) })
+  expect is_set_apart(4321, propose_cuts(keys))
+}
+
+test "the gap between two lumps is cut out" {
+  keys = List.filled_by(1000, i => u64(if i < 333 { i } else { 1_000_000 + i }))
+  cuts = propose_cuts(keys)
+  expect cuts.has(332) and cuts.has(1_000_332)
+}
+
+test "the sample sees every column of an interleaved table" {
+  // There are 128 stripes and 4,096 samples, so a fixed stride would be 4.
+  cuts = propose_cuts(List.filled_by(128 * 128, i => u64(1000 + 1000 * (i % 4))))
+  for column in 1..=4 { expect is_set_apart(u64(1000 * column), cuts) }
+}
