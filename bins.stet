@@ -5,13 +5,16 @@
 
 pub module
 
+import cursor
 import system
 import ./codec/frame { Frame }
 import ./codec/keys
+import ./codec/raw
 
 pub type Kind = keys.Kind
 pub type Family = keys.Family
 pub type Error = frame.Error
+pub type ByteOrder = cursor.ByteOrder
 
 // Compresses an array of any of Stet's integers or floats of up to 64 bits.
 pub fn encode<T: Element>(values: [T]) -> List<u8> {
@@ -20,6 +23,7 @@ pub fn encode<T: Element>(values: [T]) -> List<u8> {
 
 // Returns the array that was encoded, which has to be of the same type. A few bytes can stand for a
 // huge array, so if you don't trust them, set `max_bytes` to the largest result that you'd accept.
+// As anywhere in Stet, every NaN pattern becomes the one NaN. To keep them apart, use decode_raw.
 pub fn decode<T: Element>(encoded: [u8], max_bytes: Int = system.default_decode_limit) -> List<T>
     fails Error {
   array = Frame.read(encoded)
@@ -34,6 +38,38 @@ pub fn decode<T: Element>(encoded: [u8], max_bytes: Int = system.default_decode_
 
 simd fn push_numbers<T: Element>(batch: [u64], edit values: List<T>) {
   for key in batch { values.push(T.from_pattern(keys.from_key(T.kind, key))) }
+}
+
+// The bytes that were given to encode_raw end partway through a number.
+pub data PartialNumber { extra_bytes: Size }
+
+PartialNumber is Shown {
+  fn text(self) -> Text {
+    "the last number is cut short, after {@extra_bytes.with_noun("byte", "bytes")}"
+  }
+}
+
+// Compresses numbers that are packed in bytes, as in a FITS image, which is big-endian. Stet's
+// floats have only one NaN, so this and decode_raw are the way to keep a NaN's sign and payload.
+pub fn encode_raw(bytes: [u8], kind: Kind, order: ByteOrder) -> List<u8> fails PartialNumber {
+  if bytes.size % kind.size != 0 { fail PartialNumber { extra_bytes: bytes.size % kind.size } }
+  frame.write(kind, bytes.size / kind.size, i => raw.pattern_at(bytes, i, kind, order))
+}
+
+// Decodes an array of any kind, from encode or encode_raw, to packed numbers in this byte order.
+// `describe` gives their kind, and `max_bytes` is as for decode.
+pub fn decode_raw(
+  encoded: [u8],
+  order: ByteOrder,
+  max_bytes: Int = system.default_decode_limit,
+) -> List<u8> fails Error {
+  array = Frame.read(encoded)
+  array.check_size(max_bytes)
+
+  var bytes = List<u8>()
+  bytes.reserve_exact(array.count * array.kind.size)
+  array.decode(batch => raw.put_numbers(batch, array.kind, order, edit bytes))
+  bytes
 }
 
 pub data Summary { kind: Kind, count: Size }

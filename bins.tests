@@ -68,3 +68,34 @@ test "sizes are close to the entropy" {
   // Noise can't shrink, but it hardly grows.
   expect bits_per_value(20_000, (edit rng) => Int.wrap(rng.next())) < 64.02
 }
+
+test "raw bytes come back" (bytes: List<u8>, kind: Kind, order: ByteOrder) {
+  whole = bytes[..bytes.size - bytes.size % kind.size]
+  expect decode_raw(encode_raw(whole, kind, order), order) == whole
+}
+
+test "raw bytes keep each NaN's sign and payload" {
+  nans: List<u64> = [
+    0x7ff8_0000_0000_0000,
+    0x7ff0_0000_0000_0001,
+    0xfff8_0000_dead_beef,
+    u64.max_value(),
+  ]
+  bytes = nans.flat_map(bits => bits.be_bytes().list())
+  encoded = encode_raw(bytes, :float64, :big)
+  expect decode_raw(encoded, :big) == bytes
+  expect decode<F64>(encoded).all(x => x.is_nan())
+}
+
+test "raw and typed arrays have one encoding" {
+  expect encode_raw([0xff, 2], :int8, each(:big, :little)) == encode([i8(-1), 2])
+  expect encode_raw([0xff, 0xfe, 1, 2], :int16, :big) == encode([i16(-2), 0x102])
+  expect encode_raw([0, 0, 0xc0, 0xbf], :float32, :little) == encode([F32(-1.5)])
+  expect decode_raw(encode([F32(-1.5)]), :big) == [0xbf, 0xc0, 0, 0]
+  expect decode_raw(encode([-2]), :little) == [0xfe, 0xff, 0xff, 0xff, 0xff, 0xff, 0xff, 0xff]
+}
+
+test "raw calls refuse a partial number, and a result that's too large" {
+  expect encode_raw([1, 2, 3, 4, 5], :float32, :big) fails PartialNumber { extra_bytes: 1 }
+  expect decode_raw(encode([1, 2]), :big, max_bytes: 15) fails :too_large(16)
+}
