@@ -24,7 +24,10 @@ pub fn propose_cuts(keys: [u64]) -> List<u64> {
   cut_below(edit cuts, sample[0])
 
   cut_at_quantiles(edit cuts, sample, stripes)
-  cut_at_gaps(edit cuts, sample, stripes)
+  var points = sample
+  points.dedup()
+  cut_at_gaps(edit cuts, points, stripes)
+  cut_between_lumps(edit cuts, points)
   cuts.sort()
   cuts.dedup()
   cuts
@@ -54,21 +57,36 @@ fn cut_at_quantiles(edit cuts: List<u64>, sample: [u64], stripes: Size) {
   }
 }
 
-// Cuts on both sides of the widest gap in each stripe of the distinct keys, which parts the lumps.
-// If there are no more gaps than stripes, every distinct key is set apart.
-fn cut_at_gaps(edit cuts: List<u64>, sample: [u64], stripes: Size) {
-  var distinct_keys = copy sample
-  distinct_keys.dedup()
-  gaps = List.filled_by(distinct_keys.size - 1, i => distinct_keys[i + 1] - distinct_keys[i])
-
+// Cuts out the widest gap in each stripe of the distinct keys, which are `points`. If there are no
+// more gaps than stripes, every one of them is set apart.
+fn cut_at_gaps(edit cuts: List<u64>, points: [u64], stripes: Size) {
+  gaps = List.filled_by(points.size - 1, i => points[i + 1] - points[i])
   for stripe in 0..stripes {
     start = stripe * gaps.size / stripes
     end = (stripe + 1) * gaps.size / stripes
     if gaps[start..end].find_max_by(gap => gap) is some(widest) {
-      cuts.push(distinct_keys[start + widest])
-      cut_below(edit cuts, distinct_keys[start + widest + 1])
+      cut_out_gap(edit cuts, points, start + widest)
     }
   }
+}
+
+// A stripe may hold several lumps. So this cuts out each gap that dwarfs the two gaps on one side
+// of it, which is rare in a smooth spread. If there isn't room for all, the widest are taken.
+fn cut_between_lumps(edit cuts: List<u64>, points: [u64]) {
+  var edges = List<Int>()
+  for i in 2..points.size - 3 {
+    nearby = min(points[i] - points[i - 2], points[i + 3] - points[i + 1])
+    if (points[i + 1] - points[i]) / 64 > nearby { edges.push(i) }
+  }
+
+  edges.sort_by(i => points[i + 1] - points[i])
+  for i in edges.last_items((max_cuts - cuts.size) / 2) { cut_out_gap(edit cuts, points, i) }
+}
+
+// Cuts on both sides, so that unsampled keys in the gap don't widen either neighbor.
+fn cut_out_gap(edit cuts: List<u64>, points: [u64], after: Size) {
+  cuts.push(points[after])
+  cut_below(edit cuts, points[after + 1])
 }
 
 fn cut_below(edit cuts: List<u64>, key: u64) {

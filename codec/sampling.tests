@@ -27,3 +27,14 @@ test "the sample sees every column of an interleaved table" {
   cuts = propose_cuts(List.filled_by(128 * 128, i => u64(1000 + 1000 * (i % 4))))
   for column in 1..=4 { expect is_set_apart(u64(1000 * column), cuts) }
 }
+
+test "lumps are parted even if there are more of them than stripes" {
+  cuts = propose_cuts(List.filled_by(900, i => u64(((i / 9) << 32) + i % 9)))
+  for lump in 1..100 { expect cuts.has(u64((lump << 32) - 1)) }
+}
+
+test "only the widest gaps between lumps are cut when room is short" {
+  var cuts = List.filled(max_cuts - 3, u64(0))
+  cut_between_lumps(edit cuts, [0, 1, 2, 1000, 1001, 1002, 9000, 9001, 9002, 9500, 9501, 9502])
+  expect cuts[max_cuts - 3..] == [1002, 8999]
+}
