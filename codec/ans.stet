@@ -90,7 +90,7 @@ fn encoding_tables(weights: Weights) -> (List<Rule>, List<u16>) {
 data Step { symbol: u16, base: u16, mask: u16, size: StepSize }
 type StepSize = u8 where it <= max_state_bits
 
-pub type Decoder { steps: List<Step>, states: [u16; lanes], position: Int }
+pub type Decoder { steps: List<Step>, states: [Int; lanes], position: Size }
 
 pub fn Decoder.new(weights: Weights, stream: [u8]) -> Decoder {
   state_bits = weights.state_bits
@@ -107,9 +107,9 @@ pub fn Decoder.new(weights: Weights, stream: [u8]) -> Decoder {
     }
   })
 
-  var states = [u16(0); lanes]
+  var states = [0; lanes]
   for lane in 0..lanes {
-    states[lane] = u16(low_bits.peek_at(stream, lane * state_bits) % (u64(1) << state_bits))
+    states[lane] = Int(low_bits.peek_at(stream, lane * state_bits) % (u64(1) << state_bits))
   }
 
   Decoder { steps, states, position: lanes * state_bits }
@@ -119,17 +119,19 @@ pub fn Decoder.new(weights: Weights, stream: [u8]) -> Decoder {
 pub simd fn Decoder.read(edit self, stream: [u8], edit symbols: [u16]) {
   require symbols.size % lanes == 0
 
-  var states = @states, position = @position
+  var states = @states, position: Int = @position
   steps = @steps[..]
   for turn in 0..symbols.size / lanes {
-    var word = low_bits.peek_at(stream, position)
+    var word = low_bits.peek_at(stream, position), used = 0
     for lane in 0..lanes {
       step = steps[states[lane]]
       symbols[turn * lanes + lane] = step.symbol
-      states[lane] = step.base + (u16.wrap(word) & step.mask)
+      states[lane] = Int(step.base) + Int(word & step.mask)
       word >>= step.size
-      position += step.size
+      used += step.size
     }
+
+    position += used
   }
 
   (@states, @position) = (states, position)

@@ -82,16 +82,16 @@ const batch_size = 512
 // has. If this fails, the batches that it emitted mean nothing.
 pub fn Chunk.decode(self, emit: fn([u64])) fails Malformed {
   (bins, weights) = @read_entries() else fail Malformed { at: @at }
-  var decoder = ans.Decoder(weights, @label_stream), position = 0
+  var decoder = ans.Decoder(weights, @label_stream), reader = offsets.Reader(bins)
   var labels = [u16(0); batch_size], batch = [u64(0); batch_size]
   for start in 0..@count by batch_size {
     size = min(batch_size, @count - start)
     decoder.read(@label_stream, edit labels[..size.round_up(ans.lanes)])
-    position = offsets.read(@offset_stream, position, labels[..size], bins, edit batch[..size])
+    reader.read(@offset_stream, labels[..size], edit batch[..size])
     emit(batch[..size])
   }
 
-  if not decoder.is_finished(@label_stream) or position.ceil_div(8) != @offset_stream.size {
+  if not decoder.is_finished(@label_stream) or not reader.is_finished(@offset_stream) {
     fail Malformed { at: @at }
   }
 }

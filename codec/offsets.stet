@@ -42,17 +42,47 @@ pub simd fn write(keys: [u64], labels: [u16], bins: [Bin], edit out: List<u8>) {
   out.truncate(end)
 }
 
-// Reads a key for each label, from a position in bits, and returns the position after them. A
-// stream that's too short reads as zeros. The sums wrap, as FORMAT.md says, though an encoder's
-// never do.
-pub simd fn read(stream: [u8], start: Int, labels: [u16], bins: [Bin], edit keys: [u64]) -> Int {
-  require labels.size == keys.size, start >= 0
+pub type Reader { bins: List<Bin>, widest: Width, position: Size = 0 }
 
-  var position = start
+pub fn Reader.new(take bins: List<Bin>) -> Reader {
+  var widest: Width = 0
+  for bin in bins { widest = max(widest, bin.width) }
+  Reader { bins, widest }
+}
+
+// Reads the next key for each label. A stream that's too short reads as zeros, and is_finished
+// notices.
+pub simd fn Reader.read(edit self, stream: [u8], labels: [u16], edit keys: [u64]) {
+  require labels.size == keys.size
+
+  // One load has at least 56 bits to give, wherever it starts in a byte.
+  @position = if @widest == 0 {
+    read_by(@position, labels, @bins, edit keys, _ => 0)
+  } else if @widest <= 56 {
+    read_by(@position, labels, @bins, edit keys, at => low_bits.peek_at(stream, at))
+  } else {
+    read_by(@position, labels, @bins, edit keys, at => {
+      low_bits.peek_at(stream, at) | (low_bits.peek_at(stream, at + 32) <<% 32)
+    })
+  }
+}
+
+pub fn Reader.is_finished(self, stream: [u8]) -> Bool { @position.ceil_div(8) == stream.size }
+
+// Returns the position after the offsets.
+inline fn read_by(
+  start: Size,
+  labels: [u16],
+  bins: [Bin],
+  edit keys: [u64],
+  peek: fn(Int) -> u64,
+) -> Size {
+  var position: Int = start
   for i, label in labels {
     bin = bins[label]
-    bits = low_bits.peek_at(stream, position) | (low_bits.peek_at(stream, position + 32) <<% 32)
-    keys[i] = bin.low +% (bits & bin.mask)
+
+    // The format says that this sum wraps, though an encoder's never does.
+    keys[i] = bin.low +% (peek(position) & bin.mask)
     position += bin.width
   }
 

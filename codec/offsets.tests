@@ -14,7 +14,8 @@ test "a bin is as wide as its span needs" {
 
 // Compares `write` with a version that goes a bit at a time, and reads the fields back.
 fn expect_plain_layout(fields: [(u64, Width)]) {
-  bins = List.filled_by(65, width => Bin(0, width))
+  widest = fields.map(((_, width)) => width).max() else 0
+  bins = List.filled_by(widest + 1, width => Bin(0, width))
   labels = fields.map(((_, width)) => u16(width))
   keys = fields.map(((bits, width)) => bits & bins[width].mask)
 
@@ -30,7 +31,9 @@ fn expect_plain_layout(fields: [(u64, Width)]) {
   var stream = List<u8>(), read_keys = List.filled(keys.size, u64(0))
   write(keys, labels, bins, edit stream)
   expect stream == expected
-  expect read(stream, 0, labels, bins, edit read_keys) == position
+  var reader = Reader(bins)
+  reader.read(stream, labels, edit read_keys)
+  expect reader.position == position and reader.is_finished(stream)
   expect read_keys == keys
 }
 
@@ -39,7 +42,12 @@ test "offsets match a plain version" (fields: List<(u64, Width)>) { expect_plain
 test "every width, at every place in a word" {
   for before in 0..64 {
     for width in 0..=64 {
-      expect_plain_layout([(0, before), (u64.max_value(), width), (0b10, 2)])
+      expect_plain_layout([
+        (0, before / 2),
+        (0, before - before / 2),
+        (u64.max_value(), width),
+        (0b10, 2),
+      ])
     }
   }
 }

@@ -1,5 +1,7 @@
 // Sorts keys into ranges, and counts them.
 
+import arrays
+
 // Arrays are coded in chunks of at most this many keys, which bounds the encoder's working memory.
 pub const max_keys = 1 << 22
 pub const max_ranges = 1 << 12
@@ -38,7 +40,7 @@ pub fn partition(keys: [u64], cuts: [u64]) -> Partition {
 }
 
 // Each step of a binary search waits for the last, so this many are run side by side.
-const lanes = 8
+const lanes = 32
 
 // Returns how many cuts are below each key.
 fn find_slots(keys: [u64], cuts: [u64]) -> List<u16> {
@@ -52,18 +54,26 @@ fn find_slots(keys: [u64], cuts: [u64]) -> List<u16> {
   var slots = List<u16>()
   slots.reserve(keys.size)
   for start in 0..keys.size - lanes + 1 by lanes {
-    group = keys[start..start + lanes]
-    var below = [0; lanes]
-    for level in reverse 0..levels {
-      step = 1 << level
-      for lane in 0..lanes {
-        below[lane] += step * Int(padded[below[lane] + step - 1] < group[lane])
-      }
-    }
-
-    for slot in below { slots.push(u16(slot)) }
+    slots.extend(search(keys[start..start + lanes], padded, levels))
   }
 
   for key in keys[slots.size..] { slots.push(u16(cuts.partition_point(cut => cut < key))) }
   slots
+}
+
+// Finds a bit of each answer at a time, highest first, with no branch on a key.
+inline fn search(group: [u64], padded: [u64], levels: Int) -> [u16; lanes] {
+  require group.size == lanes, padded.size == max_ranges, 0 <= levels <= 12
+
+  var below = [0; lanes]
+  for level in reverse 0..levels {
+    invariant every lane in 0..lanes { 0 <= below[lane] <= max_ranges - (1 << level) }
+
+    step = 1 << level
+    for lane in 0..lanes {
+      below[lane] += step & -Int(padded[below[lane] + step - 1] < group[lane])
+    }
+  }
+
+  arrays.map(below, slot => u16(slot))
 }

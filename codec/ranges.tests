@@ -30,7 +30,7 @@ test "each key is counted in exactly one range" (keys: List<u64>, cuts: List<u64
 test "the search agrees with a plain count, up to the most cuts" {
   size = each(0, 1, 2, 7, 8, max_ranges - 1)
   cuts = List.filled_by(size, i => u64(2 * i))
-  var keys = List.filled_by(43, i => u64(i * (2 * size + 2) / 42))
+  var keys = List.filled_by(75, i => u64(i * (2 * size + 2) / 74))
   keys[20] = u64.max_value()
   expect find_slots(keys, cuts) == keys.map(key => u16(cuts.count(cut => cut < key)))
 }
