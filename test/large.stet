@@ -1,0 +1,36 @@
+// Checks arrays that fill the largest chunk or need several, which are too slow for a unit test.
+
+import bins { Element }
+import ../demo/catalog
+
+const chunk_size = 1 << 22
+
+fn check_column<T: Element>(name: Str, values: [T], max_bits: F64) {
+  encoded = bins.encode(values)
+  decoded = bins.decode<T>(encoded)
+  if decoded.size != values.size { panic("{name} came back with {decoded.size} values") }
+  for i, value in values {
+    if decoded[i].pattern() != value.pattern() { panic("{name} came back wrong at {i}") }
+  }
+
+  bits = F64(8 * encoded.size) / F64(values.size)
+  if bits > max_bits { panic("{name} took {bits} bits a value") }
+}
+
+fn main() {
+  // Lone extremes, on both sides of a chunk's edge.
+  var identifiers = catalog.column(2 * chunk_size + 3, catalog.source_id)
+  (identifiers[chunk_size - 1], identifiers[chunk_size]) = (Int.min_value(), Int.max_value())
+  check_column("identifiers", identifiers, 23.2)
+
+  check_column("fluxes", catalog.column(chunk_size + 1, catalog.flux), 53.2)
+  check_column("errors", catalog.column(chunk_size, catalog.magnitude_error), 6.5)
+  check_column("pixels", catalog.column(chunk_size - 1, catalog.pixel), 6.0)
+  check_column("flags", catalog.column(chunk_size, catalog.flags), 0.29)
+  check_column("noise", catalog.column(chunk_size, (edit rng) => rng.next()), 64.001)
+  check_column("a constant", List.filled(chunk_size, i32(-7)), 0.0001)
+
+  // More lumps than there can be bins, so every cut is used.
+  lumps = catalog.column(chunk_size, (edit rng) => (rng.below(5000) << 40) + rng.below(1000))
+  check_column("lumps", lumps, 54.0)
+}
