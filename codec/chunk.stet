@@ -18,9 +18,28 @@ inline fn entry_size(kind: Kind) -> Int { kind.size + 3 }
 
 // Learns the keys' bins.
 fn choose_bins(keys: [u64], kind: Kind) -> Partition {
-  start = ranges.partition(keys, sampling.propose_cuts(keys))
-  merging.merge(start, Prices(u8(8 * entry_size(kind)), keys.size))
+  require 1 <= keys.size <= max_keys
+
+  // Each key is in the bin that it's labeled with, and in no other, whatever the sample missed.
+  claim result.labels.size == keys.size
+  claim every i, key in keys {
+    result.labels[i] < result.ranges.size and every at, bin in result.ranges {
+      (bin.low <= key <= bin.high) == (at == result.labels[i])
+    }
+  }
+
+  claim merging.is_cheapest_merging(
+    result.ranges,
+    starting_ranges(keys).ranges,
+    prices_for(keys.size, kind),
+  )
+
+  merging.merge(starting_ranges(keys), prices_for(keys.size, kind))
 }
+
+fn starting_ranges(keys: [u64]) -> Partition { ranges.partition(keys, sampling.propose_cuts(keys)) }
+
+fn prices_for(count: Count, kind: Kind) -> Prices { Prices(u8(8 * entry_size(kind)), count) }
 
 pub fn write(keys: [u64], kind: Kind, edit out: List<u8>) {
   require 1 <= keys.size <= max_keys

@@ -1,5 +1,3 @@
-import ./ranges { max_keys }
-
 fn is_accurate(n: Count) -> Bool { (F64(log2(n)) / F64(one_bit) - F64(n).log2()).abs() < 1e-6 }
 
 test "log2 is within a millionth of a bit" {

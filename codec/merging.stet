@@ -1,46 +1,178 @@
 // Merges neighboring ranges into the cheapest set of bins, by dynamic programming.
 
 import ./cost { Prices }
-import ./ranges { Partition, Range }
+import ./ranges { Partition, Range, is_ascending, max_keys, total }
 
 // Returns the partition whose ranges are the cheapest bins.
-pub fn merge(take start: Partition, prices: Prices) -> Partition {
-  Partition { ranges, labels } = take start
-  bins = cheapest_bins(ranges, prices)
-  new_labels = ranges.map(range => u16(bins.partition_point(bin => bin.high < range.low)))
-  Partition { ranges: bins, labels: labels.map(label => new_labels[label]) }
+pub fn merge(start: Partition, prices: Prices) -> Partition {
+  proved require is_ascending(start.ranges), total(start.ranges) <= max_keys
+
+  claim is_cheapest_merging(result.ranges, start.ranges, prices)
+  claim is_ascending(result.ranges) and result.labels.size == start.labels.size
+
+  // Each key's bin covers the range that the key was in.
+  claim every i, label in start.labels {
+    if label < start.ranges.size {
+      result.covers(i, start.ranges[label].low, start.ranges[label].high)
+    }
+  }
+
+  Partition { ranges: bins, labels: bin_of_range } = cheapest_bins(start.ranges, prices)
+  Partition { ranges: bins, labels: start.labels.map(label => bin_of_range[label]) }
 }
 
-fn cheapest_bins(ranges: [Range], prices: Prices) -> List<Range> {
-  first_ends = plan(ranges, prices)
-  var bins = List<Range>(), start = 0
+pub spec fn is_cheapest_merging(bins: [Range], ranges: [Range], prices: Prices) -> Bool {
+  is_merging(bins, ranges, ranges.size) and every other: List<Range> {
+    if is_merging(other, ranges, ranges.size) { estimate(bins, prices) <= estimate(other, prices) }
+  }
+}
+
+// Whether each bin is a run of neighboring ranges, and together they use ranges[..end] once each.
+pub spec fn is_merging(bins: [Range], ranges: [Range], end: Int) -> Bool {
+  if bins.size == 0 { return end == 0 }
+  end <= ranges.size and any start in 0..end {
+    joins(bins[bins.size - 1], ranges, start, end)
+      and is_merging(bins[..bins.size - 1], ranges, start)
+  }
+}
+
+spec fn joins(bin: Range, ranges: [Range], start: Int, end: Int) -> Bool {
+  0 <= start < end <= ranges.size
+    and bin.low == ranges[start].low
+    and bin.high == ranges[end - 1].high
+    and bin.count == total(ranges[start..end])
+}
+
+pub spec fn estimate(bins: [Range], prices: Prices) -> Int {
+  bins.sum(bin => prices.estimate(bin.high - bin.low, bin.count))
+}
+
+// Returns the bins, with a label for each of the ranges.
+fn cheapest_bins(ranges: [Range], prices: Prices) -> Partition {
+  proved require is_ascending(ranges), total(ranges) <= max_keys
+
+  claim is_cheapest_merging(result.ranges, ranges, prices)
+  claim is_ascending(result.ranges) and result.labels.size == ranges.size
+  claim every i, range in ranges { result.covers(i, range.low, range.high) }
+
+  best = plan(ranges, prices)
+  prove every other: List<Range> {
+    if is_merging(other, ranges, ranges.size) { best.costs[0] <= estimate(other, prices) }
+  } by {
+    none_is_cheaper(other, ranges, ranges.size, best, prices)
+  }
+
+  var bins = List<Range>(), labels = List<u16>(), start = 0
   while start < ranges.size {
-    end = first_ends[start]
+    invariant 0 <= start <= ranges.size and is_merging(bins, ranges, start)
+    invariant estimate(bins, prices) + best.costs[start] == best.costs[0]
+    invariant is_ascending(bins) and labels.size == start
+    invariant every bin in bins { start > 0 and bin.high <= ranges[start - 1].high }
+    invariant every i in 0..start {
+      labels[i] < bins.size
+        and bins[labels[i]].low <= ranges[i].low
+        and ranges[i].high <= bins[labels[i]].high
+    }
+
+    decreases ranges.size - start
+
+    end = best.first_ends[start]
     count = ranges[start..end].sum(range => range.count)
-    bins.push(Range { low: ranges[start].low, high: ranges[end - 1].high, count })
+    bin = Range { low: ranges[start].low, high: ranges[end - 1].high, count }
+    prove joins(bin, ranges, start, end)
+    prove (bins + [bin])[..bins.size] == bins
+    labels.grow_to(end, u16(bins.size))
+    bins.push(bin)
     start = end
   }
 
-  bins
+  Partition { ranges: bins, labels }
 }
 
-// For each start, returns where the first bin ends in the cheapest merging of ranges[start..].
-simd fn plan(ranges: [Range], prices: Prices) -> List<Int> {
-  var least_costs = List.filled(ranges.size + 1, 0), first_ends = List.filled(ranges.size, 0)
+// For each start, the cost of the cheapest merging of ranges[start..], and where its first bin
+// ends.
+data Plan { costs: List<Int>, first_ends: List<Int> }
+
+simd fn plan(ranges: [Range], prices: Prices) -> Plan {
+  proved require is_ascending(ranges), total(ranges) <= max_keys
+  claim is_best_from(0, result.costs, result.first_ends, ranges, prices)
+
+  var costs = List.filled(ranges.size + 1, 0), first_ends = List.filled(ranges.size, 0)
   for start in reverse 0..ranges.size {
+    invariant is_best_from(start, costs, first_ends, ranges, prices)
+
     low = ranges[start].low
     var count = 0, least = 0, first_end = 0
     for last in start..ranges.size {
+      invariant count == total(ranges[start..last])
+      invariant if last > start {
+        start < first_end <= last
+          and least == run_cost(ranges, start, first_end, prices) + costs[first_end]
+      }
+
+      invariant every end in start + 1..=last {
+        least <= run_cost(ranges, start, end, prices) + costs[end]
+      }
+
       count += ranges[last].count
-      cost = prices.bin_cost(ranges[last].high - low, count) + least_costs[last + 1]
+      cost = prices.bin_cost(ranges[last].high - low, count) + costs[last + 1]
+      prove cost == run_cost(ranges, start, last + 1, prices) + costs[last + 1]
 
       // A tie goes to the wider bin.
       if last == start or cost <= least { (least, first_end) = (cost, last + 1) }
     }
 
-    least_costs[start] = least
+    costs[start] = least
     first_ends[start] = first_end
   }
 
-  first_ends
+  Plan { costs, first_ends }
+}
+
+// The estimate for one bin that joins ranges[start..end].
+spec fn run_cost(ranges: [Range], start: Int, end: Int, prices: Prices) -> Int {
+  if not (0 <= start < end <= ranges.size) { return 0 }
+  prices.estimate(Int(ranges[end - 1].high) - ranges[start].low, total(ranges[start..end]))
+}
+
+// At each start from `first` on, the planned first bin has the planned cost, and no other has less.
+spec fn is_best_from(
+  first: Int,
+  costs: [Int],
+  first_ends: [Int],
+  ranges: [Range],
+  prices: Prices,
+) -> Bool {
+  first >= 0
+    and costs.size == ranges.size + 1
+    and first_ends.size == ranges.size
+    and costs[ranges.size] == 0
+    and every start in first..ranges.size {
+      start < first_ends[start] <= ranges.size
+        and costs[start]
+          == run_cost(ranges, start, first_ends[start], prices) + costs[first_ends[start]]
+        and every end in start + 1..=ranges.size {
+          costs[start] <= run_cost(ranges, start, end, prices) + costs[end]
+        }
+    }
+}
+
+proof fn none_is_cheaper(bins: [Range], ranges: [Range], end: Int, best: Plan, prices: Prices) {
+  require is_best_from(0, best.costs, best.first_ends, ranges, prices)
+  claim if is_merging(bins, ranges, end) {
+    0 <= end <= ranges.size and best.costs[0] <= estimate(bins, prices) + best.costs[end]
+  }
+
+  decreases bins.size
+
+  if bins.size > 0 {
+    earlier = bins[..bins.size - 1]
+    prove every start in 0..end {
+      if joins(bins[bins.size - 1], ranges, start, end) and is_merging(earlier, ranges, start) {
+        best.costs[0] <= estimate(bins, prices) + best.costs[end]
+      }
+    } by {
+      none_is_cheaper(earlier, ranges, start, best, prices)
+    }
+  }
 }

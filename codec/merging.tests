@@ -4,10 +4,10 @@ fn range(low: u64, high: u64, count: u16) -> Range { Range { low, high, count } 
 
 test "an even spread merges, and a lump and an outlier stay apart" {
   start = [range(0, 63, 500), range(64, 127, 500), range(200, 200, 900), range(9999, 9999, 1)]
-  expect cheapest_bins(start, Prices(40, 1901)) == [range(0, 127, 1000), start[2], start[3]]
+  expect cheapest_bins(start, Prices(40, 1901)).ranges == [range(0, 127, 1000), start[2], start[3]]
 }
 
-test "no ranges make no bins" { expect cheapest_bins([], Prices(40, 0)) == [] }
+test "no ranges make no bins" { expect cheapest_bins([], Prices(40, 0)).ranges == [] }
 
 // A range, as its distance from the one before, its span and its count.
 data Step { gap: u8, span: u16, count: u8 }
@@ -45,7 +45,7 @@ test "no merging is cheaper, when all are tried" (steps: Steps, entry_bits: u8) 
     next += u64(step.gap) + step.span + 1
   }
 
-  bins = cheapest_bins(start, Prices(entry_bits, start.sum(each_range => each_range.count)))
+  bins = cheapest_bins(start, Prices(entry_bits, start.sum(each_range => each_range.count))).ranges
   mergings = List.filled_by(1 << (start.size - 1), joins => plain_merging(start, joins))
   expect mergings.has(bins)
 
