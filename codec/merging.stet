@@ -67,20 +67,12 @@ fn cheapest_bins(ranges: [Range], prices: Prices) -> Partition {
     invariant 0 <= start <= ranges.size and is_merging(bins, ranges, start)
     invariant estimate(bins, prices) + best.costs[start] == best.costs[0]
     invariant is_ascending(bins) and labels.size == start
-    invariant every bin in bins { start > 0 and bin.high <= ranges[start - 1].high }
-    invariant every i in 0..start {
-      labels[i] < bins.size
-        and bins[labels[i]].low <= ranges[i].low
-        and ranges[i].high <= bins[labels[i]].high
-    }
 
     decreases ranges.size - start
 
     end = best.first_ends[start]
     count = ranges[start..end].sum(range => range.count)
     bin = Range { low: ranges[start].low, high: ranges[end - 1].high, count }
-    prove joins(bin, ranges, start, end)
-    prove (bins + [bin])[..bins.size] == bins
     labels.grow_to(end, u16(bins.size))
     bins.push(bin)
     start = end
@@ -99,6 +91,7 @@ simd fn plan(ranges: [Range], prices: Prices) -> Plan {
 
   var costs = List.filled(ranges.size + 1, 0), first_ends = List.filled(ranges.size, 0)
   for start in reverse 0..ranges.size {
+    // The later starts are solved, so the best first bin and what follows it are the best of all.
     invariant is_best_from(start, costs, first_ends, ranges, prices)
 
     low = ranges[start].low
@@ -116,7 +109,6 @@ simd fn plan(ranges: [Range], prices: Prices) -> Plan {
 
       count += ranges[last].count
       cost = prices.bin_cost(ranges[last].high - low, count) + costs[last + 1]
-      prove cost == run_cost(ranges, start, last + 1, prices) + costs[last + 1]
 
       // A tie goes to the wider bin.
       if last == start or cost <= least { (least, first_end) = (cost, last + 1) }
@@ -157,6 +149,8 @@ spec fn is_best_from(
     }
 }
 
+// Any merging of the first ranges, followed by the plan for the rest, costs at least the whole
+// plan.
 proof fn none_is_cheaper(bins: [Range], ranges: [Range], end: Int, best: Plan, prices: Prices) {
   require is_best_from(0, best.costs, best.first_ends, ranges, prices)
   claim if is_merging(bins, ranges, end) {

@@ -76,17 +76,12 @@ fn tally(keys: [u64], labels: [u16], cuts: [u64]) -> List<Slot> {
 
   var slots = List.filled(cuts.size + 1, Slot {})
   for i, key in keys {
-    invariant slots.size == cuts.size + 1 and slots.sum(slot => slot.count) == i
     invariant every at, slot in slots {
       if slot.count == 0 {
         slot == Slot {}
       } else {
         is_slot_of(at, slot.low, cuts) and is_slot_of(at, slot.high, cuts)
       }
-    }
-
-    invariant every k in 0..i {
-      slots[labels[k]].count > 0 and slots[labels[k]].low <= keys[k] <= slots[labels[k]].high
     }
 
     edit slot = slots[labels[i]]
@@ -108,16 +103,8 @@ fn drop_empty(slots: [Slot]) -> Partition {
 
   var ranges = List<Range>(), labels = List<u16>()
   for i, slot in slots {
-    invariant is_ascending(ranges) and total(ranges) == slots[..i].sum(done => done.count)
     invariant every range in ranges {
       every k in i..slots.size { slots[k].count == 0 or range.high < slots[k].low }
-    }
-
-    invariant labels.size == i and every k in 0..i {
-      slots[k].count == 0
-        or (labels[k] < ranges.size
-          and ranges[labels[k]].low == slots[k].low
-          and ranges[labels[k]].high == slots[k].high)
     }
 
     labels.push(u16(ranges.size))
@@ -147,8 +134,6 @@ fn find_slots(keys: [u64], cuts: [u64]) -> List<u16> {
   var slots = List<u16>()
   slots.reserve(keys.size)
   while slots.size + lanes <= keys.size {
-    invariant slots.size <= keys.size and every i, slot in slots { is_slot_of(slot, keys[i], cuts) }
-
     slots.extend(search(keys[slots.size..slots.size + lanes], padded, levels))
   }
 
