@@ -1,7 +1,5 @@
 // Sorts keys into ranges, and counts them.
 
-import arrays
-
 // Arrays are coded in chunks of at most this many keys, which bounds the encoder's working memory.
 pub const max_keys = 1 << 22
 pub const max_ranges = 1 << 12
@@ -169,7 +167,9 @@ inline fn search(group: [u64], padded: [u64], levels: Int) -> [u16; lanes] {
     }
   }
 
-  arrays.map(below, slot => u16(slot))
+  var slots = [u16(0); lanes]
+  for lane in 0..lanes { slots[lane] = u16(below[lane]) }
+  slots
 }
 
 // Whether the key's slot is one of the `size` from `first` on.
