@@ -5,7 +5,8 @@
 
 import random
 
-// Each stripe of the sample gives at most four cuts, and its two ends give two more.
+// Each stripe of the sample gives at most four cuts, and its two ends give two more. Any that are
+// left over go between lumps.
 const max_stripes = 1023
 pub const max_cuts = 4 * max_stripes + 2
 
@@ -24,10 +25,8 @@ pub fn propose_cuts(keys: [u64]) -> List<u64> {
   cut_below(edit cuts, sample[0])
 
   cut_at_quantiles(edit cuts, sample, stripes)
-  var points = sample
-  points.dedup()
-  cut_at_gaps(edit cuts, points, stripes)
-  cut_between_lumps(edit cuts, points)
+  cut_at_gaps(edit cuts, sample, stripes)
+  cut_between_lumps(edit cuts, sample)
   cuts.sort()
   cuts.dedup()
   cuts
@@ -57,9 +56,11 @@ fn cut_at_quantiles(edit cuts: List<u64>, sample: [u64], stripes: Size) {
   }
 }
 
-// Cuts out the widest gap in each stripe of the distinct keys, which are `points`. If there are no
+// Cuts out the widest gap in each stripe of the distinct keys. If there are no
 // more gaps than stripes, every one of them is set apart.
-fn cut_at_gaps(edit cuts: List<u64>, points: [u64], stripes: Size) {
+fn cut_at_gaps(edit cuts: List<u64>, sample: [u64], stripes: Size) {
+  var points = copy sample
+  points.dedup()
   gaps = List.filled_by(points.size - 1, i => points[i + 1] - points[i])
   for stripe in 0..stripes {
     start = stripe * gaps.size / stripes
@@ -70,17 +71,21 @@ fn cut_at_gaps(edit cuts: List<u64>, points: [u64], stripes: Size) {
   }
 }
 
-// A stripe may hold several lumps. So this cuts out each gap that dwarfs the two gaps on one side
-// of it, which is rare in a smooth spread. If there isn't room for all, the widest are taken.
-fn cut_between_lumps(edit cuts: List<u64>, points: [u64]) {
+// A stripe may hold several lumps, or several keys that repeat. So this cuts out each gap that
+// dwarfs the three samples on one side of it, which is rare in a smooth spread. If there isn't room
+// for all the new cuts, the widest gaps are taken.
+fn cut_between_lumps(edit cuts: List<u64>, sample: [u64]) {
+  taken = Set.of(cuts)
   var edges = List<Int>()
-  for i in 2..points.size - 3 {
-    nearby = min(points[i] - points[i - 2], points[i + 3] - points[i + 1])
-    if (points[i + 1] - points[i]) / 64 > nearby { edges.push(i) }
+  for i in 2..sample.size - 3 {
+    gap = sample[i + 1] - sample[i]
+    nearby = min(sample[i] - sample[i - 2], sample[i + 3] - sample[i + 1])
+    if gap <= 1 or gap / 64 < nearby { continue }
+    if not (taken.has(sample[i]) and taken.has(sample[i + 1] - 1)) { edges.push(i) }
   }
 
-  edges.sort_by(i => points[i + 1] - points[i])
-  for i in edges.last_items((max_cuts - cuts.size) / 2) { cut_out_gap(edit cuts, points, i) }
+  edges.sort_by(i => sample[i + 1] - sample[i])
+  for i in edges.last_items((max_cuts - taken.size) / 2) { cut_out_gap(edit cuts, sample, i) }
 }
 
 // Cuts on both sides, so that unsampled keys in the gap don't widen either neighbor.

@@ -34,7 +34,12 @@ test "lumps are parted even if there are more of them than stripes" {
 }
 
 test "only the widest gaps between lumps are cut when room is short" {
-  var cuts = List.filled(max_cuts - 3, u64(0))
+  var cuts = List.filled_by(max_cuts - 3, i => u64(10_000 + i))
   cut_between_lumps(edit cuts, [0, 1, 2, 1000, 1001, 1002, 9000, 9001, 9002, 9500, 9501, 9502])
   expect cuts[max_cuts - 3..] == [1002, 8999]
+}
+
+test "keys that repeat are set apart even if there are more of them than stripes" {
+  cuts = propose_cuts(List.filled_by(900, i => u64(10 + 10 * (i % 300))))
+  for point in 1..=300 { expect is_set_apart(u64(10 * point), cuts) }
 }
