@@ -17,6 +17,18 @@ fn check_column<T: Element>(name: Str, values: [T], max_bits: F64) {
   if bits > max_bits { panic("{name} took {bits} bits a value") }
 }
 
+// The floor is under a tenth of the usual speed, so that a busy machine still passes.
+fn check_decoding_speed() {
+  encoded = bins.encode(catalog.column(chunk_size, catalog.flux))
+  for _ in 0..5 {
+    start = Clock.monotonic()
+    size = 8 * bins.decode<F64>(encoded).size
+    if F64(size) / (Clock.monotonic() - start).float_seconds() >= 100e6 { return }
+  }
+
+  panic("decoding never reached 100 MB/s")
+}
+
 fn main() {
   // Lone extremes, on both sides of a chunk's edge.
   var identifiers = catalog.column(2 * chunk_size + 3, catalog.source_id)
@@ -32,5 +44,7 @@ fn main() {
 
   // More lumps than there can be bins, so every cut is used.
   lumps = catalog.column(chunk_size, (edit rng) => (rng.below(5000) << 40) + rng.below(1000))
-  check_column("lumps", lumps, 54.0)
+  check_column("lumps", lumps, 51.0)
+
+  check_decoding_speed()
 }
