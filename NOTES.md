@@ -12,5 +12,12 @@
 2. Numbers keep their order when they're mapped to integers, and no two share an integer.
 3. Each value belongs to exactly one bin.
 4. No other way of merging the starting ranges has a lower estimated cost than the chosen bins.
-5. Damaged or hostile input never crashes the decoder, and damage is refused, not decoded.
+5. Damage is refused, not decoded. Hostile input never makes the decoder panic, or return more than
+   the caller's `max_bytes`.
 6. Decoding runs at hundreds of megabytes a second.
+
+## Other rules
+- The same numbers always encode to the same bytes, whether they come typed or raw, in either order.
+- Each chunk of 2^22 values learns its own bins, so rules 3 and 4 are about one chunk at a time.
+- A starting range reaches from its least value to its greatest, and one with no values is dropped.
+- An empty array takes 10 bytes, and any other at least 28, so tiny arrays grow.

@@ -77,7 +77,7 @@ pub fn Frame.read(bytes: [u8]) -> Frame fails Error {
   Frame { kind, count, chunks }
 }
 
-// A chunk of 19 bytes can stand for millions of numbers, so call this before making room for them.
+// A chunk of 18 bytes can stand for millions of numbers, so call this before making room for them.
 pub fn Frame.check_size(self, max_bytes: Int) fails Error {
   size = @count * @kind.size
   if size > max_bytes { fail :too_large(size) }
