@@ -45,12 +45,12 @@ measure your own machine, run `stet build bench/main.stet -o tmp/bench && tmp/be
 
 | Column | Bits a value | Encode | Decode |
 |-|-:|-:|-:|
-| Fluxes, F64 | 53.1 | 380 | 1,600 |
-| Fluxes, F32 | 24.7 | 210 | 1,500 |
-| Errors, F32 | 6.45 | 240 | 1,500 |
-| Identifiers, Int | 23.2 | 410 | 2,200 |
-| Pixels, u16 | 5.99 | 140 | 1,000 |
-| Flags, u8 | 0.29 | 75 | 520 |
+| Fluxes, F64 | 53.1 | 370 | 2,000 |
+| Fluxes, F32 | 24.7 | 170 | 1,450 |
+| Errors, F32 | 6.46 | 250 | 1,500 |
+| Identifiers, Int | 22.8 | 360 | 2,400 |
+| Pixels, u16 | 5.99 | 130 | 920 |
+| Flags, u8 | 0.29 | 70 | 510 |
 
 ## What's proved
 These hold for every call that returns.

@@ -59,14 +59,16 @@ fn cut_at_quantiles(edit cuts: List<u64>, sample: [u64], stripes: Size) {
 // Cuts out the widest gap in each stripe of the distinct keys. If there are no
 // more gaps than stripes, every one of them is set apart.
 fn cut_at_gaps(edit cuts: List<u64>, sample: [u64], stripes: Size) {
-  var points = copy sample
-  points.dedup()
-  gaps = List.filled_by(points.size - 1, i => points[i + 1] - points[i])
+  var gaps = List<Int>()
+  for i in 0..sample.size - 1 {
+    if sample[i] < sample[i + 1] { gaps.push(i) }
+  }
+
   for stripe in 0..stripes {
     start = stripe * gaps.size / stripes
     end = (stripe + 1) * gaps.size / stripes
-    if gaps[start..end].find_max_by(gap => gap) is some(widest) {
-      cut_out_gap(edit cuts, points, start + widest)
+    if gaps[start..end].max_by(i => sample[i + 1] - sample[i]) is some(widest) {
+      cuts.extend(cuts_in_gap(sample, widest))
     }
   }
 }
@@ -81,17 +83,22 @@ fn cut_between_lumps(edit cuts: List<u64>, sample: [u64]) {
     gap = sample[i + 1] - sample[i]
     nearby = min(sample[i] - sample[i - 2], sample[i + 3] - sample[i + 1])
     if gap <= 1 or gap / 64 < nearby { continue }
-    if not (taken.has(sample[i]) and taken.has(sample[i + 1] - 1)) { edges.push(i) }
+    if not cuts_in_gap(sample, i).all(cut => taken.has(cut)) { edges.push(i) }
   }
 
   edges.sort_by(i => sample[i + 1] - sample[i])
-  for i in edges.last_items((max_cuts - taken.size) / 2) { cut_out_gap(edit cuts, sample, i) }
+  for i in edges.last_items((max_cuts - taken.size) / 2) { cuts.extend(cuts_in_gap(sample, i)) }
 }
 
-// Cuts on both sides, so that unsampled keys in the gap don't widen either neighbor.
-fn cut_out_gap(edit cuts: List<u64>, points: [u64], after: Size) {
-  cuts.push(points[after])
-  cut_below(edit cuts, points[after + 1])
+// Returns a cut near each side of the gap after sample[i], so that stray keys in it don't widen
+// either neighbor. A lump usually reaches a little past its last sample, so each side gets a margin
+// that suits how far apart its samples are.
+fn cuts_in_gap(sample: [u64], i: Int) -> [u64; 2] {
+  (low, high) = (sample[i], sample[i + 1])
+  limit = (high - low) / 32
+  low_margin = 8 * min(limit, low - sample[max(i - 2, 0)])
+  high_margin = 8 * min(limit, sample[min(i + 3, sample.size - 1)] - high)
+  [low + low_margin, high - high_margin - 1]
 }
 
 fn cut_below(edit cuts: List<u64>, key: u64) {

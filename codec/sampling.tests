@@ -16,10 +16,10 @@ test "a common key in a smooth spread is set apart" {
   expect is_set_apart(4321, propose_cuts(keys))
 }
 
-test "the gap between two lumps is cut out" {
+test "the gap between two lumps is cut out, with margins" {
   keys = List.filled_by(1000, i => u64(if i < 333 { i } else { 1_000_000 + i }))
   cuts = propose_cuts(keys)
-  expect cuts.has(332) and cuts.has(1_000_332)
+  expect cuts.has(332 + 16) and cuts.has(1_000_332 - 16)
 }
 
 test "the sample sees every column of an interleaved table" {
@@ -30,13 +30,13 @@ test "the sample sees every column of an interleaved table" {
 
 test "lumps are parted even if there are more of them than stripes" {
   cuts = propose_cuts(List.filled_by(900, i => u64(((i / 9) << 32) + i % 9)))
-  for lump in 1..100 { expect cuts.has(u64((lump << 32) - 1)) }
+  for lump in 1..100 { expect cuts.has(u64((lump << 32) - 17)) }
 }
 
 test "only the widest gaps between lumps are cut when room is short" {
   var cuts = List.filled_by(max_cuts - 3, i => u64(10_000 + i))
   cut_between_lumps(edit cuts, [0, 1, 2, 1000, 1001, 1002, 9000, 9001, 9002, 9500, 9501, 9502])
-  expect cuts[max_cuts - 3..] == [1002, 8999]
+  expect cuts[max_cuts - 3..] == [1002 + 16, 8999 - 16]
 }
 
 test "keys that repeat are set apart even if there are more of them than stripes" {

@@ -33,7 +33,7 @@ fn main() {
   // Lone extremes, on both sides of a chunk's edge.
   var identifiers = catalog.column(2 * chunk_size + 3, catalog.source_id)
   (identifiers[chunk_size - 1], identifiers[chunk_size]) = (Int.min_value(), Int.max_value())
-  check_column("identifiers", identifiers, 23.2)
+  check_column("identifiers", identifiers, 22.8)
 
   check_column("fluxes", catalog.column(chunk_size + 1, catalog.flux), 53.2)
   check_column("errors", catalog.column(chunk_size, catalog.magnitude_error), 6.5)
@@ -42,9 +42,13 @@ fn main() {
   check_column("noise", catalog.column(chunk_size, (edit rng) => rng.next()), 64.001)
   check_column("a constant", List.filled(chunk_size, i32(-7)), 0.0001)
 
+  // The entropy is 19.93 bits. Each lump's edges are missed by its few samples.
+  fields = catalog.column(chunk_size, (edit rng) => (rng.below(1000) << 40) + rng.below(1000))
+  check_column("fields", fields, 20.05)
+
   // More lumps than there can be bins, so every cut is used.
   lumps = catalog.column(chunk_size, (edit rng) => (rng.below(5000) << 40) + rng.below(1000))
-  check_column("lumps", lumps, 51.0)
+  check_column("lumps", lumps, 49.1)
 
   check_decoding_speed()
 }
