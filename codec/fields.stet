@@ -1,0 +1,239 @@
+// Writes and reads fields of any width, a vector at a time. FORMAT.md has the layout.
+//
+// The fields in each 8 bytes of a vector are joined, and go to one of eight strands. The strands'
+// 64-bit words are stored in the order in which a reader will need them. A writer can only know
+// that order by going backward, so it's given the last vector first, as an ANS encoder needs.
+
+import cursor
+import cursor/low_bits
+import ./vectors { Vector, of16, of32, of64, vector_size }
+import ./vectors { left16, left32, left64, right16, right32, right64 }
+
+const strands = 8
+
+// The most bytes that a writer can lend.
+pub const max_loan = 256
+
+// The bits that are waiting in each strand, at the top of its word, and a place in the bytes. A hot
+// loop works on a local copy of this, so that it stays in registers.
+pub type Position { words: Vector, counts: Vector, at: Size }
+
+// The widths of a vector's fields, added up over each 2, 4 and 8 bytes.
+data Sums { of2: Vector, of4: Vector, of8: Vector }
+
+inline fn add_up<size>(widths: Vector) -> Sums {
+  var (of2, of4, of8) = (widths, widths, widths)
+  if size <= 1 {
+    of2 = of16(k => (widths.at16(k) & 0xff) +% (widths.at16(k) >> 8))
+  }
+
+  if size <= 2 {
+    of4 = of32(k => (of2.at32(k) & 0xffff) +% (of2.at32(k) >> 16))
+  }
+
+  if size <= 4 {
+    of8 = of64(k => (of4.at64(k) & 0xffff_ffff) +% (of4.at64(k) >> 32))
+  }
+
+  Sums { of2, of4, of8 }
+}
+
+// For each set of strands, where each one's word is among the set's.
+const places: List<u8> = List.filled_by(256 * strands, i => {
+  u8(((i / strands) & ((1 << (i % strands)) - 1)).count_ones())
+})
+
+// For each set of strands, its members in order, after enough zeros to make eight.
+const members: List<u8> = List
+  .filled_by(256, set => {
+    chosen = List.filled_by(strands, k => u8(k)).filter(k => (set >> k) & 1 == 1)
+    List.filled(strands - chosen.size, u8(0)) + chosen
+  })
+  .flatten()
+
+inline fn strands_where(is_in: fn(Int) -> Bool) -> u8 {
+  var set: u8 = 0
+  for k in 0..strands {
+    set |= if is_in(k) { u8(1) << k } else { 0 }
+  }
+
+  set
+}
+
+inline fn reorder(words: Vector, orders: [u8], set: u8) -> Vector {
+  var from = [u64(0); strands]
+  for k in 0..strands { from[k] = words.at64(k) }
+  order = of64(k => orders[strands * Int(set) + k])
+  of64(k => from[Int(order.at64(k) & 7)])
+}
+
+// Its words are bytes[position.at..end], and grow downward.
+pub type Writer { pub bytes: List<u8>, pub position: Position, end: Size }
+
+// Makes room for fields of this many bits in all.
+pub fn Writer.new(bits: Size) -> Writer {
+  end = bits / 8 + max_head_size + vector_size
+  Writer {
+    bytes: List.filled(end, 0),
+    position: Position { words: Vector {}, counts: Vector {}, at: end },
+    end,
+  }
+}
+
+// Puts a vector's fields before those that have been written. Both vectors have lanes of `size`
+// bytes, and each field has to fit its width.
+pub inline fn Position.write<size>(edit self, edit bytes: [u8], fields: Vector, widths: Vector) {
+  sums = add_up<size>(widths)
+  var joined = fields
+  if size <= 1 {
+    joined = of16(k => (joined.at16(k) & 0xff) | left16(joined.at16(k) >> 8, widths.at16(k) & 0xff))
+  }
+
+  if size <= 2 {
+    joined = of32(k => {
+      (joined.at32(k) & 0xffff) | left32(joined.at32(k) >> 16, sums.of2.at32(k) & 0xffff)
+    })
+  }
+
+  if size <= 4 {
+    joined = of64(k => {
+      (joined.at64(k) & 0xffff_ffff) | left64(joined.at64(k) >> 32, sums.of4.at64(k) & 0xffff_ffff)
+    })
+  }
+
+  raised = of64(k => left64(joined.at64(k), u64(64) -% sums.of8.at64(k)))
+  filled = of64(k => @words.at64(k) | right64(raised.at64(k), @counts.at64(k)))
+  totals = of64(k => @counts.at64(k) +% sums.of8.at64(k))
+  spilled = of64(k => left64(raised.at64(k), u64(64) -% @counts.at64(k)))
+  full = strands_where(k => totals.at64(k) >= 64)
+  reorder(filled, members, full).store(edit bytes, @at - vector_size)
+  @at -= 8 * full.count_ones()
+  @words = of64(k => if totals.at64(k) >= 64 { spilled.at64(k) } else { filled.at64(k) })
+  @counts = of64(k => totals.at64(k) & 63)
+}
+
+pub fn Writer.written(self) -> [u8] { @bytes[@position.at..@end] }
+
+// Removes the last bytes, and returns them, with zeros after them if there weren't enough. The
+// caller has to carry them in the fields that it goes on to write.
+pub fn Writer.lend(edit self, size: Size) -> [u8; max_loan] {
+  require size <= max_loan
+
+  var loan = [u8(0); max_loan]
+  lent = min(size, @written().size)
+  loan[..lent].copy_from(@bytes[@end - lent..@end])
+  @end -= lent
+  loan
+}
+
+// Each strand's waiting bits go first, after six bits that count them.
+const max_head_size = strands * (6 + 63) / 8
+
+// Completes the stream. Nothing more can be written.
+pub fn Writer.finish(edit self) {
+  var head = low_bits.Writer()
+  for k in 0..strands {
+    count = Int(@position.counts.at64(k))
+    bits = right64(@position.words.at64(k), u64(64 - count))
+    head.put(count, 6)
+    head.put(Int(bits & 0xffff_ffff), min(count, 32))
+    head.put(Int(bits >> 32), max(count - 32, 0))
+  }
+
+  head_bytes = head.finish()
+  @position.at -= head_bytes.size
+  @bytes[@position.at..@position.at + head_bytes.size].copy_from(head_bytes)
+}
+
+// A vector is loaded at a time, so the last bytes are read from a copy, where they're followed by
+// the loan and then by zeros.
+pub type Stream { words: [u8], ending: [u8; ending_size], loan_size: Size = 0 }
+
+const ending_size = vector_size + max_loan + vector_size
+
+// Returns the stream and its first position, or none if it's too short to have one.
+pub fn Stream.open(bytes: [u8]) -> (Stream, Position)? {
+  var head = low_bits.reader(bytes), words = Vector {}, counts = Vector {}
+  for k in 0..strands {
+    {
+      count = head.unsigned(6)
+      low = u64(head.unsigned(min(count, 32)))
+      bits = low | (u64(head.unsigned(max(count - 32, 0))) << 32)
+      words.bytes.store_le64(8 * k, left64(bits, u64(64 - count)))
+      counts.bytes.store_le64(8 * k, u64(count))
+    } catch cursor.Error(_) {
+      return none
+    }
+  }
+
+  rest = bytes[head.bytes_read().size..]
+  last = rest.last_items(vector_size)
+  var ending = [u8(0); ending_size]
+  ending[vector_size - last.size..vector_size].copy_from(last)
+  (Stream { words: rest, ending }, Position { words, counts, at: 0 })
+}
+
+// Puts back the bytes that the writer lent.
+pub fn Stream.repay(edit self, loan: [u8]) {
+  require loan.size <= max_loan
+
+  @ending[vector_size..vector_size + loan.size].copy_from(loan)
+  @loan_size = loan.size
+}
+
+// Reads the next vector of fields. A stream that's too short reads as zeros, and is_end notices.
+pub inline fn Position.read<size>(edit self, stream: Stream, widths: Vector) -> Vector {
+  sums = add_up<size>(widths)
+  next = if @at + vector_size <= stream.words.size {
+    Vector.load(stream.words, @at)
+  } else {
+    Vector.load(stream.ending, vector_size + min(@at - stream.words.size, max_loan))
+  }
+
+  short = strands_where(k => sums.of8.at64(k) > @counts.at64(k))
+  fresh = reorder(next, places, short)
+  var split = of64(k => {
+    bits =
+      right64(@words.at64(k), u64(64) -% @counts.at64(k)) | left64(fresh.at64(k), @counts.at64(k))
+    bits & ~left64(u64.max_value(), sums.of8.at64(k))
+  })
+
+  @at += 8 * short.count_ones()
+  @words =
+    of64(k => if sums.of8.at64(k) > @counts.at64(k) { fresh.at64(k) } else { @words.at64(k) })
+  @counts = of64(k => (@counts.at64(k) -% sums.of8.at64(k)) & 63)
+
+  if size <= 4 {
+    split = of64(k => {
+      width = sums.of4.at64(k) & 0xffff_ffff
+      high = right64(split.at64(k), width)
+      (split.at64(k) ^ left64(high, width)) | (high <<% 32)
+    })
+  }
+
+  if size <= 2 {
+    split = of32(k => {
+      width = sums.of2.at32(k) & 0xffff
+      high = right32(split.at32(k), width)
+      (split.at32(k) ^ left32(high, width)) | (high <<% 16)
+    })
+  }
+
+  if size <= 1 {
+    split = of16(k => {
+      width = widths.at16(k) & 0xff
+      high = right16(split.at16(k), width)
+      (split.at16(k) ^ left16(high, width)) | (high <<% 8)
+    })
+  }
+
+  split
+}
+
+// Whether exactly the bits that were written have been read.
+pub fn Stream.is_end(self, position: Position) -> Bool {
+  repaid = position.at - @words.size
+  0 <= repaid <= @loan_size
+    and position.counts == Vector {}
+    and @ending[vector_size + repaid..].all(byte => byte == 0)
+}

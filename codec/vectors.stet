@@ -1,0 +1,72 @@
+// Vectors of 64 bytes, which can be read as lanes of 1, 2, 4 or 8 bytes, in little-endian order.
+//
+// In a `simd fn` a vector stays in registers, and changing its lanes' size is free. A lane's
+// arithmetic has to be written in the lane's own type, or the compiler widens it.
+
+pub const vector_size = 64
+
+pub data Vector { bytes: [u8; vector_size] = [0; vector_size] }
+
+pub inline fn Vector.load(from: [u8], at: Int) -> Vector {
+  window = from[at..at + vector_size]
+  of8(k => window[k])
+}
+
+pub inline fn Vector.store(self, edit to: [u8], at: Int) {
+  edit window = to[at..at + vector_size]
+  for k in 0..vector_size { window[k] = @bytes[k] }
+}
+
+pub inline fn Vector.at8(self, k: Int) -> u8 { @bytes[k] }
+pub inline fn Vector.at16(self, k: Int) -> u16 { @bytes.load_le16(2 * k) }
+pub inline fn Vector.at32(self, k: Int) -> u32 { @bytes.load_le32(4 * k) }
+pub inline fn Vector.at64(self, k: Int) -> u64 { @bytes.load_le64(8 * k) }
+
+pub inline fn of8(lane: fn(Int) -> u8) -> Vector {
+  var bytes = [u8(0); vector_size]
+  for k in 0..64 { bytes[k] = lane(k) }
+  Vector { bytes }
+}
+
+pub inline fn of16(lane: fn(Int) -> u16) -> Vector {
+  var bytes = [u8(0); vector_size]
+  for k in 0..32 { bytes.store_le16(2 * k, lane(k)) }
+  Vector { bytes }
+}
+
+pub inline fn of32(lane: fn(Int) -> u32) -> Vector {
+  var bytes = [u8(0); vector_size]
+  for k in 0..16 { bytes.store_le32(4 * k, lane(k)) }
+  Vector { bytes }
+}
+
+pub inline fn of64(lane: fn(Int) -> u64) -> Vector {
+  var bytes = [u8(0); vector_size]
+  for k in 0..8 { bytes.store_le64(8 * k, lane(k)) }
+  Vector { bytes }
+}
+
+// A shift by a lane's whole width or more gives 0. Each of these is one vector instruction.
+pub inline fn left16(x: u16, n: u16) -> u16 {
+  if n < 16 { x <<% n } else { 0 }
+}
+
+pub inline fn left32(x: u32, n: u32) -> u32 {
+  if n < 32 { x <<% n } else { 0 }
+}
+
+pub inline fn left64(x: u64, n: u64) -> u64 {
+  if n < 64 { x <<% n } else { 0 }
+}
+
+pub inline fn right16(x: u16, n: u16) -> u16 {
+  if n < 16 { x >> n } else { 0 }
+}
+
+pub inline fn right32(x: u32, n: u32) -> u32 {
+  if n < 32 { x >> n } else { 0 }
+}
+
+pub inline fn right64(x: u64, n: u64) -> u64 {
+  if n < 64 { x >> n } else { 0 }
+}
