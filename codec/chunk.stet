@@ -1,14 +1,14 @@
 // Encodes and decodes one chunk: a run of keys with its own bins. FORMAT.md has the layout.
 
 import cursor { Cursor }
-import ./ans
+import ./version1/ans
 import ./cost { Prices, Width }
 import ./keys { Kind }
 import ./merging
-import ./offsets { Bin }
+import ./version1/offsets { Bin }
 import ./ranges { Count, Partition, max_keys }
 import ./sampling
-import ./weights { Weights }
+import ./version1/weights { Weights }
 
 // The chunk that starts at this byte of the input isn't one that an encoder could have written.
 pub data Malformed { at: Size }

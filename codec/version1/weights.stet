@@ -1,7 +1,7 @@
 // Shares the entropy coder's states among the bins, in proportion to their counts.
 
-import ./cost { log2, one_bit }
-import ./ranges { Count, max_keys, max_ranges }
+import ../cost { log2, one_bit }
+import ../ranges { Count, max_keys, max_ranges }
 
 // Four states of this size can be refilled from one 64-bit load.
 pub const max_state_bits = 14

@@ -1,5 +1,5 @@
 import random
-import ./ranges { Count, max_ranges }
+import ../ranges { Count, max_ranges }
 
 fn decoded(stream: [u8], weights: Weights, count: Size) -> List<u16>? {
   var decoder = Decoder(weights, stream), symbols = List.filled(count.round_up(lanes), u16(0))

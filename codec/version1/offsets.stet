@@ -1,8 +1,8 @@
 // Writes each key as its offset from the start of its bin, in as many bits as the bin's span needs.
 
 import cursor/low_bits
-import ./cost { Width }
-import ./ranges { Range }
+import ../cost { Width }
+import ../ranges { Range }
 
 // What the format keeps of a bin. `mask` has the low `width` bits set.
 pub type Bin { pub readonly low: u64, mask: u64, pub readonly width: Width }
