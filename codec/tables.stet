@@ -1,0 +1,114 @@
+// Looks up many indexes at once, in a table of numbers of 1, 2, 4 or 8 bytes.
+
+import ./vectors { Vector, of8, vector_size }
+
+// A table of up to this many entries has indexes of one byte, and is read by vector shuffles.
+pub const max_short = 256
+
+// A longer one is padded to this many, so that its lookups need no guard.
+const max_long = 4096
+
+pub inline fn index_size(entries: Int) -> Int {
+  if entries <= max_short { 1 } else { 2 }
+}
+
+// One byte of each of a short table's entries.
+pub data Plane { quarters: [[u8; vector_size]; 4] = [[0; vector_size]; 4] }
+
+pub inline fn Plane.set(edit self, index: Int, byte: u8) {
+  @quarters[index / vector_size][index % vector_size] = byte
+}
+
+// Each index has to be in the first `quarters` of the plane, which is 1, 2 or 4.
+pub inline fn Plane.look_up<quarters>(self, indexes: Vector) -> Vector {
+  of8(k => {
+    index = indexes.at8(k)
+    (a, b) = (@quarters[0][index & 63], @quarters[1][index & 63])
+    (c, d) = (@quarters[2][index & 63], @quarters[3][index & 63])
+    low = if quarters == 1 or index & 64 == 0 { a } else { b }
+    high = if index & 64 == 0 { c } else { d }
+    if quarters <= 2 or index & 128 == 0 { low } else { high }
+  })
+}
+
+// A short table is kept as planes, and a long one as its entries, one after another.
+pub type Table {
+  pub readonly count: Size,
+  entry_size: Size,
+  planes: List<Plane>,
+  entries: List<u8>,
+}
+
+// Keeps the low `entry_size` bytes of each entry.
+pub inline fn Table.new(count: Size, entry_size: Size, entry: fn(Int) -> u64) -> Table {
+  require count <= max_long
+
+  var planes = List<Plane>(), entries = List<u8>()
+  if count <= max_short {
+    planes = List.filled(entry_size, Plane {})
+    for place, edit plane in planes {
+      for i in 0..count { plane.set(i, u8.wrap(entry(i) >> (8 * place))) }
+    }
+  } else {
+    entries = List.filled(max_long * entry_size + 8, 0)
+    for i in 0..count { entries.store_le64(i * entry_size, entry(i)) }
+  }
+
+  Table { count, entry_size, planes, entries }
+}
+
+// Writes the entry for each of the first `size` indexes, which have to be in the table.
+pub fn Table.look_up(self, indexes: [u8], size: Size, edit out: [u8]) {
+  require size % vector_size == 0
+
+  match @entry_size {
+    1 => @look_up_sized<1>(indexes, size, edit out)
+    2 => @look_up_sized<2>(indexes, size, edit out)
+    4 => @look_up_sized<4>(indexes, size, edit out)
+    else => @look_up_sized<8>(indexes, size, edit out)
+  }
+}
+
+inline fn Table.look_up_sized<entry_size>(self, indexes: [u8], size: Size, edit out: [u8]) {
+  edit found = out[..size * entry_size]
+  if @count <= vector_size {
+    shuffle<entry_size, 1>(@planes, indexes[..size], edit found)
+  } else if @count <= 2 * vector_size {
+    shuffle<entry_size, 2>(@planes, indexes[..size], edit found)
+  } else if @count <= max_short {
+    shuffle<entry_size, 4>(@planes, indexes[..size], edit found)
+  } else {
+    gather<entry_size>(@entries, indexes[..2 * size], edit found)
+  }
+}
+
+simd fn shuffle<size, quarters>(planes: [Plane], indexes: [u8], edit out: [u8]) {
+  require planes.size == size, out.size == size * indexes.size
+
+  for row in 0..indexes.size / vector_size {
+    at = Vector.load(indexes, row * vector_size)
+    var found = [[u8(0); vector_size]; size]
+    for place in 0..size { found[place] = planes[place].look_up<quarters>(at).bytes }
+
+    edit entries = out[row * vector_size * size..(row + 1) * vector_size * size]
+    for k in 0..vector_size {
+      for place in 0..size { entries[k * size + place] = found[place][k] }
+    }
+  }
+}
+
+simd fn gather<size>(entries: [u8], indexes: [u8], edit out: [u8]) {
+  require entries.size >= size * max_long, 2 * out.size == size * indexes.size
+
+  for group in 0..indexes.size / 16 {
+    (picks, start) = (indexes.chunk(group, 16), 8 * size * group)
+    edit found = out[start..start + 8 * size]
+    for k in 0..8 {
+      at = size * Int(picks.load_le16(2 * k) % max_long)
+      if size == 1 { found[k] = entries[at] }
+      if size == 2 { found.store_le16(2 * k, entries.load_le16(at)) }
+      if size == 4 { found.store_le32(4 * k, entries.load_le32(at)) }
+      if size == 8 { found.store_le64(8 * k, entries.load_le64(at)) }
+    }
+  }
+}
