@@ -70,3 +70,29 @@ pub inline fn right32(x: u32, n: u32) -> u32 {
 pub inline fn right64(x: u64, n: u64) -> u64 {
   if n < 64 { x >> n } else { 0 }
 }
+
+pub inline fn right8(x: u8, n: u8) -> u8 {
+  if n < 8 { x >> n } else { 0 }
+}
+
+// These work on lanes of `size` bytes, and wrap.
+pub inline fn Vector.plus<size>(self, other: Vector) -> Vector {
+  if size == 1 { return of8(k => @at8(k) +% other.at8(k)) }
+  if size == 2 { return of16(k => @at16(k) +% other.at16(k)) }
+  if size == 4 { return of32(k => @at32(k) +% other.at32(k)) }
+  of64(k => @at64(k) +% other.at64(k))
+}
+
+pub inline fn Vector.minus<size>(self, other: Vector) -> Vector {
+  if size == 1 { return of8(k => @at8(k) -% other.at8(k)) }
+  if size == 2 { return of16(k => @at16(k) -% other.at16(k)) }
+  if size == 4 { return of32(k => @at32(k) -% other.at32(k)) }
+  of64(k => @at64(k) -% other.at64(k))
+}
+
+pub inline fn Vector.shifted_right<size>(self, counts: Vector) -> Vector {
+  if size == 1 { return of8(k => right8(@at8(k), counts.at8(k))) }
+  if size == 2 { return of16(k => right16(@at16(k), counts.at16(k))) }
+  if size == 4 { return of32(k => right32(@at32(k), counts.at32(k))) }
+  of64(k => right64(@at64(k), counts.at64(k)))
+}

@@ -1,0 +1,152 @@
+// Writes numbers as offsets from the starts of their bins, in as many bits as each bin's span
+// needs.
+
+import ./cost { Width }
+import ./fields { Position, Stream, Writer }
+import ./ranges { Range }
+import ./tables { Table }
+import ./vectors { Vector, of16, of32, of64, of8, left16, left32, left64, vector_size }
+
+// Numbers are coded this many at a time, so that they stay in the nearest cache between the passes.
+pub const batch_size = 1024
+
+// What the format keeps of a bin.
+pub data Bin { low: u64, width: Width }
+
+pub fn Bin.of_range(range: Range) -> Bin {
+  Bin { low: range.low, width: (range.high - range.low).bit_width() }
+}
+
+// A set of bins, for numbers that are packed in `size` bytes each.
+pub type Bins { pub readonly size: Size, pub readonly widest: Width, lows: Table, widths: Table }
+
+pub fn Bins.new(bins: [Bin], size: Size) -> Bins {
+  var widest: Width = 0
+  for bin in bins { widest = max(widest, bin.width) }
+  lows = Table(bins.size, size, i => bins[i].low)
+  Bins { size, widest, lows, widths: Table(bins.size, 1, i => u64(bins[i].width)) }
+}
+
+// Writes the offsets of the first `count` numbers, whose bins are named by the labels. Both slices
+// have to reach a multiple of 64 items, and the labels' padding has to name bins too.
+pub fn Bins.write(
+  self,
+  labels: [u8],
+  numbers: [u8],
+  count: Size,
+  edit room: Room,
+  edit writer: Writer,
+) {
+  require count <= batch_size
+
+  padded = count.round_up(vector_size)
+  @lows.look_up(labels, padded, edit room.lows)
+  @look_up_widths(labels, count, edit room)
+  room.lows[count * @size..padded * @size].copy_from(numbers[count * @size..padded * @size])
+
+  (used, lows, widths) =
+    (numbers[..padded * @size], room.lows[..padded * @size], room.widths[..padded])
+  did_fit = match @size {
+    1 => write_offsets<1>(used, lows, widths, edit writer.bytes, edit writer.position)
+    2 => write_offsets<2>(used, lows, widths, edit writer.bytes, edit writer.position)
+    4 => write_offsets<4>(used, lows, widths, edit writer.bytes, edit writer.position)
+    else => write_offsets<8>(used, lows, widths, edit writer.bytes, edit writer.position)
+  }
+
+  if not did_fit { panic("a number is in the bin that it's labeled with") }
+}
+
+// Undoes `write`. The padding becomes the lows of its bins.
+pub fn Bins.read(
+  self,
+  labels: [u8],
+  count: Size,
+  stream: Stream,
+  edit position: Position,
+  edit room: Room,
+  edit numbers: [u8],
+) {
+  require count <= batch_size
+
+  padded = count.round_up(vector_size)
+  @lows.look_up(labels, padded, edit numbers)
+  if @widest == 0 { return }
+
+  @look_up_widths(labels, count, edit room)
+  edit used = numbers[..padded * @size]
+  match @size {
+    1 => add_offsets<1>(edit used, room.widths[..padded], stream, edit position)
+    2 => add_offsets<2>(edit used, room.widths[..padded], stream, edit position)
+    4 => add_offsets<4>(edit used, room.widths[..padded], stream, edit position)
+    else => add_offsets<8>(edit used, room.widths[..padded], stream, edit position)
+  }
+}
+
+// Scratch space for a batch.
+pub type Room { lows: List<u8>, widths: [u8; batch_size] }
+
+pub fn Room.new(low_bytes: Size) -> Room {
+  Room { lows: List.filled(low_bytes, 0), widths: [0; batch_size] }
+}
+
+fn Bins.look_up_widths(self, labels: [u8], count: Size, edit room: Room) {
+  padded = count.round_up(vector_size)
+  @widths.look_up(labels, padded, edit room.widths)
+  room.widths[count..padded].fill(0)
+}
+
+// Returns false if an offset was too wide for its bin.
+simd fn write_offsets<size>(
+  numbers: [u8],
+  lows: [u8],
+  widths: [u8],
+  edit bytes: [u8],
+  edit position: Position,
+) -> Bool {
+  require lows.size == numbers.size, size * widths.size == numbers.size
+
+  var place = position, excess = Vector {}
+  for row in reverse 0..numbers.size / vector_size {
+    (number, low) = (Vector.load(numbers, row * vector_size), Vector.load(lows, row * vector_size))
+    offsets = number.minus<size>(low)
+    row_widths = widen<size>(widths.chunk(row, vector_size / size))
+    beyond = offsets.shifted_right<size>(row_widths)
+    excess = of64(k => excess.at64(k) | beyond.at64(k))
+    place.write<size>(edit bytes, offsets, row_widths)
+  }
+
+  position = place
+  excess == Vector {}
+}
+
+simd fn add_offsets<size>(
+  edit numbers: [u8],
+  widths: [u8],
+  stream: Stream,
+  edit position: Position,
+) {
+  require size * widths.size == numbers.size
+
+  var place = position
+  for row in 0..numbers.size / vector_size {
+    offsets = place.read<size>(stream, widen<size>(widths.chunk(row, vector_size / size)))
+
+    // The format says that this sum wraps, though an encoder's never does.
+    Vector.load(numbers, row * vector_size).plus<size>(offsets)
+      .store(edit numbers, row * vector_size)
+  }
+
+  position = place
+}
+
+inline fn widen<size>(bytes: [u8]) -> Vector {
+  if size == 1 {
+    of8(k => bytes[k])
+  } else if size == 2 {
+    of16(k => bytes[k])
+  } else if size == 4 {
+    of32(k => bytes[k])
+  } else {
+    of64(k => bytes[k])
+  }
+}
