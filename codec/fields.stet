@@ -16,7 +16,7 @@ pub const max_loan = 256
 
 // The bits that are waiting in each strand, at the top of its word, and a place in the bytes. A hot
 // loop works on a local copy of this, so that it stays in registers.
-pub type Position { words: Vector, counts: Vector, at: Size }
+pub type Position { words: Vector, counts: Vector, at: Int }
 
 // The widths of a vector's fields, added up over each 2, 4 and 8 bytes.
 data Sums { of2: Vector, of4: Vector, of8: Vector }

@@ -15,6 +15,10 @@ pub inline fn index_size(entries: Int) -> Int {
 // One byte of each of a short table's entries.
 pub data Plane { quarters: [[u8; vector_size]; 4] = [[0; vector_size]; 4] }
 
+pub inline fn Plane.get(self, index: Int) -> u8 {
+  @quarters[index / vector_size][index % vector_size]
+}
+
 pub inline fn Plane.set(edit self, index: Int, byte: u8) {
   @quarters[index / vector_size][index % vector_size] = byte
 }

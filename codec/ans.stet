@@ -1,0 +1,215 @@
+// Entropy-codes classes by tabled asymmetric numeral systems (tANS). FORMAT.md has the details.
+//
+// Up to 256 coders run side by side, each in one byte of a vector. The encoder's first states could
+// be anything, so they carry bytes that it borrows from the stream, and the coders cost no space.
+
+import ./classes { Class, states }
+import ./fields { Position, Stream, Writer, max_loan }
+import ./tables { Plane }
+import ./vectors { Vector, of8, right8, vector_size }
+
+pub const max_lanes = max_loan
+const rows = max_lanes / vector_size
+
+pub type Lanes = Int where 1 <= it <= max_lanes
+
+// Calls `assign(state, class, rank)` for each state. A class's ranks count up from its weight, and
+// its states are spread evenly.
+inline fn spread(classes: [Class], assign: fn(u8, u8, u16)) {
+  var places = [u8(0); states], starts = [u8(0); states], at = 0
+  for class in classes {
+    half_step = (1 << 23) / class.weight
+    for j, edit place in places[at..at + class.weight] {
+      place = u8(((2 * j + 1) * half_step) >> 16)
+    }
+
+    at += class.weight
+  }
+
+  // This is a counting sort. Only its last sums reach 256, and they aren't used.
+  for place in places { starts[place] +%= 1 }
+  var total = u8(0)
+  for edit start in starts { (start, total) = (total, total +% start) }
+
+  at = 0
+  for number, class in classes {
+    for j, place in places[at..at + class.weight] {
+      assign(starts[place], u8(number), u16(class.weight + j))
+      starts[place] +%= 1
+    }
+
+    at += class.weight
+  }
+}
+
+// To encode a class, a coder sheds the low bits of 256 + its state until what's left is one of the
+// class's ranks. That takes `most_bits`, or one fewer for a state below the threshold. Adding the
+// class's start to the rank, modulo 256, gives the place of the next state.
+pub type Encoder { most_bits: Plane, thresholds: Plane, starts: Plane, next_states: Plane }
+
+pub fn Encoder.new(classes: [Class]) -> Encoder {
+  var most_bits = Plane {}, thresholds = Plane {}, starts = Plane {}, total = 0
+  for number, class in classes {
+    bits = 9 - u64(class.weight).bit_width()
+    most_bits.set(number, u8(bits))
+    thresholds.set(number, u8((class.weight << bits) - states))
+    starts.set(number, u8.wrap(total - class.weight))
+    total += class.weight
+  }
+
+  var next_states = Plane {}
+  spread(
+    classes,
+    (state, class, rank) => next_states.set(starts.get(class) +% u8.wrap(rank), state),
+  )
+  Encoder { most_bits, thresholds, starts, next_states }
+}
+
+// Writes the first `count` symbols, and returns the decoder's first states. There have to be
+// max_lanes more symbols after those, which are ignored.
+pub fn Encoder.write(
+  self,
+  symbols: [u8],
+  count: Size,
+  lanes: Lanes,
+  edit writer: Writer,
+) -> List<u8> {
+  var now = writer.lend(lanes)
+  (turns, rest) = (count / lanes, count % lanes)
+  if rest > 0 {
+    @take_turns(symbols[count - rest..], 1, rest, edit now, edit writer)
+  }
+
+  @take_turns(symbols, turns, lanes, edit now, edit writer)
+  now[..lanes]
+}
+
+const low_masks: [u8; 16] = [0, 1, 3, 7, 15, 31, 63, 127, 255, 0, 0, 0, 0, 0, 0, 0]
+
+simd fn Encoder.take_turns(
+  self,
+  symbols: [u8],
+  turns: Size,
+  lanes: Lanes,
+  edit now: [u8; max_lanes],
+  edit writer: Writer,
+) {
+  var place = writer.position, current = load_rows(now)
+  edit bytes = writer.bytes[..]
+  active = active_rows(lanes)
+  for turn in reverse 0..turns {
+    window = symbols[turn * lanes..turn * lanes + max_lanes]
+    for row in reverse 0..rows {
+      if row * vector_size >= lanes { continue }
+      (state, class) = (current[row], Vector.load(window, row * vector_size))
+      (most, threshold) = (@most_bits.look_up<1>(class), @thresholds.look_up<1>(class))
+      widths = of8(k => (most.at8(k) -% u8(state.at8(k) < threshold.at8(k))) & active[row].at8(k))
+      place.write<1>(edit bytes, of8(k => state.at8(k) & low_masks[widths.at8(k) & 15]), widths)
+
+      start = @starts.look_up<1>(class)
+      next = @next_states.look_up<4>(of8(k => {
+        shifted_top = top_bits[widths.at8(k) & 15]
+        start.at8(k) +% shifted_top +% right8(state.at8(k), widths.at8(k))
+      }))
+
+      current[row] = choose(active[row], next, state)
+    }
+  }
+
+  writer.position = place
+  for row in 0..rows { current[row].store(edit now, row * vector_size) }
+}
+
+// 256 >> n, modulo 256.
+const top_bits: [u8; 16] = [0, 128, 64, 32, 16, 8, 4, 2, 1, 0, 0, 0, 0, 0, 0, 0]
+
+// What each state decodes to. The next state is its base plus a field of its width.
+pub type Decoder { classes: Plane, widths: Plane, bases: Plane }
+
+pub simd fn Decoder.new(classes: [Class]) -> Decoder {
+  var owners = Plane {}, widths = Plane {}, bases = Plane {}, ranks = [u16(0); states]
+  spread(classes, (state, class, rank) => {
+    owners.set(state, class)
+    ranks[state] = rank
+  })
+
+  for quarter in 0..4 {
+    for k in 0..vector_size {
+      rank = u32(ranks[quarter * vector_size + k])
+      width = (u32.wrap(rank.leading_zeros()) -% 23) & 15
+      widths.quarters[quarter][k] = u8.wrap(width)
+      bases.quarters[quarter][k] = u8.wrap(rank <<% width)
+    }
+  }
+
+  Decoder { classes: owners, widths, bases }
+}
+
+// Undoes Encoder.write, and repays its loan. It also writes up to max_lanes symbols past `count`.
+pub fn Decoder.read(
+  self,
+  first_states: [u8],
+  count: Size,
+  edit stream: Stream,
+  edit position: Position,
+  edit symbols: [u8],
+) {
+  lanes = Lanes(first_states.size)
+  var now = [u8(0); max_lanes]
+  now[..lanes].copy_from(first_states)
+  (turns, rest) = (count / lanes, count % lanes)
+  position = @take_turns(turns, lanes, stream, position, edit now, edit symbols)
+  if rest > 0 {
+    position = @take_turns(1, rest, stream, position, edit now, edit symbols[count - rest..])
+  }
+
+  stream.repay(now[..lanes])
+}
+
+simd fn Decoder.take_turns(
+  self,
+  turns: Size,
+  lanes: Lanes,
+  stream: Stream,
+  start: Position,
+  edit now: [u8; max_lanes],
+  edit symbols: [u8],
+) -> Position {
+  var place = start, current = load_rows(now)
+  active = active_rows(lanes)
+  for turn in 0..turns {
+    edit window = symbols[turn * lanes..turn * lanes + max_lanes]
+    for row in 0..rows {
+      if row * vector_size >= lanes { break }
+      state = current[row]
+      widths = choose(active[row], @widths.look_up<4>(state), Vector {})
+      next = @bases.look_up<4>(state).plus<1>(place.read<1>(stream, widths))
+      @classes.look_up<4>(state).store(edit window, row * vector_size)
+      current[row] = choose(active[row], next, state)
+    }
+  }
+
+  for row in 0..rows { current[row].store(edit now, row * vector_size) }
+  place
+}
+
+inline fn load_rows(bytes: [u8; max_lanes]) -> [Vector; rows] {
+  var loaded = [Vector {}; rows]
+  for row in 0..rows { loaded[row] = Vector.load(bytes, row * vector_size) }
+  loaded
+}
+
+// Has all ones in the first `lanes` bytes, and zeros in the rest.
+inline fn active_rows(lanes: Lanes) -> [Vector; rows] {
+  var active = [Vector {}; rows]
+  last = u8(lanes - 1)
+  for row in 0..rows {
+    active[row] = of8(k => if u8(row * vector_size + k) <= last { 255 } else { 0 })
+  }
+
+  active
+}
+
+inline fn choose(mask: Vector, ones: Vector, zeros: Vector) -> Vector {
+  of8(k => (ones.at8(k) & mask.at8(k)) | (zeros.at8(k) & ~mask.at8(k)))
+}
