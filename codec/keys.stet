@@ -46,6 +46,46 @@ inline fn ones_if_negative(kind: Kind, bits: u64) -> u64 {
   (u64(0) -% ((bits >> (8 * kind.size - 1)) & 1)) & all_ones(kind)
 }
 
+// The kind whose numbers are their own keys.
+pub fn unsigned_kind(size: Size) -> Kind {
+  match size {
+    1 => :uint8
+    2 => :uint16
+    4 => :uint32
+    else => :uint64
+  }
+}
+
+// Does to_key and from_key for all the numbers that are packed in a u64. It has their sign bits
+// unless they're unsigned, and again if they're floats.
+pub type Flips { signs: u64, float_signs: u64, sign_place: u64 }
+
+pub inline fn Flips.new(kind: Kind) -> Flips {
+  signs: u64 = match kind.size {
+    1 => 0x8080_8080_8080_8080
+    2 => 0x8000_8000_8000_8000
+    4 => 0x8000_0000_8000_0000
+    else => 0x8000_0000_0000_0000
+  }
+
+  Flips {
+    signs: if kind.family is :unsigned { 0 } else { signs },
+    float_signs: if kind.family is :float { signs } else { 0 },
+    sign_place: u64(8 * kind.size - 1),
+  }
+}
+
+pub inline fn Flips.to_keys(self, numbers: u64) -> u64 {
+  numbers ^ @signs ^ @below(numbers & @float_signs)
+}
+
+pub inline fn Flips.from_keys(self, packed: u64) -> u64 {
+  packed ^ @signs ^ @below(~packed & @float_signs)
+}
+
+// Returns the other bits of the numbers that have these sign bits.
+inline fn Flips.below(self, signs: u64) -> u64 { signs -% (signs >> (@sign_place & 63)) }
+
 // No two numbers share a key, and a key is no wider than its number.
 pub proof fn keys_are_reversible(kind: Kind, bits: u64) {
   require bits <= all_ones(kind)

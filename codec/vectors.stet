@@ -96,3 +96,10 @@ pub inline fn Vector.shifted_right<size>(self, counts: Vector) -> Vector {
   if size == 4 { return of32(k => right32(@at32(k), counts.at32(k))) }
   of64(k => right64(@at64(k), counts.at64(k)))
 }
+
+// Reverses the bytes of each lane, which has 2, 4 or 8.
+pub inline fn Vector.reversed<size>(self) -> Vector {
+  if size == 2 { return of16(k => @at16(k).swap_bytes()) }
+  if size == 4 { return of32(k => @at32(k).swap_bytes()) }
+  of64(k => @at64(k).swap_bytes())
+}
