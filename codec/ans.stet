@@ -80,7 +80,17 @@ pub fn Encoder.write(
     @take_turns(symbols[count - rest..], 1, rest, edit now, edit writer)
   }
 
-  @take_turns(symbols, turns, lanes, edit now, edit writer)
+  // Room is made for the worst case, so the turns go in groups.
+  for group in reverse 0..turns.ceil_div(32) {
+    @take_turns(
+      symbols[32 * group * lanes..],
+      min(32, turns - 32 * group),
+      lanes,
+      edit now,
+      edit writer,
+    )
+  }
+
   now[..lanes]
 }
 
@@ -94,6 +104,7 @@ simd fn Encoder.take_turns(
   edit now: [u8; max_lanes],
   edit writer: Writer,
 ) {
+  writer.make_room(8 * turns * lanes)
   var place = writer.position, current = load_rows(now)
   edit bytes = writer.bytes[..]
   active = active_rows(lanes)
@@ -163,7 +174,7 @@ pub fn Decoder.read(
     position = @take_turns(1, rest, stream, position, edit now, edit symbols[count - rest..])
   }
 
-  stream.repay(now[..lanes])
+  stream.repay(position, now[..lanes])
 }
 
 simd fn Decoder.take_turns(

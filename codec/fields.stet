@@ -70,14 +70,29 @@ inline fn reorder(words: Vector, orders: [u8], set: u8) -> Vector {
 // Its words are bytes[position.at..end], and grow downward.
 pub type Writer { pub bytes: List<u8>, pub position: Position, end: Size }
 
-// Makes room for fields of this many bits in all.
+// A write stores a whole vector, and the stream's head goes in front at the end.
+const margin = vector_size + max_head_size
+
+// Starts with room for fields of this many bits in all.
 pub fn Writer.new(bits: Size) -> Writer {
-  end = bits / 8 + max_head_size + vector_size
+  end = bits / 8 + margin
   Writer {
     bytes: List.filled(end, 0),
     position: Position { words: Vector {}, counts: Vector {}, at: end },
     end,
   }
+}
+
+// Makes sure that this many more bits can be written.
+pub fn Writer.make_room(edit self, bits: Size) {
+  // The bits that are waiting may be flushed too.
+  needed = bits / 8 + vector_size + margin
+  if @position.at >= needed { return }
+
+  added = max(needed, @end / 2)
+  var larger = List.filled(added + @end, u8(0))
+  larger[added + @position.at..].copy_from(@written())
+  (@bytes, @position.at, @end) = (larger, @position.at + added, @end + added)
 }
 
 // Puts a vector's fields before those that have been written. Both vectors have lanes of `size`
@@ -173,10 +188,12 @@ pub fn Stream.open(bytes: [u8]) -> (Stream, Position)? {
   (Stream { words: rest, ending }, Position { words, counts, at: 0 })
 }
 
-// Puts back the bytes that the writer lent.
-pub fn Stream.repay(edit self, loan: [u8]) {
+// Puts back the bytes that the writer lent. If the reader has already gone past the end without
+// them, the stream is too short.
+pub fn Stream.repay(edit self, position: Position, loan: [u8]) {
   require loan.size <= max_loan
 
+  if position.at > @words.size { return }
   @ending[vector_size..vector_size + loan.size].copy_from(loan)
   @loan_size = loan.size
 }

@@ -56,7 +56,7 @@ fn written<size>(rows: [Row]) -> Writer {
 
 fn reads_back<size>(bytes: [u8], loan: [u8], rows: [Row]) -> Bool {
   var (stream, position) = Stream.open(bytes) else return false
-  stream.repay(loan)
+  stream.repay(position, loan)
   var is_same = true
   for row in rows {
     is_same &= position.read<size>(stream, row.widths) == row.fields

@@ -39,6 +39,7 @@ pub fn Bins.write(
 ) {
   require count <= batch_size
 
+  writer.make_room(count * @widest)
   padded = count.round_up(vector_size)
   @lows.look_up(labels, padded, edit room.lows)
   @look_up_widths(labels, count, edit room)
