@@ -1,37 +1,65 @@
-# The format, version 1
-Numbers are little-endian. Bit streams are read lowest bit first, and padded with zeros to a byte.
+# The format, version 2
+Arrays in version 1 are still decoded. codec/version1/FORMAT.md has their layout.
+
+Numbers are little-endian, and a varint is an unsigned LEB128. Bits are read lowest first.
 
 | Bytes | An array |
 |-|-|
 | 4 | `BINS` |
-| 1 | The version, 1 |
+| 1 | The version, 2 |
 | 1 | The kind: 0 to 3 for unsigned integers of 1, 2, 4 and 8 bytes, 4 to 7 for signed ones, 8 and 9 for floats of 4 and 8 bytes |
 | any | Chunks, of which an empty array has none |
 | 4 | The CRC-32C of all the bytes before it |
 
 | Bytes | A chunk |
 |-|-|
-| 4 | How many values it has, from 1 to 2^22 |
-| 2 | How many bins it has, from 1 to 4,096 |
-| For each bin, a value's size + 3 | Its lowest key; a byte for its offsets' width in bits, which is at most a value's; and two bytes for its weight |
-| 4, and that many | The label stream, which says each value's bin |
-| 4, and that many | The offset stream, which has each value's offset in its bin's width |
+| A varint | How many values it has, from 1 to 2^22 |
+| 1 | B, from 10 to 22. Each block has 2^B values, but the last may have fewer |
+| 1 | How many classes it has, from 1 to 64 |
+| 2 for each class | Its weight less one, and its index bits k. The weights add up to 256 |
+| For each bin, a value's size + 1 | Its lowest key, and its offsets' width in bits, which is at most a value's |
+| A varint for each block | The block's size in bytes |
+| any | The blocks |
+
+Each class in turn has the next 2^k bins, and there are at most 4,096 in all. A bin's label is its
+place in the table. An encoder may fill the last class with bins that it doesn't use.
+
+| Bytes | A block |
+|-|-|
+| 1 | The number of coders, less one |
+| 1 for each coder | Its first state |
+| any | The stream |
+
+If there's only one class, a block is just its stream.
 
 ## Keys
 A value's key is its bin's lowest key plus its offset, modulo 2 to the power of a value's bits. An
 unsigned integer is its own key. A signed integer's key is its bits with the top one flipped, and so
 is a float's if that bit is clear. If it's set, all of the float's bits are flipped.
 
-## The label stream
-Each weight is at least 1, and they add up to a number of states L = 2^b, with b from 0 to 14.
+## The stream
+A stream has eight strands, each of which is a queue of bits. It starts with a head: for each strand
+in turn, a count of six bits, and then that many bits for the strand. The head is padded to a whole
+byte, and 64-bit words follow.
 
-1. Deal out the states. Starting at state 0, give each bin in turn as many as its weight. After each,
-   move on by `(633 * L / 1024) | 1` modulo L, where the division rounds down.
-2. Rank each bin's states in ascending order, counting up from its weight.
-3. Read four states of b bits each, for lanes 0 to 3.
-4. Value i is in the bin of the state of lane `i % 4`. To get that lane's next state, start with
-   this one's rank, and find the least n for which `rank * 2^n >= L`. Read n bits, and add them to
-   `rank * 2^n - L`.
+Fields are read in *runs*, whose fields all have a size of 1, 2, 4 or 8 bytes, and each a width in
+bits. The first 8 / size fields come from strand 0, the next from strand 1, and so on, starting again
+after strand 7. Whenever a strand has too few bits for a field, the next word is added to it.
 
-The labels are padded with bin 0 to a multiple of four, and the padding has no offsets. At the end
-every lane is in state 0, and neither stream has a byte left over.
+A block's stream has these runs, in this order.
+1. The classes, unless there's only one. Each turn is a run of size 1 with a field for each coder.
+2. For each batch of 1,024 values, or fewer in the last:
+   - A run of each value's index in its class, in k bits. Its size is 1, or 2 if there are more than
+     256 bins.
+   - A run of each value's offset, in its bin's width. Its size is a value's.
+
+After the classes, the coders' last states are added to the end of the stream, as a byte each. When
+the block ends, each strand is empty, and any bytes that are left are among those states, and zero.
+
+## The classes
+1. A class of weight w has the ranks w to 2w - 1. Rank w + j is at the place
+   `(2j + 1) * (2^23 / w) / 2^16`, where both divisions round down.
+2. Sort all 256 ranks by place, then by class and then by j. They're the states, from 0 to 255.
+3. With n coders, value i is in the class of the state of coder `i % n`. To get that coder's next
+   state, start with this one's rank, and find the least m for which `rank * 2^m >= 256`. Read a
+   field of m bits, and add it to `rank * 2^m - 256`. The last turn only has the values that are left.

@@ -7,9 +7,9 @@ pub module
 
 import cursor
 import system
+import ./codec/columns { Column, Raw }
 import ./codec/frame { Frame }
 import ./codec/keys
-import ./codec/raw
 
 pub type Kind = keys.Kind
 pub type Family = keys.Family
@@ -17,8 +17,31 @@ pub type Error = frame.Error
 pub type ByteOrder = cursor.ByteOrder
 
 // Compresses an array of any of Stet's integers or floats of up to 64 bits.
-pub fn encode<T: Element>(values: [T]) -> List<u8> {
-  frame.write(T.kind, values.size, i => values[i].pattern())
+pub fn encode<T: Element>(values: [T]) -> List<u8> { frame.write(Typed { values }) }
+
+type Typed<T: Element> { values: [T] }
+
+Typed<T: Element> is Column {
+  fn kind(self) -> Kind { T.kind }
+  fn count(self) -> Size { @values.size }
+
+  fn part(self, start: Size, count: Size) -> Typed<T> {
+    Typed { values: @values[start..start + count] }
+  }
+
+  fn key_at(self, index: Int) -> u64 { keys.to_key(T.kind, @values[index].pattern()) }
+
+  fn read_keys(self, start: Size, edit packed: [u8]) {
+    pack_keys(@values[start..start + packed.size / T.kind.size], edit packed)
+  }
+}
+
+simd fn pack_keys<T: Element>(values: [T], edit packed: [u8]) {
+  require packed.size == values.size * T.kind.size
+
+  for i, value in values {
+    columns.store(edit packed, i, T.kind.size, keys.to_key(T.kind, value.pattern()))
+  }
 }
 
 // Returns the array that was encoded, which has to be of the same type. A few bytes can stand for a
@@ -30,14 +53,17 @@ pub fn decode<T: Element>(encoded: [u8], max_bytes: Int = system.default_decode_
   if array.kind != T.kind { fail :wrong_kind(array.kind) }
   array.check_size(max_bytes)
 
-  var values = List<T>()
-  values.reserve_exact(array.count)
-  array.decode(batch => push_numbers(batch, edit values))
+  var values = List.filled(array.count, T.from_pattern(0))
+  array.decode(edit values, 1, (packed, edit part) => unpack_keys(packed, edit part))
   values
 }
 
-simd fn push_numbers<T: Element>(batch: [u64], edit values: List<T>) {
-  for key in batch { values.push(T.from_pattern(keys.from_key(T.kind, key))) }
+simd fn unpack_keys<T: Element>(packed: [u8], edit values: [T]) {
+  require packed.size == values.size * T.kind.size
+
+  for i, edit value in values {
+    value = T.from_pattern(keys.from_key(T.kind, columns.load(packed, i, T.kind.size)))
+  }
 }
 
 // The bytes that were given to encode_raw end partway through a number.
@@ -53,7 +79,7 @@ PartialNumber is Shown {
 // floats have only one NaN, so this and decode_raw are the way to keep a NaN's sign and payload.
 pub fn encode_raw(bytes: [u8], kind: Kind, order: ByteOrder) -> List<u8> fails PartialNumber {
   if bytes.size % kind.size != 0 { fail PartialNumber { extra_bytes: bytes.size % kind.size } }
-  frame.write(kind, bytes.size / kind.size, i => raw.pattern_at(bytes, i, kind, order))
+  frame.write(Raw { bytes, of_kind: kind, order })
 }
 
 // Decodes an array of any kind, from encode or encode_raw, to packed numbers in this byte order.
@@ -66,9 +92,11 @@ pub fn decode_raw(
   array = Frame.read(encoded)
   array.check_size(max_bytes)
 
-  var bytes = List<u8>()
-  bytes.reserve_exact(array.count * array.kind.size)
-  array.decode(batch => raw.put_numbers(batch, array.kind, order, edit bytes))
+  var bytes = List.filled(array.count * array.kind.size, u8(0))
+  array.decode(edit bytes, array.kind.size, (packed, edit part) => {
+    columns.from_keys(packed, array.kind, order, edit part)
+  })
+
   bytes
 }
 
@@ -84,8 +112,8 @@ pub fn describe(encoded: [u8]) -> Summary fails Error {
 // bits are zero in what `pattern` returns, and `from_pattern` ignores them.
 pub trait Element: Plain {
   const kind: Kind
-  pattern(self) -> u64
-  from_pattern(bits: u64) -> Self
+  pure pattern(self) -> u64
+  pure from_pattern(bits: u64) -> Self
 }
 
 pub u8 is Element {

@@ -9,6 +9,7 @@ import ./classes { Class }
 import ./columns { Column }
 import ./fields { Stream, Writer }
 import ./offsets { Bin, Bins, Room, batch_size }
+import ./ranges { Count }
 import ./tables { Table, index_size }
 import ./vectors { vector_size }
 
@@ -41,7 +42,7 @@ pub type Encoder {
 
 // A key is given to `write` with its slot, which is any number that tells its bin. `counts` says
 // how many keys each bin has, apart from any empty ones at the end.
-pub fn Encoder.new(code: Code, label_of_slot: [u16], counts: [Int]) -> Encoder {
+pub fn Encoder.new(code: Code, label_of_slot: [u16], counts: [Count]) -> Encoder {
   var owners = List<u8>(), class_bits = 0.0, plain_bits = 0
   for number, class in code.classes {
     owners.grow_by(1 << class.index_bits, u8(number))

@@ -1,130 +1,148 @@
 // Encodes and decodes one chunk: a run of keys with its own bins. FORMAT.md has the layout.
 
 import cursor { Cursor }
-import ./version1/ans
-import ./cost { Prices, Width }
+import leb128
+import parallel
+import sorted/numbers
+import ./binning { Binned }
+import ./blocks { Code }
+import ./classes { Class, IndexBits }
+import ./columns { Column }
+import ./cost { Width }
+import ./fields { Writer }
 import ./keys { Kind }
-import ./merging
-import ./version1/offsets { Bin }
-import ./ranges { Count, Partition, max_keys }
-import ./sampling
-import ./version1/weights { Weights }
+import ./offsets { Bin }
+import ./ranges { Count, max_keys, max_ranges }
 
 // The chunk that starts at this byte of the input isn't one that an encoder could have written.
 pub data Malformed { at: Size }
 
-// A bin's entry has its lowest key, a byte for its width and two for its weight.
-inline fn entry_size(kind: Kind) -> Int { kind.size + 3 }
+// A block has 2^block_bits keys. Smaller ones would suit more cores, but each takes some bytes.
+type BlockBits = Int where 10 <= it <= 22
+const usual_block_bits = 17
 
-// Learns the keys' bins.
-fn choose_bins(keys: [u64], kind: Kind) -> Partition {
-  require 1 <= keys.size <= max_keys
+// A chunk's bytes, which are left in pieces so that they're only copied once.
+pub type Written { head: List<u8>, blocks: List<(List<u8>, Writer)> }
 
-  // Each key is in the bin that it's labeled with, and in no other, whatever the sample missed.
-  claim result.labels.size == keys.size
-  claim every i, key in keys {
-    result.labels[i] < result.ranges.size and every at, bin in result.ranges {
-      (bin.low <= key <= bin.high) == (at == result.labels[i])
-    }
-  }
-
-  claim merging.is_cheapest_merging(
-    result.ranges,
-    starting_ranges(keys).ranges,
-    prices_for(keys.size, kind),
-  )
-
-  merging.merge(starting_ranges(keys), prices_for(keys.size, kind))
+pub fn Written.pieces(self) -> List<[u8]> {
+  var pieces: List<[u8]> = [@head]
+  for (head, writer) in @blocks { pieces.extend([head[..], writer.written()]) }
+  pieces
 }
 
-fn starting_ranges(keys: [u64]) -> Partition { ranges.partition(keys, sampling.propose_cuts(keys)) }
+pub fn write<C: Column>(column: C, least_block_bits: BlockBits = usual_block_bits) -> Written {
+  require 1 <= column.count() <= max_keys
 
-fn prices_for(count: Count, kind: Kind) -> Prices { Prices(u8(8 * entry_size(kind)), count) }
+  count = column.count()
+  binned = binning.choose(column)
+  (code, encoder) = plan(binned, column.kind())
+  is_constant = code.bins.size == 1 and code.bins[0].width == 0
+  block_bits = if is_constant { 22 } else { least_block_bits }
+  encoded = parallel.filled_by(count.ceil_div(1 << block_bits), i => {
+    start = i << block_bits
+    encoder.write(column.part(start, min(1 << block_bits, count - start)), binned.slots_from(start))
+  })
 
-pub fn write(keys: [u64], kind: Kind, edit out: List<u8>) {
-  require 1 <= keys.size <= max_keys
-
-  chosen = choose_bins(keys, kind)
-  bins = chosen.ranges.map(range => Bin.of_range(range))
-  weights = Weights.fit(chosen.ranges.map(range => range.count))
-  label_stream = ans.encode(chosen.labels, weights)
-
-  out.put_le32(u32(keys.size))
-  out.put_le16(u16(bins.size))
-  for i, bin in bins {
-    out.extend(bin.low.le_bytes()[..kind.size])
-    out.push(u8(bin.width))
-    out.put_le16(weights.of_symbol[i])
+  var head = List<u8>()
+  leb128.put(edit head, u64(count))
+  head.push(u8(block_bits))
+  write_table(code, edit head)
+  for (block_head, writer) in encoded {
+    leb128.put(edit head, u64(block_head.size + writer.written().size))
   }
 
-  out.put_le32(u32(label_stream.size))
-  out.extend(label_stream)
+  Written { head, blocks: encoded }
+}
 
-  size_at = out.size
-  out.put_le32(0)
-  offsets.write(keys, chosen.labels, bins, edit out)
-  out.store_le32(size_at, u32(out.size - size_at - 4))
+// Labels the bins, commonest first, and groups them into classes.
+fn plan(binned: Binned, kind: Kind) -> (Code, blocks.Encoder) {
+  var order =
+    List.filled_by(binned.bins.size, i => u64((max_keys - binned.bins[i].count) * max_ranges + i))
+  numbers.sort_u64s(edit order)
+
+  var bins = List<Bin>(), counts = List<Count>(), label_of_bin = List.filled(order.size, u16(0))
+  for label, place in order {
+    number = Int(place % max_ranges)
+    bins.push(Bin.of_range(binned.bins[number]))
+    counts.push(binned.bins[number].count)
+    label_of_bin[number] = u16(label)
+  }
+
+  groups = classes.fit(counts, 8 * (kind.size + 1))
+  bins.grow_to(classes.bin_count(groups), Bin { low: 0, width: 0 })
+  code = Code { key_size: kind.size, classes: groups, bins }
+  (code, blocks.Encoder(code, binned.bin_of_slot.map(bin => label_of_bin[bin]), counts))
+}
+
+fn write_table(code: Code, edit out: List<u8>) {
+  out.push(u8(code.classes.size))
+  for class in code.classes { out.extend([u8(class.weight - 1), u8(class.index_bits)]) }
+
+  var at = out.size
+  out.grow_by(code.bins.size * (code.key_size + 1), 0)
+  for bin in code.bins {
+    columns.store(edit out[at..], 0, code.key_size, bin.low)
+    out[at + code.key_size] = u8(bin.width)
+    at += code.key_size + 1
+  }
 }
 
 // A chunk whose parts have been found, but not decoded.
 pub type Chunk {
   at: Size,
-  kind: Kind,
+  key_size: Size,
   pub readonly count: Count,
+  block_bits: BlockBits,
+  classes: List<Class>,
   entries: [u8],
-  label_stream: [u8],
-  offset_stream: [u8],
+  blocks: List<[u8]>,
 }
 
 pub fn Chunk.read(edit input: Cursor, kind: Kind) -> Chunk fails Malformed {
   at = input.position()
-  chunk = {
-    count = Count.of(input.le32()) else fail Malformed { at }
-    entries = input.bytes(Int(input.le16()) * entry_size(kind))
-    label_stream = input.bytes(input.le32())
-    offset_stream = input.bytes(input.le32())
-    Chunk { at, kind, count, entries, label_stream, offset_stream }
-  } catch cursor.Error(_) {
-    fail Malformed { at }
-  }
-
-  if chunk.count == 0 { fail Malformed { at } }
-  chunk
+  found = Chunk.find(edit input, at, kind.size) catch cursor.Error(_) { none }
+  found else fail Malformed { at }
 }
 
-pub fn Chunk.bin_count(self) -> Size { @entries.size / entry_size(@kind) }
-
-// Keys are decoded this many at a time, so that they stay in the nearest cache between the passes.
-const batch_size = 512
-
-// Passes the keys to `emit`, a batch at a time. Only as many of a key's low bits count as its kind
-// has. If this fails, the batches that it emitted mean nothing.
-pub fn Chunk.decode(self, emit: fn([u64])) fails Malformed {
-  (bins, weights) = @read_entries() else fail Malformed { at: @at }
-  var decoder = ans.Decoder(weights, @label_stream), reader = offsets.Reader(bins)
-  var labels = [u16(0); batch_size], batch = [u64(0); batch_size]
-  for start in 0..@count by batch_size {
-    size = min(batch_size, @count - start)
-    decoder.read(@label_stream, edit labels[..size.round_up(ans.lanes)])
-    reader.read(@offset_stream, labels[..size], edit batch[..size])
-    emit(batch[..size])
+fn Chunk.find(edit input: Cursor, at: Size, key_size: Size) -> Chunk? {
+  count = try Count.of(input.varint_size())
+  block_bits = try BlockBits.of(input.u8())
+  var groups = List<Class>()
+  for pair in input.bytes(2 * Int(input.u8())).chunks(2) {
+    groups.push(Class { weight: Int(pair[0]) + 1, index_bits: try IndexBits.of(pair[1]) })
   }
 
-  if not decoder.is_finished(@label_stream) or not reader.is_finished(@offset_stream) {
-    fail Malformed { at: @at }
-  }
+  if count == 0 or not classes.are_possible(groups) { return none }
+  entries = input.bytes(classes.bin_count(groups) * (key_size + 1))
+  sizes = List.filled_by(count.ceil_div(1 << block_bits), _ => input.varint_size())
+  var parts = List<[u8]>()
+  for size in sizes { parts.push(input.bytes(size)) }
+  Chunk { at, key_size, count, block_bits, classes: groups, entries, blocks: parts }
 }
 
-fn Chunk.read_entries(self) -> (List<Bin>, Weights)? {
-  key_size = @kind.size
-  var bins = List<Bin>(), of_symbol = List<u16>()
-  for i in 0..@bin_count() {
-    entry = @entries.chunk(i, entry_size(@kind))
-    width = entry[key_size]
-    if width > 8 * key_size { return none }
-    bins.push(Bin(entry[..key_size].load_le64_padded(), Width(width)))
-    of_symbol.push(entry.load_le16(key_size + 1))
+// Fills `out`, as Frame.decode does.
+pub fn Chunk.decode<T: Plain>(self, edit out: [T], stride: Size, put: pure fn([u8], edit [T]))
+    fails Malformed {
+  require stride > 0
+
+  decoder = blocks.Decoder(@read_table() else fail Malformed { at: @at })
+  block_items = stride << @block_bits
+  out.parallel_chunks(block_items, (first, edit items) => {
+    is_sound = decoder.read(@blocks[first / block_items], items.size / stride, (start, packed) => {
+      put(packed, edit items[start * stride..(start + packed.size / @key_size) * stride])
+    })
+
+    if not is_sound { fail Malformed { at: @at } }
+  })
+}
+
+fn Chunk.read_table(self) -> Code? {
+  var bins = List.filled(@entries.size / (@key_size + 1), Bin { low: 0, width: 0 })
+  for i, edit bin in bins {
+    entry = @entries.chunk(i, @key_size + 1)
+    if entry[@key_size] > 8 * @key_size { return none }
+    bin = Bin { low: columns.load(entry, 0, @key_size), width: Width(entry[@key_size]) }
   }
 
-  (bins, try Weights.checked(of_symbol))
+  Code { key_size: @key_size, classes: @classes, bins }
 }

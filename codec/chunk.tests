@@ -1,17 +1,22 @@
-fn encoded(keys: [u64], kind: Kind) -> List<u8> {
-  var out = List<u8>()
-  write(keys, kind, edit out)
-  out
+fn encoded(keys: [u64], kind: Kind, block_bits: BlockBits = usual_block_bits) -> List<u8> {
+  packed = keys.flat_map(key => copy key.le_bytes()[..kind.size])
+  concat(write(columns.of_keys(packed, kind.size), block_bits).pieces())
 }
 
 fn decoded(bytes: [u8], kind: Kind) -> List<u64> {
-  var input = cursor.new(bytes), keys = List<u64>()
-  Chunk.read(edit input, kind).decode(batch => keys.extend(batch))
+  var input = cursor.new(bytes)
+  chunk = Chunk.read(edit input, kind)
+  var keys = List.filled(chunk.count, u64(0))
+  chunk.decode(edit keys, 1, (packed, edit part) => {
+    for i, edit key in part { key = columns.load(packed, i, kind.size) }
+  })
+
   keys
 }
 
-// Four keys in one bin, which starts at 10 and has offsets of 2 bits.
-const small: List<u8> = [4, 0, 0, 0, 1, 0, 10, 2, 1, 0, 0, 0, 0, 0, 1, 0, 0, 0, 0b10_01_00_11]
+// Four keys in one class of one bin, which starts at 10 and has offsets of 2 bits. Their 8 bits all
+// go to the first strand, and follow the six that count them.
+const small: List<u8> = [4, 17, 1, 255, 0, 10, 2, 7, 0b11_001000, 0b10_01_00, 0, 0, 0, 0, 0]
 
 test "a chunk, worked by hand" {
   expect encoded([13, 10, 11, 12], :uint8) == small
@@ -23,34 +28,36 @@ test "decoding undoes encoding" (first: u64, rest: List<u64>) {
   expect decoded(encoded(keys, :uint64), :uint64) == keys
 }
 
-test "sizes at the edges of a batch" {
-  keys = List.filled_by(each(batch_size - 1..=batch_size + 1), i => u64(1) << (i * i % 61))
-  expect decoded(encoded(keys, :uint64), :uint64) == keys
+test "sizes at the edges of a batch and of a block" {
+  keys = List.filled_by(each(1024, 2048) + each(-1, 0, 1), i => u64(1) << (i * i % 61))
+  expect decoded(encoded(keys, :uint64, 11), :uint64) == keys
 }
 
-test "extremes that the sample missed come back, and don't widen a busy bin" {
+test "extremes that the sample missed come back" {
   var keys = List.filled_by(20_000, i => u64(1000 + i % 16))
   (keys[7001], keys[13_001]) = (0, u64.max_value())
-  expect not sampling.propose_cuts(keys).any(cut => cut < 999 or cut > 1015)
-  expect choose_bins(keys, :uint64).ranges.map(bin => (bin.low, bin.high))
-    == [(0, 0), (1000, 1015), (u64.max_value(), u64.max_value())]
   expect decoded(encoded(keys, :uint64), :uint64) == keys
 }
 
 test "an impossible field is refused" {
   (at, byte) = each(
-    (0, 0),   // no keys
-    (0, 5),   // more keys than offsets
-    (3, 1),   // too many keys for a chunk
-    (4, 0),   // no bins
-    (7, 9),   // offsets that are wider than the keys
-    (7, 0),   // offsets that are left over
-    (8, 0),   // a weight of zero
-    (8, 3),   // weights that don't fill a table
-    (8, 2),   // states that are missing
-    (14, 2),  // a stream that's longer than the input
+    (0, 0),    // no keys
+    (0, 5),    // more keys than offsets
+    (1, 9),    // blocks that are too small
+    (1, 23),   // or too large
+    (2, 0),    // no classes
+    (3, 254),  // weights that don't fill the table
+    (4, 13),   // too many bins
+    (6, 9),    // offsets that are wider than the keys
+    (6, 0),    // offsets that are left over
+    (7, 5),    // a stream that's cut short
+    (7, 8),    // a stream that's longer than the input
   )
   var bytes = copy small
   bytes[at] = u8(byte)
   expect decoded(bytes, :uint8) fails Malformed { at: 0 }
+}
+
+test "a chunk can't have too many keys" {
+  expect decoded(concat([[0x81, 0x80, 0x80, 2, 22], small[2..]]), :uint8) fails Malformed { at: 0 }
 }

@@ -2,12 +2,15 @@
 
 import crc
 import cursor
+import parallel
 import ./chunk { Chunk }
+import ./columns { Column }
 import ./keys { Kind }
 import ./ranges { max_keys }
+import ./version1/chunk as old_chunk
 
 const magic = "BINS"
-const version = 1
+const version = 2
 const header_size = 6
 const checksum_size = 4
 
@@ -24,7 +27,8 @@ Error is Shown {
   fn text(self) -> Text {
     match self {
       :not_this_format => "this isn't an array that bins encoded"
-      :unknown_version(number) => "the array is in version {number} of the format, not {version}"
+      :unknown_version(number) =>
+        "the array is in version {number} of the format, not {version} or earlier"
       :unknown_kind(number) => "the array holds an unknown kind of number, {number}"
       :bad_checksum => "the array is damaged or cut short, since its checksum is wrong"
       :malformed_chunk(at) => "the chunk at byte {at} is malformed"
@@ -34,58 +38,93 @@ Error is Shown {
   }
 }
 
-// Encodes `count` numbers, where `bits_at` gives the bit pattern of each.
-pub fn write(
-  kind: Kind,
-  count: Size,
-  bits_at: fn(Int) -> u64,
-  chunk_size: Size = max_keys,
-) -> List<u8> {
+pub fn write<C: Column>(column: C, chunk_size: Size = max_keys) -> List<u8> {
   require 1 <= chunk_size <= max_keys
 
-  var out = concat([magic, [version, u8(Int(kind))]])
-  for start in 0..count by chunk_size {
-    size = min(chunk_size, count - start)
-    chunk.write(List.filled_by(size, i => keys.to_key(kind, bits_at(start + i))), kind, edit out)
-  }
+  count = column.count()
+  chunks = parallel.filled_by(count.ceil_div(chunk_size), i => {
+    chunk.write(column.part(i * chunk_size, min(chunk_size, count - i * chunk_size)))
+  })
 
-  out.put_le32(crc.crc32c(0, out))
+  var pieces = List<[u8]>(), bounds: List<Int> = [header_size]
+  for written in chunks { pieces.append(written.pieces()) }
+  for i, piece in pieces { bounds.push(bounds[i] + piece.size) }
+  body_size = bounds[pieces.size]
+
+  var out = List.filled(body_size + checksum_size, u8(0))
+  out[..4].copy_from(magic)
+  (out[4], out[5]) = (version, u8(Int(column.kind())))
+  parallel.parts(edit out, bounds, (i, edit part) => part.copy_from(pieces[i]))
+  out.store_le32(body_size, crc.crc32c(0, out[..body_size]))
   out
 }
 
+type AnyChunk = current(Chunk) | version1(old_chunk.Chunk)
+
+fn AnyChunk.count(self) -> Size {
+  match self {
+    :current(part) => part.count
+    :version1(part) => part.count
+  }
+}
+
 // An array whose checksum is right, and whose chunks have been found.
-pub type Frame { pub readonly kind: Kind, pub readonly count: Size, chunks: List<Chunk> }
+pub type Frame { pub readonly kind: Kind, pub readonly count: Size, chunks: List<AnyChunk> }
 
 pub fn Frame.read(bytes: [u8]) -> Frame fails Error {
   if not bytes.starts_with(magic) { fail :not_this_format }
   if bytes.size < header_size + checksum_size { fail :bad_checksum }
 
   // A later version may have another checksum.
-  if bytes[4] != version { fail :unknown_version(bytes[4]) }
+  if not (1 <= bytes[4] <= version) { fail :unknown_version(bytes[4]) }
   body = bytes[..bytes.size - checksum_size]
   if crc.crc32c(0, body) != bytes.load_le32(body.size) { fail :bad_checksum }
   kind = Kind.all.get(body[5]) else fail :unknown_kind(body[5])
 
-  var input = cursor.new(body), chunks = List<Chunk>(), count: Size = 0
+  var input = cursor.new(body), chunks = List<AnyChunk>(), count: Size = 0
   _ = input.bytes(header_size) catch _ { panic("the header's size was checked") }
   while not input.is_at_end() {
-    next = Chunk.read(edit input, kind) catch e { fail :malformed_chunk(e.at) }
-    count = Size.of(count + next.count) else fail :too_large((count + next.count) * kind.size)
+    next: AnyChunk = {
+      if body[4] == 1 {
+        :version1(old_chunk.Chunk.read(edit input, kind))
+      } else {
+        :current(Chunk.read(edit input, kind))
+      }
+    } catch e {
+      fail :malformed_chunk(e.at)
+    }
+
+    total = count + next.count()
+    count = Size.of(total) else fail :too_large(total * kind.size)
     chunks.push(next)
   }
 
   Frame { kind, count, chunks }
 }
 
-// A chunk of 18 bytes can stand for millions of numbers, so call this before making room for them.
+// A chunk of a few bytes can stand for millions of numbers, so call this before making room for
+// them.
 pub fn Frame.check_size(self, max_bytes: Int) fails Error {
   size = @count * @kind.size
   if size > max_bytes { fail :too_large(size) }
 }
 
-// Passes the keys to `emit`, as Chunk.decode does.
-pub fn Frame.decode(self, emit: fn([u64])) fails Error {
-  for part in @chunks {
-    part.decode(emit) catch e { fail :malformed_chunk(e.at) }
+// Fills `out`, which has `stride` items for each number. `put` is given each batch of packed keys,
+// and its part of `out`. If this fails, what's in `out` means nothing.
+pub fn Frame.decode<T: Plain>(self, edit out: [T], stride: Size, put: pure fn([u8], edit [T]))
+    fails Error {
+  require stride > 0, out.size == @count * stride
+
+  var bounds: List<Int> = [0]
+  for i, next in @chunks { bounds.push(bounds[i] + next.count() * stride) }
+  parallel.parts(edit out, bounds, (i, edit items) => {
+    match @chunks[i] {
+      :current(part) => part.decode(edit items, stride, put)
+      :version1(part) => part.decode((start, packed) => {
+        put(packed, edit items[start * stride..(start + packed.size / @kind.size) * stride])
+      })
+    }
+  }) catch e {
+    fail :malformed_chunk(e.at)
   }
 }

@@ -1,32 +1,57 @@
+import ./columns { Raw }
+import ./version1/writing
+
 fn decoded(bytes: [u8]) -> List<u64> {
-  var all_keys = List<u64>()
-  Frame.read(bytes).decode(batch => all_keys.extend(batch))
+  frame = Frame.read(bytes)
+  var all_keys = List.filled(frame.count, u64(0))
+  frame.decode(edit all_keys, 1, (packed, edit part) => {
+    for i, edit key in part { key = columns.load(packed, i, frame.kind.size) }
+  })
+
   all_keys
+}
+
+fn encoded(kind: Kind, numbers: [u64], chunk_size: Size = max_keys) -> List<u8> {
+  bytes = numbers.flat_map(number => copy number.le_bytes()[..kind.size])
+  write(Raw { bytes, of_kind: kind, order: :little }, chunk_size)
 }
 
 fn sealed(body: [u8]) -> List<u8> { concat([body, crc.crc32c(0, body).le_bytes()]) }
 
-fn two_chunks() -> List<u8> { write(:uint16, 120, i => u64(i % 3 * 9000 + i % 7), 100) }
+fn two_chunks() -> List<u8> {
+  encoded(:uint16, List.filled_by(120, i => u64(i % 3 * 9000 + i % 7)), 100)
+}
+
+fn two_old_chunks() -> List<u8> {
+  packed = decoded(two_chunks()).flat_map(key => u16(key).le_bytes().list())
+  var body = copy "BINS\x01\x01".bytes
+  for part in packed.chunks(200) { writing.write_chunk(columns.of_keys(part, 2), edit body) }
+  sealed(body)
+}
+
+test "chunks in version 1 join up" { expect decoded(two_old_chunks()) == decoded(two_chunks()) }
 
 test "an empty array is a header and a checksum" {
-  expect write(:float64, 0, _ => 0) == sealed("BINS\x01\x09")
-  expect decoded(write(:float64, 0, _ => 0)) == []
+  expect encoded(:float64, []) == sealed("BINS\x02\x09")
+  expect decoded(encoded(:float64, [])) == []
 }
 
 type ChunkSize = Int where 1 <= it <= 40
 type Numbers = List<u64> where it.size <= 200
 
 test "the chunks join up" (numbers: Numbers, chunk_size: ChunkSize) {
-  bytes = write(:uint64, numbers.size, i => numbers[i], chunk_size)
+  bytes = encoded(:uint64, numbers, chunk_size)
   expect Frame.read(bytes).count == numbers.size and decoded(bytes) == numbers
 }
 
 test "a failure says what's wrong" {
   expect decoded("SIMPLE  = T") fails :not_this_format
-  expect decoded(sealed("BINS\x02\x00")) fails :unknown_version(2)
+  expect decoded(sealed("BINS\x00\x00")) fails :unknown_version(0)
+  expect decoded(sealed("BINS\x03\x00")) fails :unknown_version(3)
   expect decoded(sealed("BINS\x01\x0a")) fails :unknown_kind(10)
   expect decoded("BINS\x01\x00abcd") fails :bad_checksum
   expect decoded(sealed("BINS\x01\x00x")) fails :malformed_chunk(6)
+  expect decoded(sealed("BINS\x02\x00x")) fails :malformed_chunk(6)
 }
 
 test "an array that's cut short, extended or has any bit flipped is refused" {
@@ -42,7 +67,7 @@ test "an array that's cut short, extended or has any bit flipped is refused" {
 
 // An attacker can mend the checksum, and so reach the rest of the decoder.
 test "a forged array is refused, or has as many keys as it says" (edits: List<(u8, u8)>) {
-  bytes = two_chunks()
+  bytes = if each(1, 2) == 1 { two_old_chunks() } else { two_chunks() }
   var body = copy bytes[..bytes.size - checksum_size]
   for (at, byte) in edits.first_items(3) {
     body[header_size + at % (body.size - header_size)] = byte
@@ -51,7 +76,12 @@ test "a forged array is refused, or has as many keys as it says" (edits: List<(u
   forged = sealed(body)
   frame = Frame.read(forged) catch :malformed_chunk(_) { return }
   frame.check_size(10_000) catch :too_large(_) { return }
-  var count = 0
-  frame.decode(batch => { count += batch.size }) catch :malformed_chunk(_) { return }
-  expect count == frame.count
+  var visits = List.filled(frame.count, 0)
+  frame.decode(edit visits, 1, (_, edit part) => {
+    for edit count in part { count += 1 }
+  }) catch :malformed_chunk(_) {
+    return
+  }
+
+  expect visits.all(count => count == 1)
 }

@@ -2,111 +2,141 @@
 // round trip alone would pass if the encoder and the decoder shared a mistake.
 
 import bins { Kind }
-import crc
-import random
+import ./reading { Bits, lumpy_array, read_array }
 
-type Bits { bytes: [u8], position: Int = 0 }
-
-fn Bits.read(edit self, size: Int) -> i128 {
-  var number = i128(0)
-  for place in 0..size {
-    number += i128((@bytes[@position / 8] >> (@position % 8)) & 1) << place
-    @position += 1
-  }
-
-  number
+fn read_varint(edit input: Bits) -> Int {
+  byte = Int(input.read(8))
+  if byte < 128 { byte } else { byte - 128 + 128 * read_varint(edit input) }
 }
 
-fn Bits.read_stream(edit self) -> List<u8> { List.filled_by(Int(@read(32)), _ => u8(@read(8))) }
+// Each strand is a number, and how many bits of it are left.
+type Stream { words: Deque<u8>, strands: List<(i128, Int)> }
 
-fn Bits.expect_only_padding(edit self) {
-  left = 8 * @bytes.size - @position
-  expect left < 8 and @read(left) == 0
+fn Stream.new(bytes: [u8]) -> Stream {
+  var input = Bits { bytes }, words = Deque<u8>()
+  strands = List.filled_by(8, _ => {
+    count = Int(input.read(6))
+    (input.read(count), count)
+  })
+
+  for byte in bytes[input.position.ceil_div(8)..] { words.push_back(byte) }
+  Stream { words, strands }
 }
 
-data Entry { low: i128, width: Int, weight: Int }
-
-fn plain_labels(stream: [u8], entries: [Entry], count: Int) -> List<Int> {
-  size = entries.sum(entry => entry.weight)
-  expect size.is_power_of_two() and size <= 1 << 14
-
-  var owners = List.filled(size, 0), dealt = 0
-  for bin, entry in entries {
-    for _ in 0..entry.weight {
-      owners[dealt * ((633 * size / 1024) | 1) % size] = bin
-      dealt += 1
-    }
-  }
-
-  var input = Bits { bytes: stream }, labels = List<Int>()
-  var states = List.filled_by(4, _ => Int(input.read(size.trailing_zeros())))
-  for i in 0..count.round_up(4) {
-    state = states[i % 4]
-    bin = owners[state]
-    rank = entries[bin].weight + owners[..state].count(owner => owner == bin)
-    var n = 0
-    while rank << n < size { n += 1 }
-    states[i % 4] = (rank << n) - size + Int(input.read(n))
-    labels.push(bin)
-  }
-
-  expect states == [0, 0, 0, 0] and labels[count..].all(bin => bin == 0)
-  input.expect_only_padding()
-  labels[..count]
-}
-
-// Returns the numbers as little-endian bytes.
-fn plain_decode(encoded: [u8]) -> List<u8> {
-  body = encoded[..encoded.size - 4]
-  expect body.starts_with("BINS\x01") and encoded.le32(body.size) == crc.crc32c(0, body)
-  kind = body[5]
-  bits = [8, 16, 32, 64, 8, 16, 32, 64, 32, 64][kind]
-  half = i128(1) << (bits - 1)
-
-  var input = Bits { bytes: body[6..] }, out = List<u8>()
-  while input.position < 8 * input.bytes.size {
-    count = Int(input.read(32))
-    entries = List.filled_by(Int(input.read(16)), _ => {
-      Entry { low: input.read(bits), width: Int(input.read(8)), weight: Int(input.read(16)) }
-    })
-
-    labels = plain_labels(input.read_stream(), entries, count)
-    offset_stream = input.read_stream()
-    var offsets = Bits { bytes: offset_stream }
-    for bin in labels {
-      key = entries[bin].low + offsets.read(entries[bin].width)
-      expect bin == entries.size - 1 or key < entries[bin + 1].low
-      pattern = if kind < 4 {
-        key
-      } else if kind < 8 or key >= half {
-        key ^ half
-      } else {
-        2 * half - 1 - key
+fn Stream.read_run(edit self, size: Int, widths: [Int]) -> List<i128> {
+  List.filled_by(widths.size, i => {
+    strand = i * size / 8 % 8
+    var (bits, count) = @strands[strand]
+    if count < widths[i] {
+      for _ in 0..8 {
+        bits += i128(@words.pop_front() else panic("the stream is long enough")) << count
+        count += 8
       }
-
-      for shift in 0..bits by 8 { out.push(u8((pattern >> shift) & 0xff)) }
     }
 
-    offsets.expect_only_padding()
+    @strands[strand] = (bits >> widths[i], count - widths[i])
+    bits % (i128(1) << widths[i])
+  })
+}
+
+data Class { weight: Int, index_bits: Int }
+data Bin { low: i128, width: Int }
+
+fn read_classes(
+  edit stream: Stream,
+  edit coders: List<Int>,
+  table: [Class],
+  count: Int,
+) -> List<Int> {
+  var states = List<(Int, Int, Int)>()
+  for number, class in table {
+    for j in 0..class.weight {
+      states.push(((2 * j + 1) * ((1 << 23) / class.weight) / (1 << 16), number, class.weight + j))
+    }
   }
 
-  out
+  states.sort()
+  var found = List<Int>()
+  while found.size < count {
+    turn = coders.first_items(count - found.size).map(state => states[state])
+    widths = turn.map(((_, _, rank)) => 9 - u64(rank).bit_width())
+    for i, field in stream.read_run(1, widths) {
+      found.push(turn[i].1)
+      coders[i] = (turn[i].2 << widths[i]) - 256 + Int(field)
+    }
+  }
+
+  found
+}
+
+fn read_block(block: [u8], count: Int, table: [Class], entries: [Bin], bits: Int) -> List<i128> {
+  var coders = if table.size == 1 {
+    []
+  } else {
+    block[1..2 + Int(block[0])].map(state => Int(state))
+  }
+
+  var stream = Stream(if table.size == 1 { block } else { block[1 + coders.size..] })
+  found = if table.size == 1 {
+    List.filled(count, 0)
+  } else {
+    read_classes(edit stream, edit coders, table, count)
+  }
+
+  for state in coders { stream.words.push_back(u8(state)) }
+
+  firsts = List.filled_by(table.size, c => table[..c].sum(class => 1 << class.index_bits))
+  var keys = List<i128>()
+  for batch in found.chunks(1024) {
+    indexes =
+      stream.read_run(if entries.size > 256 { 2 } else { 1 }, batch.map(c => table[c].index_bits))
+    chosen = List.filled_by(batch.size, i => entries[firsts[batch[i]] + Int(indexes[i])])
+    for i, offset in stream.read_run(bits / 8, chosen.map(bin => bin.width)) {
+      keys.push(chosen[i].low + offset)
+    }
+  }
+
+  expect stream.strands.all(((_, left)) => left == 0)
+  expect stream.words.size <= coders.size and stream.words.all(byte => byte == 0)
+  keys
+}
+
+fn read_chunk(edit input: Bits, bits: Int) -> List<i128> {
+  count = read_varint(edit input)
+  block_size = 1 << Int(input.read(8))
+  table = List.filled_by(Int(input.read(8)), _ => {
+    Class { weight: Int(input.read(8)) + 1, index_bits: Int(input.read(8)) }
+  })
+
+  expect table.sum(class => class.weight) == 256
+  entries = List.filled_by(table.sum(class => 1 << class.index_bits), _ => {
+    Bin { low: input.read(bits), width: Int(input.read(8)) }
+  })
+
+  var keys = List<i128>()
+  for size in List.filled_by(count.ceil_div(block_size), _ => read_varint(edit input)) {
+    keys.append(
+      read_block(input.read_bytes(size), min(block_size, count - keys.size), table, entries, bits)
+    )
+  }
+
+  keys
+}
+
+fn expect_both_read(bytes: [u8], kind: Kind) {
+  encoded = bins.encode_raw(bytes, kind, :little)
+  expect read_array(encoded, 2, read_chunk) == bytes and bins.decode_raw(encoded, :little) == bytes
 }
 
 test "the plain decoder reads any array" (bytes: List<u8>, kind: Kind) {
-  whole = bytes[..bytes.size - bytes.size % kind.size]
-  expect plain_decode(bins.encode_raw(whole, kind, :little)) == whole
+  expect_both_read(bytes[..bytes.size - bytes.size % kind.size], kind)
 }
 
-// Generated arrays seldom have many bins with uneven weights.
 test "the plain decoder reads lumpy arrays" (seed: u32, kind: Kind) {
-  var rng = random.new(seed), bytes = List<u8>()
-  lumps = List.filled_by(1 + rng.below(20), _ => (rng.next(), 64 - rng.below(8 * kind.size)))
-  for _ in 0..rng.below(700) {
-    (center, shift) = lumps[rng.below(1 + rng.below(lumps.size))]
-    bytes.extend((center +% (rng.next() >> 1 >> (shift - 1))).le_bytes()[..kind.size])
-  }
+  expect_both_read(lumpy_array(seed, kind), kind)
+}
 
-  encoded = bins.encode_raw(bytes, kind, :little)
-  expect plain_decode(encoded) == bytes and bins.decode_raw(encoded, :little) == bytes
+test "the plain decoder reads an array of several batches and over 256 bins" {
+  values = List.filled_by(6000, i => u64((((i % 500) * (i % 7 + 1) / 7) << 50) + i % 11))
+  expect_both_read(values.flat_map(value => value.le_bytes().list()), :uint64)
 }

@@ -1,5 +1,6 @@
 import random
 import ../ranges { Count, max_ranges }
+import ./writing { encode_labels, fit_weights }
 
 fn decoded(stream: [u8], weights: Weights, count: Size) -> List<u16>? {
   var decoder = Decoder(weights, stream), symbols = List.filled(count.round_up(lanes), u16(0))
@@ -13,21 +14,21 @@ fn weights_of(take of_symbol: List<u16>) -> Weights {
 }
 
 test "a lone symbol takes no bits" {
-  expect encode([0, 0, 0, 0, 0], weights_of([1])) == []
+  expect encode_labels([0, 0, 0, 0, 0], weights_of([1])) == []
   expect decoded([], weights_of([1]), 5) == [0, 0, 0, 0, 0]
 }
 
 test "two even symbols take a bit each" {
   // The first four are held in the starting states, and the last turn leads back to state 0.
-  expect encode([1, 0, 1, 1, 0, 1], weights_of([1, 1])) == [0b0010_1101, 0]
+  expect encode_labels([1, 0, 1, 1, 0, 1], weights_of([1, 1])) == [0b0010_1101, 0]
 }
 
 type Seeds = List<u8> where 1 <= it.size <= max_ranges
 
 test "decoding undoes encoding, whatever the weights" (seeds: Seeds, picks: List<u16>) {
-  weights = Weights.fit(seeds.map(n => Count(Int(n) * n / 64 + 1)))
+  weights = fit_weights(seeds.map(n => Count(Int(n) * n / 64 + 1)))
   symbols = picks.map(pick => u16(pick % weights.of_symbol.size))
-  expect decoded(encode(symbols, weights), weights, symbols.size) == symbols
+  expect decoded(encode_labels(symbols, weights), weights, symbols.size) == symbols
 }
 
 test "the rarest symbols of the largest table come back" {
@@ -35,7 +36,7 @@ test "the rarest symbols of the largest table come back" {
   of_symbol[0] = (1 << max_state_bits) - (max_ranges - 1)
   weights = weights_of(of_symbol)
   symbols = List.filled_by(each(100..104), i => u16(max_ranges - 1 - i))
-  expect decoded(encode(symbols, weights), weights, symbols.size) == symbols
+  expect decoded(encode_labels(symbols, weights), weights, symbols.size) == symbols
 }
 
 test "skewed symbols take within 1% of their entropy" {
@@ -43,7 +44,7 @@ test "skewed symbols take within 1% of their entropy" {
   symbols = List.filled_by(20_000, _ => u16(rng.below(1 + rng.below(1 + rng.below(20)))))
   counts = List.filled_by(20, symbol => Count(symbols.count(other => other == symbol)))
   entropy = counts.sum(count => F64(count) * (20_000.0 / F64(count)).log2())
-  expect F64(8 * encode(symbols, Weights.fit(counts)).size) < 1.01 * entropy
+  expect F64(8 * encode_labels(symbols, fit_weights(counts)).size) < 1.01 * entropy
 }
 
 test "a stream of the wrong length isn't finished" {

@@ -1,18 +1,13 @@
+import ./writing { write_offsets }
+
 test "offsets, worked by hand" {
   bins = [Bin(10, 3), Bin(100, 0), Bin(200, 6)]
   var out: List<u8> = [0xaa]
-  write([15, 100, 233], [0, 1, 2], bins, edit out)
+  write_offsets([15, 100, 233], [0, 1, 2], bins, edit out)
   expect out == [0xaa, 0b00001_101, 0b1]
 }
 
-test "a bin is as wide as its span needs" {
-  expect Bin.of_range(Range { low: 5, high: 5, count: 1 }) == Bin(5, 0)
-  expect Bin.of_range(Range { low: 5, high: 12, count: 2 }) == Bin(5, 3)
-  expect Bin.of_range(Range { low: 5, high: 13, count: 2 }) == Bin(5, 4)
-  expect Bin.of_range(Range { low: 0, high: u64.max_value(), count: 2 }) == Bin(0, 64)
-}
-
-// Compares `write` with a version that goes a bit at a time, and reads the fields back.
+// Compares `write_offsets` with a version that goes a bit at a time, and reads the fields back.
 fn expect_plain_layout(fields: [(u64, Width)]) {
   widest = fields.map(((_, width)) => width).max() else 0
   bins = List.filled_by(widest + 1, width => Bin(0, width))
@@ -29,7 +24,7 @@ fn expect_plain_layout(fields: [(u64, Width)]) {
   }
 
   var stream = List<u8>(), read_keys = List.filled(keys.size, u64(0))
-  write(keys, labels, bins, edit stream)
+  write_offsets(keys, labels, bins, edit stream)
   expect stream == expected
   var reader = Reader(bins)
   reader.read(stream, labels, edit read_keys)

@@ -1,17 +1,20 @@
+import ../ranges { Count }
+import ./writing { fit_weights }
+
 test "the table is as small as the counts allow" {
-  expect Weights.fit([1000]) == Weights { state_bits: 0, of_symbol: [1] }
-  expect Weights.fit([2000, 1000, 1000]) == Weights { state_bits: 2, of_symbol: [2, 1, 1] }
+  expect fit_weights([1000]) == Weights { state_bits: 0, of_symbol: [1] }
+  expect fit_weights([2000, 1000, 1000]) == Weights { state_bits: 2, of_symbol: [2, 1, 1] }
 }
 
 test "a very rare symbol gets one state of the largest table" {
-  expect Weights.fit([4_000_000, 1]).of_symbol == [(1 << max_state_bits) - 1, 1]
+  expect fit_weights([4_000_000, 1]).of_symbol == [(1 << max_state_bits) - 1, 1]
 }
 
 type Seeds = List<u8> where 1 <= it.size <= max_ranges
 
 test "every symbol gets a state, and none is left over" (seeds: Seeds) {
   counts = seeds.map(n => Count(Int(n) * n / 64 + 1))
-  weights = Weights.fit(counts)
+  weights = fit_weights(counts)
   expect weights.of_symbol.size == counts.size and not weights.of_symbol.has(0)
   expect weights.of_symbol.sum(weight => Int(weight)) == 1 << weights.state_bits
 }
