@@ -42,23 +42,23 @@ pub type Encoder {
 
 // A key is given to `write` with its slot, which is any number that tells its bin. `counts` says
 // how many keys each bin has, apart from any empty ones at the end.
-pub fn Encoder.new(code: Code, label_of_slot: [u16], counts: [Count]) -> Encoder {
-  var owners = List<u8>(), class_bits = 0.0, plain_bits = 0
+pub fn Encoder.new(code: Code, label_of_slot: [u64], counts: [Count]) -> Encoder {
+  var owners = List<u64>(), class_bits = 0.0, plain_bits = 0
   for number, class in code.classes {
-    owners.grow_by(1 << class.index_bits, u8(number))
+    owners.grow_by(1 << class.index_bits, u64(number))
     share = F64(class.weight) / F64(classes.states)
     class_bits -= share * share.log2()
   }
 
   for label, count in counts {
-    plain_bits += count * (code.bins[label].width + code.classes[owners[label]].index_bits)
+    plain_bits += count * (code.bins[label].width + code.classes[Int(owners[label])].index_bits)
   }
 
   Encoder {
     key_bins: Bins(code.bins, code.key_size),
     label_bins: code.label_bins(),
-    label_of_slot: Table(label_of_slot.size, index_size(code.bins.size), i => label_of_slot[i]),
-    class_of_label: Table(owners.size, 1, i => owners[i]),
+    label_of_slot: Table(label_of_slot, index_size(code.bins.size)),
+    class_of_label: Table(owners, 1),
     coder: if code.classes.size > 1 { ans.Encoder(code.classes) } else { none },
     class_bits,
     plain_bits: F64(plain_bits) / F64(counts.sum()),

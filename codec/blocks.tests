@@ -34,7 +34,7 @@ test "a block comes back, even if it's nothing like its chunk's average" (seed: 
   }
 
   slots.grow_to(count.round_up(vector_size) * slot_size, 0)
-  encoder = Encoder(code, List.filled_by(code.bins.size, i => u16(code.bins.size - 1 - i)), [1])
+  encoder = Encoder(code, List.filled_by(code.bins.size, i => u64(code.bins.size - 1 - i)), [1])
   (head, writer) = encoder.write(columns.of_keys(packed, code.key_size), slots)
   block = head + writer.written()
   expect decoded(code, block, count) == packed

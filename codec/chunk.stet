@@ -60,12 +60,12 @@ fn plan(binned: Binned, kind: Kind) -> (Code, blocks.Encoder) {
     List.filled_by(binned.bins.size, i => u64((max_keys - binned.bins[i].count) * max_ranges + i))
   numbers.sort_u64s(edit order)
 
-  var bins = List<Bin>(), counts = List<Count>(), label_of_bin = List.filled(order.size, u16(0))
+  var bins = List<Bin>(), counts = List<Count>(), label_of_bin = List.filled(order.size, u64(0))
   for label, place in order {
     number = Int(place % max_ranges)
     bins.push(Bin.of_range(binned.bins[number]))
     counts.push(binned.bins[number].count)
-    label_of_bin[number] = u16(label)
+    label_of_bin[number] = u64(label)
   }
 
   groups = classes.fit(counts, 8 * (kind.size + 1))

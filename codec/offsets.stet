@@ -23,8 +23,8 @@ pub type Bins { pub readonly size: Size, pub readonly widest: Width, lows: Table
 pub fn Bins.new(bins: [Bin], size: Size) -> Bins {
   var widest: Width = 0
   for bin in bins { widest = max(widest, bin.width) }
-  lows = Table(bins.size, size, i => bins[i].low)
-  Bins { size, widest, lows, widths: Table(bins.size, 1, i => u64(bins[i].width)) }
+  lows = Table(bins.map(bin => bin.low), size)
+  Bins { size, widest, lows, widths: Table(bins.map(bin => u64(bin.width)), 1) }
 }
 
 // Writes the offsets of the first `count` numbers, whose bins are named by the labels. Both slices

@@ -23,6 +23,19 @@ pub inline fn Plane.set(edit self, index: Int, byte: u8) {
   @quarters[index / vector_size][index % vector_size] = byte
 }
 
+// Puts the numbers' lowest bytes in the first plane, and so on.
+pub simd fn split_into(edit planes: [Plane], numbers: [u64]) {
+  require planes.size <= 8, numbers.size <= max_short
+
+  for quarter in 0..numbers.size.ceil_div(vector_size) {
+    part = numbers.chunk_up_to(quarter, vector_size)
+    for place, edit plane in planes {
+      edit bytes = plane.quarters[quarter][..part.size]
+      for i, number in part { bytes[i] = u8.wrap(number >> (8 * place)) }
+    }
+  }
+}
+
 // Each index has to be in the first `quarters` of the plane, which is 1, 2 or 4.
 pub inline fn Plane.look_up<quarters>(self, indexes: Vector) -> Vector {
   of8(k => {
@@ -43,22 +56,20 @@ pub type Table {
   entries: List<u8>,
 }
 
-// Keeps the low `entry_size` bytes of each entry.
-pub inline fn Table.new(count: Size, entry_size: Size, entry: fn(Int) -> u64) -> Table {
-  require count <= max_long
+// Keeps the low `entry_size` bytes of each number.
+pub fn Table.new(numbers: [u64], entry_size: Size) -> Table {
+  require numbers.size <= max_long
 
   var planes = List<Plane>(), entries = List<u8>()
-  if count <= max_short {
+  if numbers.size <= max_short {
     planes = List.filled(entry_size, Plane {})
-    for place, edit plane in planes {
-      for i in 0..count { plane.set(i, u8.wrap(entry(i) >> (8 * place))) }
-    }
+    split_into(edit planes, numbers)
   } else {
     entries = List.filled(max_long * entry_size + 8, 0)
-    for i in 0..count { entries.store_le64(i * entry_size, entry(i)) }
+    for i, number in numbers { entries.store_le64(i * entry_size, number) }
   }
 
-  Table { count, entry_size, planes, entries }
+  Table { count: numbers.size, entry_size, planes, entries }
 }
 
 // Writes the entry for each of the first `size` indexes, which have to be in the table.

@@ -9,6 +9,6 @@ test "a table of any shape gives the entries that it was made with" {
   indexes = picks.flat_map(pick => copy u16(pick).le_bytes()[..index_size(count)])
 
   var found = List.filled(picks.size * size, u8(0))
-  Table(count, size, i => entries[i]).look_up(indexes, picks.size, edit found)
+  Table(entries, size).look_up(indexes, picks.size, edit found)
   expect found == picks.flat_map(pick => copy entries[pick].le_bytes()[..size])
 }
