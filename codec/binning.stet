@@ -4,55 +4,49 @@ import ./columns { Column }
 import ./cost { Prices }
 import ./keys { Kind }
 import ./merging
-import ./ranges { Count, Partition, Range, max_keys }
+import ./ranges { Count, Partition, Range, Slot, max_keys }
 import ./sampling
 import ./tables { index_size }
-import ./vectors { vector_size }
+import ./tally { Tally }
 
 // Each key has a slot, which tells its bin. The slots are packed as indexes of `bin_of_slot`, and
 // padded to a multiple of 64.
-pub data Binned { bins: List<Range>, bin_of_slot: List<u16>, slots: List<u8> }
+pub data Binned { bins: List<Range>, bin_of_slot: List<u16>, slot_of_key: List<u8> }
 
 pub fn Binned.slots_from(self, index: Size) -> [u8] {
-  @slots[index * index_size(@bin_of_slot.size)..]
+  @slot_of_key[index * index_size(@bin_of_slot.size)..]
 }
 
 pub fn Binned.bin_at(self, index: Int) -> Int {
-  @bin_of_slot[Int(columns.load(@slots, index, index_size(@bin_of_slot.size)))]
+  @bin_of_slot[Int(columns.load(@slot_of_key, index, index_size(@bin_of_slot.size)))]
 }
 
 pub fn choose<C: Column>(column: C) -> Binned {
-  Partition { ranges: bins, labels } =
-    choose_bins(List.filled_by(column.count(), i => column.key_at(i)), column.kind())
-  slot_size = index_size(bins.size)
-  var slots = List.filled(labels.size.round_up(vector_size) * slot_size, u8(0))
-  for i, label in labels { columns.store(edit slots, i, slot_size, label) }
-  Binned { bin_of_slot: List.filled_by(bins.size, i => u16(i)), bins, slots }
+  require 1 <= column.count() <= max_keys
+
+  // Each key is in the bin that it's labeled with, whatever the sample missed.
+  tested claim every i in 0..column.count() { result.bins[result.bin_at(i)].has(column.key_at(i)) }
+
+  Tally { slots, slot_of_key } = tally.of_column(column, sampling.propose_cuts(column))
+  Partition { ranges: bins, labels: bin_of_slot } =
+    merge_slots(slots, column.kind(), column.count())
+  Binned { bins, bin_of_slot, slot_of_key }
 }
 
-// A bin's entry has its lowest key and a byte for its width. Its class takes up to two more.
-inline fn entry_size(kind: Kind) -> Int { kind.size + 3 }
-
-fn choose_bins(keys: [u64], kind: Kind) -> Partition {
-  require 1 <= keys.size <= max_keys
-
-  // Each key is in the bin that it's labeled with, and in no other, whatever the sample missed.
-  claim result.labels.size == keys.size
-  claim every i, key in keys {
-    result.labels[i] < result.ranges.size and every at, bin in result.ranges {
-      (bin.low <= key <= bin.high) == (at == result.labels[i])
-    }
-  }
+// Returns the bins, with a label for each slot.
+fn merge_slots(slots: [Slot], kind: Kind, count: Count) -> Partition {
+  // No two bins overlap, and each slot's keys are in the one that it's labeled with.
+  claim ranges.is_ascending(result.ranges) and result.labels.size == slots.size
+  claim every i, slot in slots { slot.count == 0 or result.covers(i, slot.low, slot.high) }
 
   claim merging.is_cheapest_merging(
     result.ranges,
-    starting_ranges(keys).ranges,
-    prices_for(keys.size, kind),
+    ranges.drop_empty(slots).ranges,
+    prices_for(count, kind),
   )
 
-  merging.merge(starting_ranges(keys), prices_for(keys.size, kind))
+  merging.merge(ranges.drop_empty(slots), prices_for(count, kind))
 }
 
-fn starting_ranges(keys: [u64]) -> Partition { ranges.partition(keys, sampling.propose_cuts(keys)) }
-
-fn prices_for(count: Count, kind: Kind) -> Prices { Prices(u8(8 * entry_size(kind)), count) }
+// A bin's entry has its lowest key and a byte for its width. Its class takes up to two more.
+fn prices_for(count: Count, kind: Kind) -> Prices { Prices(u8(8 * (kind.size + 3)), count) }

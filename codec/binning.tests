@@ -1,7 +1,20 @@
+fn packed(keys: [u64]) -> List<u8> { keys.flat_map(key => key.le_bytes().list()) }
+
+test "each key is in exactly one bin" (first: u64, rest: List<u64>) {
+  keys = [first].list() + rest
+  chosen = choose(columns.of_keys(packed(keys), 8))
+  for i, key in keys {
+    expect chosen.bins[chosen.bin_at(i)].has(key) and chosen.bins.count(bin => bin.has(key)) == 1
+  }
+
+  for bin in chosen.bins { expect bin.count == keys.count(key => bin.has(key)) }
+}
+
 test "extremes that the sample missed don't widen a busy bin" {
   var keys = List.filled_by(20_000, i => u64(1000 + i % 16))
   (keys[7001], keys[13_001]) = (0, u64.max_value())
-  expect not sampling.propose_cuts(keys).any(cut => cut < 999 or cut > 1015)
-  expect choose_bins(keys, :uint64).ranges.map(bin => (bin.low, bin.high))
+  bytes = packed(keys)
+  expect not sampling.propose_cuts(columns.of_keys(bytes, 8)).any(cut => cut < 999 or cut > 1015)
+  expect choose(columns.of_keys(bytes, 8)).bins.map(bin => (bin.low, bin.high))
     == [(0, 0), (1000, 1015), (u64.max_value(), u64.max_value())]
 }

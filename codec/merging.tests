@@ -1,5 +1,3 @@
-import ./ranges { partition }
-
 fn range(low: u64, high: u64, count: u16) -> Range { Range { low, high, count } }
 
 test "an even spread merges, and a lump and an outlier stay apart" {
@@ -53,14 +51,4 @@ test "no merging is cheaper, when all are tried" (steps: Steps, entry_bits: u8) 
   for other in mergings {
     expect plain_cost(bins, entry_bits) <= plain_cost(other, entry_bits) + 0.01
   }
-}
-
-test "each key is in exactly one bin" (keys: List<u64>, cuts: List<u64>, entry_bits: u8) {
-  Partition { ranges: bins, labels } =
-    merge(partition(keys, cuts.sorted()), Prices(entry_bits, keys.size))
-  for i, key in keys {
-    expect bins[labels[i]].has(key) and bins.count(bin => bin.has(key)) == 1
-  }
-
-  for bin in bins { expect bin.count == keys.count(key => bin.has(key)) }
 }

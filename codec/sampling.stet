@@ -4,6 +4,7 @@
 // not, and they're then counted exactly.
 
 import random
+import ./columns { Column }
 
 // Each stripe of the sample gives at most four cuts, and its two ends give two more. Any that are
 // left over go between lumps.
@@ -13,12 +14,12 @@ pub const max_cuts = 4 * max_stripes + 2
 const samples_per_stripe = 32
 
 // Returns cuts in ascending order. A cut at n parts the keys up to n from those above it.
-pub fn propose_cuts(keys: [u64]) -> List<u64> {
-  require not keys.is_empty()
+pub fn propose_cuts<C: Column>(column: C) -> List<u64> {
+  require column.count() > 0
 
   // Merging takes time in the square of the number of ranges, so this keeps it linear in the keys.
-  stripes = min(keys.size.isqrt(), max_stripes)
-  sample = sorted_sample(keys, stripes * samples_per_stripe)
+  stripes = min(column.count().isqrt(), max_stripes)
+  sample = sorted_sample(column, stripes * samples_per_stripe)
 
   // Extremes that the sample missed get ranges of their own, and don't widen a busy one.
   var cuts: List<u64> = [sample[sample.size - 1]]
@@ -34,15 +35,16 @@ pub fn propose_cuts(keys: [u64]) -> List<u64> {
 
 // Takes a key from each of `size` equal stretches. Its place there is pseudorandom, since a fixed
 // stride could see only one column of an interleaved table.
-fn sorted_sample(keys: [u64], size: Size) -> List<u64> {
-  if keys.size <= size { return keys.sorted() }
+fn sorted_sample<C: Column>(column: C, size: Size) -> List<u64> {
+  count = column.count()
+  if count <= size { return List.filled_by(count, i => column.key_at(i)).sorted() }
 
   var rng = random.new(0)
   List
     .filled_by(size, i => {
-      start = i * keys.size / size
-      end = (i + 1) * keys.size / size
-      keys[start + rng.below(end - start)]
+      start = i * count / size
+      end = (i + 1) * count / size
+      column.key_at(start + rng.below(end - start))
     })
     .sorted()
 }

@@ -14,7 +14,7 @@ const max_vector_levels = 9
 // `planes` has each of those levels' pivots in turn, with a plane for each byte of a key.
 pub type Search {
   key_size: Size,
-  slot_count: Size,
+  pub readonly slot_count: Size,
   levels: Size,
   planes: List<Plane>,
   deep_pivots: List<u64>,
