@@ -29,7 +29,9 @@ Typed<T: Element> is Column {
     Typed { values: @values[start..start + count] }
   }
 
-  fn key_at(self, index: Int) -> u64 { keys.to_key(T.kind, @values[index].pattern()) }
+  fn keys_at(self, places: [u32]) -> List<u64> {
+    places.map(i => keys.to_key(T.kind, @values[i].pattern()))
+  }
 
   fn read_keys(self, start: Size, edit packed: [u8]) {
     pack_keys(@values[start..start + packed.size / T.kind.size], edit packed)

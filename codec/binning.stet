@@ -25,7 +25,9 @@ pub fn choose<C: Column>(column: C) -> Binned {
   require 1 <= column.count() <= max_keys
 
   // Each key is in the bin that it's labeled with, whatever the sample missed.
-  tested claim every i in 0..column.count() { result.bins[result.bin_at(i)].has(column.key_at(i)) }
+  tested claim every i in 0..column.count() {
+    result.bins[result.bin_at(i)].has(column.keys_at([u32(i)])[0])
+  }
 
   Tally { slots, slot_of_key } = tally.of_column(column, sampling.propose_cuts(column))
   Partition { ranges: bins, labels: bin_of_slot } =

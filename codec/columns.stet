@@ -11,7 +11,7 @@ pub trait Column {
   kind(self) -> Kind
   count(self) -> Size
   part(self, start: Size, count: Size) -> Self
-  key_at(self, index: Int) -> u64
+  keys_at(self, places: [u32]) -> List<u64>
 
   // Fills `packed` with the keys from `start` on.
   read_keys(self, start: Size, edit packed: [u8])
@@ -33,18 +33,32 @@ pub Raw is Column {
     Raw { ..self, bytes: @bytes[start * @of_kind.size..(start + count) * @of_kind.size] }
   }
 
-  fn key_at(self, index: Int) -> u64 {
-    bits = load(@bytes, index, @of_kind.size)
-    keys.to_key(
-      @of_kind,
-      if @order is :big { bits.swap_bytes() >> (64 - 8 * @of_kind.size) } else { bits },
-    )
+  fn keys_at(self, places: [u32]) -> List<u64> {
+    var found = match @of_kind.size {
+      1 => places.map(i => load(@bytes, i, 1))
+      2 => places.map(i => load(@bytes, i, 2))
+      4 => places.map(i => load(@bytes, i, 4))
+      else => places.map(i => load(@bytes, i, 8))
+    }
+
+    each_to_key(edit found, @of_kind, @order)
+    found
   }
 
   fn read_keys(self, start: Size, edit packed: [u8]) {
     at = start * @of_kind.size
     to_keys(@bytes[at..at + packed.size], @of_kind, @order, edit packed)
   }
+}
+
+simd fn each_to_key(edit numbers: [u64], kind: Kind, order: ByteOrder) {
+  if order is :big {
+    unused_bits = (64 - 8 * kind.size) & 63
+    for edit number in numbers { number = number.swap_bytes() >> unused_bits }
+  }
+
+  (flips, used) = (Flips(kind), keys.all_ones(kind))
+  for edit number in numbers { number = flips.to_keys(number) & used }
 }
 
 // Reads and writes one of the little-endian numbers of this size.

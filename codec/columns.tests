@@ -17,7 +17,7 @@ test "vectors give the keys that one number at a time does" (
     number = bytes.chunk(i, kind.size)
     bits = (if order is :big { number.reversed() } else { number.list() }).load_le64_padded()
     expect load(packed, i, kind.size) == keys.to_key(kind, bits)
-    expect column.part(i, 1).key_at(0) == keys.to_key(kind, bits)
+    expect column.part(i, 1).keys_at([0]) == [keys.to_key(kind, bits)]
   }
 
   from_keys(packed, kind, order, edit back)

@@ -1,108 +1,168 @@
 // Samples the keys, and proposes where to cut the number line into narrow starting ranges.
 //
 // A poor proposal only costs compression. The ranges between the cuts cover every key, sampled or
-// not, and they're then counted exactly.
+// not, and they're then counted exactly. Each cut costs time, so a smooth spread gets few.
 
-import random
+import masks
+import sorted/numbers
 import ./columns { Column }
+import ./keys
+import ./ranges { max_ranges }
 
-// Each stripe of the sample gives at most four cuts, and its two ends give two more. Any that are
-// left over go between lumps.
-const max_stripes = 1023
-pub const max_cuts = 4 * max_stripes + 2
-
-const samples_per_stripe = 32
+pub const max_cuts = max_ranges - 2
 
 // Returns cuts in ascending order. A cut at n parts the keys up to n from those above it.
 pub fn propose_cuts<C: Column>(column: C) -> List<u64> {
   require column.count() > 0
 
-  // Merging takes time in the square of the number of ranges, so this keeps it linear in the keys.
-  stripes = min(column.count().isqrt(), max_stripes)
-  sample = sorted_sample(column, stripes * samples_per_stripe)
+  count = column.count()
+  root = min(count.isqrt(), 1023)
+  var sample = sorted_sample(column, max(8 * root, 256)), edges = lump_edges(sample, 5 * root)
 
-  // Extremes that the sample missed get ranges of their own, and don't widen a busy one.
-  var cuts: List<u64> = [sample[sample.size - 1]]
-  cut_below(edit cuts, sample[0])
+  // If several lumps were barely seen, others were missed.
+  if sample.size < count and count_faint_lumps(edges) > 5 {
+    sample = sorted_sample(column, 32 * root)
+    edges = lump_edges(sample, 5 * root)
+  }
 
-  cut_at_quantiles(edit cuts, sample, stripes)
-  cut_at_gaps(edit cuts, sample, stripes)
-  cut_between_lumps(edit cuts, sample)
-  cuts.sort()
-  cuts.dedup()
-  cuts
+  var cutter = Cutter {
+    stripe: max(sample.size / stripes_for(count), 1),
+    keys_per_sample: F64(count) / F64(sample.size),
+  }
+
+  cutter.cut_all(sample, edges, keys.all_ones(column.kind()))
+  cutter.cuts
 }
+
+// The best number of bins for a smooth spread grows as the cube root of its count.
+fn stripes_for(count: Size) -> Int { (1.3 * F64(count).cbrt()).to_int_clamped(2, 128) }
 
 // Takes a key from each of `size` equal stretches. Its place there is pseudorandom, since a fixed
 // stride could see only one column of an interleaved table.
 fn sorted_sample<C: Column>(column: C, size: Size) -> List<u64> {
-  count = column.count()
-  if count <= size { return List.filled_by(count, i => column.key_at(i)).sorted() }
-
-  var rng = random.new(0)
-  List
-    .filled_by(size, i => {
-      start = i * count / size
-      end = (i + 1) * count / size
-      column.key_at(start + rng.below(end - start))
-    })
-    .sorted()
+  var sample = column.keys_at(places(column.count(), min(size, column.count())))
+  numbers.sort_u64s(edit sample)
+  sample
 }
 
-// Cuts the sample into stripes of equal counts. A key that repeats at a cut is set apart.
-fn cut_at_quantiles(edit cuts: List<u64>, sample: [u64], stripes: Size) {
-  for stripe in 1..stripes {
-    at = stripe * sample.size / stripes
-    cut_below(edit cuts, sample[at])
-    if sample[at - 1] == sample[at] or sample.get(at + 1) == sample[at] { cuts.push(sample[at]) }
-  }
+simd fn places(count: Size, size: Size) -> List<u32> {
+  require 1 <= size <= count <= 1 << 22
+
+  // This is a stretch's length, in 512ths of a key.
+  stretch = u32((count << 9) / size)
+  List.filled_by(size, i => {
+    mixed = u32(i) *% 0x9e37_79b1
+    chance = ((mixed ^ (mixed >> 15)) *% 0x85eb_ca6b) >> 22
+    (u32(i) *% stretch +% ((chance *% (stretch >> 5)) >> 5)) >> 9
+  })
 }
 
-// Cuts out the widest gap in each stripe of the distinct keys. If there are no
-// more gaps than stripes, every one of them is set apart.
-fn cut_at_gaps(edit cuts: List<u64>, sample: [u64], stripes: Size) {
-  var gaps = List<Int>()
-  for i in 0..sample.size - 1 {
-    if sample[i] < sample[i + 1] { gaps.push(i) }
+// Returns each i where the gap after sample[i] parts two lumps. Such a gap dwarfs the three samples
+// on one side of it, which is rare in a smooth spread. A far larger one may dwarf just two, but
+// merging is slow among many lumps that small, so those gaps only count if there are at most `most`
+// in all.
+simd fn lump_edges(sample: [u64], most: Size) -> List<u32> {
+  gaps = sample.size - 1
+
+  // The ends are padded with gaps that nothing dwarfs.
+  var sizes = List.filled(gaps + 4, u64(1) << 62)
+  for i in 0..gaps { sizes[i + 2] = min(sample[i + 1] -% sample[i], u64(1) << 62) }
+
+  var marks = List.filled(gaps.round_up(64), u8(0))
+  for i in 0..gaps {
+    (before, gap, after) = (sizes[i + 1], sizes[i + 2], sizes[i + 3])
+    dwarfs_three = (gap > 1) & (gap / 64 >= min(sizes[i] +% before, after +% sizes[i + 4]))
+    marks[i] = if dwarfs_three { 3 } else if gap / 4096 > min(before, after) { 2 } else { 0 }
   }
 
-  for stripe in 0..stripes {
-    start = stripe * gaps.size / stripes
-    end = (stripe + 1) * gaps.size / stripes
-    if gaps[start..end].max_by(i => sample[i + 1] - sample[i]) is some(widest) {
-      cuts.extend(cuts_in_gap(sample, widest))
+  least_mark = if marks.count(mark => mark > 0) <= most { 2 } else { 3 }
+  var edges = List<u32>()
+  for at in 0..marks.size by 64 {
+    var found = masks.bitmask_x64(k => marks[at + k] >= u8(least_mark))
+    while found != 0 {
+      edges.push(u32(at + masks.first_set_bit(found)))
+      found = masks.clear_first_set_bit(found)
     }
   }
+
+  edges
 }
 
-// A stripe may hold several lumps, or several keys that repeat. So this cuts out each gap that
-// dwarfs the three samples on one side of it, which is rare in a smooth spread. If there isn't room
-// for all the new cuts, the widest gaps are taken.
-fn cut_between_lumps(edit cuts: List<u64>, sample: [u64]) {
-  taken = Set.of(cuts)
-  var edges = List<Int>()
-  for i in 2..sample.size - 3 {
-    gap = sample[i + 1] - sample[i]
-    nearby = min(sample[i] - sample[i - 2], sample[i + 3] - sample[i + 1])
-    if gap <= 1 or gap / 64 < nearby { continue }
-    if not cuts_in_gap(sample, i).all(cut => taken.has(cut)) { edges.push(i) }
+fn count_faint_lumps(edges: [u32]) -> Int {
+  var count = 0
+  for i in 1..edges.size { count += Int(edges[i] - edges[i - 1] <= 3) }
+  count
+}
+
+// A range should have no more than `stripe` samples. `spare` is how many more cuts may go in lumps.
+type Cutter { stripe: Size, keys_per_sample: F64, cuts: List<u64> = [], spare: Int = 0 }
+
+fn Cutter.cut_all(edit self, sample: [u64], take edges: List<u32>, largest: u64) {
+  // If there isn't room for every gap, the widest are taken.
+  most_edges = (max_cuts - 4) / 2
+  if edges.size > most_edges {
+    edges.sort_by(i => sample[Int(i) + 1] - sample[i])
+    edges = edges.last_items(most_edges).sorted()
   }
 
-  edges.sort_by(i => sample[i + 1] - sample[i])
-  for i in edges.last_items((max_cuts - taken.size) / 2) { cuts.extend(cuts_in_gap(sample, i)) }
+  @spare = max_cuts - 4 - 2 * edges.size
+  @cuts.reserve(2 * edges.size + 4 * sample.size / @stripe)
+
+  // Extremes that the sample missed get ranges of their own, and don't widen a busy one. The
+  // nearest of them may only be a lump's tail, so those are kept apart from the rest too.
+  (low, high) = (sample[0], sample[sample.size - 1])
+  reach = 8 * min(sample[min(2, sample.size - 1)] - low, low / 8)
+  if low > reach { @cuts.push(low - reach - 1) }
+  if low > 0 { @cuts.push(low - 1) }
+
+  var start = 0
+  for i in edges {
+    @cut_lump(sample[start..Int(i) + 1])
+    @cuts.extend(cuts_in_gap(sample, i))
+    start = Int(i) + 1
+  }
+
+  @cut_lump(sample[start..])
+  @cuts.push(high)
+  @cuts.push(high + 8 * min(high - sample[max(sample.size - 3, 0)], (largest - high) / 8))
+  @cuts.dedup()
+}
+
+// Cuts at the roundest number in the lump, so that the ranges fill their offsets' bits.
+fn Cutter.cut_lump(edit self, lump: [u64]) {
+  if @spare == 0 or not @is_worth_cutting(lump) { return }
+
+  @spare -= 1
+  (low, high) = (lump[0], lump[lump.size - 1])
+  cut = low | (u64.max_value() >> (low ^ high).leading_zeros() >> 1)
+  middle = lump.partition_point(key => key <= cut)
+  @cut_lump(lump[..middle])
+  @cuts.push(cut)
+  @cut_lump(lump[middle..])
+}
+
+inline fn Cutter.is_worth_cutting(self, lump: [u64]) -> Bool {
+  span = lump[lump.size - 1] - lump[0]
+  if span == 0 { return false }
+
+  // The median may be over two standard deviations from where an even spread would have it.
+  size = F64(lump.size)
+  skew = F64(lump[lump.size / 2] - lump[0]) / F64(span) - 0.5
+
+  // Or so many of the offsets may be unused that another bin would pay. The samples' span is short
+  // of the keys' by a few samples' worth.
+  unused = 1.0 - (F64(span) + 1.0) / (F64(u64.max_value() >> span.leading_zeros()) + 1.0)
+  wasted_keys = (unused * size - 4.0) * @keys_per_sample
+  lump.size > @stripe or skew * skew * size > 1.0 or wasted_keys > 200.0
 }
 
 // Returns a cut near each side of the gap after sample[i], so that stray keys in it don't widen
 // either neighbor. A lump usually reaches a little past its last sample, so each side gets a margin
 // that suits how far apart its samples are.
-fn cuts_in_gap(sample: [u64], i: Int) -> [u64; 2] {
+inline fn cuts_in_gap(sample: [u64], i: Int) -> [u64; 2] {
   (low, high) = (sample[i], sample[i + 1])
   limit = (high - low) / 32
   low_margin = 8 * min(limit, low - sample[max(i - 2, 0)])
   high_margin = 8 * min(limit, sample[min(i + 3, sample.size - 1)] - high)
   [low + low_margin, high - high_margin - 1]
-}
-
-fn cut_below(edit cuts: List<u64>, key: u64) {
-  if key > 0 { cuts.push(key - 1) }
 }

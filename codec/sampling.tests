@@ -1,3 +1,5 @@
+import ./ranges { Count }
+
 fn cuts_for(keys: [u64]) -> List<u64> {
   propose_cuts(columns.of_keys(keys.flat_map(key => key.le_bytes().list()), 8))
 }
@@ -7,7 +9,7 @@ fn is_set_apart(key: u64, cuts: [u64]) -> Bool { cuts.has(key - 1) and cuts.has(
 test cuts_for {
   [5]                  => [4, 5]
   [0]                  => [0]
-  [u64.max_value(), 0] => [0, u64.max_value() - 1, u64.max_value()]
+  [u64.max_value(), 0] => [u64.max_value() / 2, u64.max_value()]
 }
 
 test "cuts rise" (first: u64, rest: List<u64>) {
@@ -21,13 +23,13 @@ test "a common key in a smooth spread is set apart" {
 }
 
 test "the gap between two lumps is cut out, with margins" {
-  keys = List.filled_by(1000, i => u64(if i < 333 { i } else { 1_000_000 + i }))
+  keys = List.filled_by(250, i => u64(if i < 83 { i } else { 1_000_000 + i }))
   cuts = cuts_for(keys)
-  expect cuts.has(332 + 16) and cuts.has(1_000_332 - 16)
+  expect cuts.has(82 + 16) and cuts.has(1_000_082 - 16)
 }
 
 test "the sample sees every column of an interleaved table" {
-  // There are 128 stripes and 4,096 samples, so a fixed stride would be 4.
+  // There are 1,024 samples, so a fixed stride would be 16.
   cuts = cuts_for(List.filled_by(128 * 128, i => u64(1000 + 1000 * (i % 4))))
   for column in 1..=4 { expect is_set_apart(u64(1000 * column), cuts) }
 }
@@ -38,9 +40,24 @@ test "lumps are parted even if there are more of them than stripes" {
 }
 
 test "only the widest gaps between lumps are cut when room is short" {
-  var cuts = List.filled_by(max_cuts - 3, i => u64(10_000 + i))
-  cut_between_lumps(edit cuts, [0, 1, 2, 1000, 1001, 1002, 9000, 9001, 9002, 9500, 9501, 9502])
-  expect cuts[max_cuts - 3..] == [1002 + 16, 8999 - 16]
+  // Each gap is wider than the one before.
+  sample = List.filled_by(3 * 2100, i => u64(1000 * (i / 3) * (i / 3 + 1) + i % 3))
+  var cutter = Cutter { stripe: 10, keys_per_sample: 1.0 }
+  cutter.cut_all(sample, lump_edges(sample, 0), u64.max_value())
+  expect cutter.cuts.size <= max_cuts and cutter.cuts.is_sorted()
+  expect cutter.cuts.has(sample[sample.size - 3] - 17) and not cutter.cuts.has(sample[3] - 17)
+}
+
+test "a smooth spread is cut at round numbers, and not often" {
+  cuts = cuts_for(List.filled_by(10_000, i => u64(1_000_000 + 7 * i)))
+  expect 20 < cuts.size < 64 and cuts[2..cuts.size - 2].all(cut => (cut + 1) % 256 == 0)
+}
+
+test "the sample's places rise through the whole column" (a: Count, b: Count) {
+  (size, count) = (min(a, b) % 2000 + 1, max(max(a, b), 2000))
+  chosen = places(count, size)
+  expect chosen.size == size and chosen.is_sorted() and chosen[size - 1] < count
+  expect chosen[0] <= count / size and chosen[size - 1] + count / size + 6 >= count
 }
 
 test "keys that repeat are set apart even if there are more of them than stripes" {

@@ -10,7 +10,7 @@ import ./offsets { Bin }
 import ./weights { Weights, max_state_bits }
 
 pub fn write_chunk<C: Column>(column: C, edit out: List<u8>) {
-  keys = List.filled_by(column.count(), i => column.key_at(i))
+  keys = column.keys_at(List.filled_by(column.count(), i => u32(i)))
   chosen = binning.choose(column)
   labels = List.filled_by(keys.size, i => u16(chosen.bin_at(i)))
   bins = chosen.bins.map(range => Bin(range.low, (range.high - range.low).bit_width()))
