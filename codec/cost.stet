@@ -6,6 +6,7 @@ const fraction_bits = 24
 
 // The cost of one bit.
 pub const one_bit = 1 << fraction_bits
+pub const one_byte = 8 * one_bit
 
 pub type Width = Int where 0 <= it <= 64
 pub type Logarithm = Int where 0 <= it < 32 * one_bit
@@ -32,6 +33,11 @@ pub inline fn Prices.bin_cost(self, span: u64, count: Count) -> Int {
 
   per_key = @log_total - log2(count) + span.bit_width() * one_bit
   Int(@entry_bits) * one_bit + count * per_key
+}
+
+// A bin whose offsets have at least this many bytes costs at least this much.
+pub inline fn Prices.least_cost(self, bytes: Int, count: Count) -> Int {
+  Int(@entry_bits) * one_bit + count * bytes * one_byte
 }
 
 const table_bits = 10

@@ -1,6 +1,6 @@
 // Merges neighboring ranges into the cheapest set of bins, by dynamic programming.
 
-import ./cost { Prices }
+import ./cost { Prices, one_byte }
 import ./ranges { Partition, Range, is_ascending, max_keys, total }
 
 // Returns the partition whose ranges are the cheapest bins.
@@ -90,6 +90,10 @@ simd fn plan(ranges: [Range], prices: Prices) -> Plan {
   claim is_best_from(0, result.costs, result.first_ends, ranges, prices)
 
   var costs = List.filled(ranges.size + 1, 0), first_ends = List.filled(ranges.size, 0)
+
+  // floors[i][n] is the least that ranges[i..] could cost, if any number of the first ones could
+  // join an earlier bin for n bytes a key.
+  var floors = List.filled(ranges.size + 1, [0; 9])
   for start in reverse 0..ranges.size {
     // The later starts are solved, so the best first bin and what follows it are the best of all.
     invariant is_best_from(start, costs, first_ends, ranges, prices)
@@ -108,14 +112,25 @@ simd fn plan(ranges: [Range], prices: Prices) -> Plan {
       }
 
       count += ranges[last].count
-      cost = prices.bin_cost(ranges[last].high - low, count) + costs[last + 1]
+      span = ranges[last].high - low
+
+      // A bin only gets wider, so once it has crossed a large gap, no later end can be the best.
+      bytes = span.bit_width() / 8
+      if last > start and prices.least_cost(bytes, count) + floors[last + 1][bytes] > least {
+        break
+      }
 
       // A tie goes to the wider bin.
+      cost = prices.bin_cost(span, count) + costs[last + 1]
       if last == start or cost <= least { (least, first_end) = (cost, last + 1) }
     }
 
     costs[start] = least
     first_ends[start] = first_end
+    for bytes in 0..9 {
+      floors[start][bytes] =
+        min(least, ranges[start].count * bytes * one_byte + floors[start + 1][bytes])
+    }
   }
 
   Plan { costs, first_ends }
