@@ -39,7 +39,7 @@ fn stripes_for(count: Size) -> Int { (1.3 * F64(count).cbrt()).to_int_clamped(2,
 
 // Takes a key from each of `size` equal stretches. Its place there is pseudorandom, since a fixed
 // stride could see only one column of an interleaved table.
-fn sorted_sample<C: Column>(column: C, size: Size) -> List<u64> {
+pub fn sorted_sample<C: Column>(column: C, size: Size) -> List<u64> {
   var sample = column.keys_at(places(column.count(), min(size, column.count())))
   numbers.sort_u64s(edit sample)
   sample
