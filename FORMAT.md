@@ -14,6 +14,13 @@ Numbers are little-endian, and a varint is an unsigned LEB128. Bits are read low
 | Bytes | A chunk |
 |-|-|
 | A varint | How many values it has, from 1 to 2^22 |
+| A varint | How many of them are its *common key*, or 0 if it has none |
+| A value's size | The common key, if it has one |
+| A varint, a varint, and that many | If it has a common key and other values too: a divisor from 1 to 2^22, and the runs |
+| any | A body with the other values, if it has any |
+
+| Bytes | A body |
+|-|-|
 | 1 | B, from 10 to 22. Each block has 2^B values, but the last may have fewer |
 | 1 | How many classes it has, from 1 to 64 |
 | 2 for each class | Its weight less one, and its index bits k. The weights add up to 256 |
@@ -37,21 +44,28 @@ A value's key is its bin's lowest key plus its offset, modulo 2 to the power of 
 unsigned integer is its own key. A signed integer's key is its bits with the top one flipped, and so
 is a float's if that bit is clear. If it's set, all of the float's bits are flipped.
 
+## The runs
+For each other value, the runs say how many copies of the common key come between it and the last
+one, as `q * divisor + r`. First come q zero bits and a one. Let b be the whole part of
+log2(divisor), and c be `2^(b + 1) - divisor`. The next b bits are r, unless they're c or more. Then
+r is twice that, plus one more bit, less c. The runs are padded to a whole byte, and the common key
+fills the rest of the chunk.
+
 ## The stream
 A stream has eight strands, each of which is a queue of bits. It starts with a head: for each strand
 in turn, a count of six bits, and then that many bits for the strand. The head is padded to a whole
 byte, and 64-bit words follow.
 
-Fields are read in *runs*, whose fields all have a size of 1, 2, 4 or 8 bytes, and each a width in
+Fields are read in *series*, whose fields all have a size of 1, 2, 4 or 8 bytes, and each a width in
 bits. The first 8 / size fields come from strand 0, the next from strand 1, and so on, starting again
 after strand 7. Whenever a strand has too few bits for a field, the next word is added to it.
 
-A block's stream has these runs, in this order.
-1. The classes, unless there's only one. Each turn is a run of size 1 with a field for each coder.
+A block's stream has these series, in this order.
+1. The classes, unless there's only one. Each turn is a series of size 1 with a field for each coder.
 2. For each batch of 1,024 values, or fewer in the last:
-   - A run of each value's index in its class, in k bits. Its size is 1, or 2 if there are more than
+   - A series of each value's index in its class, in k bits. Its size is 1, or 2 if there are more than
      256 bins.
-   - A run of each value's offset, in its bin's width. Its size is a value's.
+   - A series of each value's offset, in its bin's width. Its size is a value's.
 
 After the classes, the coders' last states are added to the end of the stream, as a byte each. When
 the block ends, each strand is empty, and any bytes that are left are among those states, and zero.

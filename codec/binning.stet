@@ -35,6 +35,29 @@ pub fn choose<C: Column>(column: C) -> Binned {
   Binned { bins, bin_of_slot, slot_of_key }
 }
 
+// Learns the bins of a column from which `count` copies of a key were taken. They're the cheapest
+// for the whole of it, less the key's own. Returns none if that key would share a bin.
+pub fn choose_beside<C: Column>(others: C, key: u64, count: Count) -> Binned? {
+  require count > 0, others.count() + count <= max_keys
+
+  if others.count() == 0 { return Binned { bins: [], bin_of_slot: [], slot_of_key: [] } }
+  var cuts = sampling.propose_cuts(others)
+  at = cuts.partition_point(cut => cut < key)
+  cuts.insert(at, key)
+  if key > 0 { cuts.insert(at, key - 1) }
+  slot = at + Int(key > 0)
+
+  var Tally { slots, slot_of_key } = tally.of_column(others, cuts)
+  slots[slot].add(Slot { low: key, high: key, count })
+  var Partition { ranges: bins, labels } = merge_slots(slots, others.kind(), others.count() + count)
+  own = labels[slot]
+  if bins.remove(own).count > count { return none }
+
+  // The key's slot is now empty, so any label will do for it.
+  for edit label in labels { label -= u16(label >= own and label > 0) }
+  Binned { bins, bin_of_slot: labels, slot_of_key }
+}
+
 // Returns the bins, with a label for each slot.
 fn merge_slots(slots: [Slot], kind: Kind, count: Count) -> Partition {
   // No two bins overlap, and each slot's keys are in the one that it's labeled with.

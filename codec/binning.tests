@@ -18,3 +18,23 @@ test "extremes that the sample missed don't widen a busy bin" {
   expect choose(columns.of_keys(bytes, 8)).bins.map(bin => (bin.low, bin.high))
     == [(0, 0), (1000, 1015), (u64.max_value(), u64.max_value())]
 }
+
+test "no bin reaches across a common key that was taken out" (
+  others: List<u64>,
+  key: u64,
+  count: u16,
+) {
+  keys = others.filter(other => other != key)
+  chosen = choose_beside(columns.of_keys(packed(keys), 8), key, Int(count) + 1) else return
+  expect not chosen.bins.any(bin => bin.has(key))
+  for i, other in keys {
+    expect chosen.bins[chosen.bin_at(i)].has(other)
+      and chosen.bins.count(bin => bin.has(other)) == 1
+  }
+}
+
+test "a key is only taken out if that's cheapest" {
+  bytes = packed([4, 6, 4, 6])
+  expect choose_beside(columns.of_keys(bytes, 8), 5, 30) is none
+  expect choose_beside(columns.of_keys(bytes, 8), 5, 3000)?.bins.size == 2
+}

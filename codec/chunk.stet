@@ -13,6 +13,7 @@ import ./fields { Writer }
 import ./keys { Kind }
 import ./offsets { Bin }
 import ./ranges { Count, max_keys, max_ranges }
+import ./runs { Divisor, Split }
 
 // The chunk that starts at this byte of the input isn't one that an encoder could have written.
 pub data Malformed { at: Size }
@@ -30,21 +31,41 @@ pub fn Written.pieces(self) -> List<[u8]> {
   pieces
 }
 
-pub fn write<C: Column>(column: C, least_block_bits: BlockBits = usual_block_bits) -> Written {
+pub fn write<C: Column>(column: C, block_bits: BlockBits = usual_block_bits) -> Written {
   require 1 <= column.count() <= max_keys
 
+  var head = List<u8>()
+  leb128.put(edit head, u64(column.count()))
+  if runs.split(column) is some(split) {
+    others = columns.of_keys(split.others, column.kind().size)
+    if binning.choose_beside(others, split.key, split.count) is some(binned) {
+      (divisor, lengths) = split.encode()
+      leb128.put(edit head, u64(split.count))
+      head.extend(split.key.le_bytes()[..column.kind().size])
+      if split.places.is_empty() { return Written { head, blocks: [] } }
+      leb128.put(edit head, u64(divisor))
+      cursor.put_length_prefixed(edit head, lengths)
+      return write_blocks(others, binned, block_bits, head)
+    }
+  }
+
+  head.push(0)
+  write_blocks(column, binning.choose(column), block_bits, head)
+}
+
+fn write_blocks<C: Column>(
+  column: C,
+  binned: Binned,
+  block_bits: BlockBits,
+  take head: List<u8>,
+) -> Written {
   count = column.count()
-  binned = binning.choose(column)
   (code, encoder) = plan(binned, column.kind())
-  is_constant = code.bins.size == 1 and code.bins[0].width == 0
-  block_bits = if is_constant { 22 } else { least_block_bits }
   encoded = parallel.filled_by(count.ceil_div(1 << block_bits), i => {
     start = i << block_bits
     encoder.write(column.part(start, min(1 << block_bits, count - start)), binned.slots_from(start))
   })
 
-  var head = List<u8>()
-  leb128.put(edit head, u64(count))
   head.push(u8(block_bits))
   write_table(code, edit head)
   for (block_head, writer) in encoded {
@@ -87,11 +108,14 @@ fn write_table(code: Code, edit out: List<u8>) {
   }
 }
 
-// A chunk whose parts have been found, but not decoded.
-pub type Chunk {
-  at: Size,
+// A chunk whose parts have been found, but not decoded. Its body has all but the common key's
+// values.
+pub type Chunk { at: Size, key_size: Size, pub readonly count: Count, common: Common?, body: Body? }
+
+data Common { key: u64, count: Count, divisor: Divisor, lengths: [u8] }
+
+data Body {
   key_size: Size,
-  pub readonly count: Count,
   block_bits: BlockBits,
   classes: List<Class>,
   entries: [u8],
@@ -106,18 +130,35 @@ pub fn Chunk.read(edit input: Cursor, kind: Kind) -> Chunk fails Malformed {
 
 fn Chunk.find(edit input: Cursor, at: Size, key_size: Size) -> Chunk? {
   count = try Count.of(input.varint_size())
-  block_bits = try BlockBits.of(input.u8())
-  var groups = List<Class>()
-  for pair in input.bytes(2 * Int(input.u8())).chunks(2) {
-    groups.push(Class { weight: Int(pair[0]) + 1, index_bits: try IndexBits.of(pair[1]) })
+  repeats = try Count.of(input.varint_size())
+  if count == 0 or repeats > count { return none }
+
+  var common: Common? = none, body: Body? = none
+  if repeats > 0 {
+    key = columns.load(input.bytes(key_size), 0, key_size)
+    divisor: Divisor = if repeats < count { try Divisor.of(input.varint_size()) } else { 1 }
+    lengths = if repeats < count { input.length_prefixed() } else { input.bytes(0) }
+    common = Common { key, count: repeats, divisor, lengths }
   }
 
-  if count == 0 or not classes.are_possible(groups) { return none }
+  if repeats < count { body = try Body.find(edit input, count - repeats, key_size) }
+  Chunk { at, key_size, count, common, body }
+}
+
+fn Body.find(edit input: Cursor, count: Count, key_size: Size) -> Body? {
+  block_bits = try BlockBits.of(input.u8())
+  pairs = input.bytes(2 * Int(input.u8()))
+  var groups = List.filled(pairs.size / 2, Class { weight: 1, index_bits: 0 })
+  for i, edit class in groups {
+    class = Class { weight: Int(pairs[2 * i]) + 1, index_bits: try IndexBits.of(pairs[2 * i + 1]) }
+  }
+
+  if not classes.are_possible(groups) { return none }
   entries = input.bytes(classes.bin_count(groups) * (key_size + 1))
   sizes = List.filled_by(count.ceil_div(1 << block_bits), _ => input.varint_size())
   var parts = List<[u8]>()
   for size in sizes { parts.push(input.bytes(size)) }
-  Chunk { at, key_size, count, block_bits, classes: groups, entries, blocks: parts }
+  Body { key_size, block_bits, classes: groups, entries, blocks: parts }
 }
 
 // Fills `out`, as Frame.decode does.
@@ -125,18 +166,47 @@ pub fn Chunk.decode<T: Plain>(self, edit out: [T], stride: Size, put: pure fn([u
     fails Malformed {
   require stride > 0
 
-  decoder = blocks.Decoder(@read_table() else fail Malformed { at: @at })
+  problem = Malformed { at: @at }
+  if @common is some(common) {
+    places =
+      runs.decode(common.lengths, common.divisor, @count - common.count, @count) else fail problem
+    var others = List.filled(places.size * @key_size, u8(0))
+    if @body is some(body) {
+      body.decode(edit others, @key_size, (packed, edit part) => part.copy_from(packed), problem)
+    }
+
+    Split { key: common.key, count: common.count, others, places }.join(
+      @key_size,
+      (start, packed) => {
+        put(packed, edit out[start * stride..(start + packed.size / @key_size) * stride])
+      },
+    )
+  } else if @body is some(body) {
+    body.decode(edit out, stride, put, problem)
+  }
+}
+
+fn Body.decode<T: Plain>(
+  self,
+  edit out: [T],
+  stride: Size,
+  put: pure fn([u8], edit [T]),
+  problem: Malformed,
+) fails Malformed {
+  require stride > 0
+
+  decoder = blocks.Decoder(@read_table() else fail problem)
   block_items = stride << @block_bits
   out.parallel_chunks(block_items, (first, edit items) => {
     is_sound = decoder.read(@blocks[first / block_items], items.size / stride, (start, packed) => {
       put(packed, edit items[start * stride..(start + packed.size / @key_size) * stride])
     })
 
-    if not is_sound { fail Malformed { at: @at } }
+    if not is_sound { fail problem }
   })
 }
 
-fn Chunk.read_table(self) -> Code? {
+fn Body.read_table(self) -> Code? {
   var bins = List.filled(@entries.size / (@key_size + 1), Bin { low: 0, width: 0 })
   for i, edit bin in bins {
     entry = @entries.chunk(i, @key_size + 1)

@@ -16,7 +16,7 @@ fn decoded(bytes: [u8], kind: Kind) -> List<u64> {
 
 // Four keys in one class of one bin, which starts at 10 and has offsets of 2 bits. Their 8 bits all
 // go to the first strand, and follow the six that count them.
-const small: List<u8> = [4, 17, 1, 255, 0, 10, 2, 7, 0b11_001000, 0b10_01_00, 0, 0, 0, 0, 0]
+const small: List<u8> = [4, 0, 17, 1, 255, 0, 10, 2, 7, 0b11_001000, 0b10_01_00, 0, 0, 0, 0, 0]
 
 test "a chunk, worked by hand" {
   expect encoded([13, 10, 11, 12], :uint8) == small
@@ -43,15 +43,16 @@ test "an impossible field is refused" {
   (at, byte) = each(
     (0, 0),    // no keys
     (0, 5),    // more keys than offsets
-    (1, 9),    // blocks that are too small
-    (1, 23),   // or too large
-    (2, 0),    // no classes
-    (3, 254),  // weights that don't fill the table
-    (4, 13),   // too many bins
-    (6, 9),    // offsets that are wider than the keys
-    (6, 0),    // offsets that are left over
-    (7, 5),    // a stream that's cut short
-    (7, 8),    // a stream that's longer than the input
+    (1, 5),    // more repeats than keys
+    (2, 9),    // blocks that are too small
+    (2, 23),   // or too large
+    (3, 0),    // no classes
+    (4, 254),  // weights that don't fill the table
+    (5, 13),   // too many bins
+    (7, 9),    // offsets that are wider than the keys
+    (7, 0),    // offsets that are left over
+    (8, 5),    // a stream that's cut short
+    (8, 8),    // a stream that's longer than the input
   )
   var bytes = copy small
   bytes[at] = u8(byte)
@@ -59,5 +60,21 @@ test "an impossible field is refused" {
 }
 
 test "a chunk can't have too many keys" {
-  expect decoded(concat([[0x81, 0x80, 0x80, 2, 22], small[2..]]), :uint8) fails Malformed { at: 0 }
+  expect decoded(concat([[0x81, 0x80, 0x80, 2, 0, 22], small[3..]]), :uint8) fails Malformed {
+    at: 0,
+  }
+}
+
+test "a constant has no bins" {
+  expect encoded(List.filled(100, 7), :uint16) == [100, 100, 7, 0]
+  expect decoded([100, 100, 7, 0], :uint16) == List.filled(100, u64(7))
+}
+
+test "a nearly constant chunk comes back, with the others in several blocks" {
+  common = each(0, 5000, u64.max_value())
+  keys = List.filled_by(12_000, i => if i % 11 == 3 { u64(i * i % 9973) } else { common })
+  bytes = encoded(keys, :uint64, 10)
+  var input = cursor.new(bytes)
+  expect Chunk.read(edit input, :uint64).common?.key == common
+  expect decoded(bytes, :uint64) == keys
 }

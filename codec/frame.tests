@@ -22,6 +22,13 @@ fn two_chunks() -> List<u8> {
   encoded(:uint16, List.filled_by(120, i => u64(i % 3 * 9000 + i % 7)), 100)
 }
 
+fn nearly_constant() -> List<u8> {
+  encoded(
+    :uint16,
+    List.filled_by(300, i => u64(if i % 13 == 5 { i % 3 * 9000 + i % 7 } else { 500 })),
+  )
+}
+
 fn two_old_chunks() -> List<u8> {
   packed = decoded(two_chunks()).flat_map(key => u16(key).le_bytes().list())
   var body = copy "BINS\x01\x01".bytes
@@ -67,7 +74,7 @@ test "an array that's cut short, extended or has any bit flipped is refused" {
 
 // An attacker can mend the checksum, and so reach the rest of the decoder.
 test "a forged array is refused, or has as many keys as it says" (edits: List<(u8, u8)>) {
-  bytes = if each(1, 2) == 1 { two_old_chunks() } else { two_chunks() }
+  bytes = each(two_chunks(), two_old_chunks(), nearly_constant())
   var body = copy bytes[..bytes.size - checksum_size]
   for (at, byte) in edits.first_items(3) {
     body[header_size + at % (body.size - header_size)] = byte

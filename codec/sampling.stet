@@ -9,7 +9,8 @@ import ./columns { Column }
 import ./keys
 import ./ranges { max_ranges }
 
-pub const max_cuts = max_ranges - 2
+// This leaves room for two more, around a key that nearly fills a chunk.
+pub const max_cuts = max_ranges - 3
 
 // Returns cuts in ascending order. A cut at n parts the keys up to n from those above it.
 pub fn propose_cuts<C: Column>(column: C) -> List<u64> {
