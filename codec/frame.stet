@@ -1,8 +1,8 @@
 // The header and checksum around an array's chunks. FORMAT.md has the layout.
 
-import crc
 import cursor
 import parallel
+import ./checksum
 import ./chunk { Chunk }
 import ./columns { Column }
 import ./keys { Kind }
@@ -13,6 +13,9 @@ const magic = "BINS"
 const version = 2
 const header_size = 6
 const checksum_size = 4
+
+// Waking the other cores takes longer than copying fewer bytes than this.
+const least_shared_copy = 1 << 20
 
 pub type Error =
   | not_this_format
@@ -54,8 +57,13 @@ pub fn write<C: Column>(column: C, chunk_size: Size = max_keys) -> List<u8> {
   var out = List.filled(body_size + checksum_size, u8(0))
   out[..4].copy_from(magic)
   (out[4], out[5]) = (version, u8(Int(column.kind())))
-  parallel.parts(edit out, bounds, (i, edit part) => part.copy_from(pieces[i]))
-  out.store_le32(body_size, crc.crc32c(0, out[..body_size]))
+  if body_size < least_shared_copy {
+    for i, piece in pieces { out[bounds[i]..bounds[i + 1]].copy_from(piece) }
+  } else {
+    parallel.parts(edit out, bounds, (i, edit part) => part.copy_from(pieces[i]))
+  }
+
+  out.store_le32(body_size, checksum.crc32c(out[..body_size]))
   out
 }
 
@@ -78,7 +86,7 @@ pub fn Frame.read(bytes: [u8]) -> Frame fails Error {
   // A later version may have another checksum.
   if not (1 <= bytes[4] <= version) { fail :unknown_version(bytes[4]) }
   body = bytes[..bytes.size - checksum_size]
-  if crc.crc32c(0, body) != bytes.load_le32(body.size) { fail :bad_checksum }
+  if checksum.crc32c(body) != bytes.load_le32(body.size) { fail :bad_checksum }
   kind = Kind.all.get(body[5]) else fail :unknown_kind(body[5])
 
   var input = cursor.new(body), chunks = List<AnyChunk>(), count: Size = 0

@@ -1,3 +1,4 @@
+import crc
 import ./columns { Raw }
 import ./version1/writing
 
