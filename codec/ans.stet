@@ -94,8 +94,6 @@ pub fn Encoder.write(
   now[..lanes]
 }
 
-const low_masks: [u8; 16] = [0, 1, 3, 7, 15, 31, 63, 127, 255, 0, 0, 0, 0, 0, 0, 0]
-
 simd fn Encoder.take_turns(
   self,
   symbols: [u8],
@@ -105,7 +103,7 @@ simd fn Encoder.take_turns(
   edit writer: Writer,
 ) {
   writer.make_room(8 * turns * lanes)
-  var place = writer.position, current = load_rows(now)
+  var place = writer.position.detached(), current = load_rows(now)
   edit bytes = writer.bytes[..]
   active = active_rows(lanes)
   for turn in reverse 0..turns {
@@ -115,7 +113,7 @@ simd fn Encoder.take_turns(
       (state, class) = (current[row], Vector.load(window, row * vector_size))
       (most, threshold) = (@most_bits.look_up<1>(class), @thresholds.look_up<1>(class))
       widths = of8(k => (most.at8(k) -% u8(state.at8(k) < threshold.at8(k))) & active[row].at8(k))
-      place.write<1>(edit bytes, of8(k => state.at8(k) & low_masks[widths.at8(k) & 15]), widths)
+      place.write<1>(edit bytes, state.low_bits<1>(widths), widths)
 
       start = @starts.look_up<1>(class)
       next = @next_states.look_up<4>(of8(k => {
@@ -127,7 +125,7 @@ simd fn Encoder.take_turns(
     }
   }
 
-  writer.position = place
+  writer.position = place.detached()
   for row in 0..rows { current[row].store(edit now, row * vector_size) }
 }
 
@@ -186,7 +184,7 @@ simd fn Decoder.take_turns(
   edit now: [u8; max_lanes],
   edit symbols: [u8],
 ) -> Position {
-  var place = start, current = load_rows(now)
+  var place = start.detached(), current = load_rows(now)
   active = active_rows(lanes)
   for turn in 0..turns {
     edit window = symbols[turn * lanes..turn * lanes + max_lanes]
@@ -201,7 +199,7 @@ simd fn Decoder.take_turns(
   }
 
   for row in 0..rows { current[row].store(edit now, row * vector_size) }
-  place
+  place.detached()
 }
 
 inline fn load_rows(bytes: [u8; max_lanes]) -> [Vector; rows] {

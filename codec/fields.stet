@@ -6,17 +6,23 @@
 
 import cursor
 import cursor/low_bits
-import ./vectors { Vector, of16, of32, of64, vector_size }
-import ./vectors { left16, left32, left64, right16, right32, right64 }
+import ./vectors { Vector, of16, of32, of64, of8, vector_size }
+import ./vectors { left16, left32, left64, right64 }
 
 const strands = 8
 
 // The most bytes that a writer can lend.
 pub const max_loan = 256
 
-// The bits that are waiting in each strand, at the top of its word, and a place in the bytes. A hot
-// loop works on a local copy of this, so that it stays in registers.
-pub type Position { words: Vector, counts: Vector, at: Int }
+// The bits that are waiting in each strand, at the top of its word, and a place in the bytes. A
+// block's stream is far smaller than 4 GB.
+pub type Position { words: Vector, counts: Vector, at: u32 }
+
+// A hot loop should work on a copy from this, and return another. A plain copy shares its
+// original's memory, and is stored on every pass.
+pub inline fn Position.detached(self) -> Position {
+  Position { words: of64(k => @words.at64(k)), counts: of64(k => @counts.at64(k)), at: @at }
+}
 
 // The widths of a vector's fields, added up over each 2, 4 and 8 bytes.
 data Sums { of2: Vector, of4: Vector, of8: Vector }
@@ -78,7 +84,7 @@ pub fn Writer.new(bits: Size) -> Writer {
   end = bits / 8 + margin
   Writer {
     bytes: List.filled(end, 0),
-    position: Position { words: Vector {}, counts: Vector {}, at: end },
+    position: Position { words: Vector {}, counts: Vector {}, at: u32(end) },
     end,
   }
 }
@@ -87,12 +93,12 @@ pub fn Writer.new(bits: Size) -> Writer {
 pub fn Writer.make_room(edit self, bits: Size) {
   // The bits that are waiting may be flushed too.
   needed = bits / 8 + vector_size + margin
-  if @position.at >= needed { return }
+  if Int(@position.at) >= needed { return }
 
   added = max(needed, @end / 2)
   var larger = List.filled(added + @end, u8(0))
   larger[added + @position.at..].copy_from(@written())
-  (@bytes, @position.at, @end) = (larger, @position.at + added, @end + added)
+  (@bytes, @position.at, @end) = (larger, @position.at + u32(added), @end + added)
 }
 
 // Puts a vector's fields before those that have been written. Both vectors have lanes of `size`
@@ -121,8 +127,8 @@ pub inline fn Position.write<size>(edit self, edit bytes: [u8], fields: Vector, 
   totals = of64(k => @counts.at64(k) +% sums.of8.at64(k))
   spilled = of64(k => left64(raised.at64(k), u64(64) -% @counts.at64(k)))
   full = strands_where(k => totals.at64(k) >= 64)
-  reorder(filled, members, full).store(edit bytes, @at - vector_size)
-  @at -= 8 * full.count_ones()
+  reorder(filled, members, full).store(edit bytes, Int(@at) - vector_size)
+  @at -= u32(8 * full.count_ones())
   @words = of64(k => if totals.at64(k) >= 64 { spilled.at64(k) } else { filled.at64(k) })
   @counts = of64(k => totals.at64(k) & 63)
 }
@@ -156,7 +162,7 @@ pub fn Writer.finish(edit self) {
   }
 
   head_bytes = head.finish()
-  @position.at -= head_bytes.size
+  @position.at -= u32(head_bytes.size)
   @bytes[@position.at..@position.at + head_bytes.size].copy_from(head_bytes)
 }
 
@@ -201,7 +207,7 @@ pub fn Stream.repay(edit self, position: Position, loan: [u8]) {
 // Reads the next vector of fields. A stream that's too short reads as zeros, and is_end notices.
 pub inline fn Position.read<size>(edit self, stream: Stream, widths: Vector) -> Vector {
   sums = add_up<size>(widths)
-  next = if @at + vector_size <= stream.words.size {
+  next = if Int(@at) + vector_size <= stream.words.size {
     Vector.load(stream.words, @at)
   } else {
     Vector.load(stream.ending, vector_size + min(@at - stream.words.size, max_loan))
@@ -210,41 +216,31 @@ pub inline fn Position.read<size>(edit self, stream: Stream, widths: Vector) -> 
   short = strands_where(k => sums.of8.at64(k) > @counts.at64(k))
   fresh = reorder(next, places, short)
   var split = of64(k => {
-    bits =
-      right64(@words.at64(k), u64(64) -% @counts.at64(k)) | left64(fresh.at64(k), @counts.at64(k))
-    bits & ~left64(u64.max_value(), sums.of8.at64(k))
+    right64(@words.at64(k), u64(64) -% @counts.at64(k)) | left64(fresh.at64(k), @counts.at64(k))
   })
 
-  @at += 8 * short.count_ones()
+  @at += u32(8 * short.count_ones())
   @words =
     of64(k => if sums.of8.at64(k) > @counts.at64(k) { fresh.at64(k) } else { @words.at64(k) })
   @counts = of64(k => (@counts.at64(k) -% sums.of8.at64(k)) & 63)
 
+  // Each step moves a lane's later fields to its upper half. What's above a field is masked last.
   if size <= 4 {
-    split = of64(k => {
-      width = sums.of4.at64(k) & 0xffff_ffff
-      high = right64(split.at64(k), width)
-      (split.at64(k) ^ left64(high, width)) | (high <<% 32)
-    })
+    raised = of64(k => left64(split.at64(k), u64(32) -% (sums.of4.at64(k) & 0xffff_ffff)))
+    split = of32(k => if k % 2 == 0 { split.at32(k) } else { raised.at32(k) })
   }
 
   if size <= 2 {
-    split = of32(k => {
-      width = sums.of2.at32(k) & 0xffff
-      high = right32(split.at32(k), width)
-      (split.at32(k) ^ left32(high, width)) | (high <<% 16)
-    })
+    raised = of32(k => left32(split.at32(k), u32(16) -% (sums.of2.at32(k) & 0xffff)))
+    split = of16(k => if k % 2 == 0 { split.at16(k) } else { raised.at16(k) })
   }
 
   if size <= 1 {
-    split = of16(k => {
-      width = widths.at16(k) & 0xff
-      high = right16(split.at16(k), width)
-      (split.at16(k) ^ left16(high, width)) | (high <<% 8)
-    })
+    raised = of16(k => left16(split.at16(k), u16(8) -% (widths.at16(k) & 0xff)))
+    split = of8(k => if k % 2 == 0 { split.at8(k) } else { raised.at8(k) })
   }
 
-  split
+  split.low_bits<size>(widths)
 }
 
 // Whether exactly the bits that were written have been read.

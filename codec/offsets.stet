@@ -75,11 +75,11 @@ pub fn Bins.read(
 
   @look_up_widths(labels, count, edit room)
   edit used = numbers[..padded * @size]
-  match @size {
-    1 => add_offsets<1>(edit used, room.widths[..padded], stream, edit position)
-    2 => add_offsets<2>(edit used, room.widths[..padded], stream, edit position)
-    4 => add_offsets<4>(edit used, room.widths[..padded], stream, edit position)
-    else => add_offsets<8>(edit used, room.widths[..padded], stream, edit position)
+  position = match @size {
+    1 => add_offsets<1>(edit used, room.widths[..padded], stream, position)
+    2 => add_offsets<2>(edit used, room.widths[..padded], stream, position)
+    4 => add_offsets<4>(edit used, room.widths[..padded], stream, position)
+    else => add_offsets<8>(edit used, room.widths[..padded], stream, position)
   }
 }
 
@@ -106,17 +106,17 @@ simd fn write_offsets<size>(
 ) -> Bool {
   require lows.size == numbers.size, size * widths.size == numbers.size
 
-  var place = position, excess = Vector {}
+  var place = position.detached(), excess = Vector {}
   for row in reverse 0..numbers.size / vector_size {
     (number, low) = (Vector.load(numbers, row * vector_size), Vector.load(lows, row * vector_size))
     offsets = number.minus<size>(low)
     row_widths = widen<size>(widths.chunk(row, vector_size / size))
-    beyond = offsets.shifted_right<size>(row_widths)
-    excess = of64(k => excess.at64(k) | beyond.at64(k))
+    kept = offsets.low_bits<size>(row_widths)
+    excess = of64(k => excess.at64(k) | (offsets.at64(k) ^ kept.at64(k)))
     place.write<size>(edit bytes, offsets, row_widths)
   }
 
-  position = place
+  position = place.detached()
   excess == Vector {}
 }
 
@@ -124,11 +124,11 @@ simd fn add_offsets<size>(
   edit numbers: [u8],
   widths: [u8],
   stream: Stream,
-  edit position: Position,
-) {
+  start: Position,
+) -> Position {
   require size * widths.size == numbers.size
 
-  var place = position
+  var place = start.detached()
   for row in 0..numbers.size / vector_size {
     offsets = place.read<size>(stream, widen<size>(widths.chunk(row, vector_size / size)))
 
@@ -137,7 +137,7 @@ simd fn add_offsets<size>(
       .store(edit numbers, row * vector_size)
   }
 
-  position = place
+  place.detached()
 }
 
 inline fn widen<size>(bytes: [u8]) -> Vector {

@@ -59,14 +59,6 @@ pub inline fn left64(x: u64, n: u64) -> u64 {
   if n < 64 { x <<% n } else { 0 }
 }
 
-pub inline fn right16(x: u16, n: u16) -> u16 {
-  if n < 16 { x >> n } else { 0 }
-}
-
-pub inline fn right32(x: u32, n: u32) -> u32 {
-  if n < 32 { x >> n } else { 0 }
-}
-
 pub inline fn right64(x: u64, n: u64) -> u64 {
   if n < 64 { x >> n } else { 0 }
 }
@@ -90,16 +82,25 @@ pub inline fn Vector.minus<size>(self, other: Vector) -> Vector {
   of64(k => @at64(k) -% other.at64(k))
 }
 
-pub inline fn Vector.shifted_right<size>(self, counts: Vector) -> Vector {
-  if size == 1 { return of8(k => right8(@at8(k), counts.at8(k))) }
-  if size == 2 { return of16(k => right16(@at16(k), counts.at16(k))) }
-  if size == 4 { return of32(k => right32(@at32(k), counts.at32(k))) }
-  of64(k => right64(@at64(k), counts.at64(k)))
-}
-
 // Reverses the bytes of each lane, which has 2, 4 or 8.
 pub inline fn Vector.reversed<size>(self) -> Vector {
   if size == 2 { return of16(k => @at16(k).swap_bytes()) }
   if size == 4 { return of32(k => @at32(k).swap_bytes()) }
   of64(k => @at64(k).swap_bytes())
+}
+
+const byte_masks: [u8; 16] = [0, 1, 3, 7, 15, 31, 63, 127, 255, 0, 0, 0, 0, 0, 0, 0]
+
+// Keeps as many of each lane's low bits as its count says, which is at most all of them.
+pub inline fn Vector.low_bits<size>(self, counts: Vector) -> Vector {
+  if size == 1 { return of8(k => @at8(k) & byte_masks[counts.at8(k) & 15]) }
+  if size == 2 {
+    return of16(k => @at16(k) & ~left16(u16.max_value(), counts.at16(k)))
+  }
+
+  if size == 4 {
+    return of32(k => @at32(k) & ~left32(u32.max_value(), counts.at32(k)))
+  }
+
+  of64(k => @at64(k) & ~left64(u64.max_value(), counts.at64(k)))
 }
