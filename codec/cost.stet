@@ -40,24 +40,23 @@ pub inline fn Prices.least_cost(self, bytes: Int, count: Count) -> Int {
   Int(@entry_bits) * one_bit + count * bytes * one_byte
 }
 
-const table_bits = 10
+const table_bits = 14
 
-// log2 of evenly spaced numbers from 1 to 2.
-const log_table: List<u32> = List.filled_by((1 << table_bits) + 1, i => {
-  logarithm = (1.0 + F64(i) / F64(1 << table_bits)).log2()
-  u32((logarithm * F64(one_bit)).round().to_int() else panic("a logarithm is finite"))
+// A count of 0 is treated as 1, since its logarithm is only ever multiplied by it.
+const log_table: List<Logarithm32> = List.filled_by((1 << table_bits) + 1, n => {
+  logarithm = F64(max(n, 1)).log2() * F64(one_bit)
+  u32(logarithm.round().to_int() else panic("a logarithm is finite"))
 })
 
-// Returns log2(n) as a cost, to within a millionth of a bit. A count of 0 is treated as 1, since
-// its logarithm is only ever multiplied by it.
-pub inline fn log2(n: Count) -> Logarithm {
-  if n == 0 { return 0 }
+type Logarithm32 = u32 where it <= table_bits * one_bit
 
-  // Shifting out the leading one leaves the fraction, whose top bits choose two table entries.
-  zeros = u32(n).leading_zeros()
-  fraction = (u32(n) <<% zeros) <<% 1
-  index = Int(fraction >> (32 - table_bits))
-  between = Int(fraction <<% table_bits)
+// Returns log2(n) as a cost, to within a millionth of a bit.
+pub inline fn log2(n: Count) -> Logarithm {
+  if n <= 1 << table_bits { return log_table[n] }
+
+  // The top bits choose two entries, and the rest say how far it is between them.
+  shift = u32(n).bit_width() - table_bits
+  (index, between) = (n >> shift, n & ((1 << shift) - 1))
   rise = Int(log_table[index + 1]) - log_table[index]
-  (31 - zeros) * one_bit + log_table[index] + ((rise * between) >> 32)
+  shift * one_bit + log_table[index] + ((rise * between) >> shift)
 }

@@ -99,7 +99,7 @@ simd fn plan(ranges: [Range], prices: Prices) -> Plan {
     invariant is_best_from(start, costs, first_ends, ranges, prices)
 
     low = ranges[start].low
-    var count = 0, least = 0, first_end = 0
+    var count = 0, least = Int.max_value(), first_end = 0
     for last in start..ranges.size {
       invariant count == total(ranges[start..last])
       invariant if last > start {
@@ -114,15 +114,16 @@ simd fn plan(ranges: [Range], prices: Prices) -> Plan {
       count += ranges[last].count
       span = ranges[last].high - low
 
-      // A bin only gets wider, so once it has crossed a large gap, no later end can be the best.
-      bytes = span.bit_width() / 8
-      if last > start and prices.least_cost(bytes, count) + floors[last + 1][bytes] > least {
-        break
-      }
-
       // A tie goes to the wider bin.
       cost = prices.bin_cost(span, count) + costs[last + 1]
-      if last == start or cost <= least { (least, first_end) = (cost, last + 1) }
+      if cost <= least { (least, first_end) = (cost, last + 1) }
+
+      // A bin only gets wider, so once it has crossed a large gap, no later end can be the best.
+      // That's only tested now and then, since it's seldom so in a smooth spread.
+      if (last - start) & 7 == 1 {
+        bytes = span.bit_width() / 8
+        if prices.least_cost(bytes, count) + floors[last + 1][bytes] > least { break }
+      }
     }
 
     costs[start] = least
