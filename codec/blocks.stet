@@ -85,7 +85,9 @@ pub fn Encoder.write<C: Column>(self, column: C, slots: [u8]) -> (List<u8>, Writ
     @class_of_label.look_up(labels, padded, edit symbols[start..])
     column.read_keys(start, edit packed[..size * key_size])
     @key_bins.write(labels, packed, size, edit room, edit writer)
-    @label_bins.write(symbols[start..], labels, size, edit room, edit writer)
+    if @label_bins.widest > 0 {
+      @label_bins.write(symbols[start..], labels, size, edit room, edit writer)
+    }
   }
 
   var head = List<u8>()

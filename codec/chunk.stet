@@ -89,7 +89,8 @@ fn plan(binned: Binned, kind: Kind) -> (Code, blocks.Encoder) {
     label_of_bin[number] = u64(label)
   }
 
-  groups = classes.fit(counts, 8 * (kind.size + 1))
+  offset_bits = binned.bins.sum(bin => bin.count * Bin.of_range(bin).width)
+  groups = classes.fit(counts, 8 * (kind.size + 1), spare_bits: offset_bits / 768)
   bins.grow_to(classes.bin_count(groups), Bin { low: 0, width: 0 })
   code = Code { key_size: kind.size, classes: groups, bins }
   (code, blocks.Encoder(code, binned.bin_of_slot.map(bin => label_of_bin[bin]), counts))

@@ -24,15 +24,29 @@ pub fn are_possible(classes: [Class]) -> Bool {
 }
 
 // Returns classes for bins that have these counts, which are best in descending order. The last
-// class may need empty bins to fill it, and each of those costs `entry_bits`.
-pub fn fit(counts: [Count], entry_bits: Int) -> List<Class> {
+// class may need empty bins to fill it, and each of those costs `entry_bits`. Up to `spare_bits`
+// are spent on saving the coders a pass.
+pub fn fit(counts: [Count], entry_bits: Int, spare_bits: Int = 0) -> List<Class> {
   require 1 <= counts.size <= max_ranges
 
   var before = List.filled(counts.size + 1, 0)
   for i, count in counts { before[i + 1] = before[i] + count }
 
+  // One class needs no entropy coder, and classes of one bin need no indexes.
+  only = [Class { weight: states, index_bits: u64(counts.size - 1).bit_width() }].list()
+  if counts.size == 1 { return only }
+  best = cheapest(before, entry_bits)
+  affordable = size_in_bits(best, before, entry_bits) + F64(spare_bits)
+  if size_in_bits(only, before, entry_bits) <= affordable { return only }
+  if counts.size > max_classes or counts.size == best.size { return best }
+  apart = weighted(List<IndexBits>.filled(counts.size, 0), before)
+  if size_in_bits(apart, before, entry_bits) <= affordable { apart } else { best }
+}
+
+// `before` has the bins' running counts.
+fn cheapest(before: [Int], entry_bits: Int) -> List<Class> {
   // A class takes two bytes, and makes the coder a little less exact.
-  var class_price = 16.0 + F64(before[counts.size]) / 8192.0
+  var class_price = 16.0 + F64(before[before.size - 1]) / 8192.0
   loop {
     sizes = cheapest_sizes(before, class_price, F64(entry_bits))
     if sizes.size <= max_classes { return weighted(sizes, before) }
@@ -40,9 +54,22 @@ pub fn fit(counts: [Count], entry_bits: Int) -> List<Class> {
   }
 }
 
+// Estimates the labels and the table. The entropy coders' states take about nine bytes.
+fn size_in_bits(classes: [Class], before: [Int], entry_bits: Int) -> F64 {
+  var bits = if classes.size > 1 { 72.0 } else { 0.0 }, start = 0
+  for class in classes {
+    end = start + (1 << class.index_bits)
+    count = before[min(end, before.size - 1)] - before[start]
+    bits += 16.0 + F64(count) * (F64(class.index_bits + 8) - weight_logs[class.weight])
+    start = end
+  }
+
+  bits + F64(start * entry_bits)
+}
+
 const weight_logs: List<F64> = List.filled_by(states + 1, weight => F64(max(weight, 1)).log2())
 
-// Returns each class's index bits, by dynamic programming. `before` has the running counts.
+// Returns each class's index bits, by dynamic programming.
 fn cheapest_sizes(before: [Int], class_price: F64, entry_bits: F64) -> List<IndexBits> {
   bins = before.size - 1
   total = before[bins]

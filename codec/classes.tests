@@ -8,6 +8,12 @@ test "even bins share a class, and uneven ones don't" {
   expect fit([2000, 1000, 1000], 40) == [class(128, 0), class(128, 1)]
 }
 
+test "spare bits buy one class, or a class for each bin" {
+  counts: List<Count> = [2000, 1000, 1000]
+  expect fit(counts, 40, spare_bits: 16) == [class(128, 0), class(64, 0), class(64, 0)]
+  expect fit(counts, 40, spare_bits: 2000) == [class(256, 2)]
+}
+
 test "very rare bins share one state" {
   expect fit([4_000_000, 5, 4, 3, 2, 1], 40) == [class(255, 0), class(1, 3)]
 }
