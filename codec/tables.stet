@@ -48,7 +48,11 @@ pub inline fn Plane.look_up<quarters>(self, indexes: Vector) -> Vector {
   })
 }
 
-// A short table is kept as planes, and a long one as its entries, one after another.
+// A table of single bytes may be this long and still be read by shuffles, a plane at a time.
+const max_paged = 4 * max_short
+
+// A short table has a plane for each byte of an entry, and a paged one has a plane for each 256
+// entries. Any other has its entries one after another.
 pub type Table {
   pub readonly count: Size,
   entry_size: Size,
@@ -64,6 +68,11 @@ pub fn Table.new(numbers: [u64], entry_size: Size) -> Table {
   if numbers.size <= max_short {
     planes = List.filled(entry_size, Plane {})
     split_into(edit planes, numbers)
+  } else if entry_size == 1 and numbers.size <= max_paged {
+    planes = List.filled(numbers.size.ceil_div(max_short), Plane {})
+    for page in 0..planes.size {
+      split_into(edit planes[page..page + 1], numbers.chunk_up_to(page, max_short))
+    }
   } else {
     entries = List.filled(max_long * entry_size + 8, 0)
     for i, number in numbers { entries.store_le64(i * entry_size, number) }
@@ -92,6 +101,8 @@ inline fn Table.look_up_sized<entry_size>(self, indexes: [u8], size: Size, edit 
     shuffle<entry_size, 2>(@planes, indexes[..size], edit found)
   } else if @count <= max_short {
     shuffle<entry_size, 4>(@planes, indexes[..size], edit found)
+  } else if entry_size == 1 and @count <= max_paged {
+    shuffle_pages(@planes, indexes[..2 * size], edit found)
   } else {
     gather<entry_size>(@entries, indexes[..2 * size], edit found)
   }
@@ -109,6 +120,22 @@ simd fn shuffle<size, quarters>(planes: [Plane], indexes: [u8], edit out: [u8]) 
     for k in 0..vector_size {
       for place in 0..size { entries[k * size + place] = found[place][k] }
     }
+  }
+}
+
+simd fn shuffle_pages(pages: [Plane], indexes: [u8], edit out: [u8]) {
+  require indexes.size == 2 * out.size
+
+  for row in 0..out.size / vector_size {
+    pairs = indexes.chunk(row, 2 * vector_size)
+    (low, high) = (of8(k => pairs[2 * k]), of8(k => pairs[2 * k + 1]))
+    var found = pages[0].look_up<4>(low)
+    for page in 1..pages.size {
+      (here, number) = (pages[page].look_up<4>(low), u8(page))
+      found = of8(k => if high.at8(k) == number { here.at8(k) } else { found.at8(k) })
+    }
+
+    found.store(edit out, row * vector_size)
   }
 }
 

@@ -1,7 +1,7 @@
 import random
 
 test "a table of any shape gives the entries that it was made with" {
-  count = each(1, 64, 65, 128, 129, 256, 257, 4096)
+  count = each(1, 64, 65, 128, 129, 256, 257, 1024, 1025, 4096)
   size = each(1, 2, 4, 8)
   var rng = random.new(1)
   entries = List.filled_by(count, _ => rng.next())
