@@ -16,8 +16,10 @@ import ./vectors { vector_size }
 // What a chunk's table says. The bins are in the order of their labels.
 pub data Code { key_size: Size, classes: List<Class>, bins: List<Bin> }
 
-// The classes, as bins of labels.
-fn Code.label_bins(self) -> Bins {
+// The classes, as bins of labels. If each has one bin, a class is its own label, and this is none.
+fn Code.label_bins(self) -> Bins? {
+  if @classes.size == @bins.size { return none }
+
   var next = u64(0)
   spans = @classes.map(class => {
     low = next
@@ -30,7 +32,7 @@ fn Code.label_bins(self) -> Bins {
 
 pub type Encoder {
   key_bins: Bins,
-  label_bins: Bins,
+  label_bins: Bins?,
   label_of_slot: Table,
   class_of_label: Table,
   coder: ans.Encoder?,
@@ -85,8 +87,8 @@ pub fn Encoder.write<C: Column>(self, column: C, slots: [u8]) -> (List<u8>, Writ
     @class_of_label.look_up(labels, padded, edit symbols[start..])
     column.read_keys(start, edit packed[..size * key_size])
     @key_bins.write(labels, packed, size, edit room, edit writer)
-    if @label_bins.widest > 0 {
-      @label_bins.write(symbols[start..], labels, size, edit room, edit writer)
+    if @label_bins is some(label_bins) {
+      label_bins.write(symbols[start..], labels, size, edit room, edit writer)
     }
   }
 
@@ -110,13 +112,12 @@ fn Encoder.lanes_for(self, count: Size, writer: Writer) -> Lanes {
   min(min(count, max_lanes), writer.written().size + unpaid)
 }
 
-pub type Decoder { key_bins: Bins, label_bins: Bins, bin_count: Size, coder: ans.Decoder? }
+pub type Decoder { key_bins: Bins, label_bins: Bins?, coder: ans.Decoder? }
 
 pub fn Decoder.new(code: Code) -> Decoder {
   Decoder {
     key_bins: Bins(code.bins, code.key_size),
     label_bins: code.label_bins(),
-    bin_count: code.bins.size,
     coder: if code.classes.size > 1 { ans.Decoder(code.classes) } else { none },
   }
 }
@@ -137,8 +138,13 @@ pub inline fn Decoder.read(self, block: [u8], count: Size, emit: fn(Size, [u8]))
   var labels = [u8(0); 2 * batch_size], room = Room(0)
   for start in 0..count by batch_size {
     size = min(batch_size, count - start)
-    @label_bins.read(symbols[start..], size, stream, edit position, edit room, edit labels)
-    @key_bins.read(labels, size, stream, edit position, edit room, edit packed)
+    if @label_bins is some(label_bins) {
+      label_bins.read(symbols[start..], size, stream, edit position, edit room, edit labels)
+      @key_bins.read(labels, size, stream, edit position, edit room, edit packed)
+    } else {
+      @key_bins.read(symbols[start..], size, stream, edit position, edit room, edit packed)
+    }
+
     emit(start, packed[..size * key_size])
   }
 
