@@ -14,9 +14,6 @@ const version = 2
 const header_size = 6
 const checksum_size = 4
 
-// Waking the other cores takes longer than copying fewer bytes than this.
-const least_shared_copy = 1 << 20
-
 pub type Error =
   | not_this_format
   | unknown_version(u8)
@@ -45,26 +42,56 @@ pub fn write<C: Column>(column: C, chunk_size: Size = max_keys) -> List<u8> {
   require 1 <= chunk_size <= max_keys
 
   count = column.count()
-  chunks = parallel.filled_by(count.ceil_div(chunk_size), i => {
-    chunk.write(column.part(i * chunk_size, min(chunk_size, count - i * chunk_size)))
-  })
+  var out = List<u8>(), size: Size = header_size, done: Size = 0, at_once = 1
+  while done < count {
+    left = count - done
+    chunks = parallel.filled_by(min(at_once, left.ceil_div(chunk_size)), i => {
+      chunk.write(column.part(done + i * chunk_size, min(chunk_size, left - i * chunk_size)))
+    })
 
-  var pieces = List<[u8]>(), bounds: List<Int> = [header_size]
-  for written in chunks { pieces.append(written.pieces()) }
-  for i, piece in pieces { bounds.push(bounds[i] + piece.size) }
-  body_size = bounds[pieces.size]
+    var pieces = List<[u8]>()
+    for written in chunks { pieces.append(written.pieces()) }
+    added = pieces.sum(piece => piece.size)
+    done += min(chunks.size * chunk_size, left)
 
-  var out = List.filled(body_size + checksum_size, u8(0))
+    // Room for the chunks to come is guessed from these. Zeros take no memory until they're
+    // changed.
+    if size + added + checksum_size > out.size {
+      later = added / chunks.size * (count - done).ceil_div(chunk_size)
+      var larger = List.filled(size + added + later + later / 16 + checksum_size, u8(0))
+      if not out.is_empty() { larger[..size].copy_from(out[..size]) }
+      out = larger
+    }
+
+    copy_pieces(pieces, edit out[size..size + added])
+    size += added
+    at_once = (most_waiting_bytes * chunks.size / added).clamp(1, most_at_once)
+  }
+
+  is_far_too_large = out.size > 2 * size
+  out.grow_to(size + checksum_size, 0)
+  out.truncate(size + checksum_size)
+  if is_far_too_large { out.shrink_to_fit() }
   out[..4].copy_from(magic)
   (out[4], out[5]) = (version, u8(Int(column.kind())))
-  if body_size < least_shared_copy {
+  out.store_le32(size, checksum.crc32c(out[..size]))
+  out
+}
+
+// Several chunks keep the cores busier than one does, but their bytes wait to be copied.
+const most_at_once = 4
+const most_waiting_bytes = 16 << 20
+
+fn copy_pieces(pieces: [[u8]], edit out: [u8]) {
+  var bounds: List<Int> = [0]
+  for i, piece in pieces { bounds.push(bounds[i] + piece.size) }
+
+  // For less than this, waking the other cores would take longer.
+  if out.size < 1 << 20 {
     for i, piece in pieces { out[bounds[i]..bounds[i + 1]].copy_from(piece) }
   } else {
     parallel.parts(edit out, bounds, (i, edit part) => part.copy_from(pieces[i]))
   }
-
-  out.store_le32(body_size, checksum.crc32c(out[..body_size]))
-  out
 }
 
 type AnyChunk = current(Chunk) | version1(old_chunk.Chunk)
