@@ -20,18 +20,19 @@ pub fn Prices.new(entry_bits: u8, total: Count) -> Prices {
 }
 
 // A bin pays once for its entry. Each of its keys pays for naming the bin, at the ideal rate of an
-// entropy coder, and for an offset from 0 to `span`.
+// entropy coder, and for an offset from 0 to `span`. That rate is only below zero for a bin that
+// has more keys than its chunk, and then it counts as zero.
 pub spec fn Prices.estimate(self, span: Int, count: Int) -> Int {
   // No bin has such a span or count.
   if not (0 <= span <= u64.max_value() and 0 <= count <= max_keys) { return 0 }
-  naming = count * (@log_total - log2(count))
+  naming = count * max(@log_total - log2(count), 0)
   (@entry_bits + count * u64(span).bit_width()) * one_bit + naming
 }
 
 pub inline fn Prices.bin_cost(self, span: u64, count: Count) -> Int {
   claim result == @estimate(span, count)
 
-  per_key = @log_total - log2(count) + span.bit_width() * one_bit
+  per_key = max(@log_total - log2(count), 0) + span.bit_width() * one_bit
   Int(@entry_bits) * one_bit + count * per_key
 }
 

@@ -8,6 +8,11 @@ test "log2 is within a millionth of a bit" {
   }
 }
 
+test "log2 never falls, so no bin of a chunk is named for less than nothing" {
+  for n in 1..40_000 { expect log2(n - 1) <= log2(n) }
+  for n in 40_000..max_keys by 997 { expect log2(n - 1) <= log2(n) }
+}
+
 test "a bin's cost, worked by hand" {
   // A quarter of the keys take 2 bits to name their bin, and offsets up to 7 take 3.
   prices = Prices(40, 64)

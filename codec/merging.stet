@@ -85,56 +85,137 @@ fn cheapest_bins(ranges: [Range], prices: Prices) -> Partition {
 // ends.
 data Plan { costs: List<Int>, first_ends: List<Int> }
 
+// For each n, no more than what some ranges could cost, if any number of the first ones could join
+// an earlier bin for n bytes a key.
+type Floor = [Int; 9]
+
 simd fn plan(ranges: [Range], prices: Prices) -> Plan {
   proved require is_ascending(ranges), total(ranges) <= max_keys
   claim is_best_from(0, result.costs, result.first_ends, ranges, prices)
 
   var costs = List.filled(ranges.size + 1, 0), first_ends = List.filled(ranges.size, 0)
-
-  // floors[i][n] is the least that ranges[i..] could cost, if any number of the first ones could
-  // join an earlier bin for n bytes a key.
-  var floors = List.filled(ranges.size + 1, [0; 9])
+  var floors = List<Floor>.filled(ranges.size + 1, [0; 9])
   for start in reverse 0..ranges.size {
     // The later starts are solved, so the best first bin and what follows it are the best of all.
     invariant is_best_from(start, costs, first_ends, ranges, prices)
+    invariant floors.size == ranges.size + 1
+    invariant every i in start..=ranges.size { is_floor(floors[i], i, costs, ranges) }
 
-    low = ranges[start].low
-    var count = 0, least = Int.max_value(), first_end = 0
-    for last in start..ranges.size {
-      invariant count == total(ranges[start..last])
-      invariant if last > start {
-        start < first_end <= last
-          and least == run_cost(ranges, start, first_end, prices) + costs[first_end]
-      }
-
-      invariant every end in start + 1..=last {
-        least <= run_cost(ranges, start, end, prices) + costs[end]
-      }
-
-      count += ranges[last].count
-      span = ranges[last].high - low
-
-      // A tie goes to the wider bin.
-      cost = prices.bin_cost(span, count) + costs[last + 1]
-      if cost <= least { (least, first_end) = (cost, last + 1) }
-
-      // A bin only gets wider, so once it has crossed a large gap, no later end can be the best.
-      // That's only tested now and then, since it's seldom so in a smooth spread.
-      if (last - start) & 7 == 1 {
-        bytes = span.bit_width() / 8
-        if prices.least_cost(bytes, count) + floors[last + 1][bytes] > least { break }
-      }
-    }
-
+    (least, first_end) = best_first_bin(start, costs, floors, ranges, prices)
     costs[start] = least
     first_ends[start] = first_end
-    for bytes in 0..9 {
-      floors[start][bytes] =
-        min(least, ranges[start].count * bytes * one_byte + floors[start + 1][bytes])
-    }
+    floors[start] = floor_before(floors[start + 1], start, costs, ranges)
   }
 
   Plan { costs, first_ends }
+}
+
+// Returns the least cost of ranges[start..], and where its first bin ends.
+inline fn best_first_bin(
+  start: Int,
+  costs: [Int],
+  floors: [Floor],
+  ranges: [Range],
+  prices: Prices,
+) -> (Int, Int) {
+  require 0 <= start < ranges.size, costs.size == ranges.size + 1, floors.size == costs.size
+  proved require is_ascending(ranges), total(ranges) <= max_keys
+  proved require every i in start + 1..=ranges.size { is_floor(floors[i], i, costs, ranges) }
+
+  claim start < result.1 <= ranges.size
+  claim result.0 == run_cost(ranges, start, result.1, prices) + costs[result.1]
+  claim every end in start + 1..=ranges.size {
+    result.0 <= run_cost(ranges, start, end, prices) + costs[end]
+  }
+
+  low = ranges[start].low
+  var count = 0, least = Int.max_value(), first_end = 0
+  for last in start..ranges.size {
+    invariant count == total(ranges[start..last])
+    invariant last > start or least == Int.max_value()
+    invariant if last > start {
+      start < first_end <= last
+        and least == run_cost(ranges, start, first_end, prices) + costs[first_end]
+    }
+
+    invariant every end in start + 1..=last {
+      least <= run_cost(ranges, start, end, prices) + costs[end]
+    }
+
+    count += ranges[last].count
+    span = ranges[last].high - low
+
+    // A tie goes to the wider bin.
+    cost = prices.bin_cost(span, count) + costs[last + 1]
+    if cost <= least { (least, first_end) = (cost, last + 1) }
+
+    // A bin only gets wider, so once it has crossed a large gap, no later end can be the best.
+    // That's only tested now and then, since it's seldom so in a smooth spread.
+    if (last - start) & 7 == 1 {
+      bytes = span.bit_width() / 8
+      if prices.least_cost(bytes, count) + floors[last + 1][bytes] > least {
+        prove every end in last + 1..=ranges.size {
+          least <= run_cost(ranges, start, end, prices) + costs[end]
+        } by {
+          wider_costs_more(ranges, start, last + 1, end, bytes, prices)
+        }
+
+        break
+      }
+    }
+  }
+
+  (least, first_end)
+}
+
+inline fn floor_before(next: Floor, start: Int, costs: [Int], ranges: [Range]) -> Floor {
+  require 0 <= start < ranges.size, costs.size == ranges.size + 1
+  proved require is_floor(next, start + 1, costs, ranges)
+  claim is_floor(result, start, costs, ranges)
+
+  var floor = [0; 9]
+  for bytes in 0..9 {
+    floor[bytes] = min(costs[start], ranges[start].count * bytes * one_byte + next[bytes])
+  }
+
+  prove every bytes in 0..9 {
+    every end in start + 1..=ranges.size {
+      joining_cost(ranges, start, end, bytes)
+        == ranges[start].count * bytes * one_byte + joining_cost(ranges, start + 1, end, bytes)
+    }
+  }
+
+  floor
+}
+
+spec fn joining_cost(ranges: [Range], start: Int, end: Int, bytes: Int) -> Int {
+  if not (0 <= start <= end <= ranges.size) { return 0 }
+  total(ranges[start..end]) * bytes * one_byte
+}
+
+spec fn is_floor(floor: Floor, start: Int, costs: [Int], ranges: [Range]) -> Bool {
+  start >= 0 and costs.size == ranges.size + 1 and every bytes in 0..9 {
+    every end in start..=ranges.size {
+      floor[bytes] <= joining_cost(ranges, start, end, bytes) + costs[end]
+    }
+  }
+}
+
+// If a bin needs this many bytes a key by `middle`, it does at any later end.
+proof fn wider_costs_more(
+  ranges: [Range],
+  start: Int,
+  middle: Int,
+  end: Int,
+  bytes: Int,
+  prices: Prices,
+) {
+  require is_ascending(ranges), total(ranges) <= max_keys, 0 <= start < middle <= end <= ranges.size
+  require 0 <= 8 * bytes <= u64(ranges[middle - 1].high - ranges[start].low).bit_width()
+
+  claim run_cost(ranges, start, end, prices)
+    >= prices.least_cost(bytes, total(ranges[start..middle]))
+      + joining_cost(ranges, middle, end, bytes)
 }
 
 // The estimate for one bin that joins ranges[start..end].
