@@ -100,6 +100,19 @@ pub proof fn keys_keep_order(kind: Kind, a: u64, b: u64) {
   claim (to_key(kind, a) < to_key(kind, b)) == (rank(kind, a) < rank(kind, b))
 }
 
+// Flips does to each number in a word what to_key and from_key do to one.
+pub proof fn flips_match(kind: Kind, word: u64, lane: Int) {
+  require 0 <= lane < 8 / kind.size
+
+  claim lane_of(kind, Flips(kind).to_keys(word), lane) == to_key(kind, lane_of(kind, word, lane))
+  claim lane_of(kind, Flips(kind).from_keys(word), lane)
+    == from_key(kind, lane_of(kind, word, lane))
+}
+
+inline fn lane_of(kind: Kind, word: u64, lane: Int) -> u64 {
+  (word >> ((8 * kind.size * lane) & 63)) & all_ones(kind)
+}
+
 // An integer's value, or a float's place in IEEE 754's total order, where -0 is just below +0.
 spec fn rank(kind: Kind, bits: u64) -> Int {
   half = 1 << (8 * kind.size - 1)

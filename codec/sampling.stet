@@ -131,12 +131,17 @@ fn Cutter.cut_all(edit self, sample: [u64], take edges: List<u32>, largest: u64)
 
 // Cuts at the roundest number in the lump, so that the ranges fill their offsets' bits.
 fn Cutter.cut_lump(edit self, lump: [u64]) {
+  decreases lump.size
+
   if @spare == 0 or not @is_worth_cutting(lump) { return }
 
   @spare -= 1
   (low, high) = (lump[0], lump[lump.size - 1])
   cut = low | (u64.max_value() >> (low ^ high).leading_zeros() >> 1)
   middle = lump.partition_point(key => key <= cut)
+  if not (0 < middle < lump.size) { panic("the cut is between the lump's ends") }
+
+  // allow(deep-input): each part's keys share one more bit, so this goes at most 64 deep.
   @cut_lump(lump[..middle])
   @cuts.push(cut)
   @cut_lump(lump[middle..])
