@@ -1,0 +1,61 @@
+// Encodes generated mixtures, and decodes them both intact and forged. The built program gets
+// through far more and larger arrays than a unit test does, and runs its real vector code.
+
+import bins { Kind }
+import crc
+import random { Rng }
+
+const arrays = 1500
+const forgeries = 40
+
+// Returns lumps of any number, width and crowding, perhaps around a common value, perhaps in order.
+fn any_mixture(edit rng: Rng, kind: Kind) -> List<u8> {
+  lumps = List.filled_by(1 + rng.below(1 << rng.below(13)), _ => {
+    (rng.next() >> rng.below(64), rng.below(1 + rng.below(8 * kind.size + 1)))
+  })
+
+  common_share = [0.0, 0.0, 0.6, 0.87, 0.99][rng.below(5)]
+  var numbers = List.filled_by(rng.below(2 << rng.below(19)), _ => {
+    if rng.chance(common_share) { return lumps[0].0 }
+    (start, width) = lumps[rng.below(1 + rng.below(lumps.size))]
+    if width == 0 { start } else { start +% (rng.next() >> (64 - width)) }
+  })
+
+  if rng.chance(0.2) { numbers.sort() }
+  var bytes = List<u8>()
+  for number in numbers { bytes.extend(number.le_bytes()[..kind.size]) }
+  bytes
+}
+
+// Changes a few bytes, most often in the tables, and mends the checksum.
+fn forged(edit rng: Rng, encoded: [u8]) -> List<u8> {
+  var body = copy encoded[..encoded.size - 4]
+  for _ in 0..=rng.below(3) {
+    at = 4 + rng.below(min(body.size - 4, 4 << rng.below(12)))
+    body[at] =
+      u8.wrap([0, 1, 255, Int(body[at]) + 1, Int(body[at]) - 1, rng.below(256)][rng.below(6)])
+  }
+
+  if rng.chance(0.1) { body.truncate(6 + rng.below(body.size - 5)) }
+  body.put_le32(crc.crc32c(0, body))
+  body
+}
+
+fn main() {
+  var rng = random.new(1)
+  for number in 0..arrays {
+    kind = Kind.all[rng.below(Kind.all.size)]
+    bytes = any_mixture(edit rng, kind)
+    encoded = bins.encode_raw(bytes, kind, :little)
+    if bins.decode_raw(encoded, :little) != bytes { panic("array {number} came back wrong") }
+
+    for _ in 0..forgeries {
+      forgery = forged(edit rng, encoded)
+      decoded = bins.decode_raw(forgery, :big, max_bytes: 1 << 22) catch _ { continue }
+      summary = bins.describe(forgery)
+      if decoded.size != summary.count * summary.kind.size or decoded.size > 1 << 22 {
+        panic("a forgery of array {number} decoded to the wrong size")
+      }
+    }
+  }
+}
