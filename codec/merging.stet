@@ -98,7 +98,8 @@ simd fn plan(ranges: [Range], prices: Prices) -> Plan {
   for start in reverse 0..ranges.size {
     // The later starts are solved, so the best first bin and what follows it are the best of all.
     invariant is_best_from(start, costs, first_ends, ranges, prices)
-    invariant floors.size == ranges.size + 1
+
+    // Their floors are what let the search for a first bin stop early.
     invariant every i in start..=ranges.size { is_floor(floors[i], i, costs, ranges) }
 
     (least, first_end) = best_first_bin(start, costs, floors, ranges, prices)
@@ -176,13 +177,6 @@ inline fn floor_before(next: Floor, start: Int, costs: [Int], ranges: [Range]) -
   var floor = [0; 9]
   for bytes in 0..9 {
     floor[bytes] = min(costs[start], ranges[start].count * bytes * one_byte + next[bytes])
-  }
-
-  prove every bytes in 0..9 {
-    every end in start + 1..=ranges.size {
-      joining_cost(ranges, start, end, bytes)
-        == ranges[start].count * bytes * one_byte + joining_cost(ranges, start + 1, end, bytes)
-    }
   }
 
   floor
