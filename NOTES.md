@@ -5,7 +5,11 @@
   have only one NaN, so those bits are gone before a `[F64]` reaches this package. Arrays whose NaNs
   matter go in and out as raw bytes, which keeps every bit.
 - **What is the "estimated cost"?** We take it to be the bits of a bin's entry in the table, plus,
-  for each of its values, the offset's bits and log2(all values / the bin's values).
+  for each of its values, the offset's bits and log2(all values / the bin's values). An entry is
+  priced at a value's size and three bytes.
+- **May the encoded bytes change between releases?** We take it that they may, if old arrays still
+  decode. Arrays are now written in version 2 of the format, which a release that only knows version
+  1 refuses with `unknown_version`.
 
 ## Rules that must always hold
 1. Every number comes back bit for bit, even an extreme that the sample missed.
@@ -15,9 +19,13 @@
 5. Damage is refused, not decoded. Hostile input never makes the decoder panic, or return more than
    the caller's `max_bytes`.
 6. Decoding runs at hundreds of megabytes a second.
+7. Arrays in version 1 of the format still decode.
 
 ## Other rules
-- The same numbers always encode to the same bytes, whether they come typed or raw, in either order.
+- The same numbers always encode to the same bytes, whether they come typed or raw, in either order,
+  and on any number of cores.
 - Each chunk of 2^22 values learns its own bins, so rules 3 and 4 are about one chunk at a time.
 - A starting range reaches from its least value to its greatest, and one with no values is dropped.
-- An empty array takes 10 bytes, and any other at least 28, so tiny arrays grow.
+- A caller's own `Element` can't use a port in `pattern` or `from_pattern`, since other threads may
+  call them.
+- An empty array takes 10 bytes, and any other at least 13, so tiny arrays grow.

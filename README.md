@@ -2,7 +2,8 @@
 A lossless compressor for arrays of numbers that are lumpy, long-tailed and in no useful order, such
 as a catalog's fluxes, errors and identifiers. It maps the numbers to ordered integers, cuts them
 into narrow ranges by a sample, and merges those into the cheapest set of bins. Each number is then
-an entropy-coded bin and a few plain offset bits. FORMAT.md has the bytes.
+an entropy-coded bin and a few plain offset bits. FORMAT.md has the bytes. It writes version 2 of
+the format, and reads versions 1 and 2.
 
 Add this folder to your project with `stet add DIR astro/bins`, and then:
 
@@ -31,7 +32,7 @@ fn main() {
 | `describe(encoded)` | Returns its kind and count, without decoding it. |
 
 - **To keep a NaN's sign and payload, use the raw calls.** Stet's own floats have only one NaN.
-- **Set `max_bytes` for input that you don't trust.** There's no limit by default, and 25 bytes can
+- **Set `max_bytes` for input that you don't trust.** There's no limit by default, and 16 bytes can
   stand for 32 MB.
 - It makes no use of order, so take differences first if your values are sorted or smooth.
 - It keeps up to about 1,500 lumps or 2,000 scattered values apart, and fewer in a short array. With
@@ -40,32 +41,43 @@ fn main() {
 demo/main.stet compresses a made-up catalog. Build it with `stet build demo/main.stet -o tmp/demo`.
 
 ## Speed
-These are for 10 million made-up values, on one core of a 2.7 GHz Xeon, in MB/s of plain numbers. To
-measure your own machine, run `stet build bench/main.stet -o tmp/bench && tmp/bench 10000000`.
+These are for a made-up catalog of 20 million rows, on four cores of a 2.6 GHz EPYC with AVX-512, in
+MB/s of plain numbers. A whole column is a typed array, and a tile is 10,000 big-endian values. To
+measure your own machine, run `stet build bench/main.stet -o tmp/bench && tmp/bench 20000000`.
 
-| Column | Bits a value | Encode | Decode |
-|-|-:|-:|-:|
-| Fluxes, F64 | 53.1 | 370 | 2,000 |
-| Fluxes, F32 | 24.7 | 170 | 1,450 |
-| Errors, F32 | 6.46 | 250 | 1,500 |
-| Identifiers, Int | 22.8 | 360 | 2,400 |
-| Pixels, u16 | 5.99 | 130 | 920 |
-| Flags, u8 | 0.29 | 70 | 510 |
+| Column | Whole: bits a value | Encode | Decode | Tiles: bits a value | Encode | Decode |
+|-|-:|-:|-:|-:|-:|-:|
+| Fluxes, F64 | 53.1 | 3,300 | 9,900 | 53.3 | 2,000 | 10,500 |
+| Fluxes, F32 | 24.7 | 4,500 | 15,500 | 24.8 | 1,700 | 7,300 |
+| Errors, F32 | 6.45 | 5,400 | 19,000 | 7.27 | 970 | 6,600 |
+| Identifiers, Int | 22.7 | 5,800 | 19,700 | 24.5 | 1,500 | 9,900 |
+| Pixels, u16 | 5.98 | 5,200 | 14,900 | 6.07 | 920 | 4,200 |
+| Flags, u8 | 0.29 | 6,700 | 14,700 | 0.33 | 1,400 | 4,500 |
+
+- An array of over 131,072 values may use all the cores, and `STET_CORES` limits them. A smaller one
+  stays on the caller's thread.
+- With AVX2 alone, encoding is up to 3 times slower than this, and decoding up to 4.5 times.
+- A call takes at least about 1.3 us to encode, and 0.4 us to decode.
 
 ## What's proved
 These hold for every call that returns.
 - Mapping a number's bits to an integer can be undone exactly, and keeps the numbers' order. For
-  floats, that's IEEE 754's total order.
-- Each value lies in exactly one of the chosen bins, and is labeled with that one, whatever the
-  sample missed.
+  floats, that's IEEE 754's total order. Mapping eight bytes of numbers at once gives the same
+  integers. Loading them in the right byte order is only tested.
+- The chosen bins don't overlap, and each starting range lies in the bin that it's labeled with. That
+  rests on the starting ranges being in order, which is checked on every call. Sorting the values
+  into those ranges, and finding each one's count and extremes, is only tested.
 - The chosen bins are a merging of the starting ranges, and no other merging has a lower estimated
-  cost. The estimate's fixed-point logarithm, its price for a table entry, and each starting range's
-  count are only tested.
+  cost. The estimate's fixed-point logarithm and its price for a table entry are only tested. So is
+  taking out the bin of a value that nearly fills a chunk, to code it by its runs.
 
 ## What's only tested, or checked as it runs
+- That each value lies in the bin that it's labeled with, whatever the sample missed. The encoder
+  also checks that each offset fits its bin's width.
 - The whole round trip, including the entropy coder and the packing of offsets. It's tested on
   generated arrays of every type, on arrays of several chunks, and against a slow decoder that was
-  written from FORMAT.md. The encoder also checks that each offset fits its bin.
+  written from FORMAT.md.
+- That arrays in version 1 are still read, both generated ones and a few that it wrote.
 - That the decoder doesn't panic. It's tested on forged input whose checksum is right.
 - That damage is refused. A CRC-32C is checked on every call.
 - That sizes are close to the entropy of some known sources, and that decoding is fast. No test uses

@@ -24,7 +24,7 @@ pub inline fn Position.detached(self) -> Position {
   Position { words: of64(k => @words.at64(k)), counts: of64(k => @counts.at64(k)), at: @at }
 }
 
-// The widths of a vector's fields, added up over each 2, 4 and 8 bytes.
+// The widths of a vector's fields, added up over each 2, 4 and 8 bytes. None is over 64.
 data Sums { of2: Vector, of4: Vector, of8: Vector }
 
 inline fn add_up<size>(widths: Vector) -> Sums {

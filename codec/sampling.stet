@@ -49,7 +49,7 @@ pub fn sorted_sample<C: Column>(column: C, size: Size) -> List<u64> {
 simd fn places(count: Size, size: Size) -> List<u32> {
   require 1 <= size <= count <= 1 << 22
 
-  // This is a stretch's length, in 512ths of a key.
+  // This is a stretch's length, in 512ths of a key. So a place is under 2^31, and can't wrap.
   stretch = u32((count << 9) / size)
   List.filled_by(size, i => {
     mixed = u32(i) *% 0x9e37_79b1
@@ -65,7 +65,7 @@ simd fn places(count: Size, size: Size) -> List<u32> {
 simd fn lump_edges(sample: [u64], most: Size) -> List<u32> {
   gaps = sample.size - 1
 
-  // The ends are padded with gaps that nothing dwarfs.
+  // The ends are padded with gaps that nothing dwarfs. None is over 2^62, so two can be added.
   var sizes = List.filled(gaps + 4, u64(1) << 62)
   for i in 0..gaps { sizes[i + 2] = min(sample[i + 1] -% sample[i], u64(1) << 62) }
 

@@ -5,7 +5,8 @@ import ./vectors { Vector, of8, vector_size }
 // A table of up to this many entries has indexes of one byte, and is read by vector shuffles.
 pub const max_short = 256
 
-// A longer one is padded to this many, so that its lookups need no guard.
+// A longer one is padded to this many, so that its lookups need no guard. An index is a slot or a
+// label, and there are never more of those.
 const max_long = 4096
 
 pub inline fn index_size(entries: Int) -> Int {

@@ -75,7 +75,8 @@ fn of_part<C: Column>(column: C, search: Search, edit slot_of_key: [u8]) -> List
 
 const top_bit: u64 = 1 << 63
 
-// Four bytes are loaded for any key, since a processor can put those straight in each lane.
+// Four bytes are loaded for any key, since a processor can put those straight in each lane. A count
+// is at most 2^22, so it can't wrap.
 simd fn add_narrow<key_size, slot_size>(packed: [u8], slots: [u8], edit rows: [[u32; 4]]) {
   require slot_size * (packed.size - 4) >= key_size * slots.size
   require slot_size == 2 or rows.size == tables.max_short
