@@ -74,6 +74,8 @@ pub fn Encoder.write(
   lanes: Lanes,
   edit writer: Writer,
 ) -> List<u8> {
+  require symbols.size >= count + max_lanes
+
   var now = writer.lend(lanes)
   (turns, rest) = (count / lanes, count % lanes)
   if rest > 0 {
@@ -163,6 +165,8 @@ pub fn Decoder.read(
   edit position: Position,
   edit symbols: [u8],
 ) {
+  require 1 <= first_states.size <= max_lanes, symbols.size >= count + max_lanes
+
   lanes = Lanes(first_states.size)
   var now = [u8(0); max_lanes]
   now[..lanes].copy_from(first_states)

@@ -85,6 +85,7 @@ pub fn Table.new(numbers: [u64], entry_size: Size) -> Table {
 // Writes the entry for each of the first `size` indexes, which have to be in the table.
 pub fn Table.look_up(self, indexes: [u8], size: Size, edit out: [u8]) {
   require size % vector_size == 0
+  require indexes.size >= size * index_size(@count), out.size >= size * @entry_size
 
   match @entry_size {
     1 => @look_up_sized<1>(indexes, size, edit out)
