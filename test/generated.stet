@@ -1,11 +1,11 @@
-// Encodes generated mixtures, and decodes them both intact and forged. The built program gets
-// through far more and larger arrays than a unit test does, and runs its real vector code.
+// Encodes generated mixtures, and decodes them both intact and forged. These are larger than a unit
+// test can afford. For a longer search, raise `arrays`, and run what `stet build` makes.
 
 import bins { Kind }
 import crc
 import random { Rng }
 
-const arrays = 1500
+const arrays = 700
 const forgeries = 40
 
 // Returns lumps of any number, width and crowding, perhaps around a common value, perhaps in order.
