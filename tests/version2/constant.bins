@@ -1,0 +1,1 @@
+BINSdd¡¡¡A~Zh
