@@ -20,8 +20,8 @@ pub fn propose_cuts<C: Column>(column: C) -> List<u64> {
   root = min(count.isqrt(), 1023)
   var sample = sorted_sample(column, max(8 * root, 256)), edges = lump_edges(sample, 5 * root)
 
-  // If several lumps were barely seen, others were missed.
-  if sample.size < count and count_faint_lumps(edges) > 5 {
+  // If even two lumps were barely seen, others were missed.
+  if sample.size < count and count_faint_lumps(edges) > 1 {
     sample = sorted_sample(column, 32 * root)
     edges = lump_edges(sample, 5 * root)
   }
@@ -95,18 +95,43 @@ fn count_faint_lumps(edges: [u32]) -> Int {
   count
 }
 
+// Says which lumps get a cut on each side. If there isn't room for all, it's those whose keys would
+// save the most bits. The widest gaps alone won't do, since they're usually among the rarest keys.
+fn lumps_to_part(sample: [u64], edges: [u32]) -> List<Bool> {
+  lumps = edges.size + 1
+  if 2 * lumps + 2 <= max_cuts { return List.filled(lumps, true) }
+
+  var order = List.filled_by(lumps, lump => u64(likely_saving(sample, edges, lump) * lumps + lump))
+
+  numbers.sort_u64s(edit order)
+  var is_parted = List.filled(lumps, false)
+  for place in order.last_items((max_cuts - kept_spare) / 2) {
+    is_parted[Int(place) % lumps] = true
+  }
+
+  is_parted
+}
+
+// This many cuts are kept for the stretches between the lumps that are parted.
+const kept_spare = 96
+
+// How many bits a lump's samples would lose by sharing a range with its farther neighbor.
+fn likely_saving(sample: [u64], edges: [u32], lump: Int) -> Int {
+  first = if lump > 0 { Int(edges[lump - 1]) + 1 } else { 0 }
+  last = if lump < edges.size { Int(edges[lump]) } else { sample.size - 1 }
+  shared_span = max(
+    sample[last] - sample[max(first - 1, 0)],
+    sample[min(last + 1, sample.size - 1)] - sample[first],
+  )
+  (last - first + 1) * (shared_span.bit_width() - (sample[last] - sample[first]).bit_width())
+}
+
 // A range should have no more than `stripe` samples. `spare` is how many more cuts may go in lumps.
 type Cutter { stripe: Size, keys_per_sample: F64, cuts: List<u64> = [], spare: Int = 0 }
 
-fn Cutter.cut_all(edit self, sample: [u64], take edges: List<u32>, largest: u64) {
-  // If there isn't room for every gap, the widest are taken.
-  most_edges = (max_cuts - 4) / 2
-  if edges.size > most_edges {
-    edges.sort_by(i => sample[Int(i) + 1] - sample[i])
-    edges = edges.last_items(most_edges).sorted()
-  }
-
-  @spare = max_cuts - 4 - 2 * edges.size
+fn Cutter.cut_all(edit self, sample: [u64], edges: [u32], largest: u64) {
+  is_parted = lumps_to_part(sample, edges)
+  @spare = max_cuts - 4 - 2 * min(edges.size, is_parted.count(is_so => is_so))
   @cuts.reserve(2 * edges.size + 4 * sample.size / @stripe)
 
   // Extremes that the sample missed get ranges of their own, and don't widen a busy one. The
@@ -117,9 +142,13 @@ fn Cutter.cut_all(edit self, sample: [u64], take edges: List<u32>, largest: u64)
   if low > 0 { @cuts.push(low - 1) }
 
   var start = 0
-  for i in edges {
+  for lump, i in edges {
+    if not is_parted[lump] and not is_parted[lump + 1] { continue }
+
     @cut_lump(sample[start..Int(i) + 1])
-    @cuts.extend(cuts_in_gap(sample, i))
+    [after, before_next] = cuts_in_gap(sample, i)
+    if is_parted[lump] { @cuts.push(after) }
+    if is_parted[lump + 1] { @cuts.push(before_next) }
     start = Int(i) + 1
   }
 

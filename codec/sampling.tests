@@ -48,6 +48,17 @@ test "only the widest gaps between lumps are cut when room is short" {
   expect cutter.cuts.has(sample[sample.size - 3] - 17) and not cutter.cuts.has(sample[3] - 17)
 }
 
+test "busy lumps are parted before those with wider gaps when room is short" {
+  // The first 100 keys are the closest together, and ten times as common as the others.
+  sample = List
+    .filled_by(2100, i => List.filled(if i < 100 { 30 } else { 3 }, u64(1000 * (i + 1) * (i + 1))))
+    .flatten()
+  var cutter = Cutter { stripe: 100, keys_per_sample: 1.0 }
+  cutter.cut_all(sample, lump_edges(sample, 0), u64.max_value())
+  expect cutter.cuts.size <= max_cuts and cutter.cuts.is_sorted()
+  for key in sample[..3000] { expect is_set_apart(key, cutter.cuts) }
+}
+
 test "a smooth spread is cut at round numbers, and not often" {
   cuts = cuts_for(List.filled_by(10_000, i => u64(1_000_000 + 7 * i)))
   expect 20 < cuts.size < 64 and cuts[2..cuts.size - 2].all(cut => (cut + 1) % 256 == 0)

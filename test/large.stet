@@ -48,7 +48,7 @@ fn main() {
 
   // More lumps than there can be bins, so every cut is used.
   lumps = catalog.column(chunk_size, (edit rng) => (rng.below(5000) << 40) + rng.below(1000))
-  check_column("lumps", lumps, 49.1)
+  check_column("lumps", lumps, 37.5)
 
   check_decoding_speed()
 }
