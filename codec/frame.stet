@@ -1,12 +1,12 @@
 // The header and checksum around an array's chunks. FORMAT.md has the layout.
 
-import cursor
+import cursor { Cursor }
 import parallel
 import ./checksum
-import ./chunk { Chunk }
+import ./chunk { Chunk, Malformed }
 import ./columns { Column }
 import ./keys { Kind }
-import ./ranges { max_keys }
+import ./ranges { Count, max_keys }
 import ./version1/chunk as old_chunk
 
 const magic = "BINS"
@@ -96,15 +96,45 @@ fn copy_pieces(pieces: [[u8]], edit out: [u8]) {
 
 type AnyChunk = current(Chunk) | version1(old_chunk.Chunk)
 
-fn AnyChunk.count(self) -> Size {
+fn AnyChunk.read(edit input: Cursor, format: Format) -> AnyChunk fails Malformed {
+  if format.version == 1 {
+    :version1(old_chunk.Chunk.read(edit input, format.kind))
+  } else {
+    :current(Chunk.read(edit input, format.kind))
+  }
+}
+
+fn AnyChunk.count(self) -> Count {
   match self {
     :current(part) => part.count
     :version1(part) => part.count
   }
 }
 
-// An array whose checksum is right, and whose chunks have been found.
-pub type Frame { pub readonly kind: Kind, pub readonly count: Size, chunks: List<AnyChunk> }
+// What the header says.
+data Format { version: u8, kind: Kind }
+
+// A chunk that's been found can take far more memory than its bytes do, and hostile input can have
+// millions of them. So they're found this many at a time.
+const most_in_group = 64
+
+// Some chunks in a row, which have `count` numbers in all, and the input that follows them.
+data Group { chunks: List<AnyChunk>, count: Size, rest: Cursor }
+
+fn Group.read(start: Cursor, format: Format) -> Group fails Error {
+  var rest = start, chunks = List<AnyChunk>(), count: Size = 0
+  while chunks.size < most_in_group and not rest.is_at_end() {
+    next = AnyChunk.read(edit rest, format) catch e { fail :malformed_chunk(e.at) }
+    count += next.count()
+    chunks.push(next)
+  }
+
+  Group { chunks, count, rest }
+}
+
+// An array whose checksum is right, and whose chunks have been counted. Only the first group is
+// kept, which is usually all of them.
+pub type Frame { pub readonly kind: Kind, pub readonly count: Size, version: u8, first: Group }
 
 pub fn Frame.read(bytes: [u8]) -> Frame fails Error {
   if not bytes.starts_with(magic) { fail :not_this_format }
@@ -116,25 +146,19 @@ pub fn Frame.read(bytes: [u8]) -> Frame fails Error {
   if checksum.crc32c(body) != bytes.load_le32(body.size) { fail :bad_checksum }
   kind = Kind.all.get(body[5]) else fail :unknown_kind(body[5])
 
-  var input = cursor.new(body), chunks = List<AnyChunk>(), count: Size = 0
+  var input = cursor.new(body)
   _ = input.bytes(header_size) catch _ { panic("the header's size was checked") }
-  while not input.is_at_end() {
-    next: AnyChunk = {
-      if body[4] == 1 {
-        :version1(old_chunk.Chunk.read(edit input, kind))
-      } else {
-        :current(Chunk.read(edit input, kind))
-      }
-    } catch e {
-      fail :malformed_chunk(e.at)
-    }
-
-    total = count + next.count()
+  format = Format { version: body[4], kind }
+  first = Group.read(input, format)
+  var count = first.count, rest = first.rest
+  while not rest.is_at_end() {
+    group = Group.read(rest, format)
+    total = count + group.count
     count = Size.of(total) else fail :too_large(total * kind.size)
-    chunks.push(next)
+    rest = group.rest
   }
 
-  Frame { kind, count, chunks }
+  Frame { kind, count, version: format.version, first }
 }
 
 // A chunk of a few bytes can stand for millions of numbers, so call this before making room for
@@ -150,13 +174,31 @@ pub fn Frame.decode<T: Plain>(self, edit out: [T], stride: Size, put: pure fn([u
     fails Error {
   require stride > 0, out.size == @count * stride
 
+  @first.decode(@kind, edit out[..@first.count * stride], stride, put)
+  var done = @first.count, rest = @first.rest
+  while not rest.is_at_end() {
+    group = Group.read(rest, Format { version: @version, kind: @kind })
+    group.decode(@kind, edit out[done * stride..(done + group.count) * stride], stride, put)
+    (done, rest) = (done + group.count, group.rest)
+  }
+}
+
+fn Group.decode<T: Plain>(
+  self,
+  kind: Kind,
+  edit out: [T],
+  stride: Size,
+  put: pure fn([u8], edit [T]),
+) fails Error {
+  require stride > 0, out.size == @count * stride
+
   var bounds: List<Int> = [0]
   for i, next in @chunks { bounds.push(bounds[i] + next.count() * stride) }
   parallel.parts(edit out, bounds, (i, edit items) => {
     match @chunks[i] {
       :current(part) => part.decode(edit items, stride, put)
       :version1(part) => part.decode((start, packed) => {
-        put(packed, edit items[start * stride..(start + packed.size / @kind.size) * stride])
+        put(packed, edit items[start * stride..(start + packed.size / kind.size) * stride])
       })
     }
   }) catch e {

@@ -52,6 +52,16 @@ test "the chunks join up" (numbers: Numbers, chunk_size: ChunkSize) {
   expect Frame.read(bytes).count == numbers.size and decoded(bytes) == numbers
 }
 
+test "the groups of chunks join up" {
+  numbers = List.filled_by(each(1, 2) * most_in_group + each(-1, 0, 1), i => u64(i))
+  expect decoded(encoded(:uint8, numbers, 1)) == numbers
+}
+
+test "a malformed chunk after the first group is found before anything is decoded" {
+  chunks = List.filled(2 * most_in_group, [u8(1), 1, 7].list()).flatten()
+  expect Frame.read(sealed(concat(["BINS\x02\x00", chunks, "x"]))) fails :malformed_chunk(390)
+}
+
 test "a failure says what's wrong" {
   expect decoded("SIMPLE  = T") fails :not_this_format
   expect decoded(sealed("BINS\x00\x00")) fails :unknown_version(0)
