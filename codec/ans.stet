@@ -3,8 +3,9 @@
 // Up to 256 coders run side by side, each in one byte of a vector. The encoder's first states could
 // be anything, so they carry bytes that it borrows from the stream, and the coders cost no space.
 
-import ./classes { Class, states }
-import ./fields { Position, Stream, Writer, max_loan }
+import ./classes { Class, are_possible, states, total_weight }
+import ./fields { Position, Stream, Writer, far_place, max_loan }
+import ./ranges { Count }
 import ./tables { Plane }
 import ./vectors { Vector, of8, right8, vector_size }
 
@@ -17,7 +18,9 @@ pub type Lanes = Int where 1 <= it <= max_lanes
 // its states are spread evenly.
 inline fn spread(classes: [Class], assign: fn(u8, u8, u16)) {
   var places = [u8(0); states], starts = [u8(0); states], at = 0
-  for class in classes {
+  for number, class in classes {
+    invariant at == total_weight(classes[..number])
+
     half_step = (1 << 23) / class.weight
     for j, edit place in places[at..at + class.weight] {
       place = u8(((2 * j + 1) * half_step) >> 16)
@@ -33,6 +36,8 @@ inline fn spread(classes: [Class], assign: fn(u8, u8, u16)) {
 
   at = 0
   for number, class in classes {
+    invariant at == total_weight(classes[..number])
+
     for j, place in places[at..at + class.weight] {
       assign(starts[place], u8(number), u16(class.weight + j))
       starts[place] +%= 1
@@ -138,6 +143,9 @@ const top_bits: [u8; 16] = [0, 128, 64, 32, 16, 8, 4, 2, 1, 0, 0, 0, 0, 0, 0, 0]
 pub type Decoder { classes: Plane, widths: Plane, bases: Plane }
 
 pub simd fn Decoder.new(classes: [Class]) -> Decoder {
+  require are_possible(classes)
+  claim never panics
+
   var owners = Plane {}, widths = Plane {}, bases = Plane {}, ranks = [u16(0); states]
   spread(classes, (state, class, rank) => {
     owners.set(state, class)
@@ -160,12 +168,16 @@ pub simd fn Decoder.new(classes: [Class]) -> Decoder {
 pub fn Decoder.read(
   self,
   first_states: [u8],
-  count: Size,
+  count: Count,
   edit stream: Stream,
   edit position: Position,
   edit symbols: [u8],
 ) {
   require 1 <= first_states.size <= max_lanes, symbols.size >= count + max_lanes
+  require position.at == 0
+
+  claim never panics
+  claim position.at <= max_lanes * count
 
   lanes = Lanes(first_states.size)
   var now = [u8(0); max_lanes]
@@ -188,11 +200,19 @@ simd fn Decoder.take_turns(
   edit now: [u8; max_lanes],
   edit symbols: [u8],
 ) -> Position {
+  require (turns - 1) * lanes + max_lanes <= symbols.size, start.at + max_lanes * turns <= far_place
+  claim never panics
+  claim result.at <= start.at + max_lanes * turns
+
   var place = start.detached(), current = load_rows(now)
   active = active_rows(lanes)
   for turn in 0..turns {
+    invariant place.at <= start.at + max_lanes * turn
+
     edit window = symbols[turn * lanes..turn * lanes + max_lanes]
     for row in 0..rows {
+      invariant place.at <= start.at + max_lanes * turn + vector_size * row
+
       if row * vector_size >= lanes { break }
       state = current[row]
       widths = choose(active[row], @widths.look_up<4>(state), Vector {})

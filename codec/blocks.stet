@@ -5,19 +5,28 @@
 // the class is entropy-coded.
 
 import ./ans { Lanes, max_lanes }
-import ./classes { Class }
+import ./classes { Class, are_possible, bin_count }
 import ./columns { Column }
 import ./fields { Stream, Writer }
+import ./keys { KeySize }
 import ./offsets { Bin, Bins, Room, batch_size }
 import ./ranges { Count }
 import ./tables { Table, index_size }
 import ./vectors { vector_size }
 
 // What a chunk's table says. The bins are in the order of their labels.
-pub data Code { key_size: Size, classes: List<Class>, bins: List<Bin> }
+pub data Code { key_size: KeySize, classes: List<Class>, bins: List<Bin> }
+  where are_possible(classes) and bins.size == bin_count(classes)
 
 // The classes, as bins of labels. If each has one bin, a class is its own label, and this is none.
 fn Code.label_bins(self) -> Bins? {
+  claim never panics
+  claim if result is some(labels) {
+    labels.size == index_size(@bins.size) and labels.label_size() == 1
+  } else {
+    index_size(@bins.size) == 1
+  }
+
   if @classes.size == @bins.size { return none }
 
   var next = u64(0)
@@ -113,8 +122,18 @@ fn Encoder.lanes_for(self, count: Size, writer: Writer) -> Lanes {
 }
 
 pub type Decoder { key_bins: Bins, label_bins: Bins?, coder: ans.Decoder? }
+  claim if @label_bins is some(labels) {
+    labels.size == @key_bins.label_size() and labels.label_size() == 1
+  } else {
+    @key_bins.label_size() == 1
+  }
+
+pub fn Decoder.key_size(self) -> KeySize { @key_bins.size }
 
 pub fn Decoder.new(code: Code) -> Decoder {
+  claim never panics
+  claim result.key_size() == code.key_size
+
   Decoder {
     key_bins: Bins(code.bins, code.key_size),
     label_bins: code.label_bins(),
@@ -124,7 +143,7 @@ pub fn Decoder.new(code: Code) -> Decoder {
 
 // Passes each batch of packed keys to `emit`, with the index of its first. Returns false if the
 // block is malformed, and then what it emitted means nothing.
-pub inline fn Decoder.read(self, block: [u8], count: Size, emit: fn(Size, [u8])) -> Bool {
+pub inline fn Decoder.read(self, block: [u8], count: Count, emit: fn(Size, [u8])) -> Bool {
   head_size = if @coder is none { 0 } else { 2 + Int(block.first() else return false) }
   if head_size > block.size { return false }
   var (stream, position) = Stream.open(block[head_size..]) else return false
@@ -137,6 +156,8 @@ pub inline fn Decoder.read(self, block: [u8], count: Size, emit: fn(Size, [u8]))
   var packed = List.filled(min(count, batch_size).round_up(vector_size) * key_size, u8(0))
   var labels = [u8(0); 2 * batch_size], room = Room(0)
   for start in 0..count by batch_size {
+    invariant position.at <= max_lanes * count + 16 * start
+
     size = min(batch_size, count - start)
     if @label_bins is some(label_bins) {
       label_bins.read(symbols[start..], size, stream, edit position, edit room, edit labels)

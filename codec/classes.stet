@@ -17,9 +17,11 @@ pub data Class { weight: Weight, index_bits: IndexBits }
 
 pub fn bin_count(classes: [Class]) -> Int { classes.sum(class => 1 << class.index_bits) }
 
+pub fn total_weight(classes: [Class]) -> Int { classes.sum(class => class.weight) }
+
 pub fn are_possible(classes: [Class]) -> Bool {
   classes.size <= max_classes
-    and classes.sum(class => class.weight) == states
+    and total_weight(classes) == states
     and bin_count(classes) <= max_ranges
 }
 

@@ -16,7 +16,10 @@ pub const max_loan = 256
 
 // The bits that are waiting in each strand, at the top of its word, and a place in the bytes. A
 // block's stream is far smaller than 4 GB.
-pub type Position { words: Vector, counts: Vector, at: u32 }
+pub type Position { words: Vector, counts: Vector, pub readonly at: u32 }
+
+// A reader that's no further on than this can read any batch, without its place overflowing.
+pub const far_place = 1 << 31
 
 // A hot loop should work on a copy from this, and return another. A plain copy shares its
 // original's memory, and is stored on every pass.
@@ -169,11 +172,15 @@ pub fn Writer.finish(edit self) {
 // A vector is loaded at a time, so the last bytes are read from a copy, where they're followed by
 // the loan and then by zeros.
 pub type Stream { words: [u8], ending: [u8; ending_size], loan_size: Size = 0 }
+  where loan_size <= max_loan
 
 const ending_size = vector_size + max_loan + vector_size
 
 // Returns the stream and its first position, or none if it's too short to have one.
 pub fn Stream.open(bytes: [u8]) -> (Stream, Position)? {
+  claim never panics
+  claim if result is some((_, position)) { position.at == 0 }
+
   var head = low_bits.reader(bytes), words = Vector {}, counts = Vector {}
   for k in 0..strands {
     {
@@ -206,6 +213,8 @@ pub fn Stream.repay(edit self, position: Position, loan: [u8]) {
 
 // Reads the next vector of fields. A stream that's too short reads as zeros, and is_end notices.
 pub inline fn Position.read<size>(edit self, stream: Stream, widths: Vector) -> Vector {
+  claim @at <= old @at + vector_size
+
   sums = add_up<size>(widths)
   next = if Int(@at) + vector_size <= stream.words.size {
     Vector.load(stream.words, @at)
@@ -245,6 +254,8 @@ pub inline fn Position.read<size>(edit self, stream: Stream, widths: Vector) -> 
 
 // Whether exactly the bits that were written have been read.
 pub fn Stream.is_end(self, position: Position) -> Bool {
+  claim never panics
+
   repaid = position.at - @words.size
   0 <= repaid <= @loan_size
     and position.counts == Vector {}

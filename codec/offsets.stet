@@ -2,9 +2,10 @@
 // needs.
 
 import ./cost { Width }
-import ./fields { Position, Stream, Writer }
-import ./ranges { Range }
-import ./tables { Table }
+import ./fields { Position, Stream, Writer, far_place }
+import ./keys { KeySize }
+import ./ranges { Range, max_ranges }
+import ./tables { Table, index_size }
 import ./vectors { Vector, of16, of32, of64, of8, left16, left32, left64, vector_size }
 
 // Numbers are coded this many at a time, so that they stay in the nearest cache between the passes.
@@ -18,9 +19,17 @@ pub fn Bin.of_range(range: Range) -> Bin {
 }
 
 // A set of bins, for numbers that are packed in `size` bytes each.
-pub type Bins { pub readonly size: Size, pub readonly widest: Width, lows: Table, widths: Table }
+pub type Bins { pub readonly size: KeySize, pub readonly widest: Width, lows: Table, widths: Table }
+  claim @lows.entry_size == @size and @widths.entry_size == 1 and @widths.count == @lows.count
 
-pub fn Bins.new(bins: [Bin], size: Size) -> Bins {
+// How many bytes each of their labels takes.
+pub fn Bins.label_size(self) -> Int { index_size(@lows.count) }
+
+pub fn Bins.new(bins: [Bin], size: KeySize) -> Bins {
+  require bins.size <= max_ranges
+  claim never panics
+  claim result.size == size and result.label_size() == index_size(bins.size)
+
   var widest: Width = 0
   for bin in bins { widest = max(widest, bin.width) }
   lows = Table(bins.map(bin => bin.low), size)
@@ -68,6 +77,11 @@ pub fn Bins.read(
   edit numbers: [u8],
 ) {
   require count <= batch_size
+  require labels.size >= count.round_up(vector_size) * @label_size()
+  require numbers.size >= count.round_up(vector_size) * @size, position.at <= far_place
+
+  claim never panics
+  claim position.at <= old position.at + 8 * batch_size
 
   padded = count.round_up(vector_size)
   @lows.look_up(labels, padded, edit numbers)
@@ -127,9 +141,12 @@ simd fn add_offsets<size>(
   start: Position,
 ) -> Position {
   require size * widths.size == numbers.size
+  claim result.at <= start.at + numbers.size
 
   var place = start.detached()
   for row in 0..numbers.size / vector_size {
+    invariant place.at <= start.at + row * vector_size
+
     offsets = place.read<size>(stream, widen<size>(widths.chunk(row, vector_size / size)))
 
     // The format says that this sum wraps, though an encoder's never does.

@@ -1,5 +1,6 @@
 // Looks up many indexes at once, in a table of numbers of 1, 2, 4 or 8 bytes.
 
+import ./keys { KeySize }
 import ./vectors { Vector, of8, vector_size }
 
 // A table of up to this many entries has indexes of one byte, and is read by vector shuffles.
@@ -56,14 +57,23 @@ const max_paged = 4 * max_short
 // entries. Any other has its entries one after another.
 pub type Table {
   pub readonly count: Size,
-  entry_size: Size,
+  pub readonly entry_size: KeySize,
   planes: List<Plane>,
   entries: List<u8>,
 }
+  claim if @count <= max_short {
+    @planes.size == @entry_size
+  } else if @entry_size == 1 and @count <= max_paged {
+    1 <= @planes.size <= 4
+  } else {
+    @entries.size >= max_long * @entry_size
+  }
 
 // Keeps the low `entry_size` bytes of each number.
-pub fn Table.new(numbers: [u64], entry_size: Size) -> Table {
+pub fn Table.new(numbers: [u64], entry_size: KeySize) -> Table {
   require numbers.size <= max_long
+  claim never panics
+  claim result.count == numbers.size and result.entry_size == entry_size
 
   var planes = List<Plane>(), entries = List<u8>()
   if numbers.size <= max_short {
@@ -86,6 +96,7 @@ pub fn Table.new(numbers: [u64], entry_size: Size) -> Table {
 pub fn Table.look_up(self, indexes: [u8], size: Size, edit out: [u8]) {
   require size % vector_size == 0
   require indexes.size >= size * index_size(@count), out.size >= size * @entry_size
+  claim never panics
 
   match @entry_size {
     1 => @look_up_sized<1>(indexes, size, edit out)
