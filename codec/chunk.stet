@@ -6,11 +6,11 @@ import parallel
 import sorted/numbers
 import ./binning { Binned }
 import ./blocks { Code }
-import ./classes { Class, IndexBits }
+import ./classes { Class, IndexBits, are_possible, bin_count }
 import ./columns { Column }
 import ./cost { Width }
 import ./fields { Writer }
-import ./keys { Kind }
+import ./keys { KeySize, Kind }
 import ./offsets { Bin }
 import ./ranges { Count, max_keys, max_ranges }
 import ./runs { Divisor, Split }
@@ -91,7 +91,7 @@ fn plan(binned: Binned, kind: Kind) -> (Code, blocks.Encoder) {
 
   offset_bits = binned.bins.sum(bin => bin.count * Bin.of_range(bin).width)
   groups = classes.fit(counts, 8 * (kind.size + 1), spare_bits: offset_bits / 768)
-  bins.grow_to(classes.bin_count(groups), Bin { low: 0, width: 0 })
+  bins.grow_to(bin_count(groups), Bin { low: 0, width: 0 })
   code = Code { key_size: kind.size, classes: groups, bins }
   (code, blocks.Encoder(code, binned.bin_of_slot.map(bin => label_of_bin[bin]), counts))
 }
@@ -111,25 +111,45 @@ fn write_table(code: Code, edit out: List<u8>) {
 
 // A chunk whose parts have been found, but not decoded. Its body has all but the common key's
 // values.
-pub type Chunk { at: Size, key_size: Size, pub readonly count: Count, common: Common?, body: Body? }
+pub type Chunk {
+  at: Size,
+  pub readonly key_size: KeySize,
+  pub readonly count: Count,
+  common: Common?,
+  body: Body?,
+}
+  claim if @common is some(common) {
+    common.count <= @count and common.key <= u64.max_value() >> (64 - 8 * @key_size)
+  }
+  claim if @body is some(body) {
+    body.key_size == @key_size and body.count == @count - (@common?.count else 0)
+  }
 
 data Common { key: u64, count: Count, divisor: Divisor, lengths: [u8] }
 
-data Body {
-  key_size: Size,
+type Body {
+  key_size: KeySize,
+  count: Count,
   block_bits: BlockBits,
   classes: List<Class>,
   entries: [u8],
   blocks: List<[u8]>,
 }
+  claim are_possible(@classes) and @entries.size == bin_count(@classes) * (@key_size + 1)
+  claim @blocks.size == @count.ceil_div(1 << @block_bits)
 
 pub fn Chunk.read(edit input: Cursor, kind: Kind) -> Chunk fails Malformed {
+  claim never panics
+  claim if succeeds {
+    result.key_size == kind.size and input.remaining() < (old input).remaining()
+  }
+
   at = input.position()
   found = Chunk.find(edit input, at, kind.size) catch cursor.Error(_) { none }
   found else fail Malformed { at }
 }
 
-fn Chunk.find(edit input: Cursor, at: Size, key_size: Size) -> Chunk? {
+fn Chunk.find(edit input: Cursor, at: Size, key_size: KeySize) -> Chunk? {
   count = try Count.of(input.varint_size())
   repeats = try Count.of(input.varint_size())
   if count == 0 or repeats > count { return none }
@@ -146,7 +166,11 @@ fn Chunk.find(edit input: Cursor, at: Size, key_size: Size) -> Chunk? {
   Chunk { at, key_size, count, common, body }
 }
 
-fn Body.find(edit input: Cursor, count: Count, key_size: Size) -> Body? {
+fn Body.find(edit input: Cursor, count: Count, key_size: KeySize) -> Body? {
+  claim never panics
+  claim if succeeds and result is some(body) { body.key_size == key_size and body.count == count }
+  claim input.remaining() <= (old input).remaining()
+
   block_bits = try BlockBits.of(input.u8())
   pairs = input.bytes(2 * Int(input.u8()))
   var groups = List.filled(pairs.size / 2, Class { weight: 1, index_bits: 0 })
@@ -154,18 +178,18 @@ fn Body.find(edit input: Cursor, count: Count, key_size: Size) -> Body? {
     class = Class { weight: Int(pairs[2 * i]) + 1, index_bits: try IndexBits.of(pairs[2 * i + 1]) }
   }
 
-  if not classes.are_possible(groups) { return none }
-  entries = input.bytes(classes.bin_count(groups) * (key_size + 1))
+  if not are_possible(groups) { return none }
+  entries = input.bytes(bin_count(groups) * (key_size + 1))
   sizes = List.filled_by(count.ceil_div(1 << block_bits), _ => input.varint_size())
   var parts = List<[u8]>()
   for size in sizes { parts.push(input.bytes(size)) }
-  Body { key_size, block_bits, classes: groups, entries, blocks: parts }
+  Body { key_size, count, block_bits, classes: groups, entries, blocks: parts }
 }
 
 // Fills `out`, as Frame.decode does.
 pub fn Chunk.decode<T: Plain>(self, edit out: [T], stride: Size, put: pure fn([u8], edit [T]))
     fails Malformed {
-  require stride > 0
+  require stride > 0, out.size == @count * stride
 
   problem = Malformed { at: @at }
   if @common is some(common) {
@@ -194,7 +218,7 @@ fn Body.decode<T: Plain>(
   put: pure fn([u8], edit [T]),
   problem: Malformed,
 ) fails Malformed {
-  require stride > 0
+  require stride > 0, out.size == @count * stride
 
   decoder = blocks.Decoder(@read_table() else fail problem)
   block_items = stride << @block_bits
@@ -208,6 +232,9 @@ fn Body.decode<T: Plain>(
 }
 
 fn Body.read_table(self) -> Code? {
+  claim never panics
+  claim if result is some(code) { code.key_size == @key_size }
+
   var bins = List.filled(@entries.size / (@key_size + 1), Bin { low: 0, width: 0 })
   for i, edit bin in bins {
     entry = @entries.chunk(i, @key_size + 1)

@@ -4,6 +4,7 @@
 import masks
 import cursor/low_bits
 import ./columns { Column }
+import ./keys { KeySize }
 import ./ranges { Count, max_keys }
 import ./sampling
 import ./vectors { Vector, of64, vector_size }
@@ -48,7 +49,10 @@ pub fn split<C: Column>(column: C) -> Split? {
 }
 
 // Packs the key as often as it fits.
-fn repeated(key: u64, key_size: Size) -> u64 {
+fn repeated(key: u64, key_size: KeySize) -> u64 {
+  require key <= u64.max_value() >> (64 - 8 * key_size)
+  claim never panics
+
   key * (u64.max_value() / (u64.max_value() >> (64 - 8 * key_size)))
 }
 
@@ -103,15 +107,32 @@ pub fn Split.encode(self) -> (Divisor, List<u8>) {
   (divisor, out.finish())
 }
 
+// Each place is after all those before it, and below `end`.
+pub spec fn are_rising(places: [u32], end: Int) -> Bool {
+  every j in 0..places.size {
+    places[j] < end and every i in 0..j { places[i] < places[j] }
+  }
+}
+
 // Returns the places of the other keys, or none unless the bytes have just that many, below `end`.
 pub simd fn decode(bytes: [u8], divisor: Divisor, others: Count, end: Count) -> List<u32>? {
+  claim never panics
+  claim if result is some(places) { places.size == others and are_rising(places, end) }
+
   if others > 8 * bytes.size { return none }
 
   (bits, cutoff) = remainder_code(divisor)
   var places = List.filled(others, u32(0)), next = 0, position = 0
-  for edit place in places {
+  for i in 0..others {
+    invariant 0 <= next <= end and 0 <= position <= 64 * next and places.size == others
+    invariant are_rising(places[..i], next)
+
     var word = low_bits.peek_at(bytes, position)
+    spec first = next
     while u32.wrap(word) == 0 {
+      invariant first <= next <= end and 0 <= position <= 64 * next
+      decreases end - next
+
       (next, position) = (next + 32 * divisor, position + 32)
       if next >= end { return none }
       word = low_bits.peek_at(bytes, position)
@@ -124,7 +145,7 @@ pub simd fn decode(bytes: [u8], divisor: Divisor, others: Count, end: Count) -> 
     next += quotient * divisor + short + (-is_long & (short + ((rest >> bits) & 1) - cutoff))
     position += quotient + 1 + bits + is_long
     if next >= end { return none }
-    place = u32(next)
+    places[i] = u32(next)
     next += 1
   }
 
@@ -132,10 +153,15 @@ pub simd fn decode(bytes: [u8], divisor: Divisor, others: Count, end: Count) -> 
 }
 
 // Undoes `split`. It passes each batch of packed keys to `emit`, with the index of its first.
-pub inline fn Split.join(self, key_size: Size, emit: fn(Size, [u8])) {
+pub inline fn Split.join(self, key_size: KeySize, emit: fn(Size, [u8])) {
   count = @count + @places.size
   var packed = [u8(0); batch_bytes], next = 0
   for start in 0..count by batch_bytes / key_size {
+    invariant 0 <= next <= @places.size
+    invariant if are_rising(@places, count) {
+      every i in next..@places.size { @places[i] >= start }
+    }
+
     size = min(batch_bytes / key_size, count - start)
     fill(edit packed, repeated(@key, key_size))
     next = match key_size {
@@ -152,6 +178,10 @@ pub inline fn Split.join(self, key_size: Size, emit: fn(Size, [u8])) {
 // Stores the other keys from `first` on that belong in this batch, and returns the next one's
 // index.
 fn Split.scatter<size>(self, first: Int, start: Size, edit packed: [u8; batch_bytes]) -> Int {
+  require 0 <= first <= @places.size
+  claim first <= result <= @places.size
+  claim result == @places.size or @places[result] >= start + batch_bytes / size
+
   for i in first..@places.size {
     at = Int(@places[i]) - start
     if at >= batch_bytes / size { return i }

@@ -3,7 +3,7 @@
 import cursor { Cursor }
 import ../chunk { Malformed }
 import ../cost { Width }
-import ../keys { Kind }
+import ../keys { KeySize, Kind }
 import ../ranges { Count }
 import ./ans
 import ./offsets { Bin }
@@ -15,7 +15,7 @@ inline fn entry_size(kind: Kind) -> Int { kind.size + 3 }
 // A chunk whose parts have been found, but not decoded.
 pub type Chunk {
   at: Size,
-  kind: Kind,
+  pub readonly kind: Kind,
   pub readonly count: Count,
   entries: [u8],
   label_stream: [u8],
@@ -23,6 +23,11 @@ pub type Chunk {
 }
 
 pub fn Chunk.read(edit input: Cursor, kind: Kind) -> Chunk fails Malformed {
+  claim never panics
+  claim if succeeds {
+    result.kind == kind and input.remaining() < (old input).remaining()
+  }
+
   at = input.position()
   chunk = {
     count = Count.of(input.le32()) else fail Malformed { at }
@@ -51,6 +56,9 @@ pub inline fn Chunk.decode(self, emit: fn(Size, [u8])) fails Malformed {
   var labels = [u16(0); batch_size], batch = [u64(0); batch_size]
   var packed = [u8(0); 8 * batch_size]
   for start in 0..@count by batch_size {
+    invariant decoder.position <= 64 + 16 * start and reader.position <= 64 * start
+    invariant decoder.symbol_count == reader.bins.size
+
     size = min(batch_size, @count - start)
     decoder.read(@label_stream, edit labels[..size.round_up(ans.lanes)])
     reader.read(@offset_stream, labels[..size], edit batch[..size])
@@ -64,8 +72,9 @@ pub inline fn Chunk.decode(self, emit: fn(Size, [u8])) fails Malformed {
 }
 
 // Only as many of a key's low bits count as its kind has.
-simd fn pack(batch: [u64], key_size: Size, edit packed: [u8]) {
+simd fn pack(batch: [u64], key_size: KeySize, edit packed: [u8]) {
   require key_size * batch.size <= packed.size
+  claim never panics
 
   match key_size {
     1 => for i, key in batch { packed[i] = u8.wrap(key) }
@@ -76,6 +85,9 @@ simd fn pack(batch: [u64], key_size: Size, edit packed: [u8]) {
 }
 
 fn Chunk.read_entries(self) -> (List<Bin>, Weights)? {
+  claim never panics
+  claim if result is some((bins, weights)) { bins.size == weights.of_symbol.size }
+
   key_size = @kind.size
   var bins = List<Bin>(), of_symbol = List<u16>()
   for i in 0..@bin_count() {

@@ -10,7 +10,7 @@ pub fn Bin.new(low: u64, width: Width) -> Bin {
   Bin { low, mask: if width == 0 { 0 } else { u64.max_value() >> (64 - width) }, width }
 }
 
-pub type Reader { bins: List<Bin>, widest: Width, position: Size = 0 }
+pub type Reader { pub readonly bins: List<Bin>, widest: Width, pub readonly position: Size = 0 }
 
 pub fn Reader.new(take bins: List<Bin>) -> Reader {
   var widest: Width = 0
@@ -21,7 +21,11 @@ pub fn Reader.new(take bins: List<Bin>) -> Reader {
 // Reads the next key for each label. A stream that's too short reads as zeros, and is_finished
 // notices.
 pub simd fn Reader.read(edit self, stream: [u8], labels: [u16], edit keys: [u64]) {
-  require labels.size == keys.size
+  require labels.size == keys.size, @position + 64 * labels.size <= 1 << 32
+  proved require every label in labels { label < @bins.size }
+
+  claim never panics
+  claim @position <= old @position + 64 * labels.size and @bins == old @bins
 
   // One load has at least 56 bits to give, wherever it starts in a byte.
   @position = if @widest == 0 {
@@ -47,6 +51,8 @@ inline fn read_by(
 ) -> Size {
   var position: Int = start
   for i, label in labels {
+    invariant start <= position <= start + 64 * i
+
     bin = bins[label]
 
     // The format says that this sum wraps, though an encoder's never does.
