@@ -9,7 +9,8 @@ import cursor
 import system
 import ./codec/columns { Column, Raw }
 import ./codec/frame { Frame }
-import ./codec/keys
+import ./codec/keys { KeySize }
+import ./codec/output { Output, Packed }
 
 pub type Kind = keys.Kind
 pub type Family = keys.Family
@@ -56,8 +57,17 @@ pub fn decode<T: Element>(encoded: [u8], max_bytes: Int = system.default_decode_
   array.check_size(max_bytes)
 
   var values = List.filled(array.count, T.from_pattern(0))
-  array.decode(edit values, 1, (packed, edit part) => unpack_keys(packed, edit part))
+  array.decode(Values<T> {}, edit values)
   values
+}
+
+type Values<T: Element> {}
+
+Values<T: Element> is Output {
+  Item = T
+  fn key_size(self) -> KeySize { T.kind.size }
+  fn stride(self) -> KeySize { 1 }
+  fn put(self, packed: [u8], edit items: [T]) { unpack_keys(packed, edit items) }
 }
 
 simd fn unpack_keys<T: Element>(packed: [u8], edit values: [T]) {
@@ -95,10 +105,7 @@ pub fn decode_raw(
   array.check_size(max_bytes)
 
   var bytes = List.filled(array.count * array.kind.size, u8(0))
-  array.decode(edit bytes, array.kind.size, (packed, edit part) => {
-    columns.from_keys(packed, array.kind, order, edit part)
-  })
-
+  array.decode(Packed { kind: array.kind, order }, edit bytes)
   bytes
 }
 

@@ -12,6 +12,7 @@ import ./cost { Width }
 import ./fields { Writer }
 import ./keys { KeySize, Kind }
 import ./offsets { Bin }
+import ./output { Output }
 import ./ranges { Count, max_keys, max_ranges }
 import ./runs { Divisor, Split }
 
@@ -186,49 +187,51 @@ fn Body.find(edit input: Cursor, count: Count, key_size: KeySize) -> Body? {
   Body { key_size, count, block_bits, classes: groups, entries, blocks: parts }
 }
 
-// Fills `out`, as Frame.decode does.
-pub fn Chunk.decode<T: Plain>(self, edit out: [T], stride: Size, put: pure fn([u8], edit [T]))
-    fails Malformed {
-  require stride > 0, out.size == @count * stride
+// Fills `out` with the chunk's numbers. If this fails, what's in `out` means nothing.
+pub fn Chunk.decode<O: Output>(self, to: O, edit out: [O.Item]) fails Malformed {
+  require to.key_size() == @key_size, out.size == @count * to.stride()
+  claim never panics
 
   problem = Malformed { at: @at }
   if @common is some(common) {
     places =
       runs.decode(common.lengths, common.divisor, @count - common.count, @count) else fail problem
     var others = List.filled(places.size * @key_size, u8(0))
-    if @body is some(body) {
-      body.decode(edit others, @key_size, (packed, edit part) => part.copy_from(packed), problem)
-    }
+    if @body is some(body) { body.decode(output.of_keys(@key_size), edit others, problem) }
 
-    Split { key: common.key, count: common.count, others, places }.join(
-      @key_size,
-      (start, packed) => {
-        put(packed, edit out[start * stride..(start + packed.size / @key_size) * stride])
-      },
-    )
+    split = Split { key: common.key, count: common.count, others, places }
+    split.join(@key_size, (start, packed) => to.put_at(start, packed, edit out))
   } else if @body is some(body) {
-    body.decode(edit out, stride, put, problem)
+    body.decode(to, edit out, problem)
   }
 }
 
-fn Body.decode<T: Plain>(
-  self,
-  edit out: [T],
-  stride: Size,
-  put: pure fn([u8], edit [T]),
-  problem: Malformed,
-) fails Malformed {
-  require stride > 0, out.size == @count * stride
+fn Body.decode<O: Output>(self, to: O, edit out: [O.Item], problem: Malformed) fails Malformed {
+  require to.key_size() == @key_size, out.size == @count * to.stride()
+  claim never panics
 
   decoder = blocks.Decoder(@read_table() else fail problem)
-  block_items = stride << @block_bits
+  block_items = to.stride() << @block_bits
   out.parallel_chunks(block_items, (first, edit items) => {
-    is_sound = decoder.read(@blocks[first / block_items], items.size / stride, (start, packed) => {
-      put(packed, edit items[start * stride..(start + packed.size / @key_size) * stride])
-    })
-
-    if not is_sound { fail problem }
+    if not read_block(decoder, @blocks[first / block_items], to, edit items) { fail problem }
   })
+}
+
+// Returns false if the block is malformed.
+fn read_block<O: Output>(
+  decoder: blocks.Decoder,
+  block: [u8],
+  to: O,
+  edit items: [O.Item],
+) -> Bool {
+  require to.key_size() == decoder.key_size(), items.size / to.stride() <= max_keys
+  claim never panics
+
+  decoder.read(
+    block,
+    items.size / to.stride(),
+    (start, packed) => to.put_at(start, packed, edit items),
+  )
 }
 
 fn Body.read_table(self) -> Code? {

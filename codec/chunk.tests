@@ -1,3 +1,5 @@
+import ./unpacking { Keys }
+
 fn encoded(keys: [u64], kind: Kind, block_bits: BlockBits = usual_block_bits) -> List<u8> {
   packed = keys.flat_map(key => copy key.le_bytes()[..kind.size])
   concat(write(columns.of_keys(packed, kind.size), block_bits).pieces())
@@ -7,10 +9,7 @@ fn decoded(bytes: [u8], kind: Kind) -> List<u64> {
   var input = cursor.new(bytes)
   chunk = Chunk.read(edit input, kind)
   var keys = List.filled(chunk.count, u64(0))
-  chunk.decode(edit keys, 1, (packed, edit part) => {
-    for i, edit key in part { key = columns.load(packed, i, kind.size) }
-  })
-
+  chunk.decode(Keys { size: kind.size }, edit keys)
   keys
 }
 

@@ -6,6 +6,7 @@ import ./checksum
 import ./chunk { Chunk, Malformed }
 import ./columns { Column }
 import ./keys { Kind }
+import ./output { Output }
 import ./ranges { Count, max_keys }
 import ./version1/chunk as old_chunk
 
@@ -168,38 +169,29 @@ pub fn Frame.check_size(self, max_bytes: Int) fails Error {
   if size > max_bytes { fail :too_large(size) }
 }
 
-// Fills `out`, which has `stride` items for each number. `put` is given each batch of packed keys,
-// and its part of `out`. If this fails, what's in `out` means nothing.
-pub fn Frame.decode<T: Plain>(self, edit out: [T], stride: Size, put: pure fn([u8], edit [T]))
-    fails Error {
-  require stride > 0, out.size == @count * stride
+// Fills `out` with the array's numbers. If this fails, what's in `out` means nothing.
+pub fn Frame.decode<O: Output>(self, to: O, edit out: [O.Item]) fails Error {
+  require to.key_size() == @kind.size, out.size == @count * to.stride()
 
-  @first.decode(@kind, edit out[..@first.count * stride], stride, put)
+  stride = to.stride()
+  @first.decode(to, edit out[..@first.count * stride])
   var done = @first.count, rest = @first.rest
   while not rest.is_at_end() {
     group = Group.read(rest, Format { version: @version, kind: @kind })
-    group.decode(@kind, edit out[done * stride..(done + group.count) * stride], stride, put)
+    group.decode(to, edit out[done * stride..(done + group.count) * stride])
     (done, rest) = (done + group.count, group.rest)
   }
 }
 
-fn Group.decode<T: Plain>(
-  self,
-  kind: Kind,
-  edit out: [T],
-  stride: Size,
-  put: pure fn([u8], edit [T]),
-) fails Error {
-  require stride > 0, out.size == @count * stride
+fn Group.decode<O: Output>(self, to: O, edit out: [O.Item]) fails Error {
+  require out.size == @count * to.stride()
 
   var bounds: List<Int> = [0]
-  for i, next in @chunks { bounds.push(bounds[i] + next.count() * stride) }
+  for i, next in @chunks { bounds.push(bounds[i] + next.count() * to.stride()) }
   parallel.parts(edit out, bounds, (i, edit items) => {
     match @chunks[i] {
-      :current(part) => part.decode(edit items, stride, put)
-      :version1(part) => part.decode((start, packed) => {
-        put(packed, edit items[start * stride..(start + packed.size / kind.size) * stride])
-      })
+      :current(part) => part.decode(to, edit items)
+      :version1(part) => part.decode(to, edit items)
     }
   }) catch e {
     fail :malformed_chunk(e.at)

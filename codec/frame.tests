@@ -1,14 +1,13 @@
 import crc
 import ./columns { Raw }
+import ./keys { KeySize }
+import ./unpacking { Keys }
 import ./version1/writing
 
 fn decoded(bytes: [u8]) -> List<u64> {
   frame = Frame.read(bytes)
   var all_keys = List.filled(frame.count, u64(0))
-  frame.decode(edit all_keys, 1, (packed, edit part) => {
-    for i, edit key in part { key = columns.load(packed, i, frame.kind.size) }
-  })
-
+  frame.decode(Keys { size: frame.kind.size }, edit all_keys)
   all_keys
 }
 
@@ -83,6 +82,19 @@ test "an array that's cut short, extended or has any bit flipped is refused" {
   }
 }
 
+// Counts how often each number is stored.
+data Visits { size: KeySize }
+
+Visits is Output {
+  Item = Int
+  fn key_size(self) -> KeySize { @size }
+  fn stride(self) -> KeySize { 1 }
+
+  fn put(self, _packed: [u8], edit items: [Int]) {
+    for edit count in items { count += 1 }
+  }
+}
+
 // An attacker can mend the checksum, and so reach the rest of the decoder.
 test "a forged array is refused, or has as many keys as it says" (edits: List<(u8, u8)>) {
   bytes = each(two_chunks(), two_old_chunks(), nearly_constant())
@@ -95,11 +107,6 @@ test "a forged array is refused, or has as many keys as it says" (edits: List<(u
   frame = Frame.read(forged) catch :malformed_chunk(_) { return }
   frame.check_size(10_000) catch :too_large(_) { return }
   var visits = List.filled(frame.count, 0)
-  frame.decode(edit visits, 1, (_, edit part) => {
-    for edit count in part { count += 1 }
-  }) catch :malformed_chunk(_) {
-    return
-  }
-
+  frame.decode(Visits { size: frame.kind.size }, edit visits) catch :malformed_chunk(_) { return }
   expect visits.all(count => count == 1)
 }

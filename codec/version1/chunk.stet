@@ -4,6 +4,7 @@ import cursor { Cursor }
 import ../chunk { Malformed }
 import ../cost { Width }
 import ../keys { KeySize, Kind }
+import ../output { Output }
 import ../ranges { Count }
 import ./ans
 import ./offsets { Bin }
@@ -48,9 +49,11 @@ pub fn Chunk.bin_count(self) -> Size { @entries.size / entry_size(@kind) }
 // Keys are decoded this many at a time, so that they stay in the nearest cache between the passes.
 const batch_size = 512
 
-// Passes each batch of packed keys to `emit`, with the index of its first. If this fails, the
-// batches that it emitted mean nothing.
-pub inline fn Chunk.decode(self, emit: fn(Size, [u8])) fails Malformed {
+// Fills `out` with the chunk's numbers. If this fails, what's in `out` means nothing.
+pub fn Chunk.decode<O: Output>(self, to: O, edit out: [O.Item]) fails Malformed {
+  require to.key_size() == @kind.size, out.size == @count * to.stride()
+  claim never panics
+
   (bins, weights) = @read_entries() else fail Malformed { at: @at }
   var decoder = ans.Decoder(weights, @label_stream), reader = offsets.Reader(bins)
   var labels = [u16(0); batch_size], batch = [u64(0); batch_size]
@@ -63,7 +66,7 @@ pub inline fn Chunk.decode(self, emit: fn(Size, [u8])) fails Malformed {
     decoder.read(@label_stream, edit labels[..size.round_up(ans.lanes)])
     reader.read(@offset_stream, labels[..size], edit batch[..size])
     pack(batch[..size], @kind.size, edit packed)
-    emit(start, packed[..size * @kind.size])
+    to.put_at(start, packed[..size * @kind.size], edit out)
   }
 
   if not decoder.is_finished(@label_stream) or not reader.is_finished(@offset_stream) {

@@ -1,4 +1,5 @@
 import ../columns
+import ../unpacking { Keys }
 import ./writing { write_chunk }
 
 fn encoded(keys: [u64], kind: Kind) -> List<u8> {
@@ -9,11 +10,10 @@ fn encoded(keys: [u64], kind: Kind) -> List<u8> {
 }
 
 fn decoded(bytes: [u8], kind: Kind) -> List<u64> {
-  var input = cursor.new(bytes), keys = List<u64>()
-  Chunk.read(edit input, kind).decode((_, batch) => {
-    for key in batch.chunks(kind.size) { keys.push(key.load_le64_padded()) }
-  })
-
+  var input = cursor.new(bytes)
+  chunk = Chunk.read(edit input, kind)
+  var keys = List.filled(chunk.count, u64(0))
+  chunk.decode(Keys { size: kind.size }, edit keys)
   keys
 }
 
