@@ -52,6 +52,10 @@ simd fn pack_keys<T: Element>(values: [T], edit packed: [u8]) {
 // As anywhere in Stet, every NaN pattern becomes the one NaN. To keep them apart, use decode_raw.
 pub fn decode<T: Element>(encoded: [u8], max_bytes: Int = system.default_decode_limit) -> List<T>
     fails Error {
+  claim never panics
+  claim terminates
+  claim if succeeds { result.size * T.kind.size <= max_bytes }
+
   array = Frame.read(encoded)
   if array.kind != T.kind { fail :wrong_kind(array.kind) }
   array.check_size(max_bytes)
@@ -101,6 +105,10 @@ pub fn decode_raw(
   order: ByteOrder,
   max_bytes: Int = system.default_decode_limit,
 ) -> List<u8> fails Error {
+  claim never panics
+  claim terminates
+  claim if succeeds { result.size <= max_bytes }
+
   array = Frame.read(encoded)
   array.check_size(max_bytes)
 
@@ -113,6 +121,9 @@ pub data Summary { kind: Kind, count: Size }
 
 // Says what an encoded array holds, without decoding it. The checksum is tested.
 pub fn describe(encoded: [u8]) -> Summary fails Error {
+  claim never panics
+  claim terminates
+
   array = Frame.read(encoded)
   Summary { kind: array.kind, count: array.count }
 }

@@ -3,10 +3,13 @@
 import crc
 import parallel
 
+type PartBits = Int where 0 <= it <= 30
 const usual_part_bits = 20
 
 // The parts have 2^part_bits bytes, apart from the first, which has what's left over.
-pub fn crc32c(bytes: [u8], part_bits: Size = usual_part_bits) -> u32 {
+pub fn crc32c(bytes: [u8], part_bits: PartBits = usual_part_bits) -> u32 {
+  claim never panics
+
   part_size = 1 << part_bits
   if bytes.size < 2 * part_size { return crc.crc32c(0, bytes) }
 

@@ -142,7 +142,9 @@ type Body {
 pub fn Chunk.read(edit input: Cursor, kind: Kind) -> Chunk fails Malformed {
   claim never panics
   claim if succeeds {
-    result.key_size == kind.size and input.remaining() < (old input).remaining()
+    result.key_size == kind.size
+      and result.count > 0
+      and input.remaining() < (old input).remaining()
   }
 
   at = input.position()

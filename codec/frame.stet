@@ -112,32 +112,77 @@ fn AnyChunk.count(self) -> Count {
   }
 }
 
+spec fn AnyChunk.key_size(self) -> Int {
+  match self {
+    :current(part) => part.key_size
+    :version1(part) => part.kind.size
+  }
+}
+
 // What the header says.
 data Format { version: u8, kind: Kind }
 
 // A chunk that's been found can take far more memory than its bytes do, and hostile input can have
-// millions of them. So they're found this many at a time.
+// millions of them. So no more than this many are found at a time.
 const most_in_group = 64
 
-// Some chunks in a row, which have `count` numbers in all, and the input that follows them.
-data Group { chunks: List<AnyChunk>, count: Size, rest: Cursor }
+// Some chunks in a row, which have `count` numbers in all, and the input that follows them. All but
+// the last are full, as an encoder's are.
+type Group { kind: Kind, chunks: List<AnyChunk>, count: Size, rest: Cursor }
+  claim @chunks.size <= most_in_group and @chunks.size == @count.ceil_div(max_keys)
+  claim every i, next in @chunks {
+    next.key_size() == @kind.size and next.count() == min(max_keys, @count - i * max_keys)
+  }
 
 fn Group.read(start: Cursor, format: Format) -> Group fails Error {
+  claim never panics
+  claim terminates
+  claim if succeeds {
+    result.kind == format.kind
+      and (start.is_at_end() or result.rest.remaining() < start.remaining())
+  }
+
   var rest = start, chunks = List<AnyChunk>(), count: Size = 0
-  while chunks.size < most_in_group and not rest.is_at_end() {
+  while chunks.size < most_in_group and count % max_keys == 0 and not rest.is_at_end() {
+    invariant chunks.size <= most_in_group and chunks.size == count.ceil_div(max_keys)
+    invariant rest.remaining() + chunks.size <= start.remaining()
+    invariant every i, next in chunks {
+      next.key_size() == format.kind.size and next.count() == min(max_keys, count - i * max_keys)
+    }
+
+    decreases most_in_group - chunks.size
+
     next = AnyChunk.read(edit rest, format) catch e { fail :malformed_chunk(e.at) }
     count += next.count()
     chunks.push(next)
   }
 
-  Group { chunks, count, rest }
+  Group { kind: format.kind, chunks, count, rest }
+}
+
+// How many numbers the rest of the input has, up to any group that's malformed.
+spec fn count_in(rest: Cursor, format: Format) -> Int {
+  claim result >= 0
+  decreases rest.remaining()
+
+  if rest.is_at_end() { return 0 }
+  if Group.read(rest, format) returns group {
+    group.count + count_in(group.rest, format)
+  } else {
+    0
+  }
 }
 
 // An array whose checksum is right, and whose chunks have been counted. Only the first group is
 // kept, which is usually all of them.
 pub type Frame { pub readonly kind: Kind, pub readonly count: Size, version: u8, first: Group }
+  claim @first.kind == @kind
+  claim @count == @first.count + count_in(@first.rest, Format { version: @version, kind: @kind })
 
 pub fn Frame.read(bytes: [u8]) -> Frame fails Error {
+  claim never panics
+  claim terminates
+
   if not bytes.starts_with(magic) { fail :not_this_format }
   if bytes.size < header_size + checksum_size { fail :bad_checksum }
 
@@ -153,6 +198,9 @@ pub fn Frame.read(bytes: [u8]) -> Frame fails Error {
   first = Group.read(input, format)
   var count = first.count, rest = first.rest
   while not rest.is_at_end() {
+    invariant count + count_in(rest, format) == first.count + count_in(first.rest, format)
+    decreases rest.remaining()
+
     group = Group.read(rest, format)
     total = count + group.count
     count = Size.of(total) else fail :too_large(total * kind.size)
@@ -172,24 +220,28 @@ pub fn Frame.check_size(self, max_bytes: Int) fails Error {
 // Fills `out` with the array's numbers. If this fails, what's in `out` means nothing.
 pub fn Frame.decode<O: Output>(self, to: O, edit out: [O.Item]) fails Error {
   require to.key_size() == @kind.size, out.size == @count * to.stride()
+  claim never panics
 
-  stride = to.stride()
+  (stride, format) = (to.stride(), Format { version: @version, kind: @kind })
   @first.decode(to, edit out[..@first.count * stride])
   var done = @first.count, rest = @first.rest
   while not rest.is_at_end() {
-    group = Group.read(rest, Format { version: @version, kind: @kind })
+    invariant done + count_in(rest, format) == @count
+    decreases rest.remaining()
+
+    group = Group.read(rest, format)
     group.decode(to, edit out[done * stride..(done + group.count) * stride])
     (done, rest) = (done + group.count, group.rest)
   }
 }
 
 fn Group.decode<O: Output>(self, to: O, edit out: [O.Item]) fails Error {
-  require out.size == @count * to.stride()
+  require to.key_size() == @kind.size, out.size == @count * to.stride()
+  claim never panics
 
-  var bounds: List<Int> = [0]
-  for i, next in @chunks { bounds.push(bounds[i] + next.count() * to.stride()) }
-  parallel.parts(edit out, bounds, (i, edit items) => {
-    match @chunks[i] {
+  chunk_items = max_keys * to.stride()
+  out.parallel_chunks(chunk_items, (first, edit items) => {
+    match @chunks[first / chunk_items] {
       :current(part) => part.decode(to, edit items)
       :version1(part) => part.decode(to, edit items)
     }

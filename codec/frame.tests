@@ -51,14 +51,19 @@ test "the chunks join up" (numbers: Numbers, chunk_size: ChunkSize) {
   expect Frame.read(bytes).count == numbers.size and decoded(bytes) == numbers
 }
 
-test "the groups of chunks join up" {
-  numbers = List.filled_by(each(1, 2) * most_in_group + each(-1, 0, 1), i => u64(i))
-  expect decoded(encoded(:uint8, numbers, 1)) == numbers
+// A full chunk of sevens.
+const sevens: List<u8> = [0x80, 0x80, 0x80, 2, 0x80, 0x80, 0x80, 2, 7]
+
+test "every group of chunks is counted, and checked before anything is decoded" {
+  count = each(1, 2) * most_in_group + each(-1, 0, 1)
+  body = concat(["BINS\x02\x00", List.filled(count, sevens).flatten()])
+  expect Frame.read(sealed(body)).count == count * max_keys
+  expect Frame.read(sealed(concat([body, "x"]))) fails :malformed_chunk(at) and at == body.size
 }
 
-test "a malformed chunk after the first group is found before anything is decoded" {
-  chunks = List.filled(2 * most_in_group, [u8(1), 1, 7].list()).flatten()
-  expect Frame.read(sealed(concat(["BINS\x02\x00", chunks, "x"]))) fails :malformed_chunk(390)
+test "a long row of short chunks joins up" {
+  numbers = List.filled_by(each(1, 2) * most_in_group + each(-1, 0, 1), i => u64(i))
+  expect decoded(encoded(:uint8, numbers, 1)) == numbers
 }
 
 test "a failure says what's wrong" {

@@ -1,6 +1,7 @@
 // Checks arrays that fill the largest chunk or need several, which are too slow for a unit test.
 
 import bins { Element }
+import crc
 import ../demo/catalog
 
 const chunk_size = 1 << 22
@@ -15,6 +16,24 @@ fn check_column<T: Element>(name: Str, values: [T], max_bits: F64) {
 
   bits = F64(8 * encoded.size) / F64(values.size)
   if bits > max_bits { panic("{name} took {bits} bits a value") }
+}
+
+// Chunks are decoded up to 64 at a time, and a short one ends its group.
+fn check_many_chunks() {
+  counts = List.filled_by(68, i => if i == 66 { 100 } else { chunk_size })
+  var encoded = copy "BINS\x02\x00".bytes
+  for i, count in counts {
+    alone = bins.encode(List.filled(count, u8(i)))
+    encoded.extend(alone[6..alone.size - 4])
+  }
+
+  encoded.put_le32(crc.crc32c(0, encoded))
+  decoded = bins.decode<u8>(encoded)
+  if decoded.size != counts.sum() { panic("many chunks came back with {decoded.size} values") }
+  for i, count in counts {
+    part = decoded[counts[..i].sum()..][..count]
+    if not part.all(value => value == i) { panic("chunk {i} came back wrong") }
+  }
 }
 
 // The floor is under a tenth of the usual speed, so that a busy machine still passes.
@@ -50,5 +69,6 @@ fn main() {
   lumps = catalog.column(chunk_size, (edit rng) => (rng.below(5000) << 40) + rng.below(1000))
   check_column("lumps", lumps, 37.5)
 
+  check_many_chunks()
   check_decoding_speed()
 }

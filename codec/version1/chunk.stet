@@ -26,7 +26,7 @@ pub type Chunk {
 pub fn Chunk.read(edit input: Cursor, kind: Kind) -> Chunk fails Malformed {
   claim never panics
   claim if succeeds {
-    result.kind == kind and input.remaining() < (old input).remaining()
+    result.kind == kind and result.count > 0 and input.remaining() < (old input).remaining()
   }
 
   at = input.position()
