@@ -11,6 +11,7 @@ import ./codec/columns { Column, Raw }
 import ./codec/frame { Frame }
 import ./codec/keys { KeySize }
 import ./codec/output { Output, Packed }
+import ./codec/vectors { number_at }
 
 pub type Kind = keys.Kind
 pub type Family = keys.Family
@@ -23,6 +24,7 @@ pub fn encode<T: Element>(values: [T]) -> List<u8> { frame.write(Typed { values 
 type Typed<T: Element> { values: [T] }
 
 Typed<T: Element> is Column {
+  spec fn all_keys(self) -> List<u64> { @values.map(value => key_of(value)) }
   fn kind(self) -> Kind { T.kind }
   fn count(self) -> Size { @values.size }
 
@@ -39,10 +41,17 @@ Typed<T: Element> is Column {
   }
 }
 
+spec fn key_of<T: Element>(value: T) -> u64 {
+  keys.to_key(T.kind, value.pattern()) & keys.all_ones(T.kind)
+}
+
 simd fn pack_keys<T: Element>(values: [T], edit packed: [u8]) {
   require packed.size == values.size * T.kind.size
+  claim every i, value in values { number_at(packed, i, T.kind.size) == key_of(value) }
 
   for i, value in values {
+    invariant every k in 0..i { number_at(packed, k, T.kind.size) == key_of(values[k]) }
+
     columns.store(edit packed, i, T.kind.size, keys.to_key(T.kind, value.pattern()))
   }
 }

@@ -63,6 +63,8 @@ pub fn unsigned_kind(size: Size) -> Kind {
 // unless they're unsigned, and again if they're floats.
 pub type Flips { signs: u64, float_signs: u64, sign_place: u64 }
 
+pub Flips is Equal
+
 pub inline fn Flips.new(kind: Kind) -> Flips {
   signs: u64 = match kind.size {
     1 => 0x8080_8080_8080_8080
@@ -112,7 +114,7 @@ pub proof fn flips_match(kind: Kind, word: u64, lane: Int) {
     == from_key(kind, lane_of(kind, word, lane))
 }
 
-inline fn lane_of(kind: Kind, word: u64, lane: Int) -> u64 {
+pub inline fn lane_of(kind: Kind, word: u64, lane: Int) -> u64 {
   (word >> ((8 * kind.size * lane) & 63)) & all_ones(kind)
 }
 

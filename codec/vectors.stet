@@ -5,7 +5,29 @@
 
 pub const vector_size = 64
 
+// One of the little-endian numbers of this size, or 0 if the bytes don't reach that far.
+pub spec fn number_at(packed: [u8], index: Int, size: Int) -> u64 {
+  if size == 1 and 0 <= index < packed.size { return packed[index] }
+  if size == 2 and 0 <= index < packed.size / 2 { return packed.load_le16(2 * index) }
+  if size == 4 and 0 <= index < packed.size / 4 { return packed.load_le32(4 * index) }
+  if size == 8 and 0 <= index < packed.size / 8 { return packed.load_le64(8 * index) }
+  0
+}
+
 pub data Vector { bytes: [u8; vector_size] = [0; vector_size] }
+
+// Numbers that have the same bytes are the same.
+pub proof fn same_numbers(a: [u8], a_first: Int, b: [u8], b_first: Int, count: Int, size: Int) {
+  require size is 1 | 2 | 4 | 8, a_first >= 0, b_first >= 0
+  require (a_first + count) * size <= a.size, (b_first + count) * size <= b.size
+  require every i in a_first * size..(a_first + count) * size {
+    a[i] == b[i + (b_first - a_first) * size]
+  }
+
+  claim every i in a_first..a_first + count {
+    number_at(a, i, size) == number_at(b, i - a_first + b_first, size)
+  }
+}
 
 pub inline fn Vector.load(from: [u8], at: Int) -> Vector {
   window = from[at..at + vector_size]
@@ -21,6 +43,8 @@ pub inline fn Vector.at8(self, k: Int) -> u8 { @bytes[k] }
 pub inline fn Vector.at16(self, k: Int) -> u16 { @bytes.load_le16(2 * k) }
 pub inline fn Vector.at32(self, k: Int) -> u32 { @bytes.load_le32(4 * k) }
 pub inline fn Vector.at64(self, k: Int) -> u64 { @bytes.load_le64(8 * k) }
+
+pub spec fn Vector.lane(self, k: Int, size: Int) -> u64 { number_at(@bytes, k, size) }
 
 pub inline fn of8(lane: fn(Int) -> u8) -> Vector {
   var bytes = [u8(0); vector_size]
@@ -82,8 +106,21 @@ pub inline fn Vector.minus<size>(self, other: Vector) -> Vector {
   of64(k => @at64(k) -% other.at64(k))
 }
 
-// Reverses the bytes of each lane, which has 2, 4 or 8.
+// The number whose `size` bytes are this one's in the opposite order.
+pub spec fn swapped(number: u64, size: Int) -> u64 {
+  match size {
+    1 => number
+    2 => u16.wrap(number).swap_bytes()
+    4 => u32.wrap(number).swap_bytes()
+    else => number.swap_bytes()
+  }
+}
+
+// Reverses the bytes of each lane, which has 1, 2, 4 or 8.
 pub inline fn Vector.reversed<size>(self) -> Vector {
+  claim every k in 0..vector_size / size { result.lane(k, size) == swapped(@lane(k, size), size) }
+
+  if size == 1 { return self }
   if size == 2 { return of16(k => @at16(k).swap_bytes()) }
   if size == 4 { return of32(k => @at32(k).swap_bytes()) }
   of64(k => @at64(k).swap_bytes())
