@@ -21,6 +21,9 @@ pub table Kind | size: Int | family: Family {
 // How many bytes a packed key, or any other packed number, takes.
 pub type KeySize = Int where it == 1 or it == 2 or it == 4 or it == 8
 
+// The largest number that fits in this many bytes.
+pub inline fn largest(size: KeySize) -> u64 { u64.max_value() >> (64 - 8 * size) }
+
 // The largest bit pattern, and so the largest key.
 pub inline fn all_ones(kind: Kind) -> u64 { u64.max_value() >> (64 - 8 * kind.size) }
 

@@ -31,6 +31,13 @@ pub spec fn Partition.covers(self, at: Int, low: u64, high: u64) -> Bool {
     and high <= @ranges[@labels[at]].high
 }
 
+// A key's slot is how many cuts are below it.
+pub spec fn slot_of(key: u64, cuts: [u64]) -> Int {
+  claim 0 <= result <= cuts.size
+
+  cuts.count(cut => cut < key)
+}
+
 // The keys that have been seen between two cuts. Until there's one, low is above high.
 pub data Slot { low: u64, high: u64, count: Count }
 
@@ -62,4 +69,10 @@ pub fn drop_empty(slots: [Slot]) -> Partition {
   }
 
   Partition { ranges, labels }
+}
+
+// Cuts that are in order are below a key up to its slot, and not from there on.
+pub proof fn slot_parts_cuts(key: u64, cuts: [u64]) {
+  require cuts.is_sorted()
+  claim every i, cut in cuts { (cut < key) == (i < slot_of(key, cuts)) }
 }

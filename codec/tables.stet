@@ -1,7 +1,7 @@
 // Looks up many indexes at once, in a table of numbers of 1, 2, 4 or 8 bytes.
 
-import ./keys { KeySize }
-import ./vectors { Vector, of8, vector_size }
+import ./keys { KeySize, largest }
+import ./vectors { Vector, from_bytes, of8, vector_size }
 
 // A table of up to this many entries has indexes of one byte, and is read by vector shuffles.
 pub const max_short = 256
@@ -25,9 +25,24 @@ pub inline fn Plane.set(edit self, index: Int, byte: u8) {
   @quarters[index / vector_size][index % vector_size] = byte
 }
 
+// The number that has a byte in each of the planes.
+pub spec fn entry_in(planes: [Plane], index: Int) -> u64 {
+  opaque
+
+  if planes.size == 0 or not (0 <= index < max_short) { return 0 }
+  from_bytes(planes.size, place => if 0 <= place < planes.size {
+    planes[place].get(index)
+  } else {
+    0
+  })
+}
+
 // Puts the numbers' lowest bytes in the first plane, and so on.
 pub simd fn split_into(edit planes: [Plane], numbers: [u64]) {
   require planes.size <= 8, numbers.size <= max_short
+  claim if planes.size is 1 | 2 | 4 | 8 {
+    every i, number in numbers { entry_in(planes, i) == number & largest(planes.size) }
+  }
 
   for quarter in 0..numbers.size.ceil_div(vector_size) {
     part = numbers.chunk_up_to(quarter, vector_size)
@@ -36,10 +51,18 @@ pub simd fn split_into(edit planes: [Plane], numbers: [u64]) {
       for i, number in part { bytes[i] = u8.wrap(number >> (8 * place)) }
     }
   }
+
+  prove every place in 0..planes.size {
+    every i, number in numbers { planes[place].get(i) == byte_of(number, place) }
+  }
 }
 
 // Each index has to be in the first `quarters` of the plane, which is 1, 2 or 4.
 pub inline fn Plane.look_up<quarters>(self, indexes: Vector) -> Vector {
+  claim every k in 0..vector_size {
+    if indexes.at8(k) < quarters * vector_size { result.at8(k) == @get(indexes.at8(k)) }
+  }
+
   of8(k => {
     index = indexes.at8(k)
     (a, b) = (@quarters[0][index & 63], @quarters[1][index & 63])

@@ -16,6 +16,18 @@ pub spec fn number_at(packed: [u8], index: Int, size: Int) -> u64 {
 
 pub data Vector { bytes: [u8; vector_size] = [0; vector_size] }
 
+// The number of this size that has these bytes, lowest first.
+pub spec fn from_bytes(size: Int, byte: fn(Int) -> u8) -> u64 {
+  if size <= 1 { return byte(0) }
+  two = Int(byte(0)) + (Int(byte(1)) << 8)
+  if size < 4 { return u64(two) }
+  four = two + (Int(byte(2)) << 16) + (Int(byte(3)) << 24)
+  if size < 8 { return u64(four) }
+  u64(
+    four + (Int(byte(4)) << 32) + (Int(byte(5)) << 40) + (Int(byte(6)) << 48) + (Int(byte(7)) << 56)
+  )
+}
+
 // Numbers that have the same bytes are the same.
 pub proof fn same_numbers(a: [u8], a_first: Int, b: [u8], b_first: Int, count: Int, size: Int) {
   require size is 1 | 2 | 4 | 8, a_first >= 0, b_first >= 0
