@@ -33,9 +33,42 @@ pub spec fn Partition.covers(self, at: Int, low: u64, high: u64) -> Bool {
 
 // A key's slot is how many cuts are below it.
 pub spec fn slot_of(key: u64, cuts: [u64]) -> Int {
+  opaque
+
   claim 0 <= result <= cuts.size
 
   cuts.count(cut => cut < key)
+}
+
+pub spec fn count_in(slot: Int, keys: [u64], cuts: [u64]) -> Int {
+  keys.count(key => slot_of(key, cuts) == slot)
+}
+
+// The least of the keys in a slot, or the largest u64 if there are none.
+pub spec fn least_in(slot: Int, keys: [u64], cuts: [u64]) -> u64 {
+  claim if count_in(slot, keys, cuts) == 0 { result == u64.max_value() }
+
+  last = keys.last() else return u64.max_value()
+  earlier = least_in(slot, keys[..keys.size - 1], cuts)
+  if slot_of(last, cuts) == slot { min(earlier, last) } else { earlier }
+}
+
+// The greatest of the keys in a slot, or 0 if there are none.
+pub spec fn greatest_in(slot: Int, keys: [u64], cuts: [u64]) -> u64 {
+  last = keys.last() else return 0
+  earlier = greatest_in(slot, keys[..keys.size - 1], cuts)
+  if slot_of(last, cuts) == slot { max(earlier, last) } else { earlier }
+}
+
+pub spec fn Slot.is_of(self, slot: Int, keys: [u64], cuts: [u64]) -> Bool {
+  @count == count_in(slot, keys, cuts)
+    and @low == least_in(slot, keys, cuts)
+    and @high == greatest_in(slot, keys, cuts)
+}
+
+// Whether there's a slot on each side of every cut, with the count and the extremes of its keys.
+pub spec fn is_tally(slots: [Slot], keys: [u64], cuts: [u64]) -> Bool {
+  slots.size == cuts.size + 1 and every i, slot in slots { slot.is_of(i, keys, cuts) }
 }
 
 // The keys that have been seen between two cuts. Until there's one, low is above high.
@@ -75,4 +108,36 @@ pub fn drop_empty(slots: [Slot]) -> Partition {
 pub proof fn slot_parts_cuts(key: u64, cuts: [u64]) {
   require cuts.is_sorted()
   claim every i, cut in cuts { (cut < key) == (i < slot_of(key, cuts)) }
+}
+
+pub proof fn tallies_join(slot: Int, a: [u64], b: [u64], cuts: [u64]) {
+  claim count_in(slot, a + b, cuts) == count_in(slot, a, cuts) + count_in(slot, b, cuts)
+  claim least_in(slot, a + b, cuts) == min(least_in(slot, a, cuts), least_in(slot, b, cuts))
+  claim greatest_in(slot, a + b, cuts)
+    == max(greatest_in(slot, a, cuts), greatest_in(slot, b, cuts))
+  decreases b.size
+
+  if b.size > 0 {
+    tallies_join(slot, a, b[..b.size - 1], cuts)
+    prove (a + b)[..a.size + b.size - 1] == a + b[..b.size - 1]
+  }
+}
+
+// A key only changes its own slot's tally.
+pub proof fn one_more_key(keys: [u64], at: Int, cuts: [u64]) {
+  require 0 <= at < keys.size
+
+  spec before = keys[..at]
+  spec after = keys[..at + 1]
+  claim every slot: Int {
+    if slot == slot_of(keys[at], cuts) {
+      count_in(slot, after, cuts) == count_in(slot, before, cuts) + 1
+        and least_in(slot, after, cuts) == min(least_in(slot, before, cuts), keys[at])
+        and greatest_in(slot, after, cuts) == max(greatest_in(slot, before, cuts), keys[at])
+    } else {
+      count_in(slot, after, cuts) == count_in(slot, before, cuts)
+        and least_in(slot, after, cuts) == least_in(slot, before, cuts)
+        and greatest_in(slot, after, cuts) == greatest_in(slot, before, cuts)
+    }
+  }
 }
