@@ -5,9 +5,11 @@ import ./cost { Prices }
 import ./keys { Kind }
 import ./merging
 import ./ranges { Count, Partition, Range, Slot, max_keys }
+import ./ranges { are_counted, is_ascending, is_tally, slot_of, starting_ranges }
 import ./sampling
 import ./tables { index_size }
 import ./tally { Tally }
+import ./vectors { number_at }
 
 // Each key has a slot, which tells its bin. The slots are packed as indexes of `bin_of_slot`, and
 // padded to a multiple of 64.
@@ -21,56 +23,176 @@ pub fn Binned.bin_at(self, index: Int) -> Int {
   @bin_of_slot[Int(columns.load(@slot_of_key, index, index_size(@bin_of_slot.size)))]
 }
 
+// Whether each key is in the bin that it's labeled with, and in no other.
+pub spec fn Binned.has_each_once(self, keys: [u64]) -> Bool {
+  every i, key in keys {
+    slot = number_at(@slot_of_key, i, index_size(@bin_of_slot.size))
+    (i + 1) * index_size(@bin_of_slot.size) <= @slot_of_key.size
+      and slot < @bin_of_slot.size
+      and is_only_in(key, @bins, @bin_of_slot[Int(slot)])
+  }
+}
+
+spec fn is_only_in(key: u64, bins: [Range], label: Int) -> Bool {
+  0 <= label < bins.size and every i, bin in bins { bin.has(key) == (i == label) }
+}
+
+// Whether the bins are a merging of the keys' starting ranges, and no other is cheaper.
+spec fn are_cheapest(bins: [Range], keys: [u64], cuts: [u64], kind: Kind) -> Bool {
+  keys.size <= max_keys
+    and merging.is_cheapest_merging(
+      bins,
+      starting_ranges(keys, cuts, cuts.size + 1),
+      prices_for(keys.size, kind),
+    )
+}
+
 pub fn choose<C: Column>(column: C) -> Binned {
   require 1 <= column.count() <= max_keys
 
-  // Each key is in the bin that it's labeled with, whatever the sample missed.
-  tested claim every i in 0..column.count() {
-    result.bins[result.bin_at(i)].has(column.keys_at([u32(i)])[0])
-  }
+  spec keys = column.all_keys()
 
-  Tally { slots, slot_of_key } = tally.of_column(column, sampling.propose_cuts(column))
+  // Each key is in exactly one bin, whatever the sample missed.
+  claim result.has_each_once(keys)
+  claim is_ascending(result.bins) and are_counted(result.bins, keys)
+  claim are_cheapest(result.bins, keys, sampling.propose_cuts(column), column.kind())
+
+  cuts = sampling.propose_cuts(column)
+  Tally { slots, slot_of_key } = tally.of_column(column, cuts)
   Partition { ranges: bins, labels: bin_of_slot } =
-    merge_slots(slots, column.kind(), column.count())
+    merge_slots(slots, column.kind(), column.count(), proof_only(keys), proof_only(cuts))
   Binned { bins, bin_of_slot, slot_of_key }
 }
 
-// Learns the bins of a column from which `count` copies of a key were taken. They're the cheapest
-// for the whole of it, less the key's own. Returns none if that key would share a bin.
+// Learns the bins of a column from which `count` copies of a key were taken. Returns none if that
+// key would share a bin.
 pub fn choose_beside<C: Column>(others: C, key: u64, count: Count) -> Binned? {
   require count > 0, others.count() + count <= max_keys
 
+  spec keys = others.all_keys()
+  spec own = Range { low: key, high: key, count }
+
+  // Each of the others is in exactly one bin, and the key is in none.
+  claim if result is some(binned) {
+    binned.has_each_once(keys) and every bin in binned.bins { not bin.has(key) }
+  }
+
+  // With a bin for the key put back, they're the cheapest for the whole column.
+  claim if result is some(binned) and keys.size > 0 {
+    any at in 0..=binned.bins.size {
+      are_cheapest(
+        binned.bins[..at] + [own] + binned.bins[at..],
+        keys + copies(key, count),
+        cuts_around(key, sampling.propose_cuts(others)),
+        others.kind(),
+      )
+    }
+  }
+
   if others.count() == 0 { return Binned { bins: [], bin_of_slot: [], slot_of_key: [] } }
-  var cuts = sampling.propose_cuts(others)
+
+  cuts = cuts_around(key, sampling.propose_cuts(others))
+  var Tally { slots, slot_of_key } = tally.of_column(others, cuts)
+  slot = cuts.partition_point(cut => cut < key)
+  proof ranges.slot_parts_cuts(key, cuts)
+  prove slot == slot_of(key, cuts)
+
+  spec whole = keys + copies(key, count)
+  slots[slot].add(Slot { low: key, high: key, count })
+  prove every i, tallied in slots { tallied.is_of(i, whole, cuts) } by {
+    ranges.tallies_join(i, keys, copies(key, count), cuts)
+    copies_share_a_slot(i, key, count, cuts)
+  }
+
+  merged =
+    merge_slots(slots, others.kind(), others.count() + count, proof_only(whole), proof_only(cuts))
+  prove whole[keys.size] == key and every i, other in keys { whole[i] == other }
+  label = merged.labels[slot]
+  prove is_only_in(key, merged.ranges, label)
+  if merged.ranges[label] != (Range { low: key, high: key, count }) { return none }
+
+  prove whole.count(other => own.has(other)) == keys.count(other => own.has(other)) + count
+  prove every other in keys { other != key }
+  prove every other in keys {
+    is_only_in(other, merged.ranges, merged.labels[slot_of(other, cuts)])
+      and merged.labels[slot_of(other, cuts)] != label
+  }
+
+  spec all_bins = merged.ranges
+  Partition { ranges: bins, labels: bin_of_slot } = without_bin(merged, label)
+  prove bins[..label] + [own] + bins[label..] == all_bins
+  prove every other in keys { is_only_in(other, bins, bin_of_slot[slot_of(other, cuts)]) }
+  Binned { bins, bin_of_slot, slot_of_key }
+}
+
+// Gives the key a slot of its own.
+fn cuts_around(key: u64, take cuts: List<u64>) -> List<u64> {
   at = cuts.partition_point(cut => cut < key)
   cuts.insert(at, key)
   if key > 0 { cuts.insert(at, key - 1) }
-  slot = at + Int(key > 0)
+  cuts
+}
 
-  var Tally { slots, slot_of_key } = tally.of_column(others, cuts)
-  slots[slot].add(Slot { low: key, high: key, count })
-  var Partition { ranges: bins, labels } = merge_slots(slots, others.kind(), others.count() + count)
-  own = labels[slot]
-  if bins.remove(own).count > count { return none }
+// The slots that were in the bin are left with a neighbor's label.
+fn without_bin(take merged: Partition, removed: u16) -> Partition {
+  claim removed < (old merged).ranges.size and result.ranges == (old merged).ranges.without(removed)
+  claim result.labels.size == (old merged).labels.size
+  claim every i, label in (old merged).labels {
+    label == removed or result.labels[i] == if label > removed { label - 1 } else { label }
+  }
 
-  // The key's slot is now empty, so any label will do for it.
-  for edit label in labels { label -= u16(label >= own and label > 0) }
-  Binned { bins, bin_of_slot: labels, slot_of_key }
+  _ = merged.ranges.remove(removed)
+  for edit label in merged.labels { label -= u16(label >= removed and label > 0) }
+  merged
+}
+
+spec fn copies(key: u64, count: Int) -> List<u64> {
+  claim result.size == max(count, 0) and every each_key in result { each_key == key }
+  decreases count
+
+  if count <= 0 { [] } else { copies(key, count - 1) + [key] }
+}
+
+proof fn copies_share_a_slot(slot: Int, key: u64, count: Int, cuts: [u64]) {
+  require count > 0
+
+  spec keys = copies(key, count)
+  claim if slot == slot_of(key, cuts) {
+    ranges.count_in(slot, keys, cuts) == count
+      and ranges.least_in(slot, keys, cuts) == key
+      and ranges.greatest_in(slot, keys, cuts) == key
+  } else {
+    ranges.count_in(slot, keys, cuts) == 0 and ranges.greatest_in(slot, keys, cuts) == 0
+  }
+
+  decreases count
+
+  if count > 1 { copies_share_a_slot(slot, key, count - 1, cuts) }
 }
 
 // Returns the bins, with a label for each slot.
-fn merge_slots(slots: [Slot], kind: Kind, count: Count) -> Partition {
-  // No two bins overlap, and each slot's keys are in the one that it's labeled with.
-  claim ranges.is_ascending(result.ranges) and result.labels.size == slots.size
-  claim every i, slot in slots { slot.count == 0 or result.covers(i, slot.low, slot.high) }
+fn merge_slots(
+  slots: [Slot],
+  kind: Kind,
+  count: Count,
+  keys: ProofOnly<List<u64>>,
+  cuts: ProofOnly<List<u64>>,
+) -> Partition {
+  proved require is_tally(slots, keys, cuts), count == keys.size
 
-  claim merging.is_cheapest_merging(
-    result.ranges,
-    ranges.drop_empty(slots).ranges,
-    prices_for(count, kind),
-  )
+  claim is_ascending(result.ranges) and are_counted(result.ranges, keys)
+  claim result.labels.size == slots.size
+  claim every key in keys {
+    is_only_in(key, result.ranges, result.labels[slot_of(key, cuts)])
+  }
 
-  merging.merge(ranges.drop_empty(slots), prices_for(count, kind))
+  claim are_cheapest(result.ranges, keys, cuts, kind)
+
+  start = ranges.drop_empty(slots, keys, cuts)
+  merged = merging.merge(start, prices_for(count, kind))
+  proof merging.counts_are_kept(merged.ranges, start.ranges, start.ranges.size, keys)
+  prove every key in keys { merged.covers(slot_of(key, cuts), key, key) }
+  merged
 }
 
 // A bin's entry has its lowest key and a byte for its width. Its class takes up to two more.

@@ -166,7 +166,7 @@ spec fn count_in(rest: Cursor, format: Format) -> Int {
   decreases rest.remaining()
 
   if rest.is_at_end() { return 0 }
-  if Group.read(rest, format) returns group {
+  if Group.read(rest, format) returns group and group.rest.remaining() < rest.remaining() {
     group.count + count_in(group.rest, format)
   } else {
     0

@@ -1,7 +1,7 @@
 // Merges neighboring ranges into the cheapest set of bins, by dynamic programming.
 
 import ./cost { Prices, one_byte }
-import ./ranges { Partition, Range, is_ascending, max_keys, total }
+import ./ranges { Partition, Range, add_up, are_counted, is_ascending, max_keys, total }
 
 // Returns the partition whose ranges are the cheapest bins.
 pub fn merge(start: Partition, prices: Prices) -> Partition {
@@ -258,6 +258,28 @@ proof fn none_is_cheaper(bins: [Range], ranges: [Range], end: Int, best: Plan, p
       }
     } by {
       none_is_cheaper(earlier, ranges, start, best, prices)
+    }
+  }
+}
+
+// Each bin counts just the keys that are in it, if the ranges did.
+pub proof fn counts_are_kept(bins: [Range], ranges: [Range], end: Int, keys: [u64]) {
+  require add_up(ranges, keys)
+  claim if is_merging(bins, ranges, end) { are_counted(bins, keys) }
+  decreases bins.size
+
+  if bins.size > 0 {
+    spec earlier = bins[..bins.size - 1]
+    spec bin = bins[bins.size - 1]
+    prove keys.count(key => key <= bin.high)
+      == keys.count(key => key < bin.low) + keys.count(key => bin.has(key))
+    prove every start in 0..end {
+      if joins(bin, ranges, start, end) and is_merging(earlier, ranges, start) {
+        are_counted(bins, keys)
+      }
+    } by {
+      counts_are_kept(earlier, ranges, start, keys)
+      prove total(ranges[..end]) == total(ranges[..start]) + total(ranges[start..end])
     }
   }
 }

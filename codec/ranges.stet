@@ -23,6 +23,11 @@ pub spec fn is_ascending(ranges: [Range]) -> Bool {
 
 pub spec fn total(ranges: [Range]) -> Int { ranges.sum(range => range.count) }
 
+// Whether each range's count is the number of the keys that are in it.
+pub spec fn are_counted(ranges: [Range], keys: [u64]) -> Bool {
+  every range in ranges { range.count == keys.count(key => range.has(key)) }
+}
+
 // Whether the range that's named by the label at `at` reaches from low to high.
 pub spec fn Partition.covers(self, at: Int, low: u64, high: u64) -> Bool {
   0 <= at < @labels.size
@@ -78,30 +83,131 @@ pub inline fn Slot.add(edit self, other: Slot) {
   (@low, @high, @count) = (min(@low, other.low), max(@high, other.high), @count + other.count)
 }
 
-// Returns a range for each slot that has keys, and a label for every slot. An empty one's is 0.
-pub fn drop_empty(slots: [Slot]) -> Partition {
-  claim is_ascending(result.ranges) and total(result.ranges) <= max_keys
-  claim result.labels.size == slots.size
-  claim every i, slot in slots { slot.count == 0 or result.covers(i, slot.low, slot.high) }
+// The starting ranges of the slots before `end`. Each slot that has keys gives one, which reaches
+// from the least of them to the greatest.
+pub spec fn starting_ranges(keys: [u64], cuts: [u64], end: Int) -> List<Range> {
+  decreases end
 
-  var ranges = List<Range>(), labels = List<u16>(), count: Count = 0
+  if end <= 0 or keys.size > max_keys { return [] }
+  earlier = starting_ranges(keys, cuts, end - 1)
+  count = count_in(end - 1, keys, cuts)
+  if count == 0 { return earlier }
+
+  proof slot_has_extremes(end - 1, keys, cuts)
+  earlier
+    + [Range { low: least_in(end - 1, keys, cuts), high: greatest_in(end - 1, keys, cuts), count }]
+}
+
+// Whether the ranges' counts, up to either end of any one, add up to the keys that are that low.
+pub spec fn add_up(ranges: [Range], keys: [u64]) -> Bool {
+  every i, range in ranges {
+    total(ranges[..i]) == keys.count(key => key < range.low)
+      and total(ranges[..i + 1]) == keys.count(key => key <= range.high)
+  }
+}
+
+// Returns a range for each slot that has keys, and a label for every slot. An empty one's is 0.
+pub fn drop_empty(
+  slots: [Slot],
+  keys: ProofOnly<List<u64>>,
+  cuts: ProofOnly<List<u64>>,
+) -> Partition {
+  proved require is_tally(slots, keys, cuts), keys.size <= max_keys
+
+  claim result.ranges == starting_ranges(keys, cuts, slots.size)
+  claim is_ascending(result.ranges) and add_up(result.ranges, keys)
+  claim total(result.ranges) == keys.size and result.labels.size == slots.size
+  claim every key in keys { result.covers(slot_of(key, cuts), key, key) }
+
+  var ranges = List<Range>(), labels = List<u16>()
   ranges.reserve(slots.size)
   labels.reserve(slots.size)
-  for slot in slots {
-    invariant is_ascending(ranges) and total(ranges) == count
+  for i, slot in slots {
+    invariant ranges == starting_ranges(keys, cuts, i) and labels.size == i
+    invariant is_ascending(ranges) and every range in ranges { slot_of(range.high, cuts) < i }
+    invariant add_up(ranges, keys) and total(ranges) == count_before(i, keys, cuts)
+    invariant every k in 0..i {
+      slots[k].count == 0
+        or labels[k] < ranges.size
+          and ranges[labels[k]].low == slots[k].low
+          and ranges[labels[k]].high == slots[k].high
+    }
 
+    proof counts_add_up(i, keys, cuts)
     if slot.count == 0 {
       labels.push(0)
       continue
     }
 
-    if ranges.last() is some(last) and last.high >= slot.low { panic("the slots are in order") }
-    count += slot.count
+    proof slot_has_extremes(i, keys, cuts)
+    prove every range in ranges { range.high < slot.low } by {
+      slots_keep_order(slot.low, range.high, cuts)
+    }
+
+    spec before = ranges
     labels.push(u16(ranges.size))
     ranges.push(Range { low: slot.low, high: slot.high, count: slot.count })
+    prove every k in 0..=before.size { ranges[..k] == before[..k] }
+  }
+
+  prove every key in keys {
+    slots[slot_of(key, cuts)].count > 0
+      and slots[slot_of(key, cuts)].low <= key <= slots[slot_of(key, cuts)].high
+  } by {
+    slot_has_extremes(slot_of(key, cuts), keys, cuts)
   }
 
   Partition { ranges, labels }
+}
+
+spec fn count_before(slot: Int, keys: [u64], cuts: [u64]) -> Int {
+  keys.count(key => slot_of(key, cuts) < slot)
+}
+
+proof fn slots_keep_order(a: u64, b: u64, cuts: [u64]) {
+  claim if a <= b { slot_of(a, cuts) <= slot_of(b, cuts) }
+}
+
+proof fn slot_has_extremes(slot: Int, keys: [u64], cuts: [u64]) {
+  spec least = least_in(slot, keys, cuts)
+  spec greatest = greatest_in(slot, keys, cuts)
+  claim if count_in(slot, keys, cuts) > 0 {
+    least <= greatest and slot_of(least, cuts) == slot and slot_of(greatest, cuts) == slot
+  } else {
+    greatest == 0
+  }
+
+  claim every key in keys {
+    if slot_of(key, cuts) == slot { count_in(slot, keys, cuts) > 0 and least <= key <= greatest }
+  }
+
+  decreases keys.size
+
+  if keys.size > 0 { slot_has_extremes(slot, keys[..keys.size - 1], cuts) }
+}
+
+proof fn counts_add_up(slot: Int, keys: [u64], cuts: [u64]) {
+  spec least = least_in(slot, keys, cuts)
+  spec greatest = greatest_in(slot, keys, cuts)
+  claim count_before(slot + 1, keys, cuts)
+    == count_before(slot, keys, cuts) + count_in(slot, keys, cuts)
+  claim if count_in(slot, keys, cuts) > 0 {
+    count_before(slot, keys, cuts) == keys.count(key => key < least)
+      and count_before(slot + 1, keys, cuts) == keys.count(key => key <= greatest)
+  }
+
+  slot_has_extremes(slot, keys, cuts)
+  if count_in(slot, keys, cuts) > 0 {
+    prove every key in keys {
+      (slot_of(key, cuts) < slot) == (key < least)
+        and (slot_of(key, cuts) < slot + 1) == (key <= greatest)
+    } by {
+      slots_keep_order(key, least, cuts)
+      slots_keep_order(least, key, cuts)
+      slots_keep_order(key, greatest, cuts)
+      slots_keep_order(greatest, key, cuts)
+    }
+  }
 }
 
 // Cuts that are in order are below a key up to its slot, and not from there on.
