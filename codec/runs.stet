@@ -3,6 +3,7 @@
 
 import masks
 import cursor/low_bits
+import ./bits { has_unary }
 import ./columns { Column }
 import ./keys { KeySize }
 import ./ranges { Count, max_keys }
@@ -82,29 +83,126 @@ simd fn find_others(packed: [u8], pattern: u64, key_size: Size, edit found: [u16
   count
 }
 
-// A remainder takes `bits` bits if it's below the cutoff, and otherwise one more.
+// A remainder takes `width` bits if it's below the cutoff, and otherwise one more.
 inline fn remainder_code(divisor: Divisor) -> (Int, Int) {
-  bits = u64(divisor).bit_width() - 1
-  (bits, (2 << bits) - divisor)
+  width = u64(divisor).bit_width() - 1
+  (width, (2 << width) - divisor)
+}
+
+// Returns the field that stands for a remainder, and its width.
+inline fn remainder_field(remainder: Int, divisor: Divisor) -> (Int, Int) {
+  require 0 <= remainder < divisor
+  claim 0 <= result.1 <= 23 and 0 <= result.0 < 1 << result.1
+
+  (width, cutoff) = remainder_code(divisor)
+  (is_long, long) = (remainder >= cutoff, remainder + cutoff)
+  (if is_long { (long >> 1) | ((long & 1) << width) } else { remainder }, width + Int(is_long))
+}
+
+// Returns the remainder whose field is in the lowest bits, and its width.
+inline fn remainder_in(word: Int, divisor: Divisor) -> (Int, Int) {
+  require word >= 0
+  claim 0 <= result.0 < divisor and 0 <= result.1 <= 23
+
+  (width, cutoff) = remainder_code(divisor)
+  short = word & ((1 << width) - 1)
+  is_long = Int(short >= cutoff)
+  (short + (-is_long & (short + ((word >> width) & 1) - cutoff)), width + is_long)
+}
+
+proof fn remainders_come_back(remainder: Int, divisor: Divisor, word: Int) {
+  require 0 <= remainder < divisor, 0 <= word < 1 << 63
+  require word & ((1 << remainder_field(remainder, divisor).1) - 1)
+    == remainder_field(remainder, divisor).0
+
+  claim remainder_in(word, divisor) == (remainder, remainder_field(remainder, divisor).1)
+
+  spec width = remainder_code(divisor).0
+  spec cutoff = remainder_code(divisor).1
+  spec short = word & ((1 << width) - 1)
+  prove 0 <= width <= 22 and 0 < cutoff <= 1 << width
+  if remainder >= cutoff {
+    spec long = remainder + cutoff
+    prove long < 2 << width
+    long_field_splits(word, long, width)
+    prove short >= cutoff and 2 * short + (long & 1) == long
+  } else {
+    prove short == remainder
+  }
+}
+
+proof fn long_field_splits(word: Int, long: Int, width: Int) {
+  require 0 <= width <= 22, 0 <= long < 2 << width, 0 <= word < 1 << 63
+  require word & ((1 << (width + 1)) - 1) == (long >> 1) | ((long & 1) << width)
+
+  claim word & ((1 << width) - 1) == long >> 1 and (word >> width) & 1 == long & 1 by {
+    cases width
+  }
+}
+
+// Whether the stream has the code for a run of `quotient * divisor + remainder` keys at `at`.
+spec fn has_code(stream: [u8], at: Int, quotient: Int, remainder: Int, divisor: Divisor) -> Bool {
+  quotient >= 0
+    and 0 <= remainder < divisor
+    and has_unary(stream, at, quotient)
+    and low_bits.number_at(stream, at + quotient + 1, remainder_field(remainder, divisor).1)
+      == remainder_field(remainder, divisor).0
+}
+
+// How many common keys come just before the other key with this index.
+spec fn run_before(places: [u32], index: Int) -> Int {
+  if not (0 <= index < places.size) { return 0 }
+  if index == 0 { Int(places[0]) } else { max(Int(places[index]) - places[index - 1] - 1, 0) }
+}
+
+// How many bits the first `count` runs take.
+spec fn size_of_runs(places: [u32], count: Int, divisor: Divisor) -> Int {
+  claim result >= max(count, 0)
+  decreases count
+
+  if count <= 0 { return 0 }
+  run = run_before(places, count - 1)
+  size_of_runs(places, count - 1, divisor)
+    + run / divisor
+    + 1
+    + remainder_field(run % divisor, divisor).1
+}
+
+spec fn has_runs(stream: [u8], places: [u32], count: Int, divisor: Divisor) -> Bool {
+  every i in 0..count {
+    run = run_before(places, i)
+    has_code(stream, size_of_runs(places, i, divisor), run / divisor, run % divisor, divisor)
+  }
+}
+
+// Whether the stream is just the runs that come before these places.
+pub spec fn spells(stream: [u8], places: [u32], divisor: Divisor) -> Bool {
+  stream.size == size_of_runs(places, places.size, divisor).ceil_div(8)
+    and has_runs(stream, places, places.size, divisor)
 }
 
 // Returns the divisor, and the length of the run before each of the other keys.
 pub fn Split.encode(self) -> (Divisor, List<u8>) {
+  claim spells(result.1, @places, result.0)
+
   divisor = Divisor(1 + @count * 69 / (100 * max(@places.size, 1)))
-  (bits, cutoff) = remainder_code(divisor)
   var out = low_bits.Writer(), next = u32(0)
-  for place in @places {
-    (quotient, remainder) = ((place - next) / u32(divisor), Int((place - next) % u32(divisor)))
-    (is_long, long) = (remainder >= cutoff, remainder + cutoff)
-    out.unary(quotient)
-    out.put(
-      if is_long { (long >> 1) | ((long & 1) << bits) } else { remainder },
-      bits + Int(is_long),
-    )
+  for i, place in @places {
+    invariant next == if i == 0 { 0 } else { @places[i - 1] + 1 }
+    invariant out.position() == size_of_runs(@places, i, divisor)
+    invariant every stream: List<u8> {
+      if bits.leads_to(out, stream) { has_runs(stream, @places, i, divisor) }
+    }
+
+    run = place - next
+    prove run == run_before(@places, i)
+    (field, width) = remainder_field(run % u32(divisor), divisor)
+    bits.put_unary(edit out, run / u32(divisor))
+    bits.put(edit out, field, width)
     next = place + 1
   }
 
-  (divisor, out.finish())
+  (divisor, bits.finish(out))
 }
 
 // Each place is after all those before it, and below `end`.
@@ -119,37 +217,121 @@ pub simd fn decode(bytes: [u8], divisor: Divisor, others: Count, end: Count) -> 
   claim never panics
   claim if result is some(places) { places.size == others and are_rising(places, end) }
 
+  // It finds whatever places were written.
+  claim every written: List<u32> {
+    if is_sound(bytes, written, divisor, others, end) { result == written }
+  }
+
   if others > 8 * bytes.size { return none }
 
-  (bits, cutoff) = remainder_code(divisor)
   var places = List.filled(others, u32(0)), next = 0, position = 0
   for i in 0..others {
     invariant 0 <= next <= end and 0 <= position <= 64 * next and places.size == others
-    invariant are_rising(places[..i], next)
-
-    var word = low_bits.peek_at(bytes, position)
-    spec first = next
-    while u32.wrap(word) == 0 {
-      invariant first <= next <= end and 0 <= position <= 64 * next
-      decreases end - next
-
-      (next, position) = (next + 32 * divisor, position + 32)
-      if next >= end { return none }
-      word = low_bits.peek_at(bytes, position)
+    invariant are_rising(places[..i], next) and next == if i == 0 { 0 } else { places[i - 1] + 1 }
+    invariant every written: List<u32> {
+      if is_sound(bytes, written, divisor, others, end) {
+        position == size_of_runs(written, i, divisor)
+          and every k in 0..i { places[k] == written[k] }
+      }
     }
 
-    quotient = word.trailing_zeros() & 31
-    rest = Int(word >> 1 >> quotient)
-    short = rest & ((1 << bits) - 1)
-    is_long = Int(short >= cutoff)
-    next += quotient * divisor + short + (-is_long & (short + ((rest >> bits) & 1) - cutoff))
-    position += quotient + 1 + bits + is_long
-    if next >= end { return none }
-    places[i] = u32(next)
-    next += 1
+    found = read_run(bytes, position, divisor, end - next)
+    prove every written: List<u32> {
+      if is_sound(bytes, written, divisor, others, end) {
+        found is some((run, after))
+          and next + run == written[i]
+          and after == size_of_runs(written, i + 1, divisor)
+      }
+    } by {
+      spec run = run_before(written, i)
+      prove next + run == written[i] and run / divisor * divisor + run % divisor == run
+      prove has_code(bytes, position, run / divisor, run % divisor, divisor)
+    }
+
+    (run, after) = try found
+    places[i] = u32(next + run)
+    (next, position) = (next + run + 1, after)
   }
 
   if position.ceil_div(8) == bytes.size { places } else { none }
+}
+
+pub spec fn is_sound(bytes: [u8], places: [u32], divisor: Divisor, others: Int, end: Int) -> Bool {
+  places.size == others and are_rising(places, end) and spells(bytes, places, divisor)
+}
+
+// Returns the run whose code is at `start`, and where that ends, unless it's `limit` long or more.
+inline fn read_run(bytes: [u8], start: Int, divisor: Divisor, limit: Int) -> (Int, Int)? {
+  proved require 0 <= start <= 1 << 32, 0 <= limit <= max_keys
+
+  claim never panics
+  claim if result is some((run, end)) {
+    0 <= run < limit and start <= end <= start + 64 * (run + 1)
+  }
+
+  claim every quotient in 0..max_keys {
+    every remainder in 0..divisor {
+      if has_code(bytes, start, quotient, remainder, divisor)
+          and quotient * divisor + remainder < limit {
+        result is some((run, end))
+          and run == quotient * divisor + remainder
+          and end == start + quotient + 1 + remainder_field(remainder, divisor).1
+      }
+    }
+  }
+
+  var zeros = 0, word = low_bits.peek_at(bytes, start)
+  while u32.wrap(word) == 0 {
+    invariant 0 <= zeros <= limit and low_bits.word_matches(word, bytes, start + zeros, 0, 57)
+    invariant every i in start..start + zeros { low_bits.bit_at(bytes, i) == 0 }
+    decreases limit - zeros
+
+    prove every i in start + zeros..start + zeros + 32 { low_bits.bit_at(bytes, i) == 0 } by {
+      prove not has_bit(word, i - start - zeros)
+    }
+
+    zeros += 32
+    if zeros >= limit { return none }
+    word = low_bits.peek_at(bytes, start + zeros)
+  }
+
+  more = word.trailing_zeros() & 31
+  rest = Int(word >> 1 >> more)
+  proof finds_unary(bytes, start + zeros, word)
+  prove has_unary(bytes, start, zeros + more)
+  (remainder, width) = remainder_in(rest, divisor)
+  prove every quotient in 0..max_keys {
+    every written in 0..divisor {
+      if has_code(bytes, start, quotient, written, divisor) {
+        quotient == zeros + more
+          and written == remainder
+          and width == remainder_field(written, divisor).1
+      }
+    }
+  } by {
+    prove quotient == zeros + more
+    low_bits.field_is_number(
+      word,
+      bytes,
+      start + zeros,
+      more + 1,
+      remainder_field(written, divisor).1,
+    )
+    remainders_come_back(written, divisor, rest)
+  }
+
+  run = (zeros + more) * divisor + remainder
+  if run < limit { (run, start + zeros + more + 1 + width) } else { none }
+}
+
+proof fn finds_unary(bytes: [u8], at: Int, word: u64) {
+  require u32.wrap(word) != 0, low_bits.word_matches(word, bytes, at, 0, 57)
+  claim word.trailing_zeros() < 32 and has_unary(bytes, at, word.trailing_zeros())
+
+  prove has_bit(word, word.trailing_zeros())
+  prove every i in at..at + word.trailing_zeros() { low_bits.bit_at(bytes, i) == 0 } by {
+    prove not has_bit(word, i - at)
+  }
 }
 
 // Undoes `split`. It passes each batch of packed keys to `emit`, with the index of its first.
