@@ -5,22 +5,49 @@ import masks
 import cursor/low_bits
 import ./bits { has_unary }
 import ./columns { Column }
-import ./keys { KeySize }
+import ./keys { KeySize, largest }
 import ./ranges { Count, max_keys }
 import ./sampling
-import ./vectors { Vector, of64, vector_size }
+import ./vectors { Vector, number_at, of16, of32, of64, of8, same_numbers, vector_size }
 
 pub type Divisor = Int where 1 <= it <= max_keys
 
 // A column that's been parted into its common key and the others, which are packed.
 pub data Split { key: u64, count: Count, others: List<u8>, places: List<u32> }
 
+// Whether the others are the keys at their places, and every key elsewhere is the common one.
+pub spec fn Split.has(self, keys: [u64], key_size: KeySize) -> Bool {
+  @count + @places.size == keys.size
+    and @key <= largest(key_size)
+    and are_others(@others, @places, keys, keys.size, @key, key_size)
+}
+
+spec fn are_others(
+  others: [u8],
+  places: [u32],
+  keys: [u64],
+  end: Int,
+  key: u64,
+  key_size: KeySize,
+) -> Bool {
+  end <= keys.size
+    and are_rising(places, end)
+    and others.size == places.size * key_size
+    and (every n, place in places { number_at(others, n, key_size) == keys[place] })
+    and every i in 0..end {
+      keys[i] == key or any place in places { place == i }
+    }
+}
+
 const probe_size = 32
 const batch_bytes = 4096
 
 // Returns none unless seven keys in eight are the same. It may also miss a key that only just is.
 pub fn split<C: Column>(column: C) -> Split? {
-  (count, key_size) = (column.count(), column.kind().size)
+  require column.count() <= max_keys
+  claim if result is some(parts) { parts.has(column.all_keys(), column.kind().size) }
+
+  (count, key_size) = (column.count(), KeySize(column.kind().size))
   if count < probe_size { return none }
   probe = sampling.sorted_sample(column, probe_size)
   key = probe[probe_size / 2]
@@ -28,59 +55,244 @@ pub fn split<C: Column>(column: C) -> Split? {
 
   var others = List<u8>(), places = List<u32>()
   var packed = [u8(0); batch_bytes], found = [u16(0); batch_bytes]
-  pattern = repeated(key, key_size)
-  for start in 0..count by batch_bytes / key_size {
-    bytes = min(batch_bytes, (count - start) * key_size)
-    if bytes < batch_bytes { fill(edit packed, pattern) }
-    column.read_keys(start, edit packed[..bytes])
-    hits =
-      found[..find_others(packed[..bytes.round_up(vector_size)], pattern, key_size, edit found)]
-    if 8 * (places.size + hits.size) > count { return none }
+  common = repeated(key, key_size)
+  var start = 0
+  while start < count {
+    invariant 0 <= start and are_others(others, places, column.all_keys(), start, key, key_size)
 
-    first = places.size
-    places.grow_by(hits.size, 0)
-    others.grow_by(hits.size * key_size, 0)
-    for i, hit in hits {
-      places[first + i] = u32(start + hit)
-      columns.store(edit others, first + i, key_size, columns.load(packed, hit, key_size))
+    size = min(batch_bytes / key_size, count - start)
+    hits = find_in_batch(column, start, size, common, edit packed, edit found)
+    if 8 * (places.size + hits) > count { return none }
+
+    spec earlier = places
+    add_others(packed, found[..hits], start, key_size, edit others, edit places)
+    prove every i in start..start + size {
+      column.all_keys()[i] == key or any place in places { place == i }
+    } by {
+      if found[..hits].find_where(hit => hit == i - start) is some(n) {
+        prove places[earlier.size + n] == i
+      }
     }
+
+    prove every i in 0..start {
+      column.all_keys()[i] == key or any place in places { place == i }
+    } by {
+      if earlier.find_where(place => place == i) is some(n) { prove places[n] == i }
+    }
+
+    start += size
   }
 
   Split { key, count: count - places.size, others, places }
 }
 
-// Packs the key as often as it fits.
-fn repeated(key: u64, key_size: KeySize) -> u64 {
-  require key <= u64.max_value() >> (64 - 8 * key_size)
-  claim never panics
+// Reads `size` keys, writes the index of each that isn't the common one, and returns their number.
+inline fn find_in_batch<C: Column>(
+  column: C,
+  start: Size,
+  size: Size,
+  common: Vector,
+  edit packed: [u8; batch_bytes],
+  edit found: [u16; batch_bytes],
+) -> Size {
+  spec key_size = column.kind().size
+  spec key = common.lane(0, key_size)
+  proved require is_filled(common.bytes, key, key_size)
 
-  key * (u64.max_value() / (u64.max_value() >> (64 - 8 * key_size)))
+  claim every i in 0..size {
+    number_at(packed, i, key_size) == column.all_keys()[start + i]
+  }
+
+  claim result <= batch_bytes and are_hits(found[..result], packed, size, key, key_size)
+
+  bytes = size * column.kind().size
+  if bytes < batch_bytes { fill(edit packed, common, proof_only(key_size)) }
+  spec filled = packed
+  column.read_keys(start, edit packed[..bytes])
+  proof same_numbers(packed[..bytes], 0, packed, 0, size, key_size)
+  proof same_numbers(packed, size, filled, size, batch_bytes / key_size - size, key_size)
+
+  used = packed[..bytes.round_up(vector_size)]
+  proof same_numbers(used, 0, packed, 0, used.size / key_size, key_size)
+  find_others(used, common, column.kind().size, edit found)
 }
 
-simd fn fill(edit packed: [u8], pattern: u64) {
-  for row in 0..packed.size / vector_size {
-    of64(_ => pattern).store(edit packed, row * vector_size)
+inline fn add_others(
+  packed: [u8],
+  hits: [u16],
+  start: Size,
+  key_size: KeySize,
+  edit others: List<u8>,
+  edit places: List<u32>,
+) {
+  spec first = old places.size
+  proved require others.size == places.size * key_size
+
+  claim places.size == first + hits.size and others.size == places.size * key_size
+  claim every n in 0..first {
+    places[n] == (old places)[n]
+      and number_at(others, n, key_size) == number_at(old others, n, key_size)
+  }
+
+  claim every n in first..places.size {
+    places[n] == start + hits[n - first]
+      and number_at(others, n, key_size) == number_at(packed, hits[n - first], key_size)
+  }
+
+  at = places.size
+  places.grow_by(hits.size, 0)
+  others.grow_by(hits.size * key_size, 0)
+  proof same_numbers(others, 0, old others, 0, first, key_size)
+  for i, hit in hits {
+    invariant places.size == first + hits.size and others.size == places.size * key_size
+    invariant every n in 0..first {
+      places[n] == (old places)[n]
+        and number_at(others, n, key_size) == number_at(old others, n, key_size)
+    }
+
+    invariant every n in first..first + i {
+      places[n] == start + hits[n - first]
+        and number_at(others, n, key_size) == number_at(packed, hits[n - first], key_size)
+    }
+
+    places[at + i] = u32(start + hit)
+    columns.store(edit others, at + i, key_size, columns.load(packed, hit, key_size))
   }
 }
 
-// Writes the index of each key that differs from the pattern, and returns how many there are.
-simd fn find_others(packed: [u8], pattern: u64, key_size: Size, edit found: [u16]) -> Size {
-  (common, size_bits) = (of64(_ => pattern), key_size.trailing_zeros() & 3)
-  first_bytes = u64.max_value() / ((u64(1) << key_size) - 1)
+spec fn is_filled(packed: [u8], key: u64, key_size: Int) -> Bool {
+  key_size > 0 and every i in 0..packed.size / key_size { number_at(packed, i, key_size) == key }
+}
+
+// Packs the key as often as it fits.
+fn repeated(key: u64, key_size: KeySize) -> Vector {
+  require key <= largest(key_size)
+  claim never panics
+  claim is_filled(result.bytes, key, key_size)
+
+  match key_size {
+    1 => of8(_ => u8(key))
+    2 => of16(_ => u16(key))
+    4 => of32(_ => u32(key))
+    else => of64(_ => key)
+  }
+}
+
+simd fn fill(edit packed: [u8; batch_bytes], common: Vector, key_size: ProofOnly<KeySize>) {
+  spec key = common.lane(0, key_size)
+  proved require is_filled(common.bytes, key, key_size)
+  claim never panics
+  claim is_filled(packed, key, key_size)
+
+  for row in 0..batch_bytes / vector_size {
+    invariant every i in 0..row * vector_size { packed[i] == common.at8(i % vector_size) }
+
+    common.store(edit packed, row * vector_size)
+  }
+
+  spec lanes = vector_size / key_size
+  prove every i in 0..batch_bytes / key_size { number_at(packed, i, key_size) == key } by {
+    same_numbers(packed, i, common.bytes, i % lanes, 1, key_size)
+  }
+}
+
+// Whether the hits are the indexes of those of the first `count` keys that aren't `key`, in order.
+spec fn are_hits(hits: [u16], packed: [u8], count: Int, key: u64, key_size: Int) -> Bool {
+  (every n, hit in hits {
+    hit < count and number_at(packed, hit, key_size) != key and every m in 0..n { hits[m] < hit }
+  })
+    and every i in 0..count {
+      number_at(packed, i, key_size) == key or any hit in hits { hit == i }
+    }
+}
+
+// Writes the index of each key that isn't the common one, and returns how many there are.
+simd fn find_others(packed: [u8], common: Vector, key_size: KeySize, edit found: [u16]) -> Size {
+  spec key = common.lane(0, key_size)
+  proved require is_filled(common.bytes, key, key_size), packed.size % vector_size == 0
+  claim result <= found.size
+    and are_hits(found[..result], packed, packed.size / key_size, key, key_size)
+
+  size_bits = key_size.trailing_zeros() & 3
   var count = 0
-  for at in 0..packed.size by vector_size {
+  for row in 0..packed.size / vector_size {
+    invariant 0 <= count <= found.size
+    invariant are_hits(found[..count], packed, row * vector_size / key_size, key, key_size)
+
+    at = row * vector_size
     keys = Vector.load(packed, at)
-    var differs = masks.bitmask_x64(k => keys.at8(k) != common.at8(k))
-    for step in 0..size_bits { differs |= differs >> (1 << step) }
-    differs &= first_bytes
+    var differs = mark_others(keys, common, key_size)
+    proof same_numbers(keys.bytes, 0, packed, at / key_size, vector_size / key_size, key_size)
+    spec var done = at / key_size
     while differs != 0 {
-      found[count] = u16((at + masks.first_set_bit(differs)) >> size_bits)
+      invariant 0 <= count <= found.size and at / key_size <= done <= (at + vector_size) / key_size
+      invariant are_hits(found[..count], packed, done, key, key_size)
+      invariant every k in 0..vector_size {
+        has_bit(differs, k)
+          == (k % key_size == 0
+            and (at + k) / key_size >= done
+            and number_at(packed, (at + k) / key_size, key_size) != key)
+      }
+
+      index = (at + masks.first_set_bit(differs)) >> size_bits
+      prove index == (at + masks.first_set_bit(differs)) / key_size and index >= done
+      prove every i in done..index { number_at(packed, i, key_size) == key } by {
+        prove not has_bit(differs, i * key_size - at)
+      }
+
+      spec earlier = found[..count]
+      found[count] = u16(index)
       count += 1
+      prove found[..count] == earlier + [u16(index)]
       differs = masks.clear_first_set_bit(differs)
+      spec done = index + 1
+    }
+
+    prove every i in done..(at + vector_size) / key_size {
+      number_at(packed, i, key_size) == key
+    } by {
+      prove not has_bit(differs, i * key_size - at)
     }
   }
 
   count
+}
+
+// Sets the bit for the first byte of each key that isn't the common one.
+inline fn mark_others(keys: Vector, common: Vector, key_size: KeySize) -> u64 {
+  claim every k in 0..vector_size {
+    has_bit(result, k)
+      == (k % key_size == 0
+        and keys.lane(k / key_size, key_size) != common.lane(k / key_size, key_size))
+  }
+
+  bytes = masks.bitmask_x64(k => keys.at8(k) != common.at8(k))
+  prove every k in 0..vector_size { has_bit(bytes, k) == (keys.at8(k) != common.at8(k)) }
+  if key_size == 1 { return bytes }
+  pairs = (bytes | (bytes >> 1)) & 0x5555_5555_5555_5555
+  prove every k in 0..vector_size {
+    has_bit(pairs, k) == (k % 2 == 0 and keys.at16(k / 2) != common.at16(k / 2))
+  } by {
+    cases k
+  }
+
+  if key_size == 2 { return pairs }
+  fours = (pairs | (pairs >> 2)) & 0x1111_1111_1111_1111
+  prove every k in 0..vector_size {
+    has_bit(fours, k) == (k % 4 == 0 and keys.at32(k / 4) != common.at32(k / 4))
+  } by {
+    cases k
+  }
+
+  if key_size == 4 { return fours }
+  eights = (fours | (fours >> 4)) & 0x0101_0101_0101_0101
+  prove every k in 0..vector_size {
+    has_bit(eights, k) == (k % 8 == 0 and keys.at64(k / 8) != common.at64(k / 8))
+  } by {
+    cases k
+  }
+
+  eights
 }
 
 // A remainder takes `width` bits if it's below the cutoff, and otherwise one more.
@@ -335,17 +547,16 @@ proof fn finds_unary(bytes: [u8], at: Int, word: u64) {
 }
 
 // Undoes `split`. It passes each batch of packed keys to `emit`, with the index of its first.
-pub inline fn Split.join(self, key_size: KeySize, emit: fn(Size, [u8])) {
-  count = @count + @places.size
-  var packed = [u8(0); batch_bytes], next = 0
-  for start in 0..count by batch_bytes / key_size {
-    invariant 0 <= next <= @places.size
-    invariant if are_rising(@places, count) {
-      every i in next..@places.size { @places[i] >= start }
-    }
+pub inline fn Split.join(self, key_size: KeySize, emit: fn(Int, [u8])) {
+  (count, common) = (@count + @places.size, repeated(@key, key_size))
+  var packed = [u8(0); batch_bytes], next = 0, start = 0
+  while start < count {
+    invariant 0 <= start <= count and 0 <= next <= @places.size
+    invariant if are_rising(@places, count) { @is_next(next, start) }
+    decreases count - start
 
     size = min(batch_bytes / key_size, count - start)
-    fill(edit packed, repeated(@key, key_size))
+    fill(edit packed, common, proof_only(key_size))
     next = match key_size {
       1 => @scatter<1>(next, start, edit packed)
       2 => @scatter<2>(next, start, edit packed)
@@ -353,21 +564,49 @@ pub inline fn Split.join(self, key_size: KeySize, emit: fn(Size, [u8])) {
       else => @scatter<8>(next, start, edit packed)
     }
 
-    emit(start, packed[..size * key_size])
+    batch = packed[..size * key_size]
+    proof same_numbers(batch, 0, packed, 0, size, key_size)
+    emit(start, batch)
+    start += size
   }
+}
+
+// Whether this is the first of the others that isn't before `start`.
+spec fn Split.is_next(self, index: Int, start: Int) -> Bool {
+  every n, place in @places { (n >= index) == (place >= start) }
 }
 
 // Stores the other keys from `first` on that belong in this batch, and returns the next one's
 // index.
 fn Split.scatter<size>(self, first: Int, start: Size, edit packed: [u8; batch_bytes]) -> Int {
   require 0 <= first <= @places.size
-  claim first <= result <= @places.size
-  claim result == @places.size or @places[result] >= start + batch_bytes / size
 
-  for i in first..@places.size {
-    at = Int(@places[i]) - start
-    if at >= batch_bytes / size { return i }
-    columns.store(edit packed, at, size, columns.load(@others, i, size))
+  spec lanes = batch_bytes / size
+  claim first <= result <= @places.size
+  claim if are_rising(@places, @count + @places.size) and @is_next(first, start) {
+    @is_next(result, start + lanes)
+  }
+
+  claim every keys: List<u64> {
+    if @has(keys, size) and @is_next(first, start) and is_filled(old packed, @key, size) {
+      every i in 0..min(lanes, keys.size - start) { number_at(packed, i, size) == keys[start + i] }
+    }
+  }
+
+  for n in first..@places.size {
+    invariant every m in first..n { @places[m] < start + lanes }
+    invariant every keys: List<u64> {
+      if @has(keys, size) and @is_next(first, start) and is_filled(old packed, @key, size) {
+        every i in 0..min(lanes, keys.size - start) {
+          number_at(packed, i, size)
+            == if n < @places.size and start + i >= @places[n] { @key } else { keys[start + i] }
+        }
+      }
+    }
+
+    at = Int(@places[n]) - start
+    if at >= batch_bytes / size { return n }
+    columns.store(edit packed, at, size, columns.load(@others, n, size))
   }
 
   @places.size
