@@ -1,7 +1,8 @@
 // Looks up many indexes at once, in a table of numbers of 1, 2, 4 or 8 bytes.
 
+import ./columns
 import ./keys { KeySize, largest }
-import ./vectors { Vector, from_bytes, of8, vector_size }
+import ./vectors { Vector, from_bytes, number_at, of8, same_numbers, vector_size }
 
 // A table of up to this many entries has indexes of one byte, and is read by vector shuffles.
 pub const max_short = 256
@@ -83,20 +84,35 @@ pub type Table {
   pub readonly entry_size: KeySize,
   planes: List<Plane>,
   entries: List<u8>,
+  numbers: ProofOnly<List<u64>>,
 }
+  claim @numbers.size == @count and @count <= max_long
   claim if @count <= max_short {
-    @planes.size == @entry_size
+    @planes.size == @entry_size and every i, number in @numbers { entry_in(@planes, i) == number }
   } else if @entry_size == 1 and @count <= max_paged {
-    1 <= @planes.size <= 4
+    @planes.size == @count.ceil_div(max_short)
+      and every i, number in @numbers { paged_entry(@planes, i) == number }
   } else {
     @entries.size >= max_long * @entry_size
+      and every i, number in @numbers { number_at(@entries, i, @entry_size) == number }
   }
+
+spec fn paged_entry(pages: [Plane], index: Int) -> u64 {
+  if 0 <= index < pages.size * max_short {
+    pages[index / max_short].get(index % max_short)
+  } else {
+    0
+  }
+}
+
+pub spec fn Table.entry(self, index: Int) -> u64 { @numbers.get(index) else 0 }
 
 // Keeps the low `entry_size` bytes of each number.
 pub fn Table.new(numbers: [u64], entry_size: KeySize) -> Table {
   require numbers.size <= max_long
   claim never panics
   claim result.count == numbers.size and result.entry_size == entry_size
+  claim every i, number in numbers { result.entry(i) == number & largest(entry_size) }
 
   var planes = List<Plane>(), entries = List<u8>()
   if numbers.size <= max_short {
@@ -105,14 +121,48 @@ pub fn Table.new(numbers: [u64], entry_size: KeySize) -> Table {
   } else if entry_size == 1 and numbers.size <= max_paged {
     planes = List.filled(numbers.size.ceil_div(max_short), Plane {})
     for page in 0..planes.size {
+      invariant every i in 0..min(page * max_short, numbers.size) {
+        paged_entry(planes, i) == numbers[i] & 0xff
+      }
+
       split_into(edit planes[page..page + 1], numbers.chunk_up_to(page, max_short))
+      prove every i in page * max_short..min((page + 1) * max_short, numbers.size) {
+        paged_entry(planes, i) == numbers[i] & 0xff
+      } by {
+        prove entry_in(planes[page..page + 1], i % max_short) == numbers[i] & 0xff
+      }
     }
   } else {
     entries = List.filled(max_long * entry_size + 8, 0)
-    for i, number in numbers { entries.store_le64(i * entry_size, number) }
+    for i, number in numbers {
+      invariant every k in 0..i {
+        number_at(entries, k, entry_size) == numbers[k] & largest(entry_size)
+      }
+
+      spec before = entries
+      entries.store_le64(i * entry_size, number)
+      proof same_numbers(entries, 0, before, 0, i, entry_size)
+      prove number_at(entries, i, entry_size) == number & largest(entry_size) by {
+        cases entry_size
+      }
+    }
   }
 
-  Table { count: numbers.size, entry_size, planes, entries }
+  Table {
+    count: numbers.size,
+    entry_size,
+    planes,
+    entries,
+    numbers: proof_only(numbers.map(number => number & largest(entry_size))),
+  }
+}
+
+// Whether `out` has the entry for each of the first `size` indexes that's in the table.
+pub spec fn Table.gives(self, indexes: [u8], size: Int, out: [u8]) -> Bool {
+  every k in 0..size {
+    index = Int(number_at(indexes, k, index_size(@count)))
+    index >= @count or number_at(out, k, @entry_size) == @entry(index)
+  }
 }
 
 // Writes the entry for each of the first `size` indexes, which have to be in the table.
@@ -120,6 +170,7 @@ pub fn Table.look_up(self, indexes: [u8], size: Size, edit out: [u8]) {
   require size % vector_size == 0
   require indexes.size >= size * index_size(@count), out.size >= size * @entry_size
   claim never panics
+  claim @gives(indexes, size, out) and out[size * @entry_size..] == (old out)[size * @entry_size..]
 
   match @entry_size {
     1 => @look_up_sized<1>(indexes, size, edit out)
@@ -130,6 +181,9 @@ pub fn Table.look_up(self, indexes: [u8], size: Size, edit out: [u8]) {
 }
 
 inline fn Table.look_up_sized<entry_size>(self, indexes: [u8], size: Size, edit out: [u8]) {
+  proved require entry_size == @entry_size, size % vector_size == 0
+  claim @gives(indexes, size, out) and out[size * entry_size..] == (old out)[size * entry_size..]
+
   edit found = out[..size * entry_size]
   if @count <= vector_size {
     shuffle<entry_size, 1>(@planes, indexes[..size], edit found)
@@ -142,31 +196,98 @@ inline fn Table.look_up_sized<entry_size>(self, indexes: [u8], size: Size, edit 
   } else {
     gather<entry_size>(@entries, indexes[..2 * size], edit found)
   }
+
+  proof same_numbers(out, 0, out[..size * entry_size], 0, size, entry_size)
+  proof same_numbers(indexes, 0, indexes[..size * index_size(@count)], 0, size, index_size(@count))
 }
 
 simd fn shuffle<size, quarters>(planes: [Plane], indexes: [u8], edit out: [u8]) {
   require planes.size == size, out.size == size * indexes.size
 
-  for row in 0..indexes.size / vector_size {
-    at = Vector.load(indexes, row * vector_size)
-    var found = [[u8(0); vector_size]; size]
-    for place in 0..size { found[place] = planes[place].look_up<quarters>(at).bytes }
+  claim every i in 0..indexes.size / vector_size * vector_size {
+    indexes[i] >= quarters * vector_size or number_at(out, i, size) == entry_in(planes, indexes[i])
+  }
 
-    edit entries = out[row * vector_size * size..(row + 1) * vector_size * size]
-    for k in 0..vector_size {
-      for place in 0..size { entries[k * size + place] = found[place][k] }
+  for row in 0..indexes.size / vector_size {
+    invariant every i in 0..row * vector_size {
+      indexes[i] >= quarters * vector_size
+        or number_at(out, i, size) == entry_in(planes, indexes[i])
     }
+
+    spec before = out
+    at = Vector.load(indexes, row * vector_size)
+    shuffle_row<size, quarters>(
+      planes,
+      at,
+      edit out[row * vector_size * size..(row + 1) * vector_size * size],
+    )
+    proof same_numbers(out, 0, before, 0, row * vector_size, size)
+    proof same_numbers(
+      out,
+      row * vector_size,
+      out[row * vector_size * size..(row + 1) * vector_size * size],
+      0,
+      vector_size,
+      size,
+    )
+  }
+}
+
+inline fn shuffle_row<size, quarters>(planes: [Plane], indexes: Vector, edit entries: [u8]) {
+  proved require planes.size == size, entries.size == size * vector_size
+
+  claim every k in 0..vector_size {
+    indexes.at8(k) >= quarters * vector_size
+      or number_at(entries, k, size) == entry_in(planes, indexes.at8(k))
+  }
+
+  var found = [[u8(0); vector_size]; size]
+  for place in 0..size {
+    found[place] = planes[place].look_up<quarters>(indexes).bytes
+  }
+
+  prove every place in 0..size {
+    every k in 0..vector_size {
+      indexes.at8(k) >= quarters * vector_size
+        or found[place][k] == planes[place].get(indexes.at8(k))
+    }
+  }
+
+  for k in 0..vector_size {
+    invariant every j in 0..k {
+      every place in 0..size { entries[j * size + place] == found[place][j] }
+    }
+
+    for place in 0..size { entries[k * size + place] = found[place][k] }
   }
 }
 
 simd fn shuffle_pages(pages: [Plane], indexes: [u8], edit out: [u8]) {
   require indexes.size == 2 * out.size
 
+  claim every i in 0..out.size / vector_size * vector_size {
+    index = Int(number_at(indexes, i, 2))
+    index >= pages.size * max_short or out[i] == paged_entry(pages, index)
+  }
+
   for row in 0..out.size / vector_size {
+    invariant every i in 0..row * vector_size {
+      index = Int(number_at(indexes, i, 2))
+      index >= pages.size * max_short or out[i] == paged_entry(pages, index)
+    }
+
     pairs = indexes.chunk(row, 2 * vector_size)
     (low, high) = (of8(k => pairs[2 * k]), of8(k => pairs[2 * k + 1]))
+    prove every k in 0..vector_size {
+      number_at(indexes, row * vector_size + k, 2) == Int(low.at8(k)) + max_short * Int(high.at8(k))
+    }
+
     var found = pages[0].look_up<4>(low)
     for page in 1..pages.size {
+      invariant every k in 0..vector_size {
+        high.at8(k) >= page or found.at8(k) == pages[high.at8(k)].get(low.at8(k))
+      }
+
       (here, number) = (pages[page].look_up<4>(low), u8(page))
       found = of8(k => if high.at8(k) == number { here.at8(k) } else { found.at8(k) })
     }
@@ -177,16 +298,33 @@ simd fn shuffle_pages(pages: [Plane], indexes: [u8], edit out: [u8]) {
 
 simd fn gather<size>(entries: [u8], indexes: [u8], edit out: [u8]) {
   require entries.size >= size * max_long, 2 * out.size == size * indexes.size
+  claim are_gathered(entries, indexes, indexes.size / 16 * 8, size, out)
 
   for group in 0..indexes.size / 16 {
+    invariant are_gathered(entries, indexes, 8 * group, size, out)
+
+    spec before = out
     (picks, start) = (indexes.chunk(group, 16), 8 * size * group)
     edit found = out[start..start + 8 * size]
     for k in 0..8 {
-      at = size * Int(picks.load_le16(2 * k) % max_long)
-      if size == 1 { found[k] = entries[at] }
-      if size == 2 { found.store_le16(2 * k, entries.load_le16(at)) }
-      if size == 4 { found.store_le32(4 * k, entries.load_le32(at)) }
-      if size == 8 { found.store_le64(8 * k, entries.load_le64(at)) }
+      invariant are_gathered(entries, picks, k, size, found)
+
+      columns.store(
+        edit found,
+        k,
+        size,
+        columns.load(entries, picks.load_le16(2 * k) % max_long, size),
+      )
     }
+
+    proof same_numbers(out, 0, before, 0, 8 * group, size)
+    proof same_numbers(out, 8 * group, out[start..start + 8 * size], 0, 8, size)
+    proof same_numbers(indexes, 8 * group, picks, 0, 8, 2)
+  }
+}
+
+spec fn are_gathered(entries: [u8], indexes: [u8], count: Int, size: Int, out: [u8]) -> Bool {
+  every i in 0..count {
+    number_at(out, i, size) == number_at(entries, Int(number_at(indexes, i, 2)) % max_long, size)
   }
 }
