@@ -120,7 +120,7 @@ simd fn Encoder.take_turns(
       (state, class) = (current[row], Vector.load(window, row * vector_size))
       (most, threshold) = (@most_bits.look_up<1>(class), @thresholds.look_up<1>(class))
       widths = of8(k => (most.at8(k) -% u8(state.at8(k) < threshold.at8(k))) & active[row].at8(k))
-      place.write<1>(edit bytes, state.low_bits<1>(widths), widths)
+      place.write<1>(edit bytes, state.low_bits(widths, 1), widths)
 
       start = @starts.look_up<1>(class)
       next = @next_states.look_up<4>(of8(k => {

@@ -6,8 +6,8 @@
 
 import cursor
 import cursor/low_bits
-import ./vectors { Vector, of16, of32, of64, of8, vector_size }
-import ./vectors { left16, left32, left64, right64 }
+import ./packing
+import ./vectors { Vector, left64, of64, right64, vector_size }
 
 const strands = 8
 
@@ -25,26 +25,6 @@ pub const far_place = 1 << 31
 // original's memory, and is stored on every pass.
 pub inline fn Position.detached(self) -> Position {
   Position { words: of64(k => @words.at64(k)), counts: of64(k => @counts.at64(k)), at: @at }
-}
-
-// The widths of a vector's fields, added up over each 2, 4 and 8 bytes. None is over 64.
-data Sums { of2: Vector, of4: Vector, of8: Vector }
-
-inline fn add_up<size>(widths: Vector) -> Sums {
-  var (of2, of4, of8) = (widths, widths, widths)
-  if size <= 1 {
-    of2 = of16(k => (widths.at16(k) & 0xff) +% (widths.at16(k) >> 8))
-  }
-
-  if size <= 2 {
-    of4 = of32(k => (of2.at32(k) & 0xffff) +% (of2.at32(k) >> 16))
-  }
-
-  if size <= 4 {
-    of8 = of64(k => (of4.at64(k) & 0xffff_ffff) +% (of4.at64(k) >> 32))
-  }
-
-  Sums { of2, of4, of8 }
 }
 
 // For each set of strands, where each one's word is among the set's.
@@ -107,24 +87,8 @@ pub fn Writer.make_room(edit self, bits: Size) {
 // Puts a vector's fields before those that have been written. Both vectors have lanes of `size`
 // bytes, and each field has to fit its width.
 pub inline fn Position.write<size>(edit self, edit bytes: [u8], fields: Vector, widths: Vector) {
-  sums = add_up<size>(widths)
-  var joined = fields
-  if size <= 1 {
-    joined = of16(k => (joined.at16(k) & 0xff) | left16(joined.at16(k) >> 8, widths.at16(k) & 0xff))
-  }
-
-  if size <= 2 {
-    joined = of32(k => {
-      (joined.at32(k) & 0xffff) | left32(joined.at32(k) >> 16, sums.of2.at32(k) & 0xffff)
-    })
-  }
-
-  if size <= 4 {
-    joined = of64(k => {
-      (joined.at64(k) & 0xffff_ffff) | left64(joined.at64(k) >> 32, sums.of4.at64(k) & 0xffff_ffff)
-    })
-  }
-
+  sums = packing.add_up(widths, size)
+  joined = packing.join(fields, widths, sums, size)
   raised = of64(k => left64(joined.at64(k), u64(64) -% sums.of8.at64(k)))
   filled = of64(k => @words.at64(k) | right64(raised.at64(k), @counts.at64(k)))
   totals = of64(k => @counts.at64(k) +% sums.of8.at64(k))
@@ -215,7 +179,7 @@ pub fn Stream.repay(edit self, position: Position, loan: [u8]) {
 pub inline fn Position.read<size>(edit self, stream: Stream, widths: Vector) -> Vector {
   claim @at <= old @at + vector_size
 
-  sums = add_up<size>(widths)
+  sums = packing.add_up(widths, size)
   next = if Int(@at) + vector_size <= stream.words.size {
     Vector.load(stream.words, @at)
   } else {
@@ -224,7 +188,7 @@ pub inline fn Position.read<size>(edit self, stream: Stream, widths: Vector) -> 
 
   short = strands_where(k => sums.of8.at64(k) > @counts.at64(k))
   fresh = reorder(next, places, short)
-  var split = of64(k => {
+  windows = of64(k => {
     right64(@words.at64(k), u64(64) -% @counts.at64(k)) | left64(fresh.at64(k), @counts.at64(k))
   })
 
@@ -233,23 +197,7 @@ pub inline fn Position.read<size>(edit self, stream: Stream, widths: Vector) -> 
     of64(k => if sums.of8.at64(k) > @counts.at64(k) { fresh.at64(k) } else { @words.at64(k) })
   @counts = of64(k => (@counts.at64(k) -% sums.of8.at64(k)) & 63)
 
-  // Each step moves a lane's later fields to its upper half. What's above a field is masked last.
-  if size <= 4 {
-    raised = of64(k => left64(split.at64(k), u64(32) -% (sums.of4.at64(k) & 0xffff_ffff)))
-    split = of32(k => if k % 2 == 0 { split.at32(k) } else { raised.at32(k) })
-  }
-
-  if size <= 2 {
-    raised = of32(k => left32(split.at32(k), u32(16) -% (sums.of2.at32(k) & 0xffff)))
-    split = of16(k => if k % 2 == 0 { split.at16(k) } else { raised.at16(k) })
-  }
-
-  if size <= 1 {
-    raised = of16(k => left16(split.at16(k), u16(8) -% (widths.at16(k) & 0xff)))
-    split = of8(k => if k % 2 == 0 { split.at8(k) } else { raised.at8(k) })
-  }
-
-  split.low_bits<size>(widths)
+  packing.split(windows, widths, sums, size)
 }
 
 // Whether exactly the bits that were written have been read.

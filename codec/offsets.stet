@@ -125,7 +125,7 @@ simd fn write_offsets<size>(
     (number, low) = (Vector.load(numbers, row * vector_size), Vector.load(lows, row * vector_size))
     offsets = number.minus<size>(low)
     row_widths = widen<size>(widths.chunk(row, vector_size / size))
-    kept = offsets.low_bits<size>(row_widths)
+    kept = offsets.low_bits(row_widths, size)
     excess = of64(k => excess.at64(k) | (offsets.at64(k) ^ kept.at64(k)))
     place.write<size>(edit bytes, offsets, row_widths)
   }

@@ -3,6 +3,8 @@
 // In a `simd fn` a vector stays in registers, and changing its lanes' size is free. A lane's
 // arithmetic has to be written in the lane's own type, or the compiler widens it.
 
+import ./keys { KeySize }
+
 pub const vector_size = 64
 
 // One of the little-endian numbers of this size, or 0 if the bytes don't reach that far.
@@ -57,6 +59,16 @@ pub inline fn Vector.at32(self, k: Int) -> u32 { @bytes.load_le32(4 * k) }
 pub inline fn Vector.at64(self, k: Int) -> u64 { @bytes.load_le64(8 * k) }
 
 pub spec fn Vector.lane(self, k: Int, size: Int) -> u64 { number_at(@bytes, k, size) }
+
+pub proof fn same_lanes(a: Vector, b: Vector, size: KeySize) {
+  require every k in 0..vector_size / size { a.lane(k, size) == b.lane(k, size) }
+  claim a == b
+
+  prove every i in 0..vector_size { a.at8(i) == b.at8(i) } by {
+    prove a.lane(i / size, size) == b.lane(i / size, size)
+    cases size
+  }
+}
 
 pub inline fn of8(lane: fn(Int) -> u8) -> Vector {
   var bytes = [u8(0); vector_size]
@@ -138,10 +150,18 @@ pub inline fn Vector.reversed<size>(self) -> Vector {
   of64(k => @at64(k).swap_bytes())
 }
 
+// This many of a number's low bits.
+pub spec fn lowest(number: u64, count: u64) -> u64 { number & ~left64(u64.max_value(), count) }
+
 const byte_masks: [u8; 16] = [0, 1, 3, 7, 15, 31, 63, 127, 255, 0, 0, 0, 0, 0, 0, 0]
 
 // Keeps as many of each lane's low bits as its count says, which is at most all of them.
-pub inline fn Vector.low_bits<size>(self, counts: Vector) -> Vector {
+pub inline fn Vector.low_bits(self, counts: Vector, size: KeySize) -> Vector {
+  claim every k in 0..vector_size / size {
+    counts.lane(k, size) > 8 * size
+      or result.lane(k, size) == lowest(@lane(k, size), counts.lane(k, size))
+  }
+
   if size == 1 { return of8(k => @at8(k) & byte_masks[counts.at8(k) & 15]) }
   if size == 2 {
     return of16(k => @at16(k) & ~left16(u16.max_value(), counts.at16(k)))
