@@ -174,7 +174,7 @@ pub fn Decoder.read(
   edit symbols: [u8],
 ) {
   require 1 <= first_states.size <= max_lanes, symbols.size >= count + max_lanes
-  require position.at == 0
+  require position.at == 0, stream.loan_size == 0
 
   claim never panics
   claim position.at <= max_lanes * count

@@ -1,4 +1,4 @@
-// Writes plain streams of bits, with claims about what a reader will find in them.
+// Writes and reads plain streams of bits, with claims about what a reader will find in them.
 
 import cursor/low_bits { Writer, bit_at, number_at, written_bit }
 
@@ -26,6 +26,16 @@ pub inline fn put(edit out: Writer, value: Int, width: Int) {
   } by {
     low_bits.written_number_reads_back(stream, out.out, out.out.size, out.buffer, at, width)
   }
+}
+
+// Returns the field at a place in the stream, which is followed by zeros.
+pub inline fn get(stream: [u8], at: Int, width: Int) -> u64 {
+  proved require at >= 0, 0 <= width <= 32
+  claim result == number_at(stream, at, width) and result >> width == 0
+
+  word = low_bits.peek_at(stream, at)
+  proof low_bits.buffer_has_number(word, stream, at, 64 - (at & 7), width)
+  word & ((u64(1) << width) - 1)
 }
 
 // Whether a stream has this many zeros from `at` on, and then a one.
