@@ -127,3 +127,17 @@ pub proof fn padding_is_ignored(unread: Unread, zeros: Int, widths: Vector, size
   vectors.same_lanes(longer.without(needs).waiting, unread.without(needs).waiting, 8)
   vectors.same_lanes(longer.without(needs).counts, unread.without(needs).counts, 8)
 }
+
+pub proof fn empty_fields_take_nothing(unread: Unread, size: KeySize) {
+  require every k in 0..strands { unread.counts.at64(k) < 64 }
+
+  claim unread.after(Vector {}, size) == unread
+  claim every k in 0..64 / size { unread.fields(Vector {}, size).lane(k, size) == 0 }
+
+  spec none_needed = Vector {}
+  prove add_up(none_needed, size).of8 == none_needed by { cases size }
+  prove every k in 0..strands { none_needed.at64(k) == 0 }
+  prove every end in 0..=strands { unread.short_before(end, none_needed) == 0 }
+  vectors.same_lanes(unread.without(none_needed).waiting, unread.waiting, 8)
+  vectors.same_lanes(unread.without(none_needed).counts, unread.counts, 8)
+}

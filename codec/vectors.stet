@@ -115,8 +115,15 @@ pub inline fn right8(x: u8, n: u8) -> u8 {
   if n < 8 { x >> n } else { 0 }
 }
 
+// A sum that wraps to fit in `size` bytes.
+pub spec fn sum_in(a: u64, b: u64, size: KeySize) -> u64 { (a +% b) & keys.largest(size) }
+
 // These work on lanes of `size` bytes, and wrap.
 pub inline fn Vector.plus<size>(self, other: Vector) -> Vector {
+  claim every k in 0..vector_size / size {
+    result.lane(k, size) == sum_in(@lane(k, size), other.lane(k, size), size)
+  }
+
   if size == 1 { return of8(k => @at8(k) +% other.at8(k)) }
   if size == 2 { return of16(k => @at16(k) +% other.at16(k)) }
   if size == 4 { return of32(k => @at32(k) +% other.at32(k)) }
@@ -124,6 +131,14 @@ pub inline fn Vector.plus<size>(self, other: Vector) -> Vector {
 }
 
 pub inline fn Vector.minus<size>(self, other: Vector) -> Vector {
+  claim every k in 0..vector_size / size {
+    @lane(k, size) == sum_in(other.lane(k, size), result.lane(k, size), size)
+  }
+
+  claim every k in 0..vector_size / size {
+    @lane(k, size) != other.lane(k, size) or result.lane(k, size) == 0
+  }
+
   if size == 1 { return of8(k => @at8(k) -% other.at8(k)) }
   if size == 2 { return of16(k => @at16(k) -% other.at16(k)) }
   if size == 4 { return of32(k => @at32(k) -% other.at32(k)) }
