@@ -3,10 +3,10 @@
 // Up to 256 coders run side by side, each in one byte of a vector. The encoder's first states could
 // be anything, so they carry bytes that it borrows from the stream, and the coders cost no space.
 
-import ./classes { Class, are_possible, states, total_weight }
+import ./classes { Class, are_possible }
 import ./fields { Position, Stream, Writer, far_place, max_loan }
 import ./ranges { Count }
-import ./tables { Plane }
+import ./steps
 import ./vectors { Vector, of8, right8, vector_size }
 
 pub const max_lanes = max_loan
@@ -14,61 +14,9 @@ const rows = max_lanes / vector_size
 
 pub type Lanes = Int where 1 <= it <= max_lanes
 
-// Calls `assign(state, class, rank)` for each state. A class's ranks count up from its weight, and
-// its states are spread evenly.
-inline fn spread(classes: [Class], assign: fn(u8, u8, u16)) {
-  var places = [u8(0); states], starts = [u8(0); states], at = 0
-  for number, class in classes {
-    invariant at == total_weight(classes[..number])
+pub type Encoder { steps: steps.Encoder }
 
-    half_step = (1 << 23) / class.weight
-    for j, edit place in places[at..at + class.weight] {
-      place = u8(((2 * j + 1) * half_step) >> 16)
-    }
-
-    at += class.weight
-  }
-
-  // This is a counting sort. Only its last sums reach 256, and they aren't used.
-  for place in places { starts[place] +%= 1 }
-  var total = u8(0)
-  for edit start in starts { (start, total) = (total, total +% start) }
-
-  at = 0
-  for number, class in classes {
-    invariant at == total_weight(classes[..number])
-
-    for j, place in places[at..at + class.weight] {
-      assign(starts[place], u8(number), u16(class.weight + j))
-      starts[place] +%= 1
-    }
-
-    at += class.weight
-  }
-}
-
-// To encode a class, a coder sheds the low bits of 256 + its state until what's left is one of the
-// class's ranks. That takes `most_bits`, or one fewer for a state below the threshold. Adding the
-// class's start to the rank, modulo 256, gives the place of the next state.
-pub type Encoder { most_bits: Plane, thresholds: Plane, starts: Plane, next_states: Plane }
-
-pub fn Encoder.new(classes: [Class]) -> Encoder {
-  var most_bits = Plane {}, thresholds = Plane {}, starts = Plane {}, total = 0
-  for number, class in classes {
-    bits = 9 - u64(class.weight).bit_width()
-    most_bits.set(number, u8(bits))
-    thresholds.set(number, u8((class.weight << bits) - states))
-    starts.set(number, u8.wrap(total - class.weight))
-    total += class.weight
-  }
-
-  var next_states = Plane {}
-  spread(
-    classes,
-    (state, class, rank) => next_states.set(starts.get(class) +% u8.wrap(rank), state),
-  )
-  Encoder { most_bits, thresholds, starts, next_states }
-}
+pub fn Encoder.new(classes: [Class]) -> Encoder { Encoder { steps: steps.Encoder(classes) } }
 
 // Writes the first `count` symbols, and returns the decoder's first states. There have to be
 // max_lanes more symbols after those, which are ignored.
@@ -118,12 +66,12 @@ simd fn Encoder.take_turns(
     for row in reverse 0..rows {
       if row * vector_size >= lanes { continue }
       (state, class) = (current[row], Vector.load(window, row * vector_size))
-      (most, threshold) = (@most_bits.look_up<1>(class), @thresholds.look_up<1>(class))
+      (most, threshold) = (@steps.most_bits.look_up<1>(class), @steps.thresholds.look_up<1>(class))
       widths = of8(k => (most.at8(k) -% u8(state.at8(k) < threshold.at8(k))) & active[row].at8(k))
       place.write<1>(edit bytes, state.low_bits(widths, 1), widths)
 
-      start = @starts.look_up<1>(class)
-      next = @next_states.look_up<4>(of8(k => {
+      start = @steps.starts.look_up<1>(class)
+      next = @steps.next_states.look_up<4>(of8(k => {
         shifted_top = top_bits[widths.at8(k) & 15]
         start.at8(k) +% shifted_top +% right8(state.at8(k), widths.at8(k))
       }))
@@ -139,29 +87,13 @@ simd fn Encoder.take_turns(
 // 256 >> n, modulo 256.
 const top_bits: [u8; 16] = [0, 128, 64, 32, 16, 8, 4, 2, 1, 0, 0, 0, 0, 0, 0, 0]
 
-// What each state decodes to. The next state is its base plus a field of its width.
-pub type Decoder { classes: Plane, widths: Plane, bases: Plane }
+pub type Decoder { steps: steps.Decoder }
 
-pub simd fn Decoder.new(classes: [Class]) -> Decoder {
+pub fn Decoder.new(classes: [Class]) -> Decoder {
   require are_possible(classes)
   claim never panics
 
-  var owners = Plane {}, widths = Plane {}, bases = Plane {}, ranks = [u16(0); states]
-  spread(classes, (state, class, rank) => {
-    owners.set(state, class)
-    ranks[state] = rank
-  })
-
-  for quarter in 0..4 {
-    for k in 0..vector_size {
-      rank = u32(ranks[quarter * vector_size + k])
-      width = (u32.wrap(rank.leading_zeros()) -% 23) & 15
-      widths.quarters[quarter][k] = u8.wrap(width)
-      bases.quarters[quarter][k] = u8.wrap(rank <<% width)
-    }
-  }
-
-  Decoder { classes: owners, widths, bases }
+  Decoder { steps: steps.Decoder(classes) }
 }
 
 // Undoes Encoder.write, and repays its loan. It also writes up to max_lanes symbols past `count`.
@@ -215,9 +147,9 @@ simd fn Decoder.take_turns(
 
       if row * vector_size >= lanes { break }
       state = current[row]
-      widths = choose(active[row], @widths.look_up<4>(state), Vector {})
-      next = @bases.look_up<4>(state).plus<1>(place.read<1>(stream, widths))
-      @classes.look_up<4>(state).store(edit window, row * vector_size)
+      widths = choose(active[row], @steps.widths.look_up<4>(state), Vector {})
+      next = @steps.bases.look_up<4>(state).plus<1>(place.read<1>(stream, widths))
+      @steps.classes.look_up<4>(state).store(edit window, row * vector_size)
       current[row] = choose(active[row], next, state)
     }
   }

@@ -1,4 +1,5 @@
 import random
+import ./classes { states }
 import ./ranges { Count }
 
 fn with_weights(weights: [Int]) -> List<Class> {
