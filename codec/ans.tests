@@ -1,5 +1,4 @@
 import random
-import ./classes { states }
 import ./ranges { Count }
 
 fn with_weights(weights: [Int]) -> List<Class> {

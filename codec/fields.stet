@@ -258,6 +258,7 @@ pub fn Writer.lend(edit self, size: Size) -> [u8; max_loan] {
   require size <= max_loan
 
   spec before = (old self).unread()
+  claim every i in size..max_loan { result[i] == 0 }
   claim if (old self).can_write() {
     @can_write() and @unread().followed_by(result[..size]) == before.padded(size - before.rest.size)
   }
