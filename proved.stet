@@ -1,8 +1,10 @@
 // Claims about several calls, each on a function that makes them. Nothing else calls these.
 
 import ./bins { Element }
+import ./codec/blocks { Code }
 import ./codec/columns { Raw }
 import ./codec/keys { KeySize }
+import ./codec/ranges { Count }
 import ./codec/runs { Split }
 import ./codec/vectors { number_at }
 
@@ -46,6 +48,32 @@ pub fn through_runs(column: Raw) -> List<u64>? {
   })
 
   keys
+}
+
+// A block's keys come back from its bytes, through the offsets, the strands and the entropy coder.
+// That's so for any table, and any slots that name its bins.
+pub fn through_block(
+  column: Raw,
+  code: Code,
+  slots: [u8],
+  label_of_slot: [u64],
+  counts: [Count],
+) -> List<u64> {
+  proved require code.has_fair_widths()
+  proved require blocks.are_labeled(slots, column.count(), label_of_slot, code.bins.size)
+  claim result == column.all_keys()
+
+  (head, writer) = blocks.Encoder(code, label_of_slot, counts).write(column, slots)
+  block = head + writer.written()
+
+  var keys = List<u64>()
+  is_sound = blocks.Decoder(code).read(block, column.count(), (start, batch) => {
+    invariant keys == column.all_keys()[..start]
+
+    keys.append(unpacked(batch, code.key_size))
+  })
+
+  if is_sound { keys } else { [] }
 }
 
 fn unpacked(packed: [u8], size: KeySize) -> List<u64> {

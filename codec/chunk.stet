@@ -238,7 +238,7 @@ fn read_block<O: Output>(
 
 fn Body.read_table(self) -> Code? {
   claim never panics
-  claim if result is some(code) { code.key_size == @key_size }
+  claim if result is some(code) { code.key_size == @key_size and code.has_fair_widths() }
 
   var bins = List.filled(@entries.size / (@key_size + 1), Bin { low: 0, width: 0 })
   for i, edit bin in bins {

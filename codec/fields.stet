@@ -355,6 +355,7 @@ pub spec fn Stream.bytes(self) -> [u8] { @words + @ending[vector_size..vector_si
 // Returns the stream and its first position, or none if it's too short to have one.
 pub fn Stream.open(bytes: [u8]) -> (Stream, Position)? {
   claim never panics
+  claim terminates
   claim if result is some((stream, position)) { position.at == 0 and stream.loan_size == 0 }
   claim every unread: Unread {
     if spells(bytes, unread) {
@@ -498,13 +499,8 @@ inline fn Stream.load(self, at: u32) -> Vector {
 
 // Whether exactly the bits that were written have been read.
 pub fn Stream.is_end(self, position: Position) -> Bool {
-  spec unread = position.unread(@bytes())
   claim never panics
-  claim result
-    == (not unread.has_overrun
-      and unread.counts == Vector {}
-      and unread.rest.size <= @loan_size
-      and every byte in unread.rest { byte == 0 })
+  claim result == position.unread(@bytes()).is_end(@loan_size)
 
   repaid = position.at - @words.size
   0 <= repaid <= @loan_size

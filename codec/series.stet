@@ -74,3 +74,32 @@ pub proof fn reads_nothing(unread: Unread, widths: [u8], size: KeySize, row: Int
   vectors.same_lanes(row_of(widths, row, size), Vector {}, size)
   empty_fields_take_nothing(unread, size)
 }
+
+pub proof fn rows_ignore_padding(
+  unread: Unread,
+  widths: [u8],
+  size: KeySize,
+  end: Int,
+  zeros: Int,
+) {
+  require not skip(unread, widths, size, 0, end).has_overrun
+
+  claim not unread.has_overrun
+  claim skip(unread.padded(zeros), widths, size, 0, end)
+    == skip(unread, widths, size, 0, end).padded(zeros)
+  claim every row in 0..end {
+    fields_of(unread.padded(zeros), widths, size, 0, row) == fields_of(unread, widths, size, 0, row)
+  }
+
+  decreases end
+
+  if end > 0 {
+    model.padding_is_ignored(
+      skip(unread, widths, size, 0, end - 1),
+      zeros,
+      row_of(widths, end - 1, size),
+      size,
+    )
+    rows_ignore_padding(unread, widths, size, end - 1, zeros)
+  }
+}

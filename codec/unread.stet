@@ -98,6 +98,14 @@ pub spec fn Unread.is_empty(self) -> Bool {
   @counts == Vector {} and @rest.size == 0 and not @has_overrun
 }
 
+// Whether nothing is left but the padding of a loan of this size.
+pub spec fn Unread.is_end(self, loan_size: Int) -> Bool {
+  not @has_overrun
+    and @counts == Vector {}
+    and @rest.size <= loan_size
+    and every byte in @rest { byte == 0 }
+}
+
 pub spec fn Unread.followed_by(self, bytes: [u8]) -> Unread {
   Unread { ..self, rest: @rest + bytes }
 }

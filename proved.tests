@@ -1,0 +1,23 @@
+// A claim only covers the calls that return, so these show that real ones do.
+
+import ./codec/classes { Class }
+import ./codec/columns
+import ./codec/offsets { Bin }
+
+test "a nearly constant column is split, and comes back through its runs" {
+  bytes = List.filled_by(5000, i => if i % 50 == 7 { u8(i / 50) } else { u8(200) })
+  expect through_runs(columns.of_keys(bytes, 1)) == bytes.map(byte => u64(byte))
+}
+
+test "a column comes back through a block" {
+  code = Code {
+    key_size: 1,
+    classes: [Class { weight: 192, index_bits: 0 }, Class { weight: 64, index_bits: 1 }],
+    bins: [Bin { low: 0, width: 2 }, Bin { low: 100, width: 3 }, Bin { low: 200, width: 0 }],
+  }
+
+  slots = List.filled_by(1280, i => u8([0, 0, 1, 0, 2][i % 5]))
+  bytes = List.filled_by(1250, i => 100 * slots[i] + if slots[i] < 2 { u8(i % 4) } else { 0 })
+  expect through_block(columns.of_keys(bytes, 1), code, slots, [0, 1, 2], [750, 250, 250])
+    == bytes.map(byte => u64(byte))
+}
