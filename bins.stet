@@ -85,10 +85,43 @@ Values<T: Element> is Output {
 
 simd fn unpack_keys<T: Element>(packed: [u8], edit values: [T]) {
   require packed.size == values.size * T.kind.size
+  claim every i, value in values {
+    identical(value, value_of<T>(number_at(packed, i, T.kind.size)))
+  }
 
   for i, edit value in values {
     value = T.from_pattern(keys.from_key(T.kind, columns.load(packed, i, T.kind.size)))
   }
+}
+
+spec fn value_of<T: Element>(key: u64) -> T { T.from_pattern(keys.from_key(T.kind, key)) }
+
+// A value of each type comes back from its key, bit for bit.
+proof fn values_come_back(
+  a: u8,
+  b: u16,
+  c: u32,
+  d: u64,
+  e: i8,
+  f: i16,
+  g: i32,
+  h: Int,
+  x: F32,
+  y: F64,
+) {
+  claim comes_back_from_key(a)
+    and comes_back_from_key(b)
+    and comes_back_from_key(c)
+    and comes_back_from_key(d)
+  claim comes_back_from_key(e)
+    and comes_back_from_key(f)
+    and comes_back_from_key(g)
+    and comes_back_from_key(h)
+  claim comes_back_from_key(x) and comes_back_from_key(y)
+}
+
+spec fn comes_back_from_key<T: Element>(value: T) -> Bool {
+  identical(value_of<T>(key_of(value)), value)
 }
 
 // The bytes that were given to encode_raw end partway through a number.
