@@ -38,3 +38,9 @@ test "a key is only taken out if that's cheapest" {
   expect choose_beside(columns.of_keys(bytes, 8), 5, 30) is none
   expect choose_beside(columns.of_keys(bytes, 8), 5, 3000)?.bins.size == 2
 }
+
+test "an entry is priced at a value's size and three bytes" {
+  for kind in Kind.all {
+    expect prices_for(1, kind).bin_cost(0, 1) == (kind.size + 3) * cost.one_byte
+  }
+}

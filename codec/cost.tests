@@ -1,16 +1,15 @@
 fn is_accurate(n: Count) -> Bool { (F64(log2(n)) / F64(one_bit) - F64(n).log2()).abs() < 1e-6 }
 
+// The claims on the merging use this same logarithm, so it's tried for every count.
 test "log2 is within a millionth of a bit" {
-  for n in 1..5000 { expect is_accurate(n) }
-  for n in 5000..max_keys by 997 { expect is_accurate(n) }
-  for power in 1..=22 {
-    expect log2(1 << power) == power * one_bit and is_accurate((1 << power) - 1)
-  }
+  set_time_limit(120s)
+  for n in 1..=max_keys { expect is_accurate(n) }
+  for power in 1..=22 { expect log2(1 << power) == power * one_bit }
 }
 
 test "log2 never falls, so no bin of a chunk is named for less than nothing" {
-  for n in 1..40_000 { expect log2(n - 1) <= log2(n) }
-  for n in 40_000..max_keys by 997 { expect log2(n - 1) <= log2(n) }
+  set_time_limit(120s)
+  for n in 1..=max_keys { expect log2(n - 1) <= log2(n) }
 }
 
 test "a bin's cost, worked by hand" {
