@@ -14,6 +14,17 @@ fn check_column<T: Element>(name: Str, values: [T], max_bits: F64) {
     if decoded[i].pattern() != value.pattern() { panic("{name} came back wrong at {i}") }
   }
 
+  var big = List<u8>(), little = List<u8>()
+  for value in values {
+    big.extend(value.pattern().be_bytes()[8 - T.kind.size..])
+    little.extend(value.pattern().le_bytes()[..T.kind.size])
+  }
+
+  if bins.encode_raw(big, T.kind, :big) != encoded
+      or bins.encode_raw(little, T.kind, :little) != encoded {
+    panic("{name} has another encoding as raw bytes")
+  }
+
   bits = F64(8 * encoded.size) / F64(values.size)
   if bits > max_bits { panic("{name} took {bits} bits a value") }
 }
@@ -34,18 +45,6 @@ fn check_many_chunks() {
     part = decoded[counts[..i].sum()..][..count]
     if not part.all(value => value == i) { panic("chunk {i} came back wrong") }
   }
-}
-
-// The floor is under a tenth of the usual speed, so that a busy machine still passes.
-fn check_decoding_speed() {
-  encoded = bins.encode(catalog.column(chunk_size, catalog.flux))
-  for _ in 0..5 {
-    start = Clock.monotonic()
-    size = 8 * bins.decode<F64>(encoded).size
-    if F64(size) / (Clock.monotonic() - start).float_seconds() >= 100e6 { return }
-  }
-
-  panic("decoding never reached 100 MB/s")
 }
 
 fn main() {
@@ -70,5 +69,4 @@ fn main() {
   check_column("lumps", lumps, 37.5)
 
   check_many_chunks()
-  check_decoding_speed()
 }

@@ -1,0 +1,5 @@
+#!/bin/sh
+# A .stet script is built without optimization, so speed is checked on a real build.
+set -e
+stet build bench/floor.stet -o tmp/floor
+tmp/floor
