@@ -97,7 +97,7 @@ simd fn unpack_keys<T: Element>(packed: [u8], edit values: [T]) {
 spec fn value_of<T: Element>(key: u64) -> T { T.from_pattern(keys.from_key(T.kind, key)) }
 
 // A value of each type comes back from its key, bit for bit.
-proof fn values_come_back(
+pub proof fn values_come_back(
   a: u8,
   b: u16,
   c: u32,
