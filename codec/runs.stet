@@ -1,6 +1,8 @@
 // Codes a key that nearly fills a chunk by the lengths of its runs, in a Golomb code. That's much
 // faster than coding each of them, and smaller. FORMAT.md has the layout.
 
+part proofs/runs
+
 import masks
 import cursor/low_bits
 import ./bits { has_unary }
@@ -322,36 +324,6 @@ inline fn remainder_in(word: Int, divisor: Divisor) -> (Int, Int) {
   (short + (-is_long & (short + ((word >> width) & 1) - cutoff)), width + is_long)
 }
 
-proof fn remainders_come_back(remainder: Int, divisor: Divisor, word: Int) {
-  require 0 <= remainder < divisor, 0 <= word < 1 << 63
-  require word & ((1 << remainder_field(remainder, divisor).1) - 1)
-    == remainder_field(remainder, divisor).0
-
-  claim remainder_in(word, divisor) == (remainder, remainder_field(remainder, divisor).1)
-
-  spec width = remainder_code(divisor).0
-  spec cutoff = remainder_code(divisor).1
-  spec short = word & ((1 << width) - 1)
-  prove 0 <= width <= 22 and 0 < cutoff <= 1 << width
-  if remainder >= cutoff {
-    spec long = remainder + cutoff
-    prove long < 2 << width
-    long_field_splits(word, long, width)
-    prove short >= cutoff and 2 * short + (long & 1) == long
-  } else {
-    prove short == remainder
-  }
-}
-
-proof fn long_field_splits(word: Int, long: Int, width: Int) {
-  require 0 <= width <= 22, 0 <= long < 2 << width, 0 <= word < 1 << 63
-  require word & ((1 << (width + 1)) - 1) == (long >> 1) | ((long & 1) << width)
-
-  claim word & ((1 << width) - 1) == long >> 1 and (word >> width) & 1 == long & 1 by {
-    cases width
-  }
-}
-
 // Whether the stream has the code for a run of `quotient * divisor + remainder` keys at `at`.
 spec fn has_code(stream: [u8], at: Int, quotient: Int, remainder: Int, divisor: Divisor) -> Bool {
   quotient >= 0
@@ -534,16 +506,6 @@ inline fn read_run(bytes: [u8], start: Int, divisor: Divisor, limit: Int) -> (In
 
   run = (zeros + more) * divisor + remainder
   if run < limit { (run, start + zeros + more + 1 + width) } else { none }
-}
-
-proof fn finds_unary(bytes: [u8], at: Int, word: u64) {
-  require u32.wrap(word) != 0, low_bits.word_matches(word, bytes, at, 0, 57)
-  claim word.trailing_zeros() < 32 and has_unary(bytes, at, word.trailing_zeros())
-
-  prove has_bit(word, word.trailing_zeros())
-  prove every i in at..at + word.trailing_zeros() { low_bits.bit_at(bytes, i) == 0 } by {
-    prove not has_bit(word, i - at)
-  }
 }
 
 // Undoes `split`. It passes each batch of packed keys to `emit`, with the index of its first.

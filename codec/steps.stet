@@ -1,6 +1,8 @@
 // The entropy coder's tables, which say how one coder moves between its states. FORMAT.md has the
 // details.
 
+part proofs/steps
+
 import ./classes { Class, Weight, are_possible, states, total_weight }
 import ./tables { Plane }
 import ./vectors { lowest, vector_size }
@@ -87,28 +89,6 @@ spec fn position_of(places: [u8], i: Int) -> Int {
   } else {
     0
   }
-}
-
-proof fn counts_rise(places: [u8], low: Int, high: Int) {
-  require low < high
-  claim count_below(places, low) + count_at(places, low) <= count_below(places, high) <= places.size
-  claim count_below(places, low) + count_at(places, low) == count_below(places, low + 1)
-}
-
-proof fn positions_differ(places: [u8], i: Int, j: Int) {
-  require 0 <= i < j < places.size
-  claim position_of(places, i) != position_of(places, j)
-  claim 0 <= position_of(places, i) < places.size and 0 <= position_of(places, j) < places.size
-
-  prove count_at(places[..i], places[i])
-    < count_at(places[..j], places[i])
-    <= count_at(places, places[i])
-  prove count_at(places[..j], places[j]) < count_at(places, places[j])
-
-  counts_rise(places, places[i], Int(places[i]) + 1)
-  counts_rise(places, places[j], Int(places[j]) + 1)
-  if places[i] < places[j] { counts_rise(places, places[i], places[j]) }
-  if places[j] < places[i] { counts_rise(places, places[j], places[i]) }
 }
 
 // Where a class's ranks start among those of all the classes.
@@ -321,48 +301,4 @@ spec fn has_class(most_bits: u8, threshold: u8, start: u8, weight: Int, first: I
   most_bits == width_for(weight)
     and threshold == (weight << width_for(weight)) - states
     and start == (first - weight + states) % states
-}
-
-proof fn step_is_undone(
-  encoder: Encoder,
-  decoder: Decoder,
-  state_of: [u8; states],
-  state: u8,
-  class: u8,
-  weight: Weight,
-  first: Int,
-) {
-  require first >= 0,
-    has_class(
-      encoder.most_bits.get(class),
-      encoder.thresholds.get(class),
-      encoder.starts.get(class),
-      weight,
-      first,
-    )
-  require every k in 0..states { encoder.next_states.get(k) == state_of[k] }
-  require every j in 0..weight {
-    first + j < states and decoder.has_rank(state_of[first + j], class, weight + j)
-  }
-
-  claim encoder.is_step_undone(decoder, state, class)
-
-  spec width = encoder.width(state, class)
-  sheds_to_a_rank(state, weight, width)
-  spec rank = (states + Int(state)) >> (width & 15)
-  spec j = rank - weight
-  prove first + j < states and decoder.has_rank(state_of[first + j], class, rank)
-  prove encoder.starts.get(class) +% u8.wrap(rank) == first + j
-  prove encoder.next(state, class) == state_of[first + j]
-}
-
-proof fn sheds_to_a_rank(state: u8, weight: Weight, width: u8) {
-  require width == u8(width_for(weight)) -% u8(state < (weight << width_for(weight)) - states)
-
-  spec rank = (states + Int(state)) >> (width & 15)
-  claim width <= 8 and weight <= rank < 2 * weight by { cases width_for(weight) }
-  claim width_for(rank) == width
-      and (rank << (width & 15)) % states + lowest(state, width) == state by {
-    cases width_for(weight)
-  }
 }
