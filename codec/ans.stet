@@ -80,8 +80,6 @@ pub fn Encoder.write(
   spec last = Coders { states: now, unread: writer.unread() }
   prove if is_fair {
     last.repaid(lanes) == before.padded(lanes - before.rest.size)
-  } by {
-    prove range_list(0, lanes).map(lane => last.state(lane)) == now[..lanes]
   }
 
   var turns = count / lanes
@@ -122,7 +120,6 @@ pub fn Encoder.write(
     group = min(turns, 32)
     spec end = turns * lanes
     turns -= group
-    prove turns * lanes + group * lanes == end and turns * lanes >= 0 and group * lanes >= 0
     @take_turns(symbols[turns * lanes..], group, lanes, edit now, edit writer)
     proof turns_model.turns_join(
       Coders { states: now, unread: writer.unread() },
@@ -131,8 +128,6 @@ pub fn Encoder.write(
       group,
       count - end,
     )
-    prove symbols[turns * lanes..][..group * lanes] + symbols[end..count]
-      == symbols[turns * lanes..count]
   }
 
   prove Coders.starting(now[..lanes], writer.unread())
@@ -303,23 +298,16 @@ inline fn Encoder.write_row(
   }
 
   class = Vector.load(symbols, row * vector_size)
-  prove every k in 0..vector_size { class.at8(k) == symbols[row * vector_size + k] }
   (widths, next) = @step(state, class, active)
   prove every k in 0..vector_size {
     if @can_code(symbols, lanes) {
       widths.at8(k) == width_at(given, row * vector_size + k) and widths.at8(k) <= 8
-    }
-  } by {
-    if row * vector_size + k < lanes {
-      prove @steps.is_step_undone(@inverse, state.at8(k), class.at8(k))
     }
   }
 
   shed = state.low_bits(widths, 1)
   prove if @can_code(symbols, lanes) {
     widths == row_of(given, row, 1) and fit(shed, widths, 1) and has_shed(shed, state, given, row)
-  } by {
-    shed_bits_fit(state, widths, shed, given, row)
   }
 
   place.write<1>(edit bytes, shed, widths)
@@ -368,14 +356,6 @@ inline fn Encoder.step(self, state: Vector, class: Vector, active: Vector) -> (V
 
   (most, threshold) = (@steps.most_bits.look_up<1>(class), @steps.thresholds.look_up<1>(class))
   widths = of8(k => (most.at8(k) -% u8(state.at8(k) < threshold.at8(k))) & active.at8(k))
-  prove every k in 0..vector_size {
-    active.at8(k) != 255
-      or class.at8(k) >= @class_count
-      or widths.at8(k) == @steps.width(state.at8(k), class.at8(k)) and widths.at8(k) <= 8
-  } by {
-    prove class.at8(k) >= @class_count
-      or @steps.is_step_undone(@inverse, state.at8(k), class.at8(k))
-  }
 
   start = @steps.starts.look_up<1>(class)
   next = @steps.next_states.look_up<4>(next_places(start, state, widths))
@@ -393,7 +373,7 @@ inline fn next_places(start: Vector, state: Vector, widths: Vector) -> Vector {
 }
 
 inline fn shifted_rank(state: u8, width: u8) -> u8 {
-  claim width > 8 or result == u8.wrap((states + Int(state)) >> (width & 15)) by { cases width }
+  claim width > 8 or result == u8.wrap((states + Int(state)) >> (width & 15))
 
   top_bits[width & 15] +% right8(state, width)
 }
@@ -444,7 +424,6 @@ pub fn Decoder.read(
     position = @take_turns(1, rest, stream, position, edit now, edit symbols[count - rest..])
     proof turns_model.one_turn(middle, @steps, lanes, rest)
     proof turns_model.one_turn(middle, @steps, rest, rest)
-    prove symbols[..count] == symbols[..turns * lanes] + symbols[count - rest..][..rest]
   }
 
   prove range_list(0, lanes).map(lane => first.after(@steps, lanes, count).state(lane))
@@ -479,7 +458,6 @@ simd fn Decoder.take_turns(
 
     proof turns_model.turns_join(first, @steps, lanes, turn, lanes)
     proof turns_model.one_turn(coders(current, place, stream.bytes()), @steps, lanes, lanes)
-    prove turn * lanes + lanes == (turn + 1) * lanes and turn * lanes <= (turns - 1) * lanes
     @take_turn(
       lanes,
       active,
@@ -488,8 +466,6 @@ simd fn Decoder.take_turns(
       edit place,
       edit symbols[turn * lanes..turn * lanes + max_lanes],
     )
-    prove symbols[..(turn + 1) * lanes]
-      == symbols[..turn * lanes] + symbols[turn * lanes..turn * lanes + max_lanes][..lanes]
   }
 
   store_rows(current, edit now)

@@ -108,20 +108,14 @@ pub fn choose_beside<C: Column>(others: C, key: u64, count: Count) -> Binned? {
     merge_slots(slots, others.kind(), others.count() + count, proof_only(whole), proof_only(cuts))
   prove whole[keys.size] == key and every i, other in keys { whole[i] == other }
   label = merged.labels[slot]
-  prove is_only_in(key, merged.ranges, label)
   if merged.ranges[label] != (Range { low: key, high: key, count }) { return none }
 
   prove whole.count(other => own.has(other)) == keys.count(other => own.has(other)) + count
   prove every other in keys { other != key }
-  prove every other in keys {
-    is_only_in(other, merged.ranges, merged.labels[slot_of(other, cuts)])
-      and merged.labels[slot_of(other, cuts)] != label
-  }
 
   spec all_bins = merged.ranges
   Partition { ranges: bins, labels: bin_of_slot } = without_bin(merged, label)
   prove bins[..label] + [own] + bins[label..] == all_bins
-  prove every other in keys { is_only_in(other, bins, bin_of_slot[slot_of(other, cuts)]) }
   Binned { bins, bin_of_slot, slot_of_key }
 }
 
@@ -191,7 +185,6 @@ fn merge_slots(
   start = ranges.drop_empty(slots, keys, cuts)
   merged = merging.merge(start, prices_for(count, kind))
   proof merging.counts_are_kept(merged.ranges, start.ranges, start.ranges.size, keys)
-  prove every key in keys { merged.covers(slot_of(key, cuts), key, key) }
   merged
 }
 

@@ -70,7 +70,6 @@ fn Code.label_bins(self) -> Bins? {
     next += u64(1) << class.index_bits
   }
 
-  prove every class in @classes { 1 << class.index_bits <= @bins.size }
   Bins(spans, index_size(@bins.size))
 }
 
@@ -169,13 +168,7 @@ fn owners_of(table: [Class]) -> List<u64> {
   claim result.size > table.size or every label, owner in result { owner == label }
 
   var owners = List<u64>()
-  for number, class in table {
-    invariant owners.size == labels_before(table, number) >= number
-      and every owner in owners { owner < number }
-    invariant owners.size > number or every label, owner in owners { owner == label }
-
-    owners.grow_by(1 << class.index_bits, u64(number))
-  }
+  for number, class in table { owners.grow_by(1 << class.index_bits, u64(number)) }
 
   owners
 }
@@ -206,7 +199,6 @@ pub fn Encoder.write<C: Column>(self, column: C, slots: [u8]) -> (List<u8>, Writ
   for batch in reverse 0..count.ceil_div(batch_size) {
     spec done = min(batch * batch_size, count)
 
-    invariant symbols.size == count + max_lanes
     invariant if @has_labels(slots, count) {
       writer.can_write()
         and (every i in done..count { symbols[i] < (@coder?.class_count else 1) })
@@ -220,7 +212,6 @@ pub fn Encoder.write<C: Column>(self, column: C, slots: [u8]) -> (List<u8>, Writ
     spec later = writer.unread()
     @find_labels(slots, start, size, edit labels, edit symbols)
     column.read_keys(start, edit packed[..size * key_size])
-    proof same_numbers(packed[..size * key_size], 0, packed, 0, size, key_size)
     @write_batch(
       symbols[start..],
       labels,
@@ -236,7 +227,6 @@ pub fn Encoder.write<C: Column>(self, column: C, slots: [u8]) -> (List<u8>, Writ
     } by {
       later_batches_are_kept(@layout, later, earlier[..count], symbols[..count], start + size)
       prove symbols[start..][..size] == symbols[..count][start..start + size]
-      prove keys[start..start + size] + keys[start + size..] == keys[start..]
     }
   }
 
@@ -293,7 +283,6 @@ inline fn Encoder.find_labels(
   @label_of_slot.look_up(slots[start * slot_size..], padded, edit labels)
   proof same_numbers(slots[start * slot_size..], 0, slots, start, size, slot_size)
   @class_of_label.look_up(labels, padded, edit classes[start..])
-  prove every i in 0..size { classes[start..][i] == number_at(classes[start..], i, 1) }
 }
 
 inline fn Encoder.write_batch(
@@ -369,17 +358,9 @@ fn Encoder.finish(self, classes: [u8], count: Size, edit writer: Writer) -> List
     first_states = coder.write(classes, count, @lanes_for(count, writer), edit writer)
     head.push(u8(first_states.size - 1))
     head.extend(first_states)
-    prove head[1..] == first_states
   }
 
-  spec whole = writer.unread()
   writer.finish()
-  prove opened(writer.written()) == whole
-  prove every block: List<u8> {
-    if block == head + writer.written() {
-      block[head.size..] == writer.written() and block[..head.size] == head
-    }
-  }
 
   head
 }

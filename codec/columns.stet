@@ -248,7 +248,6 @@ inline fn flipped(
     changed.lane(i, kind.size) == converted(row.lane(i, kind.size), kind, :little, direction)
   } by {
     lane_is_in_word(row, i, kind)
-    lane_is_in_word(changed, i, kind)
     keys.flips_match(kind, row.at64(i / (8 / kind.size)), i % (8 / kind.size))
   }
 

@@ -417,7 +417,7 @@ inline fn read_strand(bytes: [u8], at: Int) -> (u64, u64) {
   low = bits.get(bytes, at + 6, min(count, 32))
   high = bits.get(bytes, at + 6 + min(count, 32), max(count - 32, 0))
   word = left64(low | (high << 32), u64(64 - count))
-  prove right64(word, u64(64 - count)) == low | (high << 32) by { cases count }
+  prove right64(word, u64(64 - count)) == low | (high << 32)
   (word, u64(count))
 }
 

@@ -146,9 +146,6 @@ fn Group.read(start: Cursor, format: Format) -> Group fails Error {
   while chunks.size < most_in_group and count % max_keys == 0 and not rest.is_at_end() {
     invariant chunks.size <= most_in_group and chunks.size == count.ceil_div(max_keys)
     invariant rest.remaining() + chunks.size <= start.remaining()
-    invariant every i, next in chunks {
-      next.key_size() == format.kind.size and next.count() == min(max_keys, count - i * max_keys)
-    }
 
     decreases most_in_group - chunks.size
 

@@ -167,12 +167,4 @@ proof fn series_ignores_padding(
 
   widths = widths_of(chosen(bins, labels))
   series.rows_ignore_padding(unread, widths, size, (widths.size + 63) / 64 * size, zeros)
-  prove every i in 0..labels.size {
-    series.field_at(unread.padded(zeros), widths, size, i)
-      == series.field_at(unread, widths, size, i)
-  } by {
-    prove 0 <= i / (64 / size) < (widths.size + 63) / 64 * size
-  }
-
-  prove found_in(unread.padded(zeros), bins, labels, size).numbers == found.numbers
 }

@@ -279,7 +279,6 @@ pub proof fn counts_are_kept(bins: [Range], ranges: [Range], end: Int, keys: [u6
       }
     } by {
       counts_are_kept(earlier, ranges, start, keys)
-      prove total(ranges[..end]) == total(ranges[..start]) + total(ranges[start..end])
     }
   }
 }

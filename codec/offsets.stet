@@ -57,8 +57,7 @@ proof fn needs_no_offsets(unread: Unread, chosen: [Bin], size: KeySize) {
     number_in(unread, chosen, size, i) == bin.low & largest(size)
   } by {
     series.reads_nothing(unread, widths_of(chosen), size, i / (vector_size / size))
-    prove series.field_at(unread, widths_of(chosen), size, i) == 0
-    prove sum_in(bin.low & largest(size), 0, size) == bin.low & largest(size) by { cases size }
+    prove sum_in(bin.low & largest(size), 0, size) == bin.low & largest(size)
   }
 }
 
@@ -139,13 +138,11 @@ pub fn Bins.write(
   padded = count.round_up(vector_size)
   @lows.look_up(labels, padded, edit room.lows)
   @look_up_widths(labels, count, edit room.widths)
-  spec found = room.lows
   room.lows[count * @size..padded * @size].copy_from(numbers[count * @size..padded * @size])
 
   (used, lows, widths) =
     (numbers[..padded * @size], room.lows[..padded * @size], room.widths[..padded])
   proof same_numbers(used, 0, numbers, 0, padded, @size)
-  proof same_numbers(lows, 0, found, 0, count, @size)
   spec given = widths_of(chosen)
   did_fit = match @size {
     1 => write_offsets<1>(
@@ -369,8 +366,6 @@ inline fn offsets_in<size>(numbers: [u8], lows: [u8], row: Int) -> Vector {
   claim adds_up(numbers, lows, result, row, size)
 
   (number, low) = (Vector.load(numbers, row * vector_size), Vector.load(lows, row * vector_size))
-  proof same_numbers(numbers, row * (vector_size / size), number.bytes, 0, vector_size / size, size)
-  proof same_numbers(lows, row * (vector_size / size), low.bytes, 0, vector_size / size, size)
   number.minus<size>(low)
 }
 

@@ -58,7 +58,6 @@ pub proof fn fields_come_back(fields: Vector, widths: Vector, size: KeySize, wor
   if size <= 2 { pairs_come_back(fields2, sums.of2, 2, bits4) }
   if size <= 4 { pairs_come_back(fields4, sums.of4, 4, words) }
   if agree(words, joined, sums.of8, 8) {
-    prove agree(bits1, fields, widths, size)
     vectors.same_lanes(bits1.low_bits(widths, size), fields, size)
   }
 }
@@ -159,7 +158,6 @@ proof fn pairs_come_back(fields: Vector, widths: Vector, size: Half, bits: Vecto
     } by {
       prove lowest(bits.lane(i / 2, 2 * size), sums.lane(i / 2, 2 * size))
         == joined.lane(i / 2, 2 * size)
-      prove i == 2 * (i / 2) or i == 2 * (i / 2) + 1
     }
   }
 }
@@ -168,7 +166,7 @@ proof fn pair_comes_back(a: u64, a_width: u64, b: u64, b_width: u64, size: Half,
   require a_width <= 8 * size, b_width <= 8 * size, lowest(a, a_width) == a, lowest(b, b_width) == b
 
   spec joined = a | left64(b, a_width)
-  claim lowest(joined, a_width + b_width) == joined by { cases a_width }
+  claim lowest(joined, a_width + b_width) == joined
   claim if lowest(bits, a_width + b_width) == joined {
     lowest(bits & keys.largest(size), a_width) == a
       and lowest((bits >> a_width) & keys.largest(size), b_width) == b
@@ -176,9 +174,7 @@ proof fn pair_comes_back(a: u64, a_width: u64, b: u64, b_width: u64, size: Half,
 
   spec both = lowest(bits, a_width + b_width)
   prove lowest(joined, a_width) == a by { cases a_width }
-  prove joined >> a_width == b by { cases a_width }
+  prove joined >> a_width == b
   prove lowest(bits & keys.largest(size), a_width) == lowest(both, a_width) by bits
-  prove lowest((bits >> a_width) & keys.largest(size), b_width) == both >> a_width by {
-    cases a_width
-  }
+  prove lowest((bits >> a_width) & keys.largest(size), b_width) == both >> a_width
 }

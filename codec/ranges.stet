@@ -201,11 +201,6 @@ proof fn counts_add_up(slot: Int, keys: [u64], cuts: [u64]) {
     prove every key in keys {
       (slot_of(key, cuts) < slot) == (key < least)
         and (slot_of(key, cuts) < slot + 1) == (key <= greatest)
-    } by {
-      slots_keep_order(key, least, cuts)
-      slots_keep_order(least, key, cuts)
-      slots_keep_order(key, greatest, cuts)
-      slots_keep_order(greatest, key, cuts)
     }
   }
 }
@@ -223,27 +218,5 @@ pub proof fn tallies_join(slot: Int, a: [u64], b: [u64], cuts: [u64]) {
     == max(greatest_in(slot, a, cuts), greatest_in(slot, b, cuts))
   decreases b.size
 
-  if b.size > 0 {
-    tallies_join(slot, a, b[..b.size - 1], cuts)
-    prove (a + b)[..a.size + b.size - 1] == a + b[..b.size - 1]
-  }
-}
-
-// A key only changes its own slot's tally.
-pub proof fn one_more_key(keys: [u64], at: Int, cuts: [u64]) {
-  require 0 <= at < keys.size
-
-  spec before = keys[..at]
-  spec after = keys[..at + 1]
-  claim every slot: Int {
-    if slot == slot_of(keys[at], cuts) {
-      count_in(slot, after, cuts) == count_in(slot, before, cuts) + 1
-        and least_in(slot, after, cuts) == min(least_in(slot, before, cuts), keys[at])
-        and greatest_in(slot, after, cuts) == max(greatest_in(slot, before, cuts), keys[at])
-    } else {
-      count_in(slot, after, cuts) == count_in(slot, before, cuts)
-        and least_in(slot, after, cuts) == least_in(slot, before, cuts)
-        and greatest_in(slot, after, cuts) == greatest_in(slot, before, cuts)
-    }
-  }
+  if b.size > 0 { tallies_join(slot, a, b[..b.size - 1], cuts) }
 }

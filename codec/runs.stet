@@ -78,8 +78,6 @@ pub fn split<C: Column>(column: C) -> Split? {
 
     prove every i in 0..start {
       column.all_keys()[i] == key or any place in places { place == i }
-    } by {
-      if earlier.find_where(place => place == i) is some(n) { prove places[n] == i }
     }
 
     start += size
@@ -115,7 +113,6 @@ inline fn find_in_batch<C: Column>(
   proof same_numbers(packed, size, filled, size, batch_bytes / key_size - size, key_size)
 
   used = packed[..bytes.round_up(vector_size)]
-  proof same_numbers(used, 0, packed, 0, used.size / key_size, key_size)
   find_others(used, common, column.kind().size, edit found)
 }
 
@@ -144,13 +141,8 @@ inline fn add_others(
   at = places.size
   places.grow_by(hits.size, 0)
   others.grow_by(hits.size * key_size, 0)
-  proof same_numbers(others, 0, old others, 0, first, key_size)
   for i, hit in hits {
     invariant places.size == first + hits.size and others.size == places.size * key_size
-    invariant every n in 0..first {
-      places[n] == (old places)[n]
-        and number_at(others, n, key_size) == number_at(old others, n, key_size)
-    }
 
     invariant every n in first..first + i {
       places[n] == start + hits[n - first]
@@ -218,9 +210,6 @@ simd fn find_others(packed: [u8], common: Vector, key_size: KeySize, edit found:
   size_bits = key_size.trailing_zeros() & 3
   var count = 0
   for row in 0..packed.size / vector_size {
-    invariant 0 <= count <= found.size
-    invariant are_hits(found[..count], packed, row * vector_size / key_size, key, key_size)
-
     at = row * vector_size
     keys = Vector.load(packed, at)
     var differs = mark_others(keys, common, key_size)
@@ -242,10 +231,8 @@ simd fn find_others(packed: [u8], common: Vector, key_size: KeySize, edit found:
         prove not has_bit(differs, i * key_size - at)
       }
 
-      spec earlier = found[..count]
       found[count] = u16(index)
       count += 1
-      prove found[..count] == earlier + [u16(index)]
       differs = masks.clear_first_set_bit(differs)
       spec done = index + 1
     }
@@ -269,29 +256,24 @@ inline fn mark_others(keys: Vector, common: Vector, key_size: KeySize) -> u64 {
   }
 
   bytes = masks.bitmask_x64(k => keys.at8(k) != common.at8(k))
-  prove every k in 0..vector_size { has_bit(bytes, k) == (keys.at8(k) != common.at8(k)) }
   if key_size == 1 { return bytes }
+
+  // Each step joins neighboring marks, to leave one for each key of twice the size.
   pairs = (bytes | (bytes >> 1)) & 0x5555_5555_5555_5555
   prove every k in 0..vector_size {
     has_bit(pairs, k) == (k % 2 == 0 and keys.at16(k / 2) != common.at16(k / 2))
-  } by {
-    cases k
   }
 
   if key_size == 2 { return pairs }
   fours = (pairs | (pairs >> 2)) & 0x1111_1111_1111_1111
   prove every k in 0..vector_size {
     has_bit(fours, k) == (k % 4 == 0 and keys.at32(k / 4) != common.at32(k / 4))
-  } by {
-    cases k
   }
 
   if key_size == 4 { return fours }
   eights = (fours | (fours >> 4)) & 0x0101_0101_0101_0101
   prove every k in 0..vector_size {
     has_bit(eights, k) == (k % 8 == 0 and keys.at64(k / 8) != common.at64(k / 8))
-  } by {
-    cases k
   }
 
   eights
@@ -379,7 +361,6 @@ pub fn Split.encode(self) -> (Divisor, List<u8>) {
     }
 
     run = place - next
-    prove run == run_before(@places, i)
     (field, width) = remainder_field(run % u32(divisor), divisor)
     bits.put_unary(edit out, run / u32(divisor))
     bits.put(edit out, field, width)
@@ -420,17 +401,6 @@ pub simd fn decode(bytes: [u8], divisor: Divisor, others: Count, end: Count) -> 
     }
 
     found = read_run(bytes, position, divisor, end - next)
-    prove every written: List<u32> {
-      if is_sound(bytes, written, divisor, others, end) {
-        found is some((run, after))
-          and next + run == written[i]
-          and after == size_of_runs(written, i + 1, divisor)
-      }
-    } by {
-      spec run = run_before(written, i)
-      prove next + run == written[i] and run / divisor * divisor + run % divisor == run
-      prove has_code(bytes, position, run / divisor, run % divisor, divisor)
-    }
 
     (run, after) = try found
     places[i] = u32(next + run)

@@ -79,7 +79,6 @@ proof fn pivot_decides(key: u64, cuts: [u64], height: Int) {
   spec node = node_of(key, cuts, height + 1)
   claim node_of(key, cuts, height) == 2 * node + Int(key > pivot(cuts, height, node)) by {
     ranges.slot_parts_cuts(key, cuts)
-    cases height
   }
 }
 
@@ -96,14 +95,9 @@ pub fn Search.new(cuts: [u64], key_size: KeySize) -> Search {
     half = 1 << (levels - level - 1)
     pivots = List.filled_by(1 << level, i => cuts.get((2 * i + 1) * half - 1) else u64.max_value())
     prove every node in 0..1 << level { pivots[node] == pivot(cuts, levels - level - 1, node) }
-    spec before = planes
     if level < max_vector_levels {
       tables.split_into(edit planes.chunk(level, key_size), pivots)
       prove every number in pivots { number & largest(key_size) == min(number, largest(key_size)) }
-      prove is_level(planes.chunk(level, key_size), cuts, levels - level - 1, 1 << level)
-      prove every earlier in 0..level {
-        planes.chunk(earlier, key_size) == before.chunk(earlier, key_size)
-      }
     } else {
       deep_pivots.chunk(level - max_vector_levels, max_ranges / 2)[..pivots.size].copy_from(pivots)
     }
@@ -187,8 +181,6 @@ simd fn Search.find_sized<size>(self, packed: [u8], edit slots: [u8]) {
 
     @descend_rows<size>(bytes, edit found)
     for row in 0..count {
-      invariant @has_nodes(packed, slots, (first + row) * vector_size, vector_levels)
-
       @finish_row<size>(proof_only(packed), first + row, bytes[row], found[row], edit slots)
     }
   }
@@ -210,10 +202,7 @@ simd fn Search.find_sized<size>(self, packed: [u8], edit slots: [u8]) {
 
 proof fn node_fits(key: u64, cuts: [u64], levels: Int, level: Int) {
   require 0 <= level <= levels <= 12, cuts.size < 1 << levels
-  claim 0 <= node_of(key, cuts, levels - level) < 1 << level by {
-    cases levels
-    cases level
-  }
+  claim 0 <= node_of(key, cuts, levels - level) < 1 << level
 }
 
 inline fn split_row<size>(packed: [u8], row: Int, edit bytes: [Vector; size]) {
@@ -307,13 +296,7 @@ inline fn Search.next_nodes<size, quarters>(
     next.at8(k) == node_of(key_in(bytes, k), @cuts, @levels - level - 1) % 256
   } by {
     spec key = key_in(bytes, k)
-    spec node = node_of(key, @cuts, @levels - level)
-    spec middle = pivot(@cuts, @levels - level - 1, node)
     node_fits(key, @cuts, @levels, level)
-    prove nodes.at8(k) == node
-    prove entry_in(pivots, node) == min(middle, largest(size))
-    prove key <= largest(size)
-    prove next.at8(k) == (2 * node + Int(key > middle)) % 256
     pivot_decides(key, @cuts, @levels - level - 1)
   }
 

@@ -51,9 +51,6 @@ inline fn sorted_positions(places: [u8; states]) -> [u8; states] {
   var total = u8(0)
   for place in 0..states {
     invariant total == count_below(places, place) % states
-    invariant every p in 0..states {
-      starts[p] == (if p < place { count_below(places, p) } else { count_at(places, p) }) % states
-    }
 
     proof counts_rise(places, place, place + 1)
     (starts[place], total) = (total, total +% starts[place])
@@ -273,11 +270,7 @@ pub fn Encoder.new(classes: [Class]) -> Encoder {
 
   state_of = spread(classes)
   var next_states = Plane {}
-  for i, state in state_of {
-    invariant every k in 0..i { next_states.get(k) == state_of[k] }
-
-    next_states.set(i, state)
-  }
+  for i, state in state_of { next_states.set(i, state) }
 
   encoder = Encoder { most_bits, thresholds, starts, next_states }
   prove every class in 0..classes.size {

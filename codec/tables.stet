@@ -126,11 +126,6 @@ pub fn Table.new(numbers: [u64], entry_size: KeySize) -> Table {
       }
 
       split_into(edit planes[page..page + 1], numbers.chunk_up_to(page, max_short))
-      prove every i in page * max_short..min((page + 1) * max_short, numbers.size) {
-        paged_entry(planes, i) == numbers[i] & 0xff
-      } by {
-        prove entry_in(planes[page..page + 1], i % max_short) == numbers[i] & 0xff
-      }
     }
   } else {
     entries = List.filled(max_long * entry_size + 8, 0)
@@ -139,12 +134,8 @@ pub fn Table.new(numbers: [u64], entry_size: KeySize) -> Table {
         number_at(entries, k, entry_size) == numbers[k] & largest(entry_size)
       }
 
-      spec before = entries
       entries.store_le64(i * entry_size, number)
-      proof same_numbers(entries, 0, before, 0, i, entry_size)
-      prove number_at(entries, i, entry_size) == number & largest(entry_size) by {
-        cases entry_size
-      }
+      prove number_at(entries, i, entry_size) == number & largest(entry_size)
     }
   }
 
@@ -196,9 +187,6 @@ inline fn Table.look_up_sized<entry_size>(self, indexes: [u8], size: Size, edit 
   } else {
     gather<entry_size>(@entries, indexes[..2 * size], edit found)
   }
-
-  proof same_numbers(out, 0, out[..size * entry_size], 0, size, entry_size)
-  proof same_numbers(indexes, 0, indexes[..size * index_size(@count)], 0, size, index_size(@count))
 }
 
 simd fn shuffle<size, quarters>(planes: [Plane], indexes: [u8], edit out: [u8]) {
@@ -209,26 +197,11 @@ simd fn shuffle<size, quarters>(planes: [Plane], indexes: [u8], edit out: [u8]) 
   }
 
   for row in 0..indexes.size / vector_size {
-    invariant every i in 0..row * vector_size {
-      indexes[i] >= quarters * vector_size
-        or number_at(out, i, size) == entry_in(planes, indexes[i])
-    }
-
-    spec before = out
     at = Vector.load(indexes, row * vector_size)
     shuffle_row<size, quarters>(
       planes,
       at,
       edit out[row * vector_size * size..(row + 1) * vector_size * size],
-    )
-    proof same_numbers(out, 0, before, 0, row * vector_size, size)
-    proof same_numbers(
-      out,
-      row * vector_size,
-      out[row * vector_size * size..(row + 1) * vector_size * size],
-      0,
-      vector_size,
-      size,
     )
   }
 }
@@ -244,13 +217,6 @@ inline fn shuffle_row<size, quarters>(planes: [Plane], indexes: Vector, edit ent
   var found = [[u8(0); vector_size]; size]
   for place in 0..size {
     found[place] = planes[place].look_up<quarters>(indexes).bytes
-  }
-
-  prove every place in 0..size {
-    every k in 0..vector_size {
-      indexes.at8(k) >= quarters * vector_size
-        or found[place][k] == planes[place].get(indexes.at8(k))
-    }
   }
 
   for k in 0..vector_size {
@@ -271,16 +237,8 @@ simd fn shuffle_pages(pages: [Plane], indexes: [u8], edit out: [u8]) {
   }
 
   for row in 0..out.size / vector_size {
-    invariant every i in 0..row * vector_size {
-      index = Int(number_at(indexes, i, 2))
-      index >= pages.size * max_short or out[i] == paged_entry(pages, index)
-    }
-
     pairs = indexes.chunk(row, 2 * vector_size)
     (low, high) = (of8(k => pairs[2 * k]), of8(k => pairs[2 * k + 1]))
-    prove every k in 0..vector_size {
-      number_at(indexes, row * vector_size + k, 2) == Int(low.at8(k)) + max_short * Int(high.at8(k))
-    }
 
     var found = pages[0].look_up<4>(low)
     for page in 1..pages.size {
@@ -301,8 +259,6 @@ simd fn gather<size>(entries: [u8], indexes: [u8], edit out: [u8]) {
   claim are_gathered(entries, indexes, indexes.size / 16 * 8, size, out)
 
   for group in 0..indexes.size / 16 {
-    invariant are_gathered(entries, indexes, 8 * group, size, out)
-
     spec before = out
     (picks, start) = (indexes.chunk(group, 16), 8 * size * group)
     edit found = out[start..start + 8 * size]
@@ -318,8 +274,6 @@ simd fn gather<size>(entries: [u8], indexes: [u8], edit out: [u8]) {
     }
 
     proof same_numbers(out, 0, before, 0, 8 * group, size)
-    proof same_numbers(out, 8 * group, out[start..start + 8 * size], 0, 8, size)
-    proof same_numbers(indexes, 8 * group, picks, 0, 8, 2)
   }
 }
 

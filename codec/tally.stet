@@ -221,17 +221,12 @@ simd fn add_narrow<key_size, slot_size>(
 
     key = packed.load_le32(key_size * i)
     slot = Int(columns.load(slots, i, slot_size))
-    prove key & key_bits == at.keys[at.start + i]
-      and slot == slot_of(at.keys[at.start + i], at.cuts)
     var row = rows[slot]
-    prove row[2] < max_keys
     for k in 0..4 {
       row[k] = max(row[k], (key & uses_key[k]) ^ flips[k]) +% step[k]
     }
 
     prove row[0] == max(rows[slot][0], ones - (key & key_bits))
-    prove row[1] == max(rows[slot][1], key & key_bits) and row[2] == rows[slot][2] + 1
-    proof ranges.one_more_key(at.keys, at.start + i, at.cuts)
     rows[slot] = row
   }
 }
@@ -254,18 +249,14 @@ simd fn add_wide<slot_size>(
     key = Int.wrap(packed.load_le64(8 * i))
     slot = Int(columns.load(slots, i, slot_size))
     spec whole = Int(at.keys[at.start + i])
-    prove packed.load_le64(8 * i) == whole and slot == slot_of(at.keys[at.start + i], at.cuts)
     prove key ^ Int.max_value() == (1 << 63) - 1 - whole
       and key ^ Int.min_value() == whole - (1 << 63)
     var row = rows[slot]
-    prove 0 <= row[2] < max_keys
     for k in 0..4 {
       row[k] = max(row[k], (key & uses_key[k]) ^ flips[k]) +% step[k]
     }
 
     prove row[0] == max(rows[slot][0], (1 << 63) - 1 - whole)
-    prove row[1] == max(rows[slot][1], whole - (1 << 63)) and row[2] == rows[slot][2] + 1
-    proof ranges.one_more_key(at.keys, at.start + i, at.cuts)
     rows[slot] = row
   }
 }

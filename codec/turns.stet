@@ -73,7 +73,6 @@ pub proof fn turns_join(coders: Coders, decoder: Decoder, lanes: Int, turns: Int
   decreases turns
 
   if turns > 0 {
-    prove turns * lanes == (turns - 1) * lanes + lanes and (turns - 1) * lanes >= 0
     turns_join(coders.turn(decoder, lanes), decoder, lanes, turns - 1, more)
   }
 }

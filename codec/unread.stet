@@ -129,7 +129,6 @@ pub proof fn padding_is_ignored(unread: Unread, zeros: Int, widths: Vector, size
     longer.short_before(end, needs) == unread.short_before(end, needs)
   }
 
-  prove every at: Int { byte_in(longer.rest, at) == byte_in(unread.rest, at) }
   prove every k in 0..strands { longer.word_for(k, needs) == unread.word_for(k, needs) }
   vectors.same_lanes(longer.windows(needs), unread.windows(needs), 8)
   vectors.same_lanes(longer.without(needs).waiting, unread.without(needs).waiting, 8)

@@ -66,7 +66,6 @@ pub proof fn same_lanes(a: Vector, b: Vector, size: KeySize) {
 
   prove every i in 0..vector_size { a.at8(i) == b.at8(i) } by {
     prove a.lane(i / size, size) == b.lane(i / size, size)
-    cases size
   }
 }
 

@@ -2,25 +2,6 @@
 
 part of ans
 
-proof fn shed_bits_fit(state: Vector, widths: Vector, shed: Vector, given: [u8], row: Int) {
-  require every k in 0..vector_size {
-    widths.at8(k) == width_at(given, row * vector_size + k) and widths.at8(k) <= 8
-  }
-
-  require every k in 0..vector_size {
-    shed.lane(k, 1) == lowest(state.lane(k, 1), widths.lane(k, 1))
-  }
-
-  claim widths == row_of(given, row, 1)
-    and fit(shed, widths, 1)
-    and has_shed(shed, state, given, row)
-
-  same_lanes(widths, row_of(given, row, 1), 1)
-  prove every k in 0..vector_size {
-    lowest(shed.lane(k, 1), widths.lane(k, 1)) == shed.lane(k, 1)
-  }
-}
-
 proof fn turn_is_undone(
   encoder: Encoder,
   symbols: [u8],
@@ -47,9 +28,4 @@ proof fn turn_is_undone(
   }
 
   prove now.widths(encoder.inverse, lanes) == given
-  prove every lane in 0..max_lanes {
-    now.next_state(encoder.inverse, lanes, lane) == last.state(lane)
-  }
-
-  prove now.turn(encoder.inverse, lanes).states == last.states
 }

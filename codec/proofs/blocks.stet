@@ -20,7 +20,6 @@ proof fn block_has_keys(
   claim shape.keys_in(block, count) == keys
 
   layout.batches_ignore_padding(shape, offsets, all, 0, loan_size - offsets.rest.size)
-  prove empty.padded(loan_size - offsets.rest.size).is_end(loan_size)
 }
 
 proof fn later_batches_are_kept(layout: Layout, unread: Unread, a: [u8], b: [u8], start: Int) {
@@ -30,7 +29,6 @@ proof fn later_batches_are_kept(layout: Layout, unread: Unread, a: [u8], b: [u8]
 
   if start < a.size {
     end = min(start + batch_size, a.size)
-    prove a[start..end] == b[start..end]
     later_batches_are_kept(layout, layout.batch(unread, a[start..end]).unread, a, b, end)
   }
 }
@@ -47,5 +45,4 @@ proof fn finds_what_is_given(bins: Bins, labels: [u8], count: Size, unread: Unre
   }
 
   prove chosen(bins.all, named) == bins.named_by(labels, count)
-  prove every i in 0..count { named[i] == number_at(labels, i, index_size(bins.all.size)) }
 }

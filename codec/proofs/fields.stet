@@ -6,17 +6,11 @@ proof fn tables_are_right(set: u8, strand: Int) {
   require 0 <= strand < strands
 
   spec place = members_before(set, strand)
-  claim place < strands and places[strands * Int(set) + strand] == place by {
-    cases strand
-    cases set
-  }
+  claim place < strands and places[strands * Int(set) + strand] == place
 
   claim if has_bit(set, strand) {
     place < set.count_ones()
       and members[strands * Int(set) + strands - set.count_ones() + place] == strand
-  } by {
-    cases strand
-    cases set
   }
 }
 
@@ -27,12 +21,7 @@ proof fn short_strands_are_members(unread: Unread, needs: Vector, set: u8, end: 
   claim unread.short_before(end, needs) == members_before(set, end)
   decreases end
 
-  if end > 0 {
-    short_strands_are_members(unread, needs, set, end - 1)
-    prove members_before(set, end) == members_before(set, end - 1) + Int(has_bit(set, end - 1)) by {
-      cases end
-    }
-  }
+  if end > 0 { short_strands_are_members(unread, needs, set, end - 1) }
 }
 
 // `now` is the stream once `was` has been given the joined fields, and its full words were stored.
@@ -68,15 +57,10 @@ proof fn words_come_back(
 
   prove every k in 0..strands {
     needs.at64(k) <= 64 and lowest(joined.at64(k), needs.at64(k)) == joined.at64(k)
-  } by {
-    prove needs.lane(k, 8) <= 64
-      and lowest(joined.lane(k, 8), needs.lane(k, 8)) == joined.lane(k, 8)
   }
 
   prove every k in 0..strands { has_bit(full, k) == (needs.at64(k) > now.counts.at64(k)) }
-  prove every k in 0..=strands { now.short_before(k, needs) == members_before(full, k) } by {
-    short_strands_are_members(now, needs, full, k)
-  }
+  prove every k in 0..=strands { now.short_before(k, needs) == members_before(full, k) }
 
   prove every k in 0..strands {
     left64(kept.at64(k), now.counts.at64(k)) == 0
@@ -84,8 +68,6 @@ proof fn words_come_back(
       and now.without(needs).waiting.at64(k) == before.waiting.at64(k)
   } by {
     spec next = now.word_for(k, needs)
-    prove has_bit(full, k) == (was.counts.at64(k) + needs.at64(k) >= 64)
-    prove not has_bit(full, k) or next == filled.at64(k)
     word_comes_back(was.words.at64(k), was.counts.at64(k), joined.at64(k), needs.at64(k), next)
   }
 
@@ -107,30 +89,13 @@ proof fn word_comes_back(word: u64, count: u64, joined: u64, need: u64, next: u6
   claim left_of(waiting, left, need, next) == right64(word, u64(64) -% count)
 
   // Each word is compared a bit at a time, since there are too many shifts to take it whole.
-  spec raised = left64(joined, u64(64) -% need)
   spec filled = filled_word(word, count, joined, need)
   spec window = waiting | left64(next, left)
-  shifts_move_bits(word, count)
-  shifts_move_bits(word, u64(64) -% count)
-  shifts_move_bits(joined, u64(64) -% need)
-  shifts_move_bits(raised, count)
-  shifts_move_bits(raised, u64(64) -% count)
-  shifts_move_bits(kept, left)
   shifts_move_bits(kept, u64(64) -% left)
-  shifts_move_bits(next, left)
   shifts_move_bits(next, u64(64) -% count)
-  shifts_move_bits(waiting, need)
   lowest_keeps_bits(joined, need)
   lowest_keeps_bits(window, need)
-  prove every i in 0..64 - count { not has_bit(word, i) } by {
-    prove not has_bit(left64(word, count), i + count)
-  }
-
-  prove every i in 0..64 {
-    has_bit(filled, i)
-      == (has_bit(word, i)
-        or 0 <= i + count + need - 64 < need and has_bit(joined, i + count + need - 64))
-  }
+  prove every i in 0..64 - count { not has_bit(word, i) }
 
   if count + need >= 64 {
     prove left == count + need - 64 and next == filled
@@ -142,11 +107,6 @@ proof fn word_comes_back(word: u64, count: u64, joined: u64, need: u64, next: u6
     prove left_of(waiting, left, need, next) == right64(next, u64(64) -% count)
   } else {
     prove left == count + need and kept == filled
-    prove every i in 0..64 {
-      has_bit(waiting, i) == (i < left and has_bit(filled, i + 64 - left))
-    }
-
-    prove left_of(waiting, left, need, next) == right64(waiting, need)
   }
 
   same_bits(left64(kept, left), 0)
@@ -175,7 +135,5 @@ proof fn bits_are_dropped(word: u64, count: u64, need: u64) {
   claim if need <= count {
     right64(word, u64(64) -% ((count -% need) & 63))
       == right64(right64(word, u64(64) -% count), need)
-  } by {
-    cases count
   }
 }

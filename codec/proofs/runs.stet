@@ -11,15 +11,9 @@ proof fn remainders_come_back(remainder: Int, divisor: Divisor, word: Int) {
 
   spec width = remainder_code(divisor).0
   spec cutoff = remainder_code(divisor).1
-  spec short = word & ((1 << width) - 1)
-  prove 0 <= width <= 22 and 0 < cutoff <= 1 << width
   if remainder >= cutoff {
     spec long = remainder + cutoff
-    prove long < 2 << width
     long_field_splits(word, long, width)
-    prove short >= cutoff and 2 * short + (long & 1) == long
-  } else {
-    prove short == remainder
   }
 }
 
@@ -27,17 +21,10 @@ proof fn long_field_splits(word: Int, long: Int, width: Int) {
   require 0 <= width <= 22, 0 <= long < 2 << width, 0 <= word < 1 << 63
   require word & ((1 << (width + 1)) - 1) == (long >> 1) | ((long & 1) << width)
 
-  claim word & ((1 << width) - 1) == long >> 1 and (word >> width) & 1 == long & 1 by {
-    cases width
-  }
+  claim word & ((1 << width) - 1) == long >> 1 and (word >> width) & 1 == long & 1
 }
 
 proof fn finds_unary(bytes: [u8], at: Int, word: u64) {
   require u32.wrap(word) != 0, low_bits.word_matches(word, bytes, at, 0, 57)
   claim word.trailing_zeros() < 32 and has_unary(bytes, at, word.trailing_zeros())
-
-  prove has_bit(word, word.trailing_zeros())
-  prove every i in at..at + word.trailing_zeros() { low_bits.bit_at(bytes, i) == 0 } by {
-    prove not has_bit(word, i - at)
-  }
 }

@@ -16,12 +16,9 @@ proof fn positions_differ(places: [u8], i: Int, j: Int) {
   prove count_at(places[..i], places[i])
     < count_at(places[..j], places[i])
     <= count_at(places, places[i])
-  prove count_at(places[..j], places[j]) < count_at(places, places[j])
 
   counts_rise(places, places[i], Int(places[i]) + 1)
   counts_rise(places, places[j], Int(places[j]) + 1)
-  if places[i] < places[j] { counts_rise(places, places[i], places[j]) }
-  if places[j] < places[i] { counts_rise(places, places[j], places[i]) }
 }
 
 proof fn step_is_undone(
@@ -50,20 +47,16 @@ proof fn step_is_undone(
 
   spec width = encoder.width(state, class)
   sheds_to_a_rank(state, weight, width)
+
+  // What's left of the state is a rank, and the next state is the one that the decoder gives it.
   spec rank = (states + Int(state)) >> (width & 15)
-  spec j = rank - weight
-  prove first + j < states and decoder.has_rank(state_of[first + j], class, rank)
-  prove encoder.starts.get(class) +% u8.wrap(rank) == first + j
-  prove encoder.next(state, class) == state_of[first + j]
+  prove encoder.next(state, class) == state_of[first + rank - weight]
 }
 
 proof fn sheds_to_a_rank(state: u8, weight: Weight, width: u8) {
   require width == u8(width_for(weight)) -% u8(state < (weight << width_for(weight)) - states)
 
   spec rank = (states + Int(state)) >> (width & 15)
-  claim width <= 8 and weight <= rank < 2 * weight by { cases width_for(weight) }
-  claim width_for(rank) == width
-      and (rank << (width & 15)) % states + lowest(state, width) == state by {
-    cases width_for(weight)
-  }
+  claim width <= 8 and weight <= rank < 2 * weight
+  claim width_for(rank) == width and (rank << (width & 15)) % states + lowest(state, width) == state
 }

@@ -62,7 +62,6 @@ pub fn Decoder.new(weights: Weights, stream: [u8]) -> Decoder {
   var next_ranks = weights.of_symbol.map(weight => Int(weight)), steps = List<Step>()
   steps.reserve(1 << state_bits)
   for state, symbol in spread(weights) {
-    invariant steps.size == state and next_ranks.size == weights.of_symbol.size
     invariant every rank in next_ranks { 1 <= rank <= (1 << state_bits) + state }
     invariant every step in steps {
       step.symbol < weights.of_symbol.size and step.base + step.mask < 1 << state_bits
@@ -91,7 +90,6 @@ pub simd fn Decoder.read(edit self, stream: [u8], edit symbols: [u16]) {
   var states = @states, position: Int = @position
   steps = @steps[..]
   for turn in 0..symbols.size / lanes {
-    invariant 0 <= position <= @position + max_state_bits * lanes * turn
     invariant every state in states { 0 <= state < steps.size }
 
     var word = low_bits.peek_at(stream, position), used = 0

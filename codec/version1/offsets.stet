@@ -51,8 +51,6 @@ inline fn read_by(
 ) -> Size {
   var position: Int = start
   for i, label in labels {
-    invariant start <= position <= start + 64 * i
-
     bin = bins[label]
 
     // The format says that this sum wraps, though an encoder's never does.
