@@ -505,5 +505,5 @@ pub fn Stream.is_end(self, position: Position) -> Bool {
   repaid = position.at - @words.size
   0 <= repaid <= @loan_size
     and position.counts == Vector {}
-    and @ending[vector_size + repaid..].all(byte => byte == 0)
+    and @ending[vector_size + repaid..vector_size + @loan_size].all(byte => byte == 0)
 }
