@@ -8,8 +8,8 @@
   for each of its values, the offset's bits and log2(all values / the bin's values). An entry is
   priced at a value's size and three bytes.
 - **May the encoded bytes change between releases?** We take it that they may, if old arrays still
-  decode. Arrays are now written in version 2 of the format, which a release that only knows version
-  1 refuses with `unknown_version`.
+  decode. A release may choose other bins for the same numbers. Arrays are written in version 2 of
+  the format, which a release that only knows version 1 refuses with `unknown_version`.
 
 ## Rules that must always hold
 1. Every number comes back bit for bit, even an extreme that the sample missed.
@@ -19,7 +19,7 @@
 5. Damage is refused, not decoded. Hostile input never makes the decoder panic, or return more than
    the caller's `max_bytes`.
 6. Decoding runs at hundreds of megabytes a second.
-7. Arrays in version 1 of the format still decode.
+7. Arrays that were saved in version 1 or version 2 of the format still decode.
 
 ## Other rules
 - The same numbers always encode to the same bytes, whether they come typed or raw, in either order,

@@ -36,7 +36,7 @@ fn main() {
   stand for 32 MB.
 - It makes no use of order, so take differences first if your values are sorted or smooth.
 - It keeps up to about 1,500 lumps or 2,000 scattered values apart, and fewer in a short array. With
-  more than that, neighbors share a bin and cost more bits.
+  more than that, the commonest are kept apart, and the rest share bins and cost more bits.
 
 demo/main.stet compresses a made-up catalog. Build it with `stet build demo/main.stet -o tmp/demo`.
 
@@ -60,25 +60,50 @@ measure your own machine, run `stet build bench/main.stet -o tmp/bench && tmp/be
 - A call takes at least about 1.3 us to encode, and 0.4 us to decode.
 
 ## What's proved
-These hold for every call that returns.
-- Mapping a number's bits to an integer can be undone exactly, and keeps the numbers' order. For
-  floats, that's IEEE 754's total order. Mapping eight bytes of numbers at once gives the same
-  integers. Loading them in the right byte order is only tested.
-- The chosen bins don't overlap, and each starting range lies in the bin that it's labeled with. That
-  rests on the starting ranges being in order, which is checked on every call. Sorting the values
-  into those ranges, and finding each one's count and extremes, is only tested.
-- The chosen bins are a merging of the starting ranges, and no other merging has a lower estimated
-  cost. The estimate's fixed-point logarithm and its price for a table entry are only tested. So is
-  taking out the bin of a value that nearly fills a chunk, to code it by its runs.
+**The decoder is safe on any bytes.** `decode`, for each of the ten types, `decode_raw` and
+`describe` never panic, and always end. The first two never return more than `max_bytes`. That's so
+for both versions of the format. It doesn't cover running out of memory, or a caller's own `Element`.
+
+The rest hold for every call that returns. A key is the integer that a number is mapped to.
+
+**Keys.** A number of each type comes back from its key, bit for bit, and keys keep the numbers'
+order. For floats, that's IEEE 754's total order. The vector code gives those same keys and numbers,
+for typed arrays and for raw bytes in either order.
+
+**Bins.** These are about the bins that are learned for one chunk, whatever the sample missed.
+- Each value is in exactly one bin, the one that it's labeled with, and each bin's count is right.
+- The search puts each value in the right starting range. Each range's count and extremes are right,
+  and the counts add up to the chunk's.
+- The bins are a merging of the values' starting ranges, and no other merging has a lower estimated
+  cost.
+- When a value that nearly fills a chunk is taken out, to be coded by its runs, each of the others is
+  in exactly one bin, and that value is in none. With its own bin put back, the bins are the cheapest
+  merging for the whole chunk.
+
+**Each coder comes back.**
+- A block's keys are read back from its bytes, in order, through the offsets, the strands and the
+  entropy coder. That's for any table of bins that the format allows, if the reader has the same one.
+- A column that's split at its common value is joined up again from the bytes of its runs.
+
+### Where the proofs stop
+- **The whole round trip isn't one proof.** What joins the proved parts is only tested: numbering
+  the bins for the table, writing and reading a chunk's header and table, cutting an array into chunks
+  and blocks, the frame, and putting each decoded batch in its place in the result.
+- **The encoder isn't proved not to panic.** It checks on every call that the sample's cuts are in
+  order and that each offset fits its bin's width, and the proofs above rest on those checks.
+- **The estimated cost is taken as given.** Its fixed-point logarithm is tested for every count, and
+  its price for a table entry for every kind.
+- **Version 1 is only proved safe.** That it gives the right numbers is tested.
 
 ## What's only tested, or checked as it runs
-- That each value lies in the bin that it's labeled with, whatever the sample missed. The encoder
-  also checks that each offset fits its bin's width.
-- The whole round trip, including the entropy coder and the packing of offsets. It's tested on
-  generated arrays of every type, on arrays of several chunks, and against a slow decoder that was
-  written from FORMAT.md.
-- That arrays in version 1 are still read, both generated ones and a few that it wrote.
-- That the decoder doesn't panic. It's tested on forged input whose checksum is right.
+- The whole round trip, on generated arrays of every type, on arrays of several chunks, and against a
+  slow decoder that was written from FORMAT.md.
+- That saved arrays are still read. The tests keep bytes that version 1 and version 2 wrote, and a
+  change to the format mustn't rewrite them.
 - That damage is refused. A CRC-32C is checked on every call.
-- That sizes are close to the entropy of some known sources, and that decoding is fast. No test uses
-  a real survey's data.
+- That millions of tiny chunks are refused without taking much memory.
+- That typed and raw arrays of the same numbers encode to the same bytes.
+- Where the sample puts its cuts, and whether a common value is taken out. They only affect the size.
+- That sizes are close to the entropy of some known sources, and within 2% of those recorded in
+  test/sizes.stet. No test uses a real survey's data.
+- That five of the catalog's columns decode at 200 MB/s or more.
