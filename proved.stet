@@ -6,7 +6,8 @@ import ./codec/columns { Raw }
 import ./codec/keys { KeySize }
 import ./codec/ranges { Count }
 import ./codec/runs { Split }
-import ./codec/vectors { number_at }
+import ./codec/tables { index_size }
+import ./codec/vectors { number_at, vector_size }
 
 // A generic function is only proved for the types that it's given, so this gives it all of them.
 pub fn decodes_any_bytes_as_any_type(encoded: [u8], max_bytes: Int) {
@@ -59,6 +60,7 @@ pub fn through_block(
   label_of_slot: [u64],
   counts: [Count],
 ) -> List<u64> {
+  require slots.size >= column.count().round_up(vector_size) * index_size(label_of_slot.size)
   proved require code.has_fair_widths()
   proved require blocks.are_labeled(slots, column.count(), label_of_slot, code.bins.size)
   claim result == column.all_keys()
