@@ -3,3 +3,5 @@
 set -e
 stet build bench/floor.stet -o tmp/floor
 tmp/floor
+stet build bench/forged.stet -o tmp/forged
+tmp/forged
