@@ -3,19 +3,26 @@
 
 import bins
 import crc
+import leb128
+import random
 
 // For each byte that's read or returned.
 const most_seconds = 400e-9
 
-// Repeats a chunk of `count` u8s, and times the array.
-fn check_time(name: Str, version: u8, chunk: [u8], count: Size) {
+// Repeats a chunk of `count` u8s, and times the array. A table that has more entries than the chunk
+// has values may be refused, but any other has to be decoded.
+fn check_time(name: Str, version: u8, chunk: [u8], count: Size, entries: Size) {
   var encoded = concat(["BINS", [version, 0]])
   for _ in 0..20_000.ceil_div(chunk.size + count) { encoded.extend(chunk) }
   encoded.put_le32(crc.crc32c(0, encoded))
 
   for _ in 0..20 {
     start = Clock.monotonic()
-    decoded = bins.decode<u8>(encoded) catch :malformed_chunk(_) { [] }
+    decoded = bins.decode<u8>(encoded) catch e {
+      if entries <= count { fail e }
+      []
+    }
+
     seconds = (Clock.monotonic() - start).float_seconds()
     if seconds <= most_seconds * F64(encoded.size + decoded.size) { return }
   }
@@ -36,6 +43,41 @@ fn with_states(count: Size, state_bits: Int) -> List<u8> {
   chunk
 }
 
+// A chunk of sevens in version 2, whose only class has 2^index_bits bins. Its stream is all words,
+// so `count` has to be a multiple of 512.
+fn with_bins(count: Size, index_bits: Int) -> List<u8> {
+  var chunk = List<u8>()
+  leb128.put(edit chunk, u64(count))
+  chunk.extend([0, 22, 1, 255, u8(index_bits)])
+  for _ in 0..1 << index_bits { chunk.extend([7, 0]) }
+  stream_size = 6 + count * index_bits / 8
+  leb128.put(edit chunk, u64(stream_size))
+  chunk.grow_by(stream_size, 0)
+  chunk
+}
+
 fn main() {
-  check_time("a table of 2^14 states", 1, with_states(1, 14), 1)
+  var rng = random.new(1)
+  for count_bits in 0..=14 {
+    count = 1 << count_bits
+    for bits in 0..=14 {
+      check_time("version 1 with 2^{bits} states", 1, with_states(count, bits), count, 1 << bits)
+    }
+
+    if count >= 512 {
+      for bits in 0..=12 {
+        check_time("version 2 with 2^{bits} bins", 2, with_bins(count, bits), count, 1 << bits)
+      }
+    }
+
+    // The encoder's own chunks have runs and several classes too.
+    for bits in 0..=7 {
+      values = List.filled_by(count, _ => {
+        if bits < 4 and rng.chance(0.9) { 0 } else { u8(2 * rng.below(1 + rng.below(1 << bits))) }
+      })
+
+      alone = bins.encode(values)
+      check_time("version 2 with 2^{bits} values", 2, alone[6..alone.size - 4], count, 0)
+    }
+  }
 }
