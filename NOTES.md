@@ -10,14 +10,16 @@
 - **May the encoded bytes change between releases?** We take it that they may, if old arrays still
   decode. A release may choose other bins for the same numbers. Arrays are written in version 2 of
   the format, which a release that only knows version 1 refuses with `unknown_version`.
+- **Did anything but this package write version 1?** We take it that nothing did. A chunk in that
+  version is refused if it has over eight coder states for each value, which this package never wrote.
 
 ## Rules that must always hold
 1. Every number comes back bit for bit, even an extreme that the sample missed.
 2. Numbers keep their order when they're mapped to integers, and no two share an integer.
 3. Each value belongs to exactly one bin.
 4. No other way of merging the starting ranges has a lower estimated cost than the chosen bins.
-5. Damage is refused, not decoded. Hostile input never makes the decoder panic, or return more than
-   the caller's `max_bytes`.
+5. Damage is refused, not decoded. Hostile input never makes the decoder panic, return more than
+   the caller's `max_bytes`, or take time out of proportion to the input and that limit.
 6. Decoding runs at hundreds of megabytes a second.
 7. Arrays that were saved in version 1 or version 2 of the format still decode.
 

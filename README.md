@@ -102,6 +102,7 @@ for typed arrays and for raw bytes in either order.
   change to the format mustn't rewrite them.
 - That damage is refused. A CRC-32C is checked on every call.
 - That millions of tiny chunks are refused without taking much memory.
+- That forged chunks take under 400 ns for each byte that's read or returned, whatever their tables.
 - That typed and raw arrays of the same numbers encode to the same bytes.
 - Where the sample puts its cuts, and whether a common value is taken out. They only affect the size.
 - That sizes are close to the entropy of some known sources, and within 2% of those recorded in

@@ -25,7 +25,8 @@ unsigned integer is its own key. A signed integer's key is its bits with the top
 is a float's if that bit is clear. If it's set, all of the float's bits are flipped.
 
 ## The label stream
-Each weight is at least 1, and they add up to a number of states L = 2^b, with b from 0 to 14.
+Each weight is at least 1, and they add up to a number of states L = 2^b, with b from 0 to 14. L is at
+most eight times the chunk's count of values.
 
 1. Deal out the states. Starting at state 0, give each bin in turn as many as its weight. After each,
    move on by `(633 * L / 1024) | 1` modulo L, where the division rounds down.

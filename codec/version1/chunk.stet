@@ -8,7 +8,7 @@ import ../output { Output }
 import ../ranges { Count }
 import ./ans
 import ./offsets { Bin }
-import ./weights { Weights }
+import ./weights { Weights, max_states_per_value }
 
 // A bin's entry has its lowest key, a byte for its width and two for its weight.
 inline fn entry_size(kind: Kind) -> Int { kind.size + 3 }
@@ -101,5 +101,7 @@ fn Chunk.read_entries(self) -> (List<Bin>, Weights)? {
     of_symbol.push(entry.load_le16(key_size + 1))
   }
 
-  (bins, try Weights.checked(of_symbol))
+  weights = try Weights.checked(of_symbol)
+  if 1 << weights.state_bits > max_states_per_value * @count { return none }
+  (bins, weights)
 }

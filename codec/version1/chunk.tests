@@ -52,3 +52,11 @@ test "an impossible field is refused" {
   bytes[at] = u8(byte)
   expect decoded(bytes, :uint8) fails Malformed { at: 0 }
 }
+
+test "a table with over eight states for each value is refused" {
+  // Each has one seven, whose bin has all the states.
+  eight: List<u8> = [1, 0, 0, 0, 1, 0, 7, 0, 8, 0, 2, 0, 0, 0, 0, 0, 0, 0, 0, 0]
+  sixteen: List<u8> = [1, 0, 0, 0, 1, 0, 7, 0, 16, 0, 2, 0, 0, 0, 0, 0, 0, 0, 0, 0]
+  expect decoded(eight, :uint8) == [7]
+  expect decoded(sixteen, :uint8) fails Malformed { at: 0 }
+}

@@ -5,6 +5,10 @@ import ../ranges { max_ranges }
 // Four states of this size can be refilled from one 64-bit load.
 pub const max_state_bits = 14
 
+// Setting up a state takes longer than decoding a value, and a few bytes can ask for the largest
+// table. So a chunk can't have more than this many for each value, which its encoder never needed.
+pub const max_states_per_value = 8
+
 pub type StateBits = Int where 0 <= it <= max_state_bits
 
 // Each symbol has as many of the 2^state_bits states as its weight, and at least one.

@@ -19,6 +19,12 @@ test "every symbol gets a state, and none is left over" (seeds: Seeds) {
   expect weights.of_symbol.sum(weight => Int(weight)) == 1 << weights.state_bits
 }
 
+// The shortest chunks have the most states for each value.
+test "the encoder's table is never too large for its chunk" (seeds: Seeds, shift: u8) {
+  counts = seeds.map(n => Count(1 + (Int(n) >> (shift % 8))))
+  expect 1 << fit_weights(counts).state_bits <= max_states_per_value * counts.sum()
+}
+
 test "impossible weights are refused" {
   expect Weights.checked([]) is none
   expect Weights.checked([0, 4]) is none
