@@ -124,6 +124,29 @@ spec fn comes_back_from_key<T: Element>(value: T) -> Bool {
   identical(value_of<T>(key_of(value)), value)
 }
 
+// The keys of each type are in the order of its values, so each has been given the right kind.
+pub proof fn values_keep_order(
+  a: [u8; 2],
+  b: [u16; 2],
+  c: [u32; 2],
+  d: [u64; 2],
+  e: [i8; 2],
+  f: [i16; 2],
+  g: [i32; 2],
+  h: [Int; 2],
+  x: [F32; 2],
+  y: [F64; 2],
+) {
+  claim keeps_order(a) and keeps_order(b) and keeps_order(c) and keeps_order(d)
+  claim keeps_order(e) and keeps_order(f) and keeps_order(g) and keeps_order(h)
+  claim if x[0] < x[1] { key_of(x[0]) < key_of(x[1]) }
+  claim if y[0] < y[1] { key_of(y[0]) < key_of(y[1]) }
+}
+
+spec fn keeps_order<T: Element + Ordered>(pair: [T; 2]) -> Bool {
+  (pair[0] < pair[1]) == (key_of(pair[0]) < key_of(pair[1]))
+}
+
 // The bytes that were given to encode_raw end partway through a number.
 pub data PartialNumber { extra_bytes: Size }
 
