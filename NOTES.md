@@ -12,6 +12,12 @@
   the format, which a release that only knows version 1 refuses with `unknown_version`.
 - **Did anything but this package write version 1?** We take it that nothing did. A chunk in that
   version is refused if it has over eight coder states for each value, which this package never wrote.
+- **Does "hundreds of megabytes a second" cover short arrays?** We take it that size matters more
+  there. A mask of 1,000 bytes can decode at 90 MB/s with AVX2, and one of 10,000 at 170. More coders
+  would be faster, but each adds a byte.
+- **Should a short array be sampled in full?** We take it that encoding speed matters more, and sample
+  at most 3,200 of 10,000 values. If those are drawn from 1,000 scattered u64s, they take 27 bits each,
+  where a bin for each would take 17.
 
 ## Rules that must always hold
 1. Every number comes back bit for bit, even an extreme that the sample missed.

@@ -35,8 +35,8 @@ fn main() {
 - **Set `max_bytes` for input that you don't trust.** There's no limit by default, and 16 bytes can
   stand for 32 MB.
 - It makes no use of order, so take differences first if your values are sorted or smooth.
-- It keeps up to about 1,500 lumps or 2,000 scattered values apart, and fewer in a short array. With
-  more than that, the commonest are kept apart, and the rest share bins and cost more bits.
+- It keeps up to about 1,500 lumps or 2,000 scattered values apart, but only about 500 in an array of
+  10,000. With more than that, the commonest are kept apart, and the rest share bins and cost more bits.
 
 demo/main.stet compresses a made-up catalog. Build it with `stet build demo/main.stet -o tmp/demo`.
 
@@ -58,11 +58,15 @@ measure your own machine, run `stet build bench/main.stet -o tmp/bench && tmp/be
   stays on the caller's thread.
 - With AVX2 alone, encoding is up to 3 times slower than this, and decoding up to 4.5 times.
 - A call takes at least about 1.3 us to encode, and 0.4 us to decode.
+- Short arrays of bytes are the slowest. A mask of 1,000 zeros and ones can decode at 200 MB/s, or 90
+  with AVX2 alone.
 
 ## What's proved
 **The decoder is safe on any bytes.** `decode`, for each of the ten types, `decode_raw` and
 `describe` never panic, and always end. The first two never return more than `max_bytes`. That's so
 for both versions of the format. It doesn't cover running out of memory, or a caller's own `Element`.
+A program that imports the package can't reuse this proof, so `decode` doesn't pass its
+`must not panic`.
 
 The rest hold for every call that returns. A key is the integer that a number is mapped to.
 
