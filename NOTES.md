@@ -1,39 +1,54 @@
 # Notes
 
 ## Open questions about the spec
-- **Does "bit for bit" cover a NaN's sign and payload?** We take it that it does. Stet's F32 and F64
-  have only one NaN, so those bits are gone before a `[F64]` reaches this package. Arrays whose NaNs
-  matter go in and out as raw bytes, which keeps every bit.
-- **What is the "estimated cost"?** We take it to be the bits of a bin's entry in the table, plus,
-  for each of its values, the offset's bits and log2(all values / the bin's values). An entry is
-  priced at a value's size and three bytes.
-- **May the encoded bytes change between releases?** We take it that they may, if old arrays still
-  decode. A release may choose other bins for the same numbers. Arrays are written in version 2 of
-  the format, which a release that only knows version 1 refuses with `unknown_version`.
-- **Did anything but this package write version 1?** We take it that nothing did. A chunk in that
-  version is refused if it has over eight coder states for each value, which this package never wrote.
-- **Does "hundreds of megabytes a second" cover short arrays?** We take it that size matters more
-  there. A mask of 1,000 bytes can decode at 90 MB/s with AVX2, and one of 10,000 at 170. More coders
-  would be faster, but each adds a byte.
-- **Should a short array be sampled in full?** We take it that encoding speed matters more, and sample
-  at most 3,200 of 10,000 values. If those are drawn from 1,000 scattered u64s, they take 27 bits each,
-  where a bin for each would take 17.
+None.
 
 ## Rules that must always hold
-1. Every number comes back bit for bit, even an extreme that the sample missed.
-2. Numbers keep their order when they're mapped to integers, and no two share an integer.
+1. Every number comes back bit for bit, on any machine, even an extreme that the sample missed, and
+   whether it's on its chunk's grid or off it.
+2. Numbers keep their order when they're mapped to integers, and no two share an integer. On a grid,
+   that's so of the numbers that are on it, and of those that are off it, which are binned apart.
 3. Each value belongs to exactly one bin.
 4. No other way of merging the starting ranges has a lower estimated cost than the chosen bins.
 5. Damage is refused, not decoded. Hostile input never makes the decoder panic, return more than
    the caller's `max_bytes`, or take time out of proportion to the input and that limit.
 6. Decoding runs at hundreds of megabytes a second.
-7. Arrays that were saved in version 1 or version 2 of the format still decode.
+7. Arrays that were saved in version 1, 2 or 3 of the format still decode.
+8. No array is larger with grids on than with grids off.
+9. With grids off, or if no chunk uses one, an array is in version 2, which the release before grids
+   reads. Any other is in version 3, which that release refuses with `unknown_version`.
 
 ## Other rules
-- The same numbers always encode to the same bytes, whether they come typed or raw, in either order,
-  and on any number of cores.
-- Each chunk of 2^22 values learns its own bins, so rules 3 and 4 are about one chunk at a time.
+- The same numbers with the same option always encode to the same bytes, whether they come typed or
+  raw, in either order, and on any number of cores.
+- Each chunk of 2^22 values has its own grid, or none, and learns its own bins. So rules 3 and 4 are
+  about one chunk at a time, and about whatever integers are binned.
+- A column of 1,000 values or more on a grid takes about what its step counts, or its 32-bit floats,
+  take with grids off. A marker for missing data may fill nine tenths of it, and costs about what any
+  common value does. One value in a hundred may be any stray, and costs a few bytes over its own size.
+- A long column on a grid encodes at hundreds of megabytes a second. Looking for a grid slows the
+  encoding of 10,000 or more values that have none by a tenth at most.
+- An array's kind, its count and `max_bytes` are those of the original numbers, grid or no grid.
 - A starting range reaches from its least value to its greatest, and one with no values is dropped.
 - A caller's own `Element` can't use a port in `pattern` or `from_pattern`, since other threads may
   call them.
 - An empty array takes 10 bytes, and any other at least 13, so tiny arrays grow.
+
+### Decided by the owner
+- **"Bit for bit" covers a NaN's sign and payload.** Stet's F32 and F64 have only one NaN, so those
+  bits are gone before a `[F64]` reaches this package. Arrays whose NaNs matter go in and out as raw
+  bytes, which keeps every bit.
+- **The "estimated cost"** is the bits of a bin's entry in the table, plus, for each of its values,
+  the offset's bits and log2(all values / the bin's values). An entry is priced at a value's size and
+  three bytes.
+- **The encoded bytes may change between releases,** if old arrays still decode. A release may choose
+  other bins for the same numbers. One that doesn't know an array's version refuses it with
+  `unknown_version`.
+- **Nothing but this package wrote version 1.** A chunk in that version is refused if it has over
+  eight coder states for each value, which this package never wrote.
+- **"Hundreds of megabytes a second" doesn't cover short arrays,** where size matters more. A mask of
+  1,000 bytes can decode at 90 MB/s with AVX2, and one of 10,000 at 170. More coders would be faster,
+  but each adds a byte.
+- **A short array isn't sampled in full,** since encoding speed matters more. At most 3,200 of 10,000
+  values are sampled. If those are drawn from 1,000 scattered u64s, they take 27 bits each, where a
+  bin for each would take 17.
