@@ -1,4 +1,5 @@
-# The format, version 2
+# The format, versions 2 and 3
+Version 3 only adds chunks that have a grid, and an array that has none is written in version 2.
 Arrays in version 1 are still decoded. codec/version1/FORMAT.md has their layout.
 
 Numbers are little-endian, and a varint is an unsigned LEB128. Bits are read lowest first.
@@ -6,12 +7,12 @@ Numbers are little-endian, and a varint is an unsigned LEB128. Bits are read low
 | Bytes | An array |
 |-|-|
 | 4 | `BINS` |
-| 1 | The version, 2 |
+| 1 | The version, 2 or 3 |
 | 1 | The kind: 0 to 3 for unsigned integers of 1, 2, 4 and 8 bytes, 4 to 7 for signed ones, 8 and 9 for floats of 4 and 8 bytes |
-| any | Chunks, of which an empty array has none |
+| any | Chunks, of which an empty array has none. In version 3, one that starts with 0 has a grid |
 | 4 | The CRC-32C of all the bytes before it |
 
-| Bytes | A chunk |
+| Bytes | A plain chunk |
 |-|-|
 | A varint | How many values it has, from 1 to 2^22 |
 | A varint | How many of them are its *common key*, or 0 if it has none |
@@ -77,3 +78,35 @@ the block ends, each strand is empty, and any bytes that are left are among thos
 3. With n coders, value i is in the class of the state of coder `i % n`. To get that coder's next
    state, start with this one's rank, and find the least m for which `rank * 2^m >= 256`. Read a
    field of m bits, and add it to `rank * 2^m - 256`. The last turn only has the values that are left.
+
+## Grids
+A value that's on its chunk's grid is stored as a *tick*, which counts steps from the grid's origin.
+Any other is a *stray*, even a common marker for missing data, and is stored as its key.
+
+| Bytes | A chunk with a grid |
+|-|-|
+| 1 | 0 |
+| 1 | The scale, from the table below. It has to suit the array's kind |
+| 1, for scales 2 to 4 | P, the decimal places, from 0 to 12 |
+| A varint | The origin, as a signed 64-bit number n. It's stored as 2n, or as -2n - 1 if n is negative |
+| A varint | The step, from 1 to 2^64 - 1 |
+| 1 | A tick's size: 1, 2, 4 or 8, and at most a value's |
+| 1 | 1 if there are strays, and otherwise 0 |
+| any | A plain chunk of the ticks, which are unsigned and have their own size |
+| any | If there are strays, a plain chunk of *marks*, which are unsigned bytes |
+| any | If there are strays, a plain chunk of their keys |
+
+With no strays, each tick is a value. Otherwise each mark is: the next tick if the mark is 0, and the
+next stray if it isn't. An encoder writes 1 for those. The marks have to use up both.
+
+A tick's *point* is `origin + step * tick`, modulo 2^64. Its *decimal* is the point as a signed
+number, converted to a 64-bit float and divided by 10^P. Every conversion and division gives the
+nearest float, with ties to even, as in IEEE 754, and subnormal floats are kept.
+
+| Scale | Kinds | The value |
+|-|-|-|
+| 0 | Integers | Its key is the point's low bits |
+| 1 | 64-bit floats | The 32-bit float whose key is the point's low bits, widened. Any NaN gives 7ff8000000000000 |
+| 2 | 64-bit floats | The decimal |
+| 3 | 32-bit floats | The decimal, rounded to 32 bits |
+| 4 | 64-bit floats | The decimal, rounded to 32 bits and widened again |

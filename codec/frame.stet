@@ -5,13 +5,15 @@ import parallel
 import ./checksum
 import ./chunk { Chunk, Malformed }
 import ./columns { Column }
+import ./gridded
 import ./keys { Kind }
 import ./output { Output }
 import ./ranges { Count, max_keys }
 import ./version1/chunk as old_chunk
 
 const magic = "BINS"
-const version = 2
+const plain_version = 2
+const grid_version = 3
 const header_size = 6
 const checksum_size = 4
 
@@ -29,7 +31,7 @@ Error is Shown {
     match self {
       :not_this_format => "this isn't an array that bins encoded"
       :unknown_version(number) =>
-        "the array is in version {number} of the format, not {version} or earlier"
+        "the array is in version {number} of the format, not {grid_version} or earlier"
       :unknown_kind(number) => "the array holds an unknown kind of number, {number}"
       :bad_checksum => "the array is damaged or cut short, since its checksum is wrong"
       :malformed_chunk(at) => "the chunk at byte {at} is malformed"
@@ -74,7 +76,7 @@ pub fn write<C: Column>(column: C, chunk_size: Size = max_keys) -> List<u8> {
   out.truncate(size + checksum_size)
   if is_far_too_large { out.shrink_to_fit() }
   out[..4].copy_from(magic)
-  (out[4], out[5]) = (version, u8(Int(column.kind())))
+  (out[4], out[5]) = (plain_version, u8(Int(column.kind())))
   out.store_le32(size, checksum.crc32c(out[..size]))
   out
 }
@@ -95,26 +97,30 @@ fn copy_pieces(pieces: [[u8]], edit out: [u8]) {
   }
 }
 
-type AnyChunk = current(Chunk) | version1(old_chunk.Chunk)
+type AnyChunk = plain(Chunk) | on_grid(gridded.Chunk) | version1(old_chunk.Chunk)
 
 fn AnyChunk.read(edit input: Cursor, format: Format) -> AnyChunk fails Malformed {
   if format.version == 1 {
     :version1(old_chunk.Chunk.read(edit input, format.kind))
+  } else if format.version == grid_version and input.rest.first() == gridded.first_byte {
+    :on_grid(gridded.Chunk.read(edit input, format.kind))
   } else {
-    :current(Chunk.read(edit input, format.kind))
+    :plain(Chunk.read(edit input, format.kind))
   }
 }
 
 fn AnyChunk.count(self) -> Count {
   match self {
-    :current(part) => part.count
+    :plain(part) => part.count
+    :on_grid(part) => part.count
     :version1(part) => part.count
   }
 }
 
 spec fn AnyChunk.key_size(self) -> Int {
   match self {
-    :current(part) => part.key_size
+    :plain(part) => part.key_size
+    :on_grid(part) => part.grid.key_size
     :version1(part) => part.kind.size
   }
 }
@@ -184,7 +190,7 @@ pub fn Frame.read(bytes: [u8]) -> Frame fails Error {
   if bytes.size < header_size + checksum_size { fail :bad_checksum }
 
   // A later version may have another checksum.
-  if not (1 <= bytes[4] <= version) { fail :unknown_version(bytes[4]) }
+  if not (1 <= bytes[4] <= grid_version) { fail :unknown_version(bytes[4]) }
   body = bytes[..bytes.size - checksum_size]
   if checksum.crc32c(body) != bytes.load_le32(body.size) { fail :bad_checksum }
   kind = Kind.all.get(body[5]) else fail :unknown_kind(body[5])
@@ -239,7 +245,8 @@ fn Group.decode<O: Output>(self, to: O, edit out: [O.Item]) fails Error {
   chunk_items = max_keys * to.stride()
   out.parallel_chunks(chunk_items, (first, edit items) => {
     match @chunks[first / chunk_items] {
-      :current(part) => part.decode(to, edit items)
+      :plain(part) => part.decode(to, edit items)
+      :on_grid(part) => part.decode(to, edit items)
       :version1(part) => part.decode(to, edit items)
     }
   }) catch e {

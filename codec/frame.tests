@@ -38,6 +38,15 @@ fn two_old_chunks() -> List<u8> {
 
 test "chunks in version 1 join up" { expect decoded(two_old_chunks()) == decoded(two_chunks()) }
 
+// Forty copies of 7 + 10 * 2.
+const on_grid: List<u8> = [0, 0, 14, 10, 1, 0, 40, 40, 2]
+
+test "only version 3 has grids, and it has plain chunks too" {
+  expect decoded(sealed(concat(["BINS\x03\x00", on_grid, [1, 1, 8], on_grid])))
+    == List.filled(40, u64(27)) + [8] + List.filled(40, u64(27))
+  expect decoded(sealed(concat(["BINS\x02\x00", on_grid]))) fails :malformed_chunk(6)
+}
+
 test "an empty array is a header and a checksum" {
   expect encoded(:float64, []) == sealed("BINS\x02\x09")
   expect decoded(encoded(:float64, [])) == []
@@ -69,7 +78,7 @@ test "a long row of short chunks joins up" {
 test "a failure says what's wrong" {
   expect decoded("SIMPLE  = T") fails :not_this_format
   expect decoded(sealed("BINS\x00\x00")) fails :unknown_version(0)
-  expect decoded(sealed("BINS\x03\x00")) fails :unknown_version(3)
+  expect decoded(sealed("BINS\x04\x00")) fails :unknown_version(4)
   expect decoded(sealed("BINS\x01\x0a")) fails :unknown_kind(10)
   expect decoded("BINS\x01\x00abcd") fails :bad_checksum
   expect decoded(sealed("BINS\x01\x00x")) fails :malformed_chunk(6)
