@@ -6,14 +6,19 @@ import ./keys { Kind }
 import ./merging
 import ./ranges { Count, Partition, Range, Slot, max_keys }
 import ./ranges { are_counted, is_ascending, is_tally, slot_of, starting_ranges }
-import ./sampling
+import ./sampling { Proposal }
 import ./tables { index_size }
 import ./tally { Tally }
 import ./vectors { number_at }
 
 // Each key has a slot, which tells its bin. The slots are packed as indexes of `bin_of_slot`, and
-// padded to a multiple of 64.
-pub data Binned { bins: List<Range>, bin_of_slot: List<u16>, slot_of_key: List<u8> }
+// padded to a multiple of 64. `sample` has the keys that the cuts were chosen from, in order.
+pub data Binned {
+  bins: List<Range>,
+  bin_of_slot: List<u16>,
+  slot_of_key: List<u8>,
+  sample: List<u64>,
+}
 
 pub fn Binned.slots_from(self, index: Size) -> [u8] {
   @slot_of_key[index * index_size(@bin_of_slot.size)..]
@@ -55,13 +60,13 @@ pub fn choose<C: Column>(column: C) -> Binned {
   // Each key is in exactly one bin, whatever the sample missed.
   claim result.has_each_once(keys)
   claim is_ascending(result.bins) and are_counted(result.bins, keys)
-  claim are_cheapest(result.bins, keys, sampling.propose_cuts(column), column.kind())
+  claim are_cheapest(result.bins, keys, sampling.propose(column).cuts, column.kind())
 
-  cuts = sampling.propose_cuts(column)
+  Proposal { cuts, sample } = sampling.propose(column)
   Tally { slots, slot_of_key } = tally.of_column(column, cuts)
   Partition { ranges: bins, labels: bin_of_slot } =
     merge_slots(slots, column.kind(), column.count(), proof_only(keys), proof_only(cuts))
-  Binned { bins, bin_of_slot, slot_of_key }
+  Binned { bins, bin_of_slot, slot_of_key, sample }
 }
 
 // Learns the bins of a column from which `count` copies of a key were taken. Returns none if that
@@ -83,15 +88,18 @@ pub fn choose_beside<C: Column>(others: C, key: u64, count: Count) -> Binned? {
       are_cheapest(
         binned.bins[..at] + [own] + binned.bins[at..],
         keys + copies(key, count),
-        cuts_around(key, sampling.propose_cuts(others)),
+        cuts_around(key, sampling.propose(others).cuts),
         others.kind(),
       )
     }
   }
 
-  if others.count() == 0 { return Binned { bins: [], bin_of_slot: [], slot_of_key: [] } }
+  if others.count() == 0 {
+    return Binned { bins: [], bin_of_slot: [], slot_of_key: [], sample: [] }
+  }
 
-  cuts = cuts_around(key, sampling.propose_cuts(others))
+  Proposal { cuts: proposed, sample } = sampling.propose(others)
+  cuts = cuts_around(key, proposed)
   var Tally { slots, slot_of_key } = tally.of_column(others, cuts)
   slot = cuts.partition_point(cut => cut < key)
   proof ranges.slot_parts_cuts(key, cuts)
@@ -116,7 +124,7 @@ pub fn choose_beside<C: Column>(others: C, key: u64, count: Count) -> Binned? {
   spec all_bins = merged.ranges
   Partition { ranges: bins, labels: bin_of_slot } = without_bin(merged, label)
   prove bins[..label] + [own] + bins[label..] == all_bins
-  Binned { bins, bin_of_slot, slot_of_key }
+  Binned { bins, bin_of_slot, slot_of_key, sample }
 }
 
 // Gives the key a slot of its own.

@@ -14,7 +14,7 @@ test "extremes that the sample missed don't widen a busy bin" {
   var keys = List.filled_by(20_000, i => u64(1000 + i % 16))
   (keys[7001], keys[13_001]) = (0, u64.max_value())
   bytes = packed(keys)
-  expect not sampling.propose_cuts(columns.of_keys(bytes, 8)).any(cut => cut < 999 or cut > 1015)
+  expect not sampling.propose(columns.of_keys(bytes, 8)).cuts.any(cut => cut < 999 or cut > 1015)
   expect choose(columns.of_keys(bytes, 8)).bins.map(bin => (bin.low, bin.high))
     == [(0, 0), (1000, 1015), (u64.max_value(), u64.max_value())]
 }

@@ -24,7 +24,11 @@ type BlockBits = Int where 10 <= it <= 22
 const usual_block_bits = 17
 
 // A chunk's bytes, which are left in pieces so that they're only copied once.
-pub type Written { head: List<u8>, blocks: List<(List<u8>, Writer)> }
+pub type Written { head: List<u8>, blocks: List<(List<u8>, Writer)>, pub readonly survey: Survey }
+
+// What encoding learned about the `count` keys that are in a chunk's bins. `sample` is in order,
+// and `spelling_bits` is what the bins' entries and offsets take.
+pub data Survey { count: Count = 0, sample: List<u64> = [], spelling_bits: Int = 0 }
 
 pub fn Written.pieces(self) -> List<[u8]> {
   var pieces: List<[u8]> = [@head]
@@ -43,7 +47,7 @@ pub fn write<C: Column>(column: C, block_bits: BlockBits = usual_block_bits) -> 
       (divisor, lengths) = split.encode()
       leb128.put(edit head, u64(split.count))
       head.extend(split.key.le_bytes()[..column.kind().size])
-      if split.places.is_empty() { return Written { head, blocks: [] } }
+      if split.places.is_empty() { return Written { head, blocks: [], survey: Survey {} } }
       leb128.put(edit head, u64(divisor))
       cursor.put_length_prefixed(edit head, lengths)
       return write_blocks(others, binned, block_bits, head)
@@ -56,7 +60,7 @@ pub fn write<C: Column>(column: C, block_bits: BlockBits = usual_block_bits) -> 
 
 fn write_blocks<C: Column>(
   column: C,
-  binned: Binned,
+  take binned: Binned,
   block_bits: BlockBits,
   take head: List<u8>,
 ) -> Written {
@@ -73,7 +77,12 @@ fn write_blocks<C: Column>(
     leb128.put(edit head, u64(block_head.size + writer.written().size))
   }
 
-  Written { head, blocks: encoded }
+  spelling_bits = offset_bits(binned) + 8 * (code.key_size + 1) * binned.bins.size
+  Written {
+    head,
+    blocks: encoded,
+    survey: Survey { count, sample: take binned.sample, spelling_bits },
+  }
 }
 
 // Labels the bins, commonest first, and groups them into classes.
@@ -90,11 +99,14 @@ fn plan(binned: Binned, kind: Kind) -> (Code, blocks.Encoder) {
     label_of_bin[number] = u64(label)
   }
 
-  offset_bits = binned.bins.sum(bin => bin.count * Bin.of_range(bin).width)
-  groups = classes.fit(counts, 8 * (kind.size + 1), spare_bits: offset_bits / 768)
+  groups = classes.fit(counts, 8 * (kind.size + 1), spare_bits: offset_bits(binned) / 768)
   bins.grow_to(bin_count(groups), Bin { low: 0, width: 0 })
   code = Code { key_size: kind.size, classes: groups, bins }
   (code, blocks.Encoder(code, binned.bin_of_slot.map(bin => label_of_bin[bin]), counts))
+}
+
+fn offset_bits(binned: Binned) -> Int {
+  binned.bins.sum(bin => bin.count * Bin.of_range(bin).width)
 }
 
 fn write_table(code: Code, edit out: List<u8>) {

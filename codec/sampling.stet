@@ -12,8 +12,10 @@ import ./ranges { max_ranges }
 // This leaves room for two more, around a key that nearly fills a chunk.
 pub const max_cuts = max_ranges - 3
 
-// Returns cuts in ascending order. A cut at n parts the keys up to n from those above it.
-pub fn propose_cuts<C: Column>(column: C) -> List<u64> {
+// Both are in ascending order. A cut at n parts the keys up to n from those above it.
+pub data Proposal { cuts: List<u64>, sample: List<u64> }
+
+pub fn propose<C: Column>(column: C) -> Proposal {
   require column.count() > 0
 
   count = column.count()
@@ -32,7 +34,7 @@ pub fn propose_cuts<C: Column>(column: C) -> List<u64> {
   }
 
   cutter.cut_all(sample, edges, keys.all_ones(column.kind()))
-  cutter.cuts
+  Proposal { cuts: take cutter.cuts, sample }
 }
 
 // The best number of bins for a smooth spread grows as the cube root of its count.

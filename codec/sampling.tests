@@ -1,7 +1,7 @@
 import ./ranges { Count }
 
 fn cuts_for(keys: [u64]) -> List<u64> {
-  propose_cuts(columns.of_keys(keys.flat_map(key => key.le_bytes().list()), 8))
+  propose(columns.of_keys(keys.flat_map(key => key.le_bytes().list()), 8)).cuts
 }
 
 fn is_set_apart(key: u64, cuts: [u64]) -> Bool { cuts.has(key - 1) and cuts.has(key) }
