@@ -1,0 +1,67 @@
+import random { Rng }
+import ./columns
+import ./grids { Scale }
+
+// Returns the scale, the places and the step of the grid that's found among these bit patterns.
+fn found_in(kind: Kind, count: Size, seed: u32, draw: fn(edit Rng) -> u64) -> (Scale, Int, u64)? {
+  var rng = random.new(seed), packed = List<u8>()
+  for _ in 0..count {
+    packed.extend(keys.to_key(kind, draw(edit rng)).le_bytes()[..kind.size])
+  }
+
+  grid = try find(chunk.write(columns.of_keys(packed, kind.size)).survey, kind, count)
+  (grid.scale, Int(grid.places), u64(grid.step))
+}
+
+fn decimal(edit rng: Rng, step: Int) -> F64 { F64(step * rng.between(-4000, 4000)) / 100.0 }
+
+test "each kind of grid is found" {
+  expect found_in(:uint8, 1000, 1, (edit rng) => u64(1 + 3 * rng.below(80))) == (:integer, 0, 3)
+  expect found_in(:float64, 1000, 1, (edit rng) => decimal(edit rng, 5).bits()) == (:double, 2, 5)
+  expect found_in(:float32, 1000, 1, (edit rng) => F32(decimal(edit rng, 1)).bits())
+    == (:single, 2, 1)
+  expect found_in(:float64, 1000, 1, (edit rng) => F64(F32(decimal(edit rng, 1))).bits())
+    == (:widened_single, 2, 1)
+  expect found_in(:float64, 1000, 1, (edit rng) => F64(F32(rng.normal())).bits())
+    == (:widened, 0, 1)
+}
+
+test "a grid is found among markers and strays" {
+  (missing, seed) = (each(0.0, 0.3, 0.85, 0.9), u32(each(0..8)))
+  grid = found_in(:int64, 2000, seed, (edit rng) => {
+    chance = rng.float()
+    if chance < missing { return u64.max_value() }
+    if chance > 0.99 { u64(rng.below(1 << 30)) } else { u64(7 + 1000 * rng.below(1 << 20)) }
+  })
+
+  expect grid == (:integer, 0, 1000)
+}
+
+test "neither a marker nor a few strays make the grid finer" {
+  grid = found_in(:float64, 1000, u32(each(0..8)), (edit rng) => {
+    chance = rng.float()
+    if chance < 0.05 { return F64(-99.99).bits() }
+    if chance > 0.995 { return (F64(rng.below(200_000)) / 1000.0).bits() }
+    (F64(2 * rng.below(10_000)) / 100.0).bits()
+  })
+
+  expect grid == (:double, 2, 2)
+}
+
+test "a last digit that's seldom used is found" {
+  grid = found_in(:float64, 3000, u32(each(0..8)), (edit rng) => {
+    (if rng.chance(0.06) { decimal(edit rng, 1) } else { F64(rng.below(20)) }).bits()
+  })
+
+  expect grid == (:double, 2, 1)
+}
+
+test "noise has no grid" {
+  kind = each(Kind.all)
+  expect found_in(kind, 1000, 1, (edit rng) => rng.next() & keys.all_ones(kind)) is none
+}
+
+test "nor have singles that use all their digits" {
+  center = each(1e-3, 1.0, 1e4, 1e7, 1e12)
+  expect found_in(:float32, 1000, 1, (edit rng) => F32(center * rng.normal().exp()).bits()) is none
+}
