@@ -18,8 +18,12 @@ pub type Family = keys.Family
 pub type Error = frame.Error
 pub type ByteOrder = cursor.ByteOrder
 
-// Compresses an array of any of Stet's integers or floats of up to 64 bits.
-pub fn encode<T: Element>(values: [T]) -> List<u8> { frame.write(Typed { values }) }
+// Compresses an array of any of Stet's integers or floats of up to 64 bits. Numbers that are evenly
+// spaced, such as decimals, are coded by their steps on a grid. Without `use_grids`, the result may
+// be larger, but a release that only knows version 2 of the format can read it.
+pub fn encode<T: Element>(values: [T], use_grids: Bool = true) -> List<u8> {
+  frame.write(Typed { values }, use_grids)
+}
 
 type Typed<T: Element> { values: [T] }
 
@@ -158,9 +162,11 @@ PartialNumber is Shown {
 
 // Compresses numbers that are packed in bytes, as in a FITS image, which is big-endian. Stet's
 // floats have only one NaN, so this and decode_raw are the way to keep a NaN's sign and payload.
-pub fn encode_raw(bytes: [u8], kind: Kind, order: ByteOrder) -> List<u8> fails PartialNumber {
+// `use_grids` is as for encode.
+pub fn encode_raw(bytes: [u8], kind: Kind, order: ByteOrder, use_grids: Bool = true) -> List<u8>
+    fails PartialNumber {
   if bytes.size % kind.size != 0 { fail PartialNumber { extra_bytes: bytes.size % kind.size } }
-  frame.write(Raw { bytes, of_kind: kind, order })
+  frame.write(Raw { bytes, of_kind: kind, order }, use_grids)
 }
 
 // Decodes an array of any kind, from encode or encode_raw, to packed numbers in this byte order.

@@ -36,6 +36,10 @@ pub fn Written.pieces(self) -> List<[u8]> {
   pieces
 }
 
+pub fn Written.size(self) -> Int {
+  @head.size + @blocks.sum(((head, writer)) => head.size + writer.written().size)
+}
+
 pub fn write<C: Column>(column: C, block_bits: BlockBits = usual_block_bits) -> Written {
   require 1 <= column.count() <= max_keys
 

@@ -115,7 +115,7 @@ fn parted(grid: Grid, sorted: [u64]) -> (List<u64>, List<u64>) {
 // The groups may all have missed a rare digit, so each best grid so far is also fitted to a few of
 // its strays.
 fn cheapest(take found: List<Grid>, few: [u64], survey: Survey, kind: Kind) -> Grid? {
-  picks = spaced(survey.sample, 1024)
+  picks = spaced(survey.sample, (survey.count / 16).clamp(1024, 8192))
   var best: Grid? = none, least = Int.max_value(), next = 0
   while next < found.size {
     grid = found[next]
@@ -147,7 +147,12 @@ fn likely_bits(sorted: [u64], size: KeySize, count: Count, picks: Size) -> Int {
     if after == 0 { continue }
 
     offsets = (end - start) * count * (min(before, after).bit_width() - 1)
-    bits += if end - start >= 3 { min(offsets, 8 * (size + 1) * picks) } else { offsets }
+    bits += if end - start >= max(3, picks / 2048) {
+      min(offsets, 8 * (size + 1) * picks)
+    } else {
+      offsets
+    }
+
     (start, before) = (end, after)
   }
 

@@ -120,7 +120,7 @@ inline fn in_units(number: F64, power: F64, unit: F64) -> F64 {
 
 // Gives the grid the narrowest ticks that leave plenty of room around these, which are in order. A
 // number that's beyond them all the same becomes a stray.
-pub fn narrowed(grid: Grid, ticks: [u64]) -> Grid {
+pub fn narrowed(grid: Grid, take ticks: List<u64>) -> Grid {
   require ticks.size > 0
 
   if grid.scale is :widened { return grid }
@@ -130,6 +130,8 @@ pub fn narrowed(grid: Grid, ticks: [u64]) -> Grid {
   while tick_size < grid.key_size and span > largest(tick_size) / 16 { tick_size *= 2 }
   if grid.last_tick() <= largest(tick_size) { return Grid { ..grid, tick_size } }
 
+  // A common marker mustn't draw the middle away from the numbers.
+  ticks.dedup()
   middle = if span <= largest(tick_size) { ticks[0] + span / 2 } else { ticks[ticks.size / 2] }
   first = middle - min(middle, largest(tick_size) / 2)
   Grid { ..grid, origin: grid.origin +% grid.step *% first, tick_size }

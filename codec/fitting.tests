@@ -64,3 +64,9 @@ test "narrowed ticks are the same distance apart" (numbers: [u32; 3], shift: u8)
   expect narrow[2] - narrow[0] == wide[2] - wide[0]
   expect narrowed(grid, wide).tick_size <= 4 or wide[2] - wide[0] >= 1 << 28
 }
+
+test "ticks that can't all fit are centered on the numbers, and not on a marker" {
+  grid = Grid { scale: :single, places: 9, origin: 0, step: 1, key_size: 4, tick_size: 8 }
+  ticks: List<u64> = [7, 7, 7, 7, 1 << 40, (1 << 40) + 1, (1 << 40) + 2]
+  expect narrowed(grid, ticks) == Grid { ..grid, origin: (1 << 40) + 2 - (1 << 31), tick_size: 4 }
+}

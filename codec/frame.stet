@@ -41,17 +41,20 @@ Error is Shown {
   }
 }
 
-pub fn write<C: Column>(column: C, chunk_size: Size = max_keys) -> List<u8> {
+pub fn write<C: Column>(column: C, use_grids: Bool, chunk_size: Size = max_keys) -> List<u8> {
   require 1 <= chunk_size <= max_keys
 
   count = column.count()
   var out = List<u8>(), size: Size = header_size, done: Size = 0, at_once = 1
+  var version: u8 = plain_version
   while done < count {
     left = count - done
     chunks = parallel.filled_by(min(at_once, left.ceil_div(chunk_size)), i => {
-      chunk.write(column.part(done + i * chunk_size, min(chunk_size, left - i * chunk_size)))
+      part = column.part(done + i * chunk_size, min(chunk_size, left - i * chunk_size))
+      gridded.write(part, use_grids)
     })
 
+    if chunks.any(written => written.has_grid()) { version = grid_version }
     var pieces = List<[u8]>()
     for written in chunks { pieces.append(written.pieces()) }
     added = pieces.sum(piece => piece.size)
@@ -76,7 +79,7 @@ pub fn write<C: Column>(column: C, chunk_size: Size = max_keys) -> List<u8> {
   out.truncate(size + checksum_size)
   if is_far_too_large { out.shrink_to_fit() }
   out[..4].copy_from(magic)
-  (out[4], out[5]) = (plain_version, u8(Int(column.kind())))
+  (out[4], out[5]) = (version, u8(Int(column.kind())))
   out.store_le32(size, checksum.crc32c(out[..size]))
   out
 }

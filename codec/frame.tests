@@ -13,7 +13,7 @@ fn decoded(bytes: [u8]) -> List<u64> {
 
 fn encoded(kind: Kind, numbers: [u64], chunk_size: Size = max_keys) -> List<u8> {
   bytes = numbers.flat_map(number => copy number.le_bytes()[..kind.size])
-  write(Raw { bytes, of_kind: kind, order: :little }, chunk_size)
+  write(Raw { bytes, of_kind: kind, order: :little }, true, chunk_size)
 }
 
 fn sealed(body: [u8]) -> List<u8> { concat([body, crc.crc32c(0, body).le_bytes()]) }

@@ -5,6 +5,7 @@ import cursor { Cursor }
 import leb128
 import ./chunk { Malformed }
 import ./columns { Column }
+import ./finding
 import ./grids { Grid, Places, Scale, Step }
 import ./keys { KeySize, Kind }
 import ./output { Output }
@@ -23,8 +24,34 @@ pub fn Written.pieces(self) -> List<[u8]> {
   pieces
 }
 
+pub fn Written.size(self) -> Int { @head.size + @parts.sum(part => part.size()) }
+
+pub fn Written.has_grid(self) -> Bool { not @head.is_empty() }
+
+// The plain chunk is always written, since only its real size shows that a grid is no larger.
+pub fn write<C: Column>(column: C, use_grids: Bool) -> Written {
+  require 1 <= column.count() <= max_keys
+
+  plain = chunk.write(column)
+  if use_grids
+      and has_room_to_gain(plain)
+      and finding.find(plain.survey, column.kind(), column.count()) is some(grid)
+      and write_on(column, grid) is some(on_grid)
+      and on_grid.size() < plain.size() {
+    return on_grid
+  }
+
+  Written { head: [], parts: [plain] }
+}
+
+// A grid can only shorten the entries and the offsets. If those are a sliver of the chunk, or no
+// more than the grid's own bytes might be, it isn't worth the time.
+fn has_room_to_gain(plain: chunk.Written) -> Bool {
+  plain.survey.spelling_bits / 8 > 20 + plain.size() / 200
+}
+
 // Returns none if no number is on the grid.
-pub fn write_on<C: Column>(column: C, grid: Grid) -> Written? {
+fn write_on<C: Column>(column: C, grid: Grid) -> Written? {
   require column.count() <= max_keys
 
   Parted { marks, ticks, strays, .. } = parting.split(column, grid)

@@ -5,10 +5,12 @@ import bins { Kind }
 import random
 import ./reading { Bits, lumpy_array, read_array }
 
-fn read_varint(edit input: Bits) -> Int {
-  byte = Int(input.read(8))
-  if byte < 128 { byte } else { byte - 128 + 128 * read_varint(edit input) }
+fn read_wide_varint(edit input: Bits) -> i128 {
+  byte = input.read(8)
+  if byte < 128 { byte } else { byte - 128 + 128 * read_wide_varint(edit input) }
 }
+
+fn read_varint(edit input: Bits) -> Int { Int(read_wide_varint(edit input)) }
 
 // Each strand is a number, and how many bits of it are left.
 type Stream { words: Deque<u8>, strands: List<(i128, Int)> }
@@ -156,22 +158,71 @@ fn read_chunk(edit input: Bits, bits: Int) -> List<i128> {
   keys
 }
 
-fn expect_both_read(bytes: [u8], kind: Kind) {
+fn float_key(pattern: u64, bits: Int) -> i128 {
+  half = i128(1) << (bits - 1)
+  if pattern < half { half + pattern } else { 2 * half - 1 - pattern }
+}
+
+fn key_of_point(point: u64, scale: Int, places: Int, bits: Int) -> i128 {
+  low = u32.wrap(point)
+  decimal = F64(Int.wrap(point)) / F64(10.pow(places))
+  match scale {
+    0 => i128(point) % (i128(1) << bits)
+    1 => float_key(
+      F64(F32.from_bits(if low >= 1 << 31 { low - (1 << 31) } else { ~low })).bits(),
+      64,
+    )
+    2 => float_key(decimal.bits(), 64)
+    3 => float_key(F32(decimal).bits(), 32)
+    else => float_key(F64(F32(decimal)).bits(), 64)
+  }
+}
+
+fn read_any_chunk(edit input: Bits, bits: Int) -> List<i128> {
+  if input.bytes[input.position / 8] != 0 { return read_chunk(edit input, bits) }
+
+  scale = Int(input.read_bytes(2)[1])
+  places = if scale >= 2 { Int(input.read(8)) } else { 0 }
+  doubled = read_wide_varint(edit input)
+  origin = u64.wrap(if doubled % 2 == 0 { doubled / 2 } else { -(doubled + 1) / 2 })
+  step = u64(read_wide_varint(edit input))
+  (tick_size, has_strays) = (Int(input.read(8)), input.read(8) == 1)
+  on_grid = read_chunk(edit input, 8 * tick_size)
+    .map(tick => key_of_point(origin +% step *% u64(tick), scale, places, bits))
+  if not has_strays { return on_grid }
+
+  marks = read_chunk(edit input, 8)
+  var left = [on_grid.reversed(), read_chunk(edit input, bits).reversed()]
+  keys = marks.map(mark => left[Int(mark)].pop() else panic("each mark has a value"))
+  expect left[0].is_empty() and left[1].is_empty()
+  keys
+}
+
+// Returns the size with grids, and without.
+fn expect_both_read(bytes: [u8], kind: Kind) -> (Int, Int) {
+  plain = bins.encode_raw(bytes, kind, :little, use_grids: false)
+  expect read_array(plain, 2, read_chunk) == bytes and bins.decode_raw(plain, :little) == bytes
+
   encoded = bins.encode_raw(bytes, kind, :little)
-  expect read_array(encoded, 2, read_chunk) == bytes and bins.decode_raw(encoded, :little) == bytes
+  if encoded != plain {
+    expect encoded.size < plain.size and read_array(encoded, 3, read_any_chunk) == bytes
+    expect bins.decode_raw(encoded, :little) == bytes
+  }
+
+  (encoded.size, plain.size)
 }
 
 test "the plain decoder reads any array" (bytes: List<u8>, kind: Kind) {
-  expect_both_read(bytes[..bytes.size - bytes.size % kind.size], kind)
+  _ = expect_both_read(bytes[..bytes.size - bytes.size % kind.size], kind)
 }
 
 test "the plain decoder reads lumpy arrays" (seed: u32, kind: Kind) {
-  expect_both_read(lumpy_array(seed, kind), kind)
+  _ = expect_both_read(lumpy_array(seed, kind), kind)
 }
 
 test "the plain decoder reads an array of several batches and over 256 bins" {
   values = List.filled_by(6000, i => u64((((i % 500) * (i % 7 + 1) / 7) << 50) + i % 11))
-  expect_both_read(values.flat_map(value => value.le_bytes().list()), :uint64)
+  _ = expect_both_read(values.flat_map(value => value.le_bytes().list()), :uint64)
 }
 
 test "the plain decoder reads nearly constant arrays" (seed: u32, kind: Kind) {
@@ -182,5 +233,33 @@ test "the plain decoder reads nearly constant arrays" (seed: u32, kind: Kind) {
     for _ in 0..rng.below(longest_run) { bytes.extend(common.le_bytes()[..kind.size]) }
   }
 
-  expect_both_read(bytes, kind)
+  _ = expect_both_read(bytes, kind)
+}
+
+test "the plain decoder reads each kind of grid" (seed: u32, kind: Kind) {
+  var rng = random.new(seed), bytes = List<u8>()
+  (form, step, power) = (rng.below(3), 3 + rng.below(4), F64(10.pow(rng.below(13))))
+  (marker, missing, strays) = (rng.next(), 0.3 * F64(rng.below(3)), 0.01 * F64(rng.below(2)))
+  for _ in 0..400 {
+    digits = step * rng.between(-20, 20) + 1
+    pattern = match kind {
+      :float32 => u64(F32(F64(digits) / power).bits())
+      :float64 =>
+        [F64(digits) / power, F64(F32(F64(digits) / power)), F64(F32(rng.normal()))][form].bits()
+      else => u64.wrap(digits)
+    }
+
+    number = if rng.chance(strays) {
+      rng.next()
+    } else if rng.chance(missing) {
+      marker
+    } else {
+      pattern
+    }
+
+    bytes.extend(number.le_bytes()[..kind.size])
+  }
+
+  (size, plain_size) = expect_both_read(bytes, kind)
+  expect size < plain_size or kind.family is not :float
 }
