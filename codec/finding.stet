@@ -13,87 +13,123 @@ import ./ranges { Count }
 pub fn find(survey: Survey, kind: Kind, count: Count) -> Grid? {
   if survey.sample.size < group_size { return none }
 
-  probe = thinned(survey, count)
-  if is_crowded(probe) { return none }
+  probe = Probe(survey, count)
+  if is_crowded(probe.sorted) { return none }
 
   var found = List<Grid>()
-  for group in groups {
-    fitting.add_grids(group.map(place => probe[(Int(place) * probe.size) >> 16]), kind, edit found)
+  for places in groups[..probe.groups] {
+    var group = [u64(0); group_size]
+    for i, place in places {
+      group[i] = probe.sorted[Int(place) * probe.sorted.size / 100]
+    }
+
+    fitting.add_grids(group, kind, edit found)
   }
 
   if found.is_empty() { return none }
-  few = spaced(probe, few_size)
-  if not found.any(grid => is_promising(grid, few)) { return none }
+  few = spaced(probe.sorted, few_size)
+  found.retain(grid => is_promising(grid, few))
+  if found.is_empty() { return none }
 
   grid = try cheapest(found, few, survey, kind)
   fitting.narrowed(grid, parted(grid, survey.sample).0)
 }
 
-const group_size = 4
+const group_size = 5
 const few_size = 64
 
-// Each group's places in the probe, in 65,536ths. Half of the groups are close together, since only
-// the smaller singles may show their last digit. The rest reach across lumps.
-const groups: List<[u16; group_size]> = List.filled_by(12, number => {
-  (first, reach) = if number % 2 == 0 { (0, 1 << 16) } else { (number * 5000, 10_000) }
-  var places = [u16(0); group_size]
-  for i, edit place in places {
-    chance = Int((u64(group_size * number + i + 1).pow(2) *% 0x9e37_79b9_7f4a_7c15) >> 48)
-    place = u16(first + ((i << 16) + chance) * reach / (group_size << 16))
-  }
+// Each group's places in the probe, in percent. Half of the groups reach across lumps, and half are
+// close together, since only the smaller singles may show their last digit. The gaps are uneven, or
+// a column with every tick would seem to have a longer step.
+const groups: [[u8; group_size]; 12] = [
+  [3, 22, 47, 60, 91],
+  [14, 17, 24, 26, 31],
+  [9, 35, 52, 79, 96],
+  [67, 72, 74, 81, 84],
+  [6, 29, 43, 70, 88],
+  [36, 40, 45, 48, 55],
+  [12, 20, 57, 76, 94],
+  [82, 85, 90, 92, 98],
+  [1, 33, 50, 64, 87],
+  [2, 5, 7, 11, 18],
+  [16, 27, 62, 73, 99],
+  [51, 54, 59, 61, 68],
+]
 
-  places
-})
-
-// Returns at most this many of the keys, evenly spaced.
-fn spaced(sorted: [u64], most: Size) -> List<u64> {
-  size = min(sorted.size, most)
-  stride = (sorted.size << 16) / max(size, 1)
-  List.filled_by(size, i => sorted[(i * stride + stride / 2) >> 16])
+// Returns at most this many of the keys, evenly spaced. They leave out `skipped` keys from `at` on.
+simd fn spaced(sorted: [u64], most: Size, at: Size = 0, skipped: Size = 0) -> List<u64> {
+  size = min(sorted.size - skipped, most)
+  stride = ((sorted.size - skipped) << 16) / max(size, 1)
+  List.filled_by(size, i => {
+    place = (i * stride + stride / 2) >> 16
+    sorted[if place < at { place } else { place + skipped }]
+  })
 }
 
-// Returns some of the sample, with only as many copies of a key as stand for a 128th of the chunk.
-// So a marker for missing data counts for no more than the strays may.
-fn thinned(survey: Survey, count: Count) -> List<u64> {
-  picks = spaced(survey.sample, 256)
-  copies = max(min(picks.size * count / (128 * survey.count), picks.size / 8), 2)
-  var kept = copy picks, size = copies
-  for i in copies..picks.size {
-    kept[size] = picks[i]
-    size += Int(picks[i] != picks[i - copies])
-  }
+// Some of the sample, in which a marker for missing data counts for little more than the strays
+// may, and how many groups to take from it.
+data Probe { sorted: List<u64>, groups: Size }
 
-  kept.truncate(size)
-  kept
+fn Probe.new(survey: Survey, count: Count) -> Probe {
+  // A nearly constant chunk is encoded too quickly to afford a long look.
+  is_brief = 20 * survey.count < count
+
+  // A key that fills half of the sample is in its middle, and its copies would use up the picks.
+  sample = survey.sample
+  middle = sample[sample.size / 2]
+  second = sample.partition_point(key => key < middle) + 1
+  skipped = sample.partition_point(key => key <= middle) - second
+  var sorted = spaced(sample, if is_brief { 40 } else { 256 }, second, skipped)
+
+  // The picks stand for one number in `rarity`. A key keeps as many as stand for one in 64.
+  rarity = count * sample.size / (survey.count * (sample.size - skipped))
+  drop_copies(edit sorted, max(sorted.size * min(rarity, 8) / 64, 2))
+
+  // Where most of a chunk is common keys, the strays may be a tenth of what's left.
+  is_clean = rarity < 3 and sorted.size > 128
+  Probe { sorted, groups: if is_brief { 3 } else if is_clean { 7 } else { groups.size } }
 }
 
-// Whether too many keys are next to each other for the strays to explain.
-simd fn is_crowded(probe: [u64]) -> Bool {
+// Keeps only so many copies of each key. Those that are kept gather at the end, where they can't
+// overwrite one that has yet to be compared.
+fn drop_copies(edit sorted: List<u64>, copies: Size) {
+  if sorted.size <= copies { return }
+
+  var free = sorted.size - 1
+  for i in reverse copies..sorted.size {
+    key = sorted[i]
+    sorted[free] = key
+    free -= Int(key != sorted[i - copies])
+  }
+
+  sorted.remove_range(copies, free + 1)
+}
+
+// Whether the keys leave no gap, or too many are next to each other for the strays to explain.
+simd fn is_crowded(sorted: [u64]) -> Bool {
   var neighbors = 0
-  for i in 1..probe.size { neighbors += Int(probe[i] -% probe[i - 1] == 1) }
-  neighbors > probe.size / 3 + 2
+  for i in 1..sorted.size { neighbors += Int(sorted[i] -% sorted[i - 1] == 1) }
+  neighbors == sorted[sorted.size - 1] - sorted[0] or neighbors > sorted.size / 3 + 2
 }
 
 // Whether most of the keys are on the grid, and it shortens their gaps by more than chance would.
-fn is_promising(grid: Grid, few: [u64]) -> Bool {
+simd fn is_promising(grid: Grid, few: [u64]) -> Bool {
+  require few.size <= few_size
+
   var ticks = [u64(0); few_size], marks = [u8(0); few_size]
   grid.locate(few, edit ticks[..few.size], edit marks[..few.size])
   if 3 * marks.count(mark => mark != 0) > few.size { return false }
 
-  var saved_bits = 0, gaps = 0, last: Int? = none
-  for i, key in few {
-    if i > 0 and key == few[i - 1] { continue }
-    if marks[i] != 0 {
-      saved_bits -= 2
-      continue
+  var saved_bits = 0, gaps = 0
+  for i in 1..few.size {
+    (key_gap, tick_gap) = (few[i] -% few[i - 1], ticks[i] -% ticks[i - 1])
+    is_on = (key_gap != 0) & ((marks[i] | marks[i - 1]) == 0)
+    gaps += Int(is_on)
+    saved_bits += if is_on {
+      key_gap.bit_width() - tick_gap.bit_width()
+    } else {
+      -Int(key_gap != 0)
     }
-
-    if last is some(before) {
-      saved_bits += (key - few[before]).bit_width() - (ticks[i] -% ticks[before]).bit_width()
-      gaps += 1
-    }
-
-    last = i
   }
 
   gaps >= 2 and saved_bits >= 10
@@ -112,27 +148,29 @@ fn parted(grid: Grid, sorted: [u64]) -> (List<u64>, List<u64>) {
   (on, off)
 }
 
-// The groups may all have missed a rare digit, so each best grid so far is also fitted to a few of
-// its strays.
+// The groups may all have missed a rare digit. So each of their grids, and any that's better, is
+// also fitted to a few of its strays.
 fn cheapest(take found: List<Grid>, few: [u64], survey: Survey, kind: Kind) -> Grid? {
-  picks = spaced(survey.sample, (survey.count / 16).clamp(1024, 8192))
-  var best: Grid? = none, least = Int.max_value(), next = 0
-  while next < found.size {
-    grid = found[next]
-    next += 1
+  (picks, from_groups) = (spaced(survey.sample, (survey.count / 16).clamp(1024, 8192)), found.size)
+  var best: Grid? = none, least = Int.max_value(), tried = 0
+  while tried < found.size {
+    grid = found[tried]
+    tried += 1
     if not is_promising(grid, few) { continue }
 
     var (ticks, strays) = parted(grid, picks)
     if ticks.is_empty() { continue }
     bits = likely_bits(ticks, fitting.narrowed(grid, ticks).tick_size, survey.count, picks.size)
       + likely_bits(strays, grid.key_size, survey.count, picks.size)
-    if bits >= least { continue }
+    if bits < least { (best, least) = (grid, bits) } else if tried > from_groups { continue }
 
-    (best, least) = (grid, bits)
     ticks.dedup()
     strays.dedup()
-    members = spaced(ticks, group_size).map(tick => grid.key_at(tick))
-    for stray in spaced(strays, 6) { fitting.add_grids(members + [stray], kind, edit found) }
+    var group = spaced(ticks, group_size).map(tick => grid.key_at(tick)) + [0]
+    for stray in spaced(strays, 6) {
+      group[group.size - 1] = stray
+      fitting.add_grids(group, kind, edit found)
+    }
   }
 
   best

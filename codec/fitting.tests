@@ -16,6 +16,11 @@ fn ticks_of(group: [u64], grid: Grid) -> List<u64>? {
 fn doubles(numbers: [F64]) -> List<u64> { numbers.map(x => keys.to_key(:float64, x.bits())) }
 fn singles(numbers: [F64]) -> List<u64> { numbers.map(x => keys.to_key(:float32, F32(x).bits())) }
 
+test "gcd agrees with std's" (a: u64, b: u64, factor: u32) {
+  (x, y) = each((a, b), ((a >> 32) * factor, (b >> 32) * factor))
+  expect gcd(x, y) == x.gcd(y)
+}
+
 test "integers have a step if they leave one remainder" {
   expect fitted([1007, 7, 3007], :uint16) == [(:integer, 0, 1000)]
   expect fitted([0, u64.max_value()], :int64) == [(:integer, 0, u64.max_value())]
