@@ -52,7 +52,7 @@ spec fn are_cheapest(bins: [Range], keys: [u64], cuts: [u64], kind: Kind) -> Boo
     )
 }
 
-pub fn choose<C: Column>(column: C) -> Binned {
+pub fn choose<C: Column>(column: C, is_dense: Bool = false) -> Binned {
   require 1 <= column.count() <= max_keys
 
   spec keys = column.all_keys()
@@ -60,9 +60,9 @@ pub fn choose<C: Column>(column: C) -> Binned {
   // Each key is in exactly one bin, whatever the sample missed.
   claim result.has_each_once(keys)
   claim is_ascending(result.bins) and are_counted(result.bins, keys)
-  claim are_cheapest(result.bins, keys, sampling.propose(column).cuts, column.kind())
+  claim are_cheapest(result.bins, keys, sampling.propose(column, is_dense).cuts, column.kind())
 
-  Proposal { cuts, sample } = sampling.propose(column)
+  Proposal { cuts, sample } = sampling.propose(column, is_dense)
   Tally { slots, slot_of_key } = tally.of_column(column, cuts)
   Partition { ranges: bins, labels: bin_of_slot } =
     merge_slots(slots, column.kind(), column.count(), proof_only(keys), proof_only(cuts))
@@ -71,7 +71,12 @@ pub fn choose<C: Column>(column: C) -> Binned {
 
 // Learns the bins of a column from which `count` copies of a key were taken. Returns none if that
 // key would share a bin.
-pub fn choose_beside<C: Column>(others: C, key: u64, count: Count) -> Binned? {
+pub fn choose_beside<C: Column>(
+  others: C,
+  key: u64,
+  count: Count,
+  is_dense: Bool = false,
+) -> Binned? {
   require count > 0, others.count() + count <= max_keys
 
   spec keys = others.all_keys()
@@ -88,7 +93,7 @@ pub fn choose_beside<C: Column>(others: C, key: u64, count: Count) -> Binned? {
       are_cheapest(
         binned.bins[..at] + [own] + binned.bins[at..],
         keys + copies(key, count),
-        cuts_around(key, sampling.propose(others).cuts),
+        cuts_around(key, sampling.propose(others, is_dense).cuts),
         others.kind(),
       )
     }
@@ -98,7 +103,7 @@ pub fn choose_beside<C: Column>(others: C, key: u64, count: Count) -> Binned? {
     return Binned { bins: [], bin_of_slot: [], slot_of_key: [], sample: [] }
   }
 
-  Proposal { cuts: proposed, sample } = sampling.propose(others)
+  Proposal { cuts: proposed, sample } = sampling.propose(others, is_dense)
   cuts = cuts_around(key, proposed)
   var Tally { slots, slot_of_key } = tally.of_column(others, cuts)
   slot = cuts.partition_point(cut => cut < key)

@@ -40,14 +40,19 @@ pub fn Written.size(self) -> Int {
   @head.size + @blocks.sum(((head, writer)) => head.size + writer.written().size)
 }
 
-pub fn write<C: Column>(column: C, block_bits: BlockBits = usual_block_bits) -> Written {
+// `is_dense` is as for sampling.propose.
+pub fn write<C: Column>(
+  column: C,
+  block_bits: BlockBits = usual_block_bits,
+  is_dense: Bool = false,
+) -> Written {
   require 1 <= column.count() <= max_keys
 
   var head = List<u8>()
   leb128.put(edit head, u64(column.count()))
   if runs.split(column) is some(split) {
     others = columns.of_keys(split.others, column.kind().size)
-    if binning.choose_beside(others, split.key, split.count) is some(binned) {
+    if binning.choose_beside(others, split.key, split.count, is_dense) is some(binned) {
       (divisor, lengths) = split.encode()
       leb128.put(edit head, u64(split.count))
       head.extend(split.key.le_bytes()[..column.kind().size])
@@ -59,7 +64,7 @@ pub fn write<C: Column>(column: C, block_bits: BlockBits = usual_block_bits) -> 
   }
 
   head.push(0)
-  write_blocks(column, binning.choose(column), block_bits, head)
+  write_blocks(column, binning.choose(column, is_dense), block_bits, head)
 }
 
 fn write_blocks<C: Column>(

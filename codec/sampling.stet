@@ -15,7 +15,8 @@ pub const max_cuts = max_ranges - 3
 // Both are in ascending order. A cut at n parts the keys up to n from those above it.
 pub data Proposal { cuts: List<u64>, sample: List<u64> }
 
-pub fn propose<C: Column>(column: C) -> Proposal {
+// `is_dense` says that the keys are likely to have few gaps, as a grid's ticks do.
+pub fn propose<C: Column>(column: C, is_dense: Bool = false) -> Proposal {
   require column.count() > 0
 
   count = column.count()
@@ -27,6 +28,8 @@ pub fn propose<C: Column>(column: C) -> Proposal {
     sample = sorted_sample(column, 32 * root)
     edges = lump_edges(sample, 5 * root)
   }
+
+  if is_dense { edges.retain(i => not may_be_missed_keys(sample, i)) }
 
   var cutter = Cutter {
     stripe: max(sample.size / stripes_for(count), 1),
@@ -89,6 +92,14 @@ simd fn lump_edges(sample: [u64], most: Size) -> List<u32> {
   }
 
   edges
+}
+
+// Whether the gap after sample[i] is short, and has no common key beside it. Among dense keys,
+// there can be thousands of those, and cutting at them makes the merging slow for nothing.
+fn may_be_missed_keys(sample: [u64], i: Int) -> Bool {
+  sample[i + 1] - sample[i] < 8
+    and sample.get(i - 5) != sample[i]
+    and sample.get(i + 6) != sample[i + 1]
 }
 
 fn count_faint_lumps(edges: [u32]) -> Int {

@@ -1,3 +1,4 @@
+import random
 import ./ranges { Count }
 
 fn cuts_for(keys: [u64]) -> List<u64> {
@@ -74,4 +75,12 @@ test "the sample's places rise through the whole column" (a: Count, b: Count) {
 test "keys that repeat are set apart even if there are more of them than stripes" {
   cuts = cuts_for(List.filled_by(900, i => u64(10 + 10 * (i % 300))))
   for point in 1..=300 { expect is_set_apart(u64(10 * point), cuts) }
+}
+
+test "dense keys aren't cut where the sample only missed some, but a common one is set apart" {
+  var rng = random.new(1)
+  keys = List.filled_by(20_000, i => u64(if i % 4 == 0 { 5 } else { 7 + rng.below(2500) }))
+  bytes = keys.flat_map(key => key.le_bytes().list())
+  cuts = propose(columns.of_keys(bytes, 8), is_dense: true).cuts
+  expect is_set_apart(5, cuts) and 3 * cuts.size < cuts_for(keys).size
 }
