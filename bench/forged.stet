@@ -56,13 +56,34 @@ fn with_bins(count: Size, index_bits: Int) -> List<u8> {
   chunk
 }
 
+// A chunk of sevens in version 3, half of which are strays. Each of its three parts has its own
+// table.
+fn with_grid(count: Size) -> List<u8> {
+  parts = [
+    List.filled(count, u8(3)),
+    List.filled_by(2 * count, i => u8(i % 2)),
+    List.filled(count, u8(7)),
+  ]
+  var chunk: List<u8> = [0, 0, 2, 2, 1, 1]
+  for part in parts {
+    alone = bins.encode(part, use_grids: false)
+    chunk.extend(alone[6..alone.size - 4])
+  }
+
+  chunk
+}
+
 fn main() {
+  check_time("version 3 with one tick", 3, [0, 0, 2, 2, 1, 0, 1, 1, 3], 1, 0)
+
   var rng = random.new(1)
   for count_bits in 0..=14 {
     count = 1 << count_bits
     for bits in 0..=14 {
       check_time("version 1 with 2^{bits} states", 1, with_states(count, bits), count, 1 << bits)
     }
+
+    check_time("version 3 with strays", 3, with_grid(count), 2 * count, 0)
 
     if count >= 512 {
       for bits in 0..=12 {
@@ -76,8 +97,10 @@ fn main() {
         if bits < 4 and rng.chance(0.9) { 0 } else { u8(2 * rng.below(1 + rng.below(1 << bits))) }
       })
 
-      alone = bins.encode(values)
-      check_time("version 2 with 2^{bits} values", 2, alone[6..alone.size - 4], count, 0)
+      for use_grids in [false, true] {
+        alone = bins.encode(values, use_grids)
+        check_time("2^{bits} values", alone[4], alone[6..alone.size - 4], count, 0)
+      }
     }
   }
 }

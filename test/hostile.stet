@@ -36,7 +36,8 @@ fn check_sevens(encoded: [u8]) {
 }
 
 fn main() {
-  // Each chunk has one value, which is its common key or the start of its only bin.
+  // Each chunk has one value, which is its common key, a tick or the start of its only bin.
   check_sevens(array_of("BINS\x02\x00", [1, 1, 7]))
+  check_sevens(array_of("BINS\x03\x00", [0, 0, 2, 2, 1, 0, 1, 1, 3]))
   check_sevens(array_of("BINS\x01\x00", [1, 0, 0, 0, 1, 0, 7, 0, 1, 0, 0, 0, 0, 0, 0, 0, 0, 0]))
 }

@@ -5,3 +5,5 @@ stet build bench/floor.stet -o tmp/floor
 tmp/floor
 stet build bench/forged.stet -o tmp/forged
 tmp/forged
+stet build bench/grids.stet -o tmp/grids
+tmp/grids
