@@ -80,10 +80,18 @@ pub type Chunk {
   ticks: chunk.Chunk,
   strays: Strays?,
 }
+  claim if @strays is some(found) { found.marks.count == @count and found.marks.key_size == 1 }
 
 data Strays { marks: chunk.Chunk, keys: chunk.Chunk }
 
 pub fn Chunk.read(edit input: Cursor, kind: Kind) -> Chunk fails Malformed {
+  claim never panics
+  claim if succeeds {
+    result.grid.key_size == kind.size
+      and result.count > 0
+      and input.remaining() < (old input).remaining()
+  }
+
   at = input.position()
   found = Chunk.find(edit input, at, kind) catch _ { none }
   found else fail Malformed { at }
@@ -120,6 +128,7 @@ fn read_grid(edit input: Cursor, kind: Kind) -> Grid? {
 // Fills `out` with the chunk's numbers. If this fails, what's in `out` means nothing.
 pub fn Chunk.decode<O: Output>(self, to: O, edit out: [O.Item]) fails Malformed {
   require to.key_size() == @grid.key_size, out.size == @count * to.stride()
+  claim never panics
 
   problem = Malformed { at: @at }
   parted = @parts() catch _ { fail problem }
@@ -128,6 +137,9 @@ pub fn Chunk.decode<O: Output>(self, to: O, edit out: [O.Item]) fails Malformed 
 }
 
 fn Chunk.parts(self) -> Parted fails Malformed {
+  claim never panics
+  claim if succeeds { result.grid == @grid and result.marks.size == @count }
+
   (marks, strays) = match @strays {
     some(found) => (packed_keys(found.marks), packed_keys(found.keys))
     none => (List.filled(@count, u8(0)), List<u8>())
@@ -137,6 +149,9 @@ fn Chunk.parts(self) -> Parted fails Malformed {
 }
 
 fn packed_keys(part: chunk.Chunk) -> List<u8> fails Malformed {
+  claim never panics
+  claim if succeeds { result.size == part.count * part.key_size }
+
   var packed = List.filled(part.count * part.key_size, u8(0))
   part.decode(output.of_keys(part.key_size), edit packed)
   packed

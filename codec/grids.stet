@@ -60,6 +60,7 @@ pub inline fn double_of(key: u64) -> F64 { F64.from_bits(keys.from_key(:float64,
 // Each scale has its own loop, so that it's vectorized.
 pub simd fn Grid.keys_at(self, ticks: [u64], edit found: [u64]) {
   require found.size == ticks.size
+  claim never panics
 
   match @scale {
     :integer => @as_scale(:integer).each_key(ticks, edit found)

@@ -38,7 +38,14 @@ pub fn split<C: Column>(column: C, grid: Grid) -> Parted {
   Parted { grid, marks, ticks, strays }
 }
 
-pub simd fn count_strays(marks: [u8]) -> Size { marks.count(mark => mark != 0) }
+// How many of these marks are for strays.
+pub spec fn strays_in(marks: [u8]) -> Int { marks.count(mark => mark != 0) }
+
+simd fn count_strays(marks: [u8]) -> Size {
+  claim result == strays_in(marks)
+
+  marks.count(mark => mark != 0)
+}
 
 // Moves the numbers that have this mark to the front. It has no branch, since a marker for missing
 // data can't be predicted.
@@ -66,9 +73,14 @@ pub fn Parted.is_whole(self) -> Bool {
 
 // Undoes `split`. It passes each batch of packed keys to `emit`, with the index of its first.
 pub inline fn Parted.join(self, emit: fn(Int, [u8])) {
+  proved require @is_whole()
+
   var packed = [u8(0); 8 * batch_size], numbers = [u64(0); batch_size]
-  var found = [u64(0); batch_size], earlier_strays = 0
-  for start in 0..@marks.size by batch_size {
+  var found = [u64(0); batch_size], earlier_strays = 0, start = 0
+  while start < @marks.size {
+    invariant 0 <= start <= @marks.size and earlier_strays == strays_in(@marks[..start])
+    decreases @marks.size - start
+
     marks = @marks[start..min(start + batch_size, @marks.size)]
     (size, off) = (marks.size, count_strays(marks))
     unpack(@ticks, start - earlier_strays, @grid.tick_size, edit numbers[..size - off])
@@ -84,17 +96,20 @@ pub inline fn Parted.join(self, emit: fn(Int, [u8])) {
     }
 
     emit(start, packed[..batch_bytes])
-    earlier_strays += off
+    (start, earlier_strays) = (start + size, earlier_strays + off)
   }
 }
 
 // Puts keys in the order of their marks. In `sorted`, the strays come after all the others.
 fn interleave(sorted: [u64], marks: [u8], edit numbers: [u64]) {
   require sorted.size == marks.size, numbers.size == marks.size
+  claim never panics
 
   first_stray = marks.size - count_strays(marks)
   var off = 0
   for i, mark in marks {
+    invariant off == strays_in(marks[..i])
+
     is_stray = Int(mark != 0)
     numbers[i] = sorted[is_stray * (first_stray + off) + (1 - is_stray) * (i - off)]
     off += is_stray
@@ -104,6 +119,7 @@ fn interleave(sorted: [u64], marks: [u8], edit numbers: [u64]) {
 // Reads the packed numbers from the one at `first` on.
 simd fn unpack(packed: [u8], first: Size, size: KeySize, edit numbers: [u64]) {
   require (first + numbers.size) * size <= packed.size
+  claim never panics
 
   match size {
     1 => unpack_as<1>(packed, first, edit numbers)
@@ -121,6 +137,7 @@ inline fn unpack_as<size>(packed: [u8], first: Size, edit numbers: [u64]) {
 
 simd fn pack(numbers: [u64], size: KeySize, edit packed: [u8]) {
   require packed.size == numbers.size * size
+  claim never panics
 
   match size {
     1 => pack_as<1>(numbers, edit packed)
