@@ -33,14 +33,23 @@ pub fn write<C: Column>(column: C, use_grids: Bool) -> Written {
   require 1 <= column.count() <= max_keys
 
   plain = chunk.write(column)
-  if use_grids
-      and has_room_to_gain(plain)
-      and finding.find(plain.survey, column.kind(), column.count()) is some(grid)
-      and write_on(column, grid) is some(on_grid)
-      and on_grid.size() < plain.size() {
-    return on_grid
+  grid = if use_grids and has_room_to_gain(plain) {
+    finding.find(plain.survey, column.kind(), column.count())
+  } else {
+    none
   }
 
+  smaller(plain, if grid is some(found) { write_on(column, found) } else { none })
+}
+
+// A tie goes to the plain chunk, which older releases can read.
+fn smaller(take plain: chunk.Written, take on_grid: Written?) -> Written {
+  claim result.size() <= (old plain).size()
+  claim if result.size() == (old plain).size() {
+    not result.has_grid() and identical(result.parts, [old plain])
+  }
+
+  if on_grid is some(written) and written.size() < plain.size() { return written }
   Written { head: [], parts: [plain] }
 }
 

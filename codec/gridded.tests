@@ -3,7 +3,9 @@ import ./unpacking { Keys }
 fn encoded(numbers: [u64], grid: Grid) -> List<u8> {
   packed = numbers.flat_map(key => copy key.le_bytes()[..grid.key_size])
   written = write_on(columns.of_keys(packed, grid.key_size), grid) else return []
-  concat(written.pieces())
+  bytes = concat(written.pieces())
+  expect written.size() == bytes.size
+  bytes
 }
 
 fn decoded(bytes: [u8], kind: Kind) -> List<u64> {

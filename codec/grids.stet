@@ -61,6 +61,7 @@ pub inline fn double_of(key: u64) -> F64 { F64.from_bits(keys.from_key(:float64,
 pub simd fn Grid.keys_at(self, ticks: [u64], edit found: [u64]) {
   require found.size == ticks.size
   claim never panics
+  claim every i, tick in ticks { found[i] == @key_at(tick) }
 
   match @scale {
     :integer => @as_scale(:integer).each_key(ticks, edit found)
@@ -75,14 +76,29 @@ inline fn Grid.as_scale(self, scale: Scale) -> Grid { Grid { ..self, scale } }
 
 inline fn Grid.each_key(self, ticks: [u64], edit found: [u64]) {
   require found.size == ticks.size
+  claim every i, tick in ticks { found[i] == @key_at(tick) }
 
   for i, tick in ticks { found[i] = @key_at(tick) }
+}
+
+// Whether an encoder may write this tick for this key.
+pub spec fn Grid.gives(self, tick: u64, key: u64) -> Bool {
+  tick <= @last_tick() and @key_at(tick) == key
+}
+
+// On any grid, no two numbers share a tick. Integers' ticks are in their order too.
+pub proof fn ticks_keep_order(grid: Grid, ticks: [u64; 2], numbers: [u64; 2]) {
+  require grid.gives(ticks[0], numbers[0]), grid.gives(ticks[1], numbers[1])
+
+  claim if numbers[0] != numbers[1] { ticks[0] != ticks[1] }
+  claim if grid.scale is :integer { (ticks[0] < ticks[1]) == (numbers[0] < numbers[1]) }
 }
 
 // Marks each key with 0 if it's on the grid, and then gives its tick, or with 1 if it's a stray. A
 // tick is only guessed, and is checked by the decoder's own arithmetic.
 pub simd fn Grid.locate(self, numbers: [u64], edit ticks: [u64], edit marks: [u8]) {
   require ticks.size == numbers.size, marks.size == numbers.size
+  claim every i, key in numbers { marks[i] == 1 or marks[i] == 0 and @gives(ticks[i], key) }
 
   match @scale {
     :integer => @as_scale(:integer).each_tick(numbers, edit ticks, edit marks)
@@ -95,6 +111,7 @@ pub simd fn Grid.locate(self, numbers: [u64], edit ticks: [u64], edit marks: [u8
 
 inline fn Grid.each_tick(self, numbers: [u64], edit ticks: [u64], edit marks: [u8]) {
   require ticks.size == numbers.size, marks.size == numbers.size
+  claim every i, key in numbers { marks[i] == 1 or marks[i] == 0 and @gives(ticks[i], key) }
 
   (last, divider) = (@last_tick(), Divider(@step))
   for i, key in numbers {
@@ -107,8 +124,8 @@ inline fn Grid.each_tick(self, numbers: [u64], edit ticks: [u64], edit marks: [u
 // Beyond this, a tick wouldn't fit its size, or its point would wrap and so be out of order.
 pub inline fn Grid.last_tick(self) -> u64 {
   reach = match @scale {
-    :integer => largest(@key_size) -% @origin
-    :widened => largest(4) -% @origin
+    :integer => largest(@key_size).saturating_sub(@origin)
+    :widened => largest(4).saturating_sub(@origin)
     :double | :single | :widened_single => u64(1) << 52
   }
 
