@@ -3,7 +3,9 @@
 import ./bins { Element }
 import ./codec/blocks { Code }
 import ./codec/columns { Raw }
+import ./codec/grids { Grid }
 import ./codec/keys { KeySize }
+import ./codec/parting
 import ./codec/ranges { Count }
 import ./codec/runs { Split }
 import ./codec/tables { index_size }
@@ -46,6 +48,21 @@ pub fn through_runs(column: Raw) -> List<u64>? {
     invariant keys == column.all_keys()[..start]
 
     keys.append(unpacked(batch, key_size))
+  })
+
+  keys
+}
+
+// A column that's parted into ticks and strays is joined up again, whatever the grid.
+pub fn through_grid(column: Raw, grid: Grid) -> List<u64> {
+  require column.kind().size == grid.key_size
+  claim result == column.all_keys()
+
+  var keys = List<u64>()
+  parting.split(column, grid).join((start, batch) => {
+    invariant keys == column.all_keys()[..start]
+
+    keys.append(unpacked(batch, grid.key_size))
   })
 
   keys

@@ -21,3 +21,9 @@ test "a column comes back through a block" {
   expect through_block(columns.of_keys(bytes, 1), code, slots, [0, 1, 2], [750, 250, 250])
     == bytes.map(byte => u64(byte))
 }
+
+test "a column comes back through a grid" {
+  bytes = List.filled_by(2500, i => u8(if i % 50 == 7 { 255 } else { 1 + 3 * (i % 80) }))
+  grid = Grid { scale: :integer, places: 0, origin: 1, step: 3, key_size: 1, tick_size: 1 }
+  expect through_grid(columns.of_keys(bytes, 1), grid) == bytes.map(byte => u64(byte))
+}

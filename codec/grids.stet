@@ -61,7 +61,7 @@ pub inline fn double_of(key: u64) -> F64 { F64.from_bits(keys.from_key(:float64,
 pub simd fn Grid.keys_at(self, ticks: [u64], edit found: [u64]) {
   require found.size == ticks.size
   claim never panics
-  claim every i, tick in ticks { found[i] == @key_at(tick) }
+  claim every i, tick in ticks { found[i] == @key(tick) }
 
   match @scale {
     :integer => @as_scale(:integer).each_key(ticks, edit found)
@@ -81,8 +81,21 @@ inline fn Grid.each_key(self, ticks: [u64], edit found: [u64]) {
   for i, tick in ticks { found[i] = @key_at(tick) }
 }
 
+// This hides the arithmetic from the proofs of other modules, which it would only slow.
+pub spec fn Grid.key(self, tick: u64) -> u64 {
+  opaque
+
+  claim result <= largest(@key_size)
+
+  @key_at(tick)
+}
+
 // Whether an encoder may write this tick for this key.
 pub spec fn Grid.gives(self, tick: u64, key: u64) -> Bool {
+  opaque
+
+  claim if result { tick <= largest(@tick_size) and @key(tick) == key }
+
   tick <= @last_tick() and @key_at(tick) == key
 }
 
