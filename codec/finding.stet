@@ -20,10 +20,14 @@ pub fn find(survey: Survey, kind: Kind, count: Count) -> Grid? {
   for places in groups[..probe.groups] {
     var group = [u64(0); group_size]
     for i, place in places {
-      group[i] = probe.sorted[Int(place) * probe.sorted.size / 100]
+      group[i] = probe.sorted[Int(place) * probe.sorted.size / 256]
     }
 
     fitting.add_grids(group, kind, edit found)
+  }
+
+  if kind.family is :float and probe.sorted.size > few_size {
+    fitting.add_grids(smallest_floats(probe.sorted, kind), kind, edit found)
   }
 
   if found.is_empty() { return none }
@@ -38,23 +42,32 @@ pub fn find(survey: Survey, kind: Kind, count: Count) -> Grid? {
 const group_size = 5
 const few_size = 64
 
-// Each group's places in the probe, in percent. Half of the groups reach across lumps, and half are
+// Each group's places in the probe, in 256ths. Half of the groups reach across lumps, and half are
 // close together, since only the smaller singles may show their last digit. The gaps are uneven, or
 // a column with every tick would seem to have a longer step.
 const groups: [[u8; group_size]; 12] = [
-  [3, 22, 47, 60, 91],
-  [14, 17, 24, 26, 31],
-  [9, 35, 52, 79, 96],
-  [67, 72, 74, 81, 84],
-  [6, 29, 43, 70, 88],
-  [36, 40, 45, 48, 55],
-  [12, 20, 57, 76, 94],
-  [82, 85, 90, 92, 98],
-  [1, 33, 50, 64, 87],
-  [2, 5, 7, 11, 18],
-  [16, 27, 62, 73, 99],
-  [51, 54, 59, 61, 68],
+  [8, 57, 120, 154, 233],
+  [36, 43, 61, 67, 79],
+  [23, 90, 133, 202, 246],
+  [171, 184, 189, 207, 215],
+  [15, 74, 110, 179, 225],
+  [92, 102, 115, 123, 141],
+  [31, 51, 146, 195, 241],
+  [210, 217, 230, 236, 251],
+  [3, 84, 128, 164, 223],
+  [5, 13, 18, 28, 46],
+  [41, 69, 159, 187, 253],
+  [131, 138, 151, 156, 174],
 ]
+
+// Returns a group of the floats that are nearest zero, on the side that has more of them. It leaves
+// out the very nearest, which strays often are.
+fn smallest_floats(sorted: [u64], kind: Kind) -> [u64] {
+  require sorted.size > few_size
+
+  zero = sorted.partition_point(key => key < keys.to_key(kind, 0))
+  if 2 * zero < sorted.size { sorted[zero + 2..zero + 10] } else { sorted[zero - 10..zero - 2] }
+}
 
 // Returns at most this many of the keys, evenly spaced. They leave out `skipped` keys from `at` on.
 simd fn spaced(sorted: [u64], most: Size, at: Size = 0, skipped: Size = 0) -> List<u64> {

@@ -56,6 +56,27 @@ test "a last digit that's seldom used is found" {
   expect grid == (:double, 2, 1)
 }
 
+test "a step is found if only the smallest singles show its last digit" {
+  (sign, seed) = (each(1, -1), u32(each(0..4)))
+  grid = found_in(
+    :float32,
+    3000,
+    seed,
+    (edit rng) => F32(F64(sign * 12_347 * rng.below(20_000)) / 100.0).bits(),
+  )
+  expect grid == (:single, 2, 12_347)
+}
+
+test "a column that has each tick once isn't given a longer step" {
+  var next = u64(0)
+  grid = found_in(:uint64, each(100, 200, 256, 512, 1000, 1024, 4096), 1, (edit _) => {
+    next += 1000
+    next
+  })
+
+  expect grid == (:integer, 0, 1000)
+}
+
 test "noise has no grid" {
   kind = each(Kind.all)
   expect found_in(kind, 1000, 1, (edit rng) => rng.next() & keys.all_ones(kind)) is none
