@@ -1,11 +1,12 @@
 // Encodes generated mixtures, and decodes them both intact and forged. These are larger than a unit
-// test can afford. For a longer search, raise `arrays`, and run what `stet build` makes.
+// test can afford. For a longer search, raise their numbers, and run what `stet build` makes.
 
 import bins { Kind }
 import crc
 import random { Rng }
 
 const arrays = 700
+const grid_arrays = 500
 const forgeries = 40
 
 // Returns lumps of any number, width and crowding, perhaps around a common value, perhaps in order.
@@ -27,6 +28,38 @@ fn any_mixture(edit rng: Rng, kind: Kind) -> List<u8> {
   bytes
 }
 
+// Returns numbers on a grid of any kind, with any share of a marker and of strays.
+fn any_grid(edit rng: Rng, kind: Kind) -> List<u8> {
+  (step, origin) =
+    (1 + (rng.next() >> (63 - rng.below(30))), u64.wrap(Int.wrap(rng.next()) >> rng.below(64)))
+  (width, power, form) = (1 + rng.below(40), F64(10.pow(rng.below(14))), rng.below(2))
+  (missing, strays) = ([0.0, 0.05, 0.5, 0.9, 0.99][rng.below(5)], [0.0, 0.01, 0.2][rng.below(3)])
+  sign = u64(1) << (8 * kind.size - 1)
+  infinity: u64 = if kind.size == 4 { 0x7f80_0000 } else { 0x7ff0 << 48 }
+  specials = [0, 1, sign, sign - 1, u64.max_value(), infinity - 1, infinity, infinity + 1]
+  marker = specials[rng.below(specials.size)]
+
+  var bytes = List<u8>()
+  for _ in 0..rng.below(2 << rng.below(18)) {
+    point = origin +% step *% (rng.next() >> (63 - rng.below(width)))
+    decimal = F64(Int.wrap(point)) / power
+    var number = match kind {
+      :float32 => u64(F32(decimal).bits())
+      :float64 => [decimal, F64(F32(decimal))][form].bits()
+      else => point
+    }
+
+    if rng.chance(missing) { number = marker }
+    if rng.chance(strays) {
+      number = [rng.next(), number +% 1, specials[rng.below(specials.size)]][rng.below(3)]
+    }
+
+    bytes.extend(number.le_bytes()[..kind.size])
+  }
+
+  bytes
+}
+
 // Changes a few bytes, most often in the tables, and mends the checksum.
 fn forged(edit rng: Rng, encoded: [u8]) -> List<u8> {
   var body = copy encoded[..encoded.size - 4]
@@ -42,12 +75,22 @@ fn forged(edit rng: Rng, encoded: [u8]) -> List<u8> {
 }
 
 fn main() {
-  var rng = random.new(1)
-  for number in 0..arrays {
+  var rng = random.new(1), on_grids = 0
+  for number in 0..arrays + grid_arrays {
     kind = Kind.all[rng.below(Kind.all.size)]
-    bytes = any_mixture(edit rng, kind)
+    bytes = if number < arrays { any_mixture(edit rng, kind) } else { any_grid(edit rng, kind) }
     encoded = bins.encode_raw(bytes, kind, :little)
     if bins.decode_raw(encoded, :little) != bytes { panic("array {number} came back wrong") }
+
+    plain = bins.encode_raw(bytes, kind, :little, use_grids: false)
+    if encoded != plain {
+      on_grids += 1
+      if encoded.size >= plain.size or encoded[4] != 3 or plain[4] != 2 {
+        panic("array {number} has a grid that it shouldn't, or the wrong version")
+      }
+
+      if bins.decode_raw(plain, :little) != bytes { panic("array {number} came back wrong") }
+    }
 
     for _ in 0..forgeries {
       forgery = forged(edit rng, encoded)
@@ -58,4 +101,6 @@ fn main() {
       }
     }
   }
+
+  if on_grids < grid_arrays / 5 { panic("only {on_grids} arrays had a grid") }
 }

@@ -47,6 +47,28 @@ fn check_many_chunks() {
   }
 }
 
+// Each chunk has its own grid, or none.
+fn check_grids() {
+  var draw = 1
+  var magnitudes = List.filled_by(chunk_size + 100_000, i => {
+    draw = draw * 48_271 % 2_147_483_647
+    if i < chunk_size { F64(14_000 + draw % 8000) / 1e3 } else { F64(draw % 2_000_000) / 1e6 }
+  })
+
+  check_column("two grids", magnitudes, 8.0 * 7_220_000.0 / F64(magnitudes.size))
+
+  // This is the size and the checksum that the release before grids gave.
+  plain = bins.encode(magnitudes, use_grids: false)
+  if plain.size != 21_408_351 or plain.le32(plain.size - 4) != 0x5afb_0061 {
+    panic("the bytes with grids off have changed")
+  }
+
+  fluxes = catalog.column(chunk_size, catalog.flux)
+  check_column("no grid, and then one", fluxes + magnitudes[..100_000], 52.3)
+  magnitudes[chunk_size..].copy_from(fluxes[..100_000])
+  check_column("a grid, and then none", magnitudes, 14.1)
+}
+
 fn main() {
   // Lone extremes, on both sides of a chunk's edge.
   var identifiers = catalog.column(2 * chunk_size + 3, catalog.source_id)
@@ -69,4 +91,5 @@ fn main() {
   check_column("lumps", lumps, 37.5)
 
   check_many_chunks()
+  check_grids()
 }
