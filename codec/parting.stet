@@ -5,7 +5,7 @@ import ./columns { Column }
 import ./grids { Grid }
 import ./keys { KeySize, largest }
 import ./offsets { batch_size }
-import ./vectors { number_at, same_numbers }
+import ./vectors { number_at }
 
 // Each number has a mark, which is 0 unless it's a stray. The ticks and the strays are packed.
 pub data Parted { grid: Grid, marks: List<u8>, ticks: List<u8>, strays: List<u8> }
@@ -27,9 +27,6 @@ proof fn ranks_add_up(marks: [u8], start: Int, size: Int, at: Int) {
   claim 0
     <= rank(batch, at)
     < if batch[at] == 0 { size - strays_in(batch) } else { strays_in(batch) }
-
-  prove marks[..start + at] == marks[..start] + batch[..at]
-  prove batch == batch[..at] + [batch[at]] + batch[at + 1..]
 }
 
 pub spec fn Parted.key(self, at: Int) -> u64 {
@@ -62,6 +59,7 @@ pub fn split<C: Column>(column: C, grid: Grid) -> Parted {
 
   var packed = [u8(0); 8 * batch_size], room = Room {}
   while parted.marks.size < count {
+    // The parts so far have just the keys so far.
     invariant parted.grid == grid and parted.is_whole() and parted.starts(keys)
     decreases count - parted.marks.size
 
@@ -145,7 +143,6 @@ fn keep_marked(edit numbers: [u64], marks: [u8], wanted: u8) {
   var kept = 0
   for i, mark in marks {
     invariant kept == if wanted == 0 { i - strays_in(marks[..i]) } else { strays_in(marks[..i]) }
-    invariant every k in i..marks.size { numbers[k] == (old numbers)[k] }
     invariant every k in 0..i {
       marks[k] != wanted or rank(marks, k) < kept and numbers[rank(marks, k)] == (old numbers)[k]
     }
@@ -168,8 +165,6 @@ fn append(numbers: [u64], size: KeySize, edit packed: List<u8>, first: ProofOnly
   at = packed.size
   packed.grow_by(numbers.size * size, 0)
   pack(numbers, size, edit packed[at..])
-  proof same_numbers(packed, 0, old packed, 0, first, size)
-  proof same_numbers(packed, first, packed[at..], 0, numbers.size, size)
 }
 
 // Whether there's a tick or a stray for each mark, and no more.
@@ -184,6 +179,7 @@ pub inline fn Parted.join(self, emit: fn(Int, [u8])) {
 
   var packed = [u8(0); 8 * batch_size], room = Room {}, start: Size = 0, earlier_strays: Size = 0
   while start < @marks.size {
+    // The marks so far say where the batch's ticks and strays start.
     invariant start <= @marks.size and earlier_strays == strays_in(@marks[..start])
     decreases @marks.size - start
 
