@@ -1,13 +1,12 @@
 # Notes
 
 ## Open questions about the spec
-- **Must a step be found among 32-bit floats that are all too coarse to show its last digit?** We take
-  it that it needn't, unless the step is a multiple of a half or a quarter of a digit that they do
-  show, or the floats are exact. Multiples of 0.003 from 20,000 to 30,000 are encoded as they were.
-  Such a search would have to fit in the tenth that looking may cost, and most of that is spent.
-- **Does "a long column on a grid" include those that were slow to encode before grids?** We take it
-  that it doesn't. Only the real size without a grid shows that one is no larger, so a grid never
-  speeds up encoding. A million u16s in steps of 4 encode at about 120 MB/s, and did at 130.
+- **Must a part in version 1 be joined?** We take it that it must, since it's a saved array. Its chunks
+  can't stand in a later version, so they're decoded and encoded again, without grids. That's no
+  quicker than doing it by hand, and such a part gives new bytes even when it's joined alone.
+- **Does "hundreds of megabytes a second" cover a long array that was joined from short ones?** We take
+  it that it doesn't, as it doesn't cover those parts. A join's size and its bytes leave no room to
+  merge their chunks, so it decodes at about the speed that they do.
 
 ## Rules that must always hold
 1. Every number comes back bit for bit, on any machine, even an extreme that the sample missed, and
@@ -22,13 +21,16 @@
 7. Arrays that were saved in version 1, 2 or 3 of the format still decode.
 8. No array is larger with grids on than with grids off.
 9. With grids off, or if no chunk uses one, an array is in version 2, which the release before grids
-   reads. Any other is in version 3, which that release refuses with `unknown_version`.
+   reads. Any other is in version 3, which that release refuses with `unknown_version`. So a join is
+   in version 2 if no part uses a grid.
+10. A joined array decodes to just the numbers that were encoded in its parts, in order.
+11. Joining in stages gives the same bytes as joining all at once.
 
 ## Other rules
 - The same numbers with the same option always encode to the same bytes, whether they come typed or
   raw, in either order, and on any number of cores.
 - Each chunk of 2^22 values has its own grid, or none, and learns its own bins. So rules 3 and 4 are
-  about one chunk at a time, and about whatever integers are binned.
+  about one chunk at a time, and about whatever integers are binned. A join keeps its parts' chunks.
 - A column of 1,000 values or more on a grid takes about what its step counts, or its 32-bit floats,
   take with grids off. A marker for missing data may fill nine tenths of it, and costs about what any
   common value does. One value in a hundred may be any stray, and costs a few bytes over its own size.
@@ -40,6 +42,11 @@
 - A caller's own `Element` can't use a port in `pattern` or `from_pattern`, since other threads may
   call them.
 - An empty array takes 10 bytes, and any other at least 13, so tiny arrays grow.
+- A join of parts in versions 2 and 3 takes their total size, less 10 bytes for each after the first,
+  and a small fraction of the time to decode and encode them again.
+- A join refuses an empty list, and the first part that `describe` would refuse or that's of another
+  kind than part 0, even if it's empty. Only then is `max_bytes` tested, on all the numbers together,
+  and only after that is a part in version 1 decoded, and refused if it can't be.
 
 ### Decided by the owner
 - **"Bit for bit" covers a NaN's sign and payload.** Stet's F32 and F64 have only one NaN, so those
@@ -59,3 +66,9 @@
 - **A short array isn't sampled in full,** since encoding speed matters more. At most 3,200 of 10,000
   values are sampled. If those are drawn from 1,000 scattered u64s, they take 27 bits each, where a
   bin for each would take 17.
+- **A step needn't be found among 32-bit floats that are all too coarse to show its last digit,** unless
+  it's a multiple of a half or a quarter of a digit that they do show, or the floats are exact.
+  Multiples of 0.003 from 20,000 to 30,000 are encoded without a grid.
+- **"A long column on a grid" doesn't include those that were slow to encode before grids.** Only the
+  real size without a grid shows that one is no larger, so a grid never speeds up encoding. A million
+  u16s in steps of 4 encode at about 120 MB/s, and at 130 with grids off.
