@@ -9,6 +9,7 @@ import cursor
 import system
 import ./codec/columns { Column, Raw }
 import ./codec/frame { Frame }
+import ./codec/joining
 import ./codec/keys { KeySize }
 import ./codec/output { Output, Packed }
 import ./codec/vectors { number_at }
@@ -16,6 +17,7 @@ import ./codec/vectors { number_at }
 pub type Kind = keys.Kind
 pub type Family = keys.Family
 pub type Error = frame.Error
+pub type JoinError = joining.Error
 pub type ByteOrder = cursor.ByteOrder
 
 // Compresses an array of any of Stet's integers or floats of up to 64 bits. Numbers that are evenly
@@ -197,6 +199,14 @@ pub fn describe(encoded: [u8]) -> Summary fails Error {
 
   array = Frame.read(encoded)
   Summary { kind: array.kind, count: array.count }
+}
+
+// Returns one array with the numbers of all these, in order. They have to be of one kind. Each is
+// checked as describe checks it, and copied without being decoded. `max_bytes` is as for decode,
+// and limits all the numbers together.
+pub fn join(parts: [[u8]], max_bytes: Int = system.default_decode_limit) -> List<u8>
+    fails JoinError {
+  joining.join(parts, max_bytes)
 }
 
 // A type that can be compressed. Its bit pattern is in as many low bits as its kind has. The other

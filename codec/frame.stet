@@ -78,10 +78,28 @@ pub fn write<C: Column>(column: C, use_grids: Bool, chunk_size: Size = max_keys)
   out.grow_to(size + checksum_size, 0)
   out.truncate(size + checksum_size)
   if is_far_too_large { out.shrink_to_fit() }
-  out[..4].copy_from(magic)
-  (out[4], out[5]) = (version, u8(Int(column.kind())))
-  out.store_le32(size, checksum.crc32c(out[..size]))
+  seal(edit out, version, column.kind())
   out
+}
+
+// Makes an array of chunks that are already encoded.
+pub fn around(pieces: [[u8]], kind: Kind, has_grid: Bool) -> List<u8> {
+  size = header_size + pieces.sum(piece => piece.size)
+  var out = List.filled(size + checksum_size, u8(0))
+  copy_pieces(pieces, edit out[header_size..size])
+  seal(edit out, if has_grid { grid_version } else { plain_version }, kind)
+  out
+}
+
+// Returns the bytes of an array's chunks.
+pub fn inside(array: [u8]) -> [u8] { array[header_size..array.size - checksum_size] }
+
+// Fills in the header and the checksum.
+fn seal(edit out: [u8], version: u8, kind: Kind) {
+  size = out.size - checksum_size
+  out[..4].copy_from(magic)
+  (out[4], out[5]) = (version, u8(Int(kind)))
+  out.store_le32(size, checksum.crc32c(out[..size]))
 }
 
 // Several chunks keep the cores busier than one does, but their bytes wait to be copied.
@@ -166,6 +184,8 @@ fn Group.read(start: Cursor, format: Format) -> Group fails Error {
   Group { kind: format.kind, chunks, count, rest }
 }
 
+fn Group.has_grid(self) -> Bool { @chunks.any(next => next is :on_grid(_)) }
+
 // How many numbers the rest of the input has, up to any group that's malformed.
 spec fn count_in(rest: Cursor, format: Format) -> Int {
   claim result >= 0
@@ -181,7 +201,13 @@ spec fn count_in(rest: Cursor, format: Format) -> Int {
 
 // An array whose checksum is right, and whose chunks have been counted. Only the first group is
 // kept, which is usually all of them.
-pub type Frame { pub readonly kind: Kind, pub readonly count: Size, version: u8, first: Group }
+pub type Frame {
+  pub readonly kind: Kind,
+  pub readonly count: Size,
+  pub readonly version: u8,
+  pub readonly has_grid: Bool,
+  first: Group,
+}
   claim @first.kind == @kind
   claim @count == @first.count + count_in(@first.rest, Format { version: @version, kind: @kind })
 
@@ -202,7 +228,7 @@ pub fn Frame.read(bytes: [u8]) -> Frame fails Error {
   _ = input.bytes(header_size) catch _ { panic("the header's size was checked") }
   format = Format { version: body[4], kind }
   first = Group.read(input, format)
-  var count = first.count, rest = first.rest
+  var count = first.count, has_grid = first.has_grid(), rest = first.rest
   while not rest.is_at_end() {
     invariant count + count_in(rest, format) == first.count + count_in(first.rest, format)
     decreases rest.remaining()
@@ -210,10 +236,11 @@ pub fn Frame.read(bytes: [u8]) -> Frame fails Error {
     group = Group.read(rest, format)
     total = count + group.count
     count = Size.of(total) else fail :too_large(total * kind.size)
+    has_grid = has_grid or group.has_grid()
     rest = group.rest
   }
 
-  Frame { kind, count, version: format.version, first }
+  Frame { kind, count, version: format.version, has_grid, first }
 }
 
 // A chunk of a few bytes can stand for millions of numbers, so call this before making room for

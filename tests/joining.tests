@@ -1,0 +1,137 @@
+// Checks joined arrays, with the sizes that their owner asked for.
+
+import bins { Summary, decode, decode_raw, describe, encode, join }
+import crc
+import math { pi }
+
+fn column(value: fn(Int) -> F64) -> List<F64> {
+  var draw = 1
+  List.filled_by(10_000, _ => {
+    draw = draw * 48_271 % 2_147_483_647
+    value(draw)
+  })
+}
+
+// The first of these is on a grid, and the second isn't.
+fn magnitudes() -> List<F64> { column(r => F64(14_000 + r % 8000) / 1000.0) }
+fn products() -> List<F64> { column(r => pi * F64(r)) }
+
+fn sealed(body: [u8]) -> List<u8> { concat([body, crc.crc32c(0, body).le_bytes()]) }
+
+test "three small parts" {
+  (a, b, c) = (encode([i16(3), -1, 4]), encode(List<i16>()), encode([i16(-32_768), 32_767]))
+  expect [a.size, b.size, c.size] == [28, 10, 30]
+
+  joined = join([a, b, c])
+  expect joined.size == 48 and describe(joined) == Summary { kind: :int16, count: 5 }
+  expect decode<i16>(joined) == [3, -1, 4, -32_768, 32_767]
+  expect decode_raw(joined, :big) == [0, 3, 0xff, 0xff, 0, 4, 0x80, 0, 0x7f, 0xff]
+}
+
+test "with a grid and without" {
+  (a, b) = (encode(magnitudes()), encode(products()))
+  expect (a.size, a[4]) == (16_291, 3) and (b.size, b[4]) == (67_570, 2)
+  expect join([a, b]).size == 83_851 and decode<F64>(join([a, b])) == magnitudes() + products()
+  expect join([b, a]).size == 83_851 and decode<F64>(join([b, a])) == products() + magnitudes()
+}
+
+test "for older readers" {
+  plain = encode(magnitudes(), use_grids: false)
+  joined = join([plain, encode(products())])
+  expect plain.size == 64_086 and joined.size == 131_646 and joined[4] == 2
+  expect decode<F64>(joined) == magnitudes() + products()
+}
+
+test "a part that's marked as version 3 but has no grid doesn't keep older readers out" {
+  expect join([sealed("BINS\x03\x00\x01\x01\x07"), sealed("BINS\x03\x00")])
+    == sealed("BINS\x02\x00\x01\x01\x07")
+}
+
+test "nothing to add" {
+  (a, empty) = (encode(magnitudes()), encode(List<F64>()))
+  expect join([a]) == a and join([empty, a, empty]) == a
+  expect join([empty, empty]) == empty and empty.size == 10
+}
+
+test "in stages" {
+  (a, b) = (encode(magnitudes()), encode(products()))
+  at_once = join([a, b, a])
+  expect at_once.size == 100_132
+  expect join([join([a, b]), a]) == at_once and join([a, join([b, a])]) == at_once
+
+  // The only grid is in the last chunk of a part.
+  expect join([b, join([b, a])]) == join([b, b, a])
+}
+
+test "refused lists" {
+  expect join([]) fails :no_parts
+  expect join([
+    encode(magnitudes()),
+    encode(products()),
+    encode(List<Int>()),
+    encode([i16(3), -1, 4]),
+  ]) fails :bad_part(2, :wrong_kind(:int64))
+  expect join([encode(List<u8>()), encode([i8(1)])]) fails :bad_part(1, :wrong_kind(:int8))
+}
+
+test "the limit" {
+  (a, b) = (encode(magnitudes()), encode(products()))
+  expect join([a, b], max_bytes: 160_000) == join([a, b])
+  expect join([a, b], max_bytes: 159_999) fails :too_large(160_000)
+  expect join([a, b], max_bytes: 0) fails :too_large(160_000)
+  expect join([a, b, encode([1])], max_bytes: 0) fails :bad_part(2, :wrong_kind(:int64))
+}
+
+test "a part that can't be read is named, with the reason" {
+  good = encode([u8(7)])
+  expect join(["SIMPLE  = T", good]) fails :bad_part(0, :not_this_format)
+  expect join([good, ""]) fails :bad_part(1, :not_this_format)
+  expect join([good, good, sealed("BINS\x04\x00")]) fails :bad_part(2, :unknown_version(4))
+  expect join([good, sealed("BINS\x02\x0a")]) fails :bad_part(1, :unknown_kind(10))
+}
+
+test "a part that's cut short or has any bit flipped is refused" {
+  good = encode([i16(3), -1, 4])
+  for size in 4..good.size {
+    expect join([good, good[..size]]) fails :bad_part(1, :bad_checksum)
+  }
+
+  for bit in 0..8 * good.size {
+    var damaged = copy good
+    damaged[bit / 8] ^= u8(1) << (bit % 8)
+    expect join([good, damaged, good]) fails :bad_part(
+      1,
+      :not_this_format | :unknown_version(_) | :bad_checksum,
+    )
+  }
+}
+
+test "a malformed chunk isn't mended by the parts beside it" {
+  // End to end, these would be a chunk of one seven.
+  expect join([sealed("BINS\x02\x00\x01\x01"), sealed("BINS\x02\x00\x07")]) fails :bad_part(
+    0,
+    :malformed_chunk(6),
+  )
+
+  // Only version 3 has grids.
+  on_grid: List<u8> = [0, 0, 14, 10, 1, 0, 40, 40, 2]
+  expect join([
+    sealed(concat(["BINS\x03\x00", on_grid])),
+    sealed(concat(["BINS\x02\x00", on_grid])),
+  ]) fails :bad_part(1, :malformed_chunk(6))
+}
+
+fn refusal(parts: [[u8]]) -> Text {
+  _ = join(parts, max_bytes: 8) catch e { return "{e}" }
+  "joined"
+}
+
+test "a refusal says why, and which part it was" {
+  one = encode([1])
+  expect refusal([]) == "there are no arrays to join"
+  expect refusal([one, encode([1.0])])
+    == "part 1 holds float64, which isn't the kind that part 0 holds"
+  expect refusal([one, one, one[..11]])
+    == "part 2 is refused: the array is damaged or cut short, since its checksum is wrong"
+  expect refusal([one, one]) == "the parts would decode to 16 bytes, which is more than max_bytes"
+}
