@@ -202,8 +202,8 @@ pub fn describe(encoded: [u8]) -> Summary fails Error {
 }
 
 // Returns one array with the numbers of all these, in order. They have to be of one kind. Each is
-// checked as describe checks it, and copied without being decoded. `max_bytes` is as for decode,
-// and limits all the numbers together.
+// checked as describe checks it, and copied without being decoded, unless it's in version 1 of the
+// format. `max_bytes` is as for decode, and limits all the numbers together.
 pub fn join(parts: [[u8]], max_bytes: Int = system.default_decode_limit) -> List<u8>
     fails JoinError {
   joining.join(parts, max_bytes)

@@ -4,10 +4,10 @@ import cursor { Cursor }
 import parallel
 import ./checksum
 import ./chunk { Chunk, Malformed }
-import ./columns { Column }
+import ./columns { Column, Raw }
 import ./gridded
 import ./keys { Kind }
-import ./output { Output }
+import ./output { Output, Packed }
 import ./ranges { Count, max_keys }
 import ./version1/chunk as old_chunk
 
@@ -93,6 +93,8 @@ pub fn around(pieces: [[u8]], kind: Kind, has_grid: Bool) -> List<u8> {
 
 // Returns the bytes of an array's chunks.
 pub fn inside(array: [u8]) -> [u8] { array[header_size..array.size - checksum_size] }
+
+pub fn is_version1(array: [u8]) -> Bool { array[4] == 1 }
 
 // Fills in the header and the checksum.
 fn seal(edit out: [u8], version: u8, kind: Kind) {
@@ -204,8 +206,8 @@ spec fn count_in(rest: Cursor, format: Format) -> Int {
 pub type Frame {
   pub readonly kind: Kind,
   pub readonly count: Size,
-  pub readonly version: u8,
   pub readonly has_grid: Bool,
+  version: u8,
   first: Group,
 }
   claim @first.kind == @kind
@@ -240,7 +242,7 @@ pub fn Frame.read(bytes: [u8]) -> Frame fails Error {
     rest = group.rest
   }
 
-  Frame { kind, count, version: format.version, has_grid, first }
+  Frame { kind, count, has_grid, version: format.version, first }
 }
 
 // A chunk of a few bytes can stand for millions of numbers, so call this before making room for
@@ -274,12 +276,35 @@ fn Group.decode<O: Output>(self, to: O, edit out: [O.Item]) fails Error {
 
   chunk_items = max_keys * to.stride()
   out.parallel_chunks(chunk_items, (first, edit items) => {
-    match @chunks[first / chunk_items] {
-      :plain(part) => part.decode(to, edit items)
-      :on_grid(part) => part.decode(to, edit items)
-      :version1(part) => part.decode(to, edit items)
-    }
+    @chunks[first / chunk_items].decode(to, edit items)
   }) catch e {
     fail :malformed_chunk(e.at)
+  }
+}
+
+fn AnyChunk.decode<O: Output>(self, to: O, edit out: [O.Item]) fails Malformed {
+  match self {
+    :plain(part) => part.decode(to, edit out)
+    :on_grid(part) => part.decode(to, edit out)
+    :version1(part) => part.decode(to, edit out)
+  }
+}
+
+// Returns the array's chunks as plain ones in version 2. Only one is decoded at a time.
+pub fn Frame.rewrite_chunks(self) -> List<u8> fails Error {
+  var out = List<u8>(), group = @first
+  loop {
+    for next in group.chunks {
+      var bytes = List.filled(next.count() * @kind.size, u8(0))
+      next.decode(Packed { kind: @kind, order: :little }, edit bytes) catch e {
+        fail :malformed_chunk(e.at)
+      }
+
+      written = chunk.write(Raw { bytes, of_kind: @kind, order: :little })
+      for piece in written.pieces() { out.extend(piece) }
+    }
+
+    if group.rest.is_at_end() { return out }
+    group = Group.read(group.rest, Format { version: @version, kind: @kind })
   }
 }

@@ -23,7 +23,22 @@ Error is Shown {
 
 pub fn join(parts: [[u8]], max_bytes: Int) -> List<u8> fails Error {
   whole = check(parts, max_bytes)
-  frame.around(parts.map(part => frame.inside(part)), whole.kind, whole.has_grid)
+  rewritten = List.filled_by(parts.size, index => rewrite_if_old(parts, index))
+
+  var pieces = List<[u8]>()
+  for index, part in parts {
+    pieces.push(if rewritten[index] is some(chunks) { chunks[..] } else { frame.inside(part) })
+  }
+
+  frame.around(pieces, whole.kind, whole.has_grid)
+}
+
+// Version 1's chunks can't stand in a later version, so they're encoded again. They get no grids,
+// which would keep older readers out. That's so whatever the other parts are, or joining in stages
+// would give other bytes.
+fn rewrite_if_old(parts: [[u8]], index: Size) -> List<u8>? fails Error {
+  if not frame.is_version1(parts[index]) { return none }
+  Frame.read(parts[index]).rewrite_chunks() catch e { fail :bad_part(index, e) }
 }
 
 // What the parts hold between them.
@@ -51,6 +66,5 @@ fn check(parts: [[u8]], max_bytes: Int) -> Whole fails Error {
 // A Frame can take far more memory than a short part does, so it isn't kept.
 fn read_part(parts: [[u8]], index: Size) -> Whole fails Error {
   array = Frame.read(parts[index]) catch e { fail :bad_part(index, e) }
-  if array.version == 1 { fail :bad_part(index, :unknown_version(1)) }
   Whole { kind: array.kind, count: array.count, has_grid: array.has_grid }
 }

@@ -1,8 +1,10 @@
 // Checks joined arrays, with the sizes that their owner asked for.
 
-import bins { Summary, decode, decode_raw, describe, encode, join }
+import bins { Kind, Summary, decode, decode_raw, describe, encode, encode_raw, join }
 import crc
 import math { pi }
+import ../codec/columns { Raw }
+import ../codec/version1/writing
 
 fn column(value: fn(Int) -> F64) -> List<F64> {
   var draw = 1
@@ -134,4 +136,39 @@ test "a refusal says why, and which part it was" {
   expect refusal([one, one, one[..11]])
     == "part 2 is refused: the array is damaged or cut short, since its checksum is wrong"
   expect refusal([one, one]) == "the parts would decode to 16 bytes, which is more than max_bytes"
+}
+
+// An array in version 1, with `chunk_size` of these little-endian numbers in each chunk.
+fn in_version1(bytes: [u8], kind: Kind, chunk_size: Size = 1 << 22) -> List<u8> {
+  var body = concat(["BINS", [1, u8(Int(kind))]])
+  for part in bytes.chunks(chunk_size * kind.size) {
+    writing.write_chunk(Raw { bytes: part, of_kind: kind, order: :little }, edit body)
+  }
+
+  sealed(body)
+}
+
+test "a part in version 1 is encoded again, without a grid" {
+  (a, b) = (encode(magnitudes()), encode(products()))
+  saved = in_version1(decode_raw(a, :little), :float64)
+  plain = encode(magnitudes(), use_grids: false)
+  expect join([saved]) == plain and join([saved, b]) == join([plain, b])
+  expect join([b, saved, a, saved]) == join([b, plain, a, plain])
+  expect join([in_version1([], :float64)]) == encode(List<F64>())
+}
+
+test "a part in version 1 keeps its NaNs, and all of its chunks" {
+  nans = List.filled_by(200, i => 0x7ff0_0000_0000_0001 + (u64(i % 2) << 63) + u64(i))
+  bytes = nans.flat_map(bits => bits.le_bytes().list())
+  saved = in_version1(bytes, :float64, chunk_size: each(1, 7, 200))
+  expect decode_raw(join([saved, encode_raw(bytes, :float64, :little)]), :little) == bytes + bytes
+}
+
+test "a part in version 1 is only decoded if all the parts are within the limit" {
+  // A chunk of one seven, whose only bin has no weight.
+  forged = sealed(concat(["BINS\x01\x00", [1, 0, 0, 0, 1, 0, 7], [0; 11]]))
+  good = encode([u8(7)])
+  expect describe(forged).count == 1
+  expect join([good, forged, good], max_bytes: 3) fails :bad_part(1, :malformed_chunk(6))
+  expect join([good, forged, good], max_bytes: 2) fails :too_large(3)
 }

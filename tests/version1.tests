@@ -82,10 +82,13 @@ test "lumpy arrays are read" (seed: u32, kind: Kind) {
 }
 
 fn saved<T: bins.Element>(hex: Str) -> List<T> {
-  bins.decode<T>(codec.from_hex(hex) else panic("the test's hex is sound"))
+  encoded = codec.from_hex(hex) else panic("the test's hex is sound")
+  numbers = bins.decode_raw(encoded, :big)
+  expect bins.decode_raw(bins.join([encoded, encoded]), :big) == numbers + numbers
+  bins.decode<T>(encoded)
 }
 
-test "arrays that the last release wrote are read" {
+test "arrays that the last release wrote are read, and joined" {
   expect saved<F64>("42494e530109d9d9dbe7") == []
   expect saved<u8>(
     "42494e5301003c0000000200000003000107010006000000"
