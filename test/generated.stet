@@ -1,5 +1,6 @@
-// Encodes generated mixtures, and decodes them both intact and forged. These are larger than a unit
-// test can afford. For a longer search, raise their numbers, and run what `stet build` makes.
+// Encodes generated mixtures, and decodes and joins them both intact and forged. These are larger
+// than a unit test can afford. For a longer search, raise their numbers, and run what `stet build`
+// makes.
 
 import bins { Kind }
 import crc
@@ -8,6 +9,7 @@ import random { Rng }
 const arrays = 700
 const grid_arrays = 500
 const forgeries = 40
+const joined_forgeries = 10
 
 // Returns lumps of any number, width and crowding, perhaps around a common value, perhaps in order.
 fn any_mixture(edit rng: Rng, kind: Kind) -> List<u8> {
@@ -74,6 +76,24 @@ fn forged(edit rng: Rng, encoded: [u8]) -> List<u8> {
   body
 }
 
+// Returns none if the array is refused.
+fn numbers_in(encoded: [u8]) -> List<u8>? {
+  bins.decode_raw(encoded, :little, max_bytes: 1 << 23) catch _ { none }
+}
+
+// A part gives just what it would alone, and never spoils or borrows from the next. If it can't be
+// decoded alone, either the join or its decoding is refused.
+fn joins_as_it_decodes(part: [u8]) -> Bool {
+  kind = bins.describe(part).kind catch _ { Kind.uint8 }
+  sevens = List.filled(kind.size, u8(7))
+  other = bins.encode_raw(sevens, kind, :little)
+  joined = bins.join([other, part, other], max_bytes: 1 << 23) catch _ {
+    return numbers_in(part) is none
+  }
+
+  numbers_in(joined) == numbers_in(part).map(bytes => concat([sevens, bytes, sevens]))
+}
+
 fn main() {
   var rng = random.new(1), on_grids = 0
   for number in 0..arrays + grid_arrays {
@@ -92,8 +112,16 @@ fn main() {
       if bins.decode_raw(plain, :little) != bytes { panic("array {number} came back wrong") }
     }
 
-    for _ in 0..forgeries {
+    if bins.decode_raw(bins.join([plain, encoded]), :little) != bytes + bytes {
+      panic("array {number} was joined wrong")
+    }
+
+    for tried in 0..forgeries {
       forgery = forged(edit rng, encoded)
+      if tried < joined_forgeries and not joins_as_it_decodes(forgery) {
+        panic("a forgery of array {number} was joined wrong")
+      }
+
       decoded = bins.decode_raw(forgery, :big, max_bytes: 1 << 22) catch _ { continue }
       summary = bins.describe(forgery)
       if decoded.size != summary.count * summary.kind.size or decoded.size > 1 << 22 {

@@ -69,6 +69,29 @@ fn check_grids() {
   check_column("a grid, and then none", magnitudes, 14.1)
 }
 
+fn check_joining() {
+  var draw = 1, tiles = List<List<u8>>()
+  magnitudes = List.filled_by(5_000_000, _ => {
+    draw = draw * 48_271 % 2_147_483_647
+    F64(14_000 + draw % 8000) / 1000.0
+  })
+
+  for tile in magnitudes.chunks(10_000) { tiles.push(bins.encode(tile)) }
+  joined = bins.join(tiles.map(tile => tile[..]))
+  if tiles.sum(tile => tile.size) != 8_145_500 or joined.size != 8_140_510 {
+    panic("the tiles or their join have the wrong size")
+  }
+
+  if bins.decode<F64>(joined) != magnitudes { panic("the tiles came back wrong") }
+
+  // Full chunks come after short ones here, as they never do from the encoder.
+  whole = bins.encode(magnitudes)
+  if bins.decode<F64>(bins.join([tiles[0], whole, whole]))
+      != magnitudes[..10_000] + magnitudes + magnitudes {
+    panic("parts of two chunks came back wrong")
+  }
+}
+
 fn main() {
   // Lone extremes, on both sides of a chunk's edge.
   var identifiers = catalog.column(2 * chunk_size + 3, catalog.source_id)
@@ -92,4 +115,5 @@ fn main() {
 
   check_many_chunks()
   check_grids()
+  check_joining()
 }

@@ -7,3 +7,5 @@ stet build bench/forged.stet -o tmp/forged
 tmp/forged
 stet build bench/grids.stet -o tmp/grids
 tmp/grids
+stet build bench/joining.stet -o tmp/joining
+tmp/joining

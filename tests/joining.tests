@@ -3,8 +3,10 @@
 import bins { Kind, Summary, decode, decode_raw, describe, encode, encode_raw, join }
 import crc
 import math { pi }
+import random
 import ../codec/columns { Raw }
 import ../codec/version1/writing
+import ./reading { lumpy_array }
 
 fn column(value: fn(Int) -> F64) -> List<F64> {
   var draw = 1
@@ -171,4 +173,59 @@ test "a part in version 1 is only decoded if all the parts are within the limit"
   expect describe(forged).count == 1
   expect join([good, forged, good], max_bytes: 3) fails :bad_part(1, :malformed_chunk(6))
   expect join([good, forged, good], max_bytes: 2) fails :too_large(3)
+}
+
+type Form = lumpy | on_grid | version1 | empty
+type Recipes = List<(Form, u32)> where it.size <= 5
+
+// Returns a part's numbers, as little-endian bytes, and the part.
+fn make_part(form: Form, seed: u32, kind: Kind) -> (List<u8>, List<u8>) {
+  bytes = match form {
+    :lumpy | :version1 => lumpy_array(seed, kind, most_values: 100)
+    :on_grid => stepped_array(seed, kind)
+    :empty => List<u8>()
+  }
+
+  part = if form is :version1 {
+    in_version1(bytes, kind, chunk_size: 40)
+  } else {
+    encode_raw(bytes, kind, :little, use_grids: form is :on_grid)
+  }
+
+  (bytes, part)
+}
+
+fn stepped_array(seed: u32, kind: Kind) -> List<u8> {
+  var rng = random.new(seed), bytes = List<u8>()
+  for _ in 0..200 {
+    digits = 5 * rng.below(50)
+    pattern = match kind {
+      :float32 => u64(F32(F64(digits) / 100.0).bits())
+      :float64 => (F64(digits) / 100.0).bits()
+      else => u64(digits)
+    }
+
+    bytes.extend(pattern.le_bytes()[..kind.size])
+  }
+
+  bytes
+}
+
+test "any parts come back in order, however they're joined" (recipes: Recipes, kind: Kind) {
+  if recipes.is_empty() { return }
+  made = recipes.map(((form, seed)) => make_part(form, seed, kind))
+  parts = made.map(pair => pair.1[..])
+  joined = join(parts)
+  expect decode_raw(joined, :little) == made.flat_map(pair => pair.0)
+  expect joined[4] == if parts.any(part => part[4] == 3) { 3 } else { 2 }
+  if parts.all(part => part[4] != 1) {
+    expect joined.size == parts.sum(part => part.size) - 10 * (parts.size - 1)
+  }
+
+  for start in 0..parts.size {
+    for end in start + 1..=parts.size {
+      stage = join(parts[start..end])
+      expect join(parts[..start] + [stage[..]] + parts[end..]) == joined
+    }
+  }
 }

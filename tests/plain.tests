@@ -263,3 +263,11 @@ test "the plain decoder reads each kind of grid" (seed: u32, kind: Kind) {
   (size, plain_size) = expect_both_read(bytes, kind)
   expect size < plain_size or kind.family is not :float
 }
+
+test "the plain decoder reads a joined array" {
+  decimals = bins.encode(List.filled_by(300, i => F64(i * 37 % 200) / 100.0))
+  lumpy = bins.encode_raw(lumpy_array(1, :float64), :float64, :little, use_grids: false)
+  (a, b) = (bins.decode_raw(decimals, :little), bins.decode_raw(lumpy, :little))
+  expect read_array(bins.join([lumpy, lumpy]), 2, read_chunk) == b + b
+  expect read_array(bins.join([lumpy, decimals, lumpy]), 3, read_any_chunk) == b + a + b
+}
