@@ -4,6 +4,7 @@ import ./bins { Element }
 import ./codec/blocks { Code }
 import ./codec/columns { Raw }
 import ./codec/grids { Grid }
+import ./codec/joining { chunks_of, has_no_version1 }
 import ./codec/keys { KeySize }
 import ./codec/parting
 import ./codec/ranges { Count }
@@ -93,6 +94,26 @@ pub fn through_block(
   })
 
   if is_sound { keys } else { [] }
+}
+
+// Joins some parts twice: with those in `middle` joined first, and all at once. Both have the same
+// chunks, byte for byte.
+pub fn joined_both_ways(before: [[u8]], middle: [[u8]], after: [[u8]]) -> (List<u8>, List<u8>)
+    fails bins.JoinError {
+  claim if succeeds and has_no_version1(before + middle + after) {
+    chunks_of(result.0) == chunks_of(result.1)
+  }
+
+  stage = bins.join(middle)
+  prove if has_no_version1(before + middle + after) {
+    has_no_version1(middle) and has_no_version1(before + [stage[..]] + after)
+  }
+
+  proof flat_map_join(before, [stage[..]], part => chunks_of(part))
+  proof flat_map_join(before + [stage[..]], after, part => chunks_of(part))
+  proof flat_map_join(before, middle, part => chunks_of(part))
+  proof flat_map_join(before + middle, after, part => chunks_of(part))
+  (bins.join(before + [stage[..]] + after), bins.join(before + middle + after))
 }
 
 fn unpacked(packed: [u8], size: KeySize) -> List<u64> {

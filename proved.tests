@@ -27,3 +27,9 @@ test "a column comes back through a grid" {
   grid = Grid { scale: :integer, places: 0, origin: 1, step: 3, key_size: 1, tick_size: 1 }
   expect through_grid(columns.of_keys(bytes, 1), grid) == bytes.map(byte => u64(byte))
 }
+
+test "parts can be joined both ways" {
+  (a, b) = (bins.encode([1, 2]), bins.encode([3]))
+  (in_stages, at_once) = joined_both_ways([a], [b, a], [b])
+  expect in_stages == at_once and bins.decode<Int>(at_once) == [1, 2, 3, 1, 2, 3]
+}

@@ -84,11 +84,20 @@ pub fn write<C: Column>(column: C, use_grids: Bool, chunk_size: Size = max_keys)
 
 // Makes an array of chunks that are already encoded.
 pub fn around(pieces: [[u8]], kind: Kind, has_grid: Bool) -> List<u8> {
+  claim is_headed(result, kind, has_grid) and inside(result) == joined_end_to_end(pieces)
+
   size = header_size + pieces.sum(piece => piece.size)
   var out = List.filled(size + checksum_size, u8(0))
   copy_pieces(pieces, edit out[header_size..size])
   seal(edit out, if has_grid { grid_version } else { plain_version }, kind)
   out
+}
+
+pub spec fn is_headed(array: [u8], kind: Kind, has_grid: Bool) -> Bool {
+  array.size >= 10
+    and array[..4] == "BINS".bytes
+    and array[4] == (if has_grid { 3 } else { 2 })
+    and array[5] == Int(kind)
 }
 
 // Returns the bytes of an array's chunks.
@@ -109,14 +118,30 @@ const most_at_once = 4
 const most_waiting_bytes = 16 << 20
 
 fn copy_pieces(pieces: [[u8]], edit out: [u8]) {
+  claim if out.size == pieces.sum(piece => piece.size) { out == joined_end_to_end(pieces) }
+
   var bounds: List<Int> = [0]
-  for i, piece in pieces { bounds.push(bounds[i] + piece.size) }
+  for i, piece in pieces {
+    invariant bounds.size == i + 1
+    invariant every k in 0..=i { bounds[k] == joined_end_to_end(pieces[..k]).size }
+    invariant bounds[i] == pieces[..i].sum(each => each.size)
+
+    bounds.push(bounds[i] + piece.size)
+  }
 
   // For less than this, waking the other cores would take longer.
   if out.size < 1 << 20 {
-    for i, piece in pieces { out[bounds[i]..bounds[i + 1]].copy_from(piece) }
+    for i, piece in pieces {
+      invariant out[..bounds[i]] == joined_end_to_end(pieces[..i])
+
+      out[bounds[i]..bounds[i + 1]].copy_from(piece)
+    }
   } else {
-    parallel.parts(edit out, bounds, (i, edit part) => part.copy_from(pieces[i]))
+    parallel.parts(edit out, bounds, (i, edit part) => {
+      invariant out[..bounds[i]] == joined_end_to_end(pieces[..i])
+
+      part.copy_from(pieces[i])
+    })
   }
 }
 
