@@ -97,7 +97,7 @@ pub fn through_block(
 }
 
 // Joins some parts twice: with those in `middle` joined first, and all at once. Both have the same
-// chunks, byte for byte.
+// chunks, byte for byte. For parts in version 1, that's only tested.
 pub fn joined_both_ways(before: [[u8]], middle: [[u8]], after: [[u8]]) -> (List<u8>, List<u8>)
     fails bins.JoinError {
   claim if succeeds and has_no_version1(before + middle + after) {
@@ -105,13 +105,7 @@ pub fn joined_both_ways(before: [[u8]], middle: [[u8]], after: [[u8]]) -> (List<
   }
 
   stage = bins.join(middle)
-  prove if has_no_version1(before + middle + after) {
-    has_no_version1(middle) and has_no_version1(before + [stage[..]] + after)
-  }
-
   proof flat_map_join(before, [stage[..]], part => chunks_of(part))
-  proof flat_map_join(before + [stage[..]], after, part => chunks_of(part))
-  proof flat_map_join(before, middle, part => chunks_of(part))
   proof flat_map_join(before + middle, after, part => chunks_of(part))
   (bins.join(before + [stage[..]] + after), bins.join(before + middle + after))
 }

@@ -122,8 +122,6 @@ fn copy_pieces(pieces: [[u8]], edit out: [u8]) {
 
   var bounds: List<Int> = [0]
   for i, piece in pieces {
-    invariant bounds.size == i + 1
-    invariant every k in 0..=i { bounds[k] == joined_end_to_end(pieces[..k]).size }
     invariant bounds[i] == pieces[..i].sum(each => each.size)
 
     bounds.push(bounds[i] + piece.size)

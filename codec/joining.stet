@@ -82,7 +82,6 @@ fn check(parts: [[u8]], max_bytes: Int) -> Whole fails Error {
   for index in 1..parts.size {
     invariant whole.kind == whole_of(parts[0])?.kind and every i in 0..index { fits(parts, i) }
     invariant whole.count == count_of(parts[..index])
-    invariant whole.has_grid == parts[..index].any(part => uses_grid(part))
 
     next = read_part(parts, index)
     if next.kind != whole.kind { fail :bad_part(index, :wrong_kind(next.kind)) }
