@@ -12,6 +12,9 @@ Numbers are little-endian, and a varint is an unsigned LEB128. Bits are read low
 | any | Chunks, of which an empty array has none. In version 3, one that starts with 0 has a grid |
 | 4 | The CRC-32C of all the bytes before it |
 
+Any chunk may be short, and each is read without regard to the others. So arrays of one kind are
+joined by putting their chunks end to end, with a new header and checksum.
+
 | Bytes | A plain chunk |
 |-|-|
 | A varint | How many values it has, from 1 to 2^22 |

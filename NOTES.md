@@ -2,8 +2,8 @@
 
 ## Open questions about the spec
 - **Must a part in version 1 be joined?** We take it that it must, since it's a saved array. Its chunks
-  can't stand in a later version, so they're decoded and encoded again, without grids. That's no
-  quicker than doing it by hand, and such a part gives new bytes even when it's joined alone.
+  can't stand in a later version, so they're decoded and encoded again, without grids. That can be
+  slower than doing it by hand, and such a part gives new bytes even when it's joined alone.
 - **Does "hundreds of megabytes a second" cover a long array that was joined from short ones?** We take
   it that it doesn't, as it doesn't cover those parts. A join's size and its bytes leave no room to
   merge their chunks, so it decodes at about the speed that they do.

@@ -31,6 +31,7 @@ fn main() {
 | `encode_raw(bytes, kind, order, use_grids)` | Compresses numbers that are packed in bytes. It fails if the last is incomplete. |
 | `decode_raw(encoded, order, max_bytes)` | Returns any encoded array as packed bytes. |
 | `describe(encoded)` | Returns its kind and count, without decoding it. |
+| `join(parts, max_bytes)` | Makes one array of several of one kind, or fails with a `bins.JoinError`. |
 
 - **To keep a NaN's sign and payload, use the raw calls.** Stet's own floats have only one NaN.
 - **Set `max_bytes` for input that you don't trust.** There's no limit by default, and 16 bytes can
@@ -42,6 +43,43 @@ fn main() {
   10,000. With more than that, the commonest are kept apart, and the rest share bins and cost more bits.
 
 demo/main.stet compresses a made-up catalog. Build it with `stet build demo/main.stet -o tmp/demo`.
+
+## Joining
+`join` makes one array of saved ones, such as a survey's nights or a column's tiles, without decoding
+them. The result has all of their numbers in order, and can be described, decoded or joined again.
+Joining in stages gives the same bytes as joining all at once.
+
+```stet
+import astro/bins
+
+fn main() {
+  survey = bins.encode([14.271, 19.794])
+  tonight = bins.encode([16.886])
+  both = bins.join([survey, tonight], max_bytes: 1_000_000)
+  Console.print("{bins.decode<F64>(both)}")  // [14.271, 19.794, 16.886]
+
+  // The parts are borrowed, so a list that owns them passes a slice of each.
+  tiles = List.filled_by(500, i => bins.encode([i, i + 1]))
+  column = bins.join(tiles.map(tile => tile[..]))
+  Console.print("{bins.describe(column).count} values")  // 1000 values
+}
+```
+
+| It fails with | If |
+|-|-|
+| `no_parts` | The list is empty. |
+| `bad_part(index, reason)` | That part, counting from 0, is the first that's damaged, isn't an array that this release reads, or is of another kind than part 0. An empty part has a kind too. The reason is a `bins.Error`, such as `bad_checksum` or `wrong_kind`. |
+| `too_large(size)` | All the numbers together would decode to more than `max_bytes`. There's no limit by default. |
+
+- The result takes the parts' total size, less 10 bytes for each after the first. Each part keeps its
+  own bins and grid, so many short parts stay about as large, and as slow to decode, as they were
+  apart. To mend that, decode the result and encode it again.
+- If no part uses a grid, the release before grids can read the result.
+- A part in version 1 of the format is the exception to copying. It's decoded and encoded again, a
+  chunk at a time and without grids, so it takes time and its size changes.
+- A part is checked as `describe` checks it, checksum and all. One that was forged to pass that, but
+  can't be decoded, makes a result that can't be decoded either. So keep any parts that you don't
+  trust until you've decoded them or the result.
 
 ## Grids
 The encoder looks for a grid in each chunk of 2^22 values, with no hint, and uses it only if that
@@ -94,6 +132,10 @@ measure your own machine, run `stet build bench/main.stet -o tmp/bench && tmp/be
   So 100,000 F32 magnitudes encode at only 50 MB/s.
 - Where there's no grid, looking for one adds 2 to 5% to the time for 10,000 values, and up to 9% for
   the quickest columns. It adds up to about 2 us to a shorter array.
+- Joining copies thousands of MB/s of encoded bytes, for parts of 10,000 values or more. That's about
+  2% of the time to decode and encode magnitudes again, 10% for identifiers, 20% for F64 fluxes and 30%
+  for noise. bench/joining.stet measures the first three. A part in version 1 can take four times as
+  long as decoding and encoding it would, since only one chunk is held at a time.
 - With AVX2 alone, encoding is up to 3 times slower than this, and decoding up to 4.5 times.
 - A call takes at least about 1.3 us to encode, and 0.4 us to decode.
 - Short arrays of bytes are the slowest. A mask of 1,000 zeros and ones can decode at 200 MB/s, or 90
@@ -135,7 +177,20 @@ grid, they hold for its ticks, for its strays, and for the marks that say which 
 - A column that's split at its common value is joined up again from the bytes of its runs.
 - A column that's parted into ticks and strays is joined up again, for any grid.
 
+**Joining.**
+- A list is only joined if it has parts, `describe` accepts each, they're of one kind, and their
+  numbers are within `max_bytes`. With no part in version 1, every such list of up to 2^56 numbers is.
+- Checking the parts never panics, and always ends. If it refuses one, that's the first that
+  `describe` refuses or that's of another kind.
+- The result's header has the parts' kind, and version 2 unless a grid was found in one of them.
+- With no part in version 1, the result's chunks are just those of the parts, byte for byte and in
+  order, and they're the same if some of the parts are joined first.
+
 ### Where the proofs stop
+- **That a joined array decodes to its parts' numbers** is only tested, since that rests on each chunk
+  being read alike wherever it stands. So are finding whether a part has a grid, the result's checksum,
+  that stages give the same header, the reason that's given for a refusal, and encoding a part in
+  version 1 again.
 - **The whole round trip isn't one proof.** What joins the proved parts is only tested: numbering
   the bins for the table, writing and reading a chunk's header, grid and table, cutting an array into chunks
   and blocks, the frame, and putting each decoded batch in its place in the result.
@@ -155,6 +210,10 @@ grid, they hold for its ticks, for its strays, and for the marks that say which 
   change to the format mustn't rewrite them.
 - That damage is refused. A CRC-32C is checked on every call.
 - That millions of tiny chunks are refused without taking much memory.
+- That a forged part gives a join just the numbers that it gives alone, or else the join or its
+  decoding is refused.
+- That joining takes little memory for many short parts, or for parts that stand for many numbers,
+  and a small share of the time to decode and encode four columns again.
 - That forged chunks take under 400 ns for each byte that's read or returned, whatever their tables.
 - That typed and raw arrays of the same numbers encode to the same bytes.
 - That the bytes with grids off are those of the release before grids, by their sizes and checksums.
