@@ -142,65 +142,62 @@ measure your own machine, run `stet build bench/main.stet -o tmp/bench && tmp/be
   with AVX2 alone.
 
 ## What's proved
-**The decoder is safe on any bytes.** `decode`, for each of the ten types, `decode_raw` and
-`describe` never panic, and always end. The first two never return more than `max_bytes`. That's so
-for all three versions of the format. It doesn't cover running out of memory, or a caller's own `Element`.
-A program that imports the package can't reuse this proof, so `decode` doesn't pass its
-`must not panic`.
+Decoding is proved safe, and the main steps of getting a number back are proved right. The whole trip
+from `encode` to `decode`, with or without a `join`, is only tested.
 
-The rest hold for every call that returns. A key is the integer that a number is mapped to.
+**The decoder is safe on any bytes,** in all three versions of the format. `decode`, for each of the
+ten types, `decode_raw` and `describe` never panic, and always end. The first two never return more
+than `max_bytes`. This doesn't cover running out of memory, or a caller's own `Element`. A program that
+imports the package can't reuse this proof, so `decode` doesn't pass its `must not panic`.
 
-**Keys.** A number of each type comes back from its key, bit for bit, and keys keep the numbers'
-order. For floats, that's IEEE 754's total order. The vector code gives those same keys and numbers,
-for typed arrays and for raw bytes in either order.
+The rest hold whenever a call returns. **Encoding and joining aren't proved to end, or not to panic.**
 
-**Grids.** A number's tick is its step count on a grid.
-- A number is only given a tick from which the decoder's arithmetic gives its key back, so no two
-  share one. The ticks of integers keep their order.
-- Of a chunk with a grid and one without, the one that's kept is no larger than the one without, and
-  on a tie it's that one.
+**Keys.** Each number is mapped to an integer, its key.
+- A number of each type comes back from its key, bit for bit.
+- Keys keep the numbers' order. For floats, that's IEEE 754's total order.
+- Both hold for typed arrays, and for raw bytes in either order.
 
-**Bins.** These are about the bins that are learned for one chunk, whatever the sample missed. On a
-grid, they hold for its ticks, for its strays, and for the marks that say which is which.
-- Each value is in exactly one bin, the one that it's labeled with, and each bin's count is right.
-- The search puts each value in the right starting range. Each range's count and extremes are right,
-  and the counts add up to the chunk's.
-- The bins are a merging of the values' starting ranges, and no other merging has a lower estimated
-  cost.
-- When a value that nearly fills a chunk is taken out, to be coded by its runs, each of the others is
-  in exactly one bin, and that value is in none. With its own bin put back, the bins are the cheapest
-  merging for the whole chunk.
+**Grids.** A number that's on the grid is stored as its step count, and any other is a stray.
+- Each step count decodes to just the number that it was given to, so no two numbers share one.
+- The step counts of integers keep their order.
+- A chunk only keeps its grid if that makes it smaller.
 
-**Each coder comes back.**
-- A block's keys are read back from its bytes, in order, through the offsets, the strands and the
-  entropy coder. That's for any table of bins that the format allows, if the reader has the same one.
-- A column that's split at its common value is joined up again from the bytes of its runs.
-- A column that's parted into ticks and strays is joined up again, for any grid.
+**Bins.** A sample cuts a chunk's keys into narrow starting ranges, which are merged into bins. These
+rules hold whatever the sample missed. On a grid, they hold for the step counts and for the strays.
+- Each value is put in the right starting range, and each range's count and extremes are right.
+- Each value is in exactly one bin, which is the one that it's given, and each bin's count is right.
+- No other way of merging the starting ranges has a lower estimated cost than the chosen bins.
+- A value that nearly fills a chunk may be stored apart. These rules then count it as a bin of its own.
+
+**Three steps of encoding can be undone.** Each gives back the same keys, in order.
+- Coding a block of keys as bins and offsets. That's for any table of bins that the format allows, if
+  the reader has the same one.
+- Taking out a value that nearly fills a chunk, and storing the lengths of its runs.
+- Parting a column into step counts and strays, on any grid.
 
 **Joining.**
 - A list is only joined if it has parts, `describe` accepts each, they're of one kind, and their
-  numbers are within `max_bytes`. With no part in version 1, every such list of up to 2^56 numbers is.
-- Checking the parts never panics, and always ends. If it refuses one, that's the first that
-  `describe` refuses or that's of another kind.
-- The result's header has the parts' kind, and version 2 unless a grid was found in one of them.
-- With no part in version 1, the result's chunks are just those of the parts, byte for byte and in
-  order, and they're the same if some of the parts are joined first.
+  numbers are within `max_bytes`. With no part in version 1, no such list of up to 2^56 numbers is refused.
+- The check that `join` begins with never panics, and always ends. If it refuses a part, that's the
+  first that `describe` refuses or that's of another kind.
+- The result has the parts' kind, and is in version 2 unless a grid was found in one of them.
+- With no part in version 1, the result has just the parts' chunks, byte for byte and in order. It has
+  the same chunks if some of the parts are joined first.
 
 ### Where the proofs stop
-- **That a joined array decodes to its parts' numbers** is only tested, since that rests on each chunk
-  being read alike wherever it stands. So are finding whether a part has a grid, the result's checksum,
-  that stages give the same header, the reason that's given for a refusal, and encoding a part in
-  version 1 again.
-- **The whole round trip isn't one proof.** What joins the proved parts is only tested: numbering
-  the bins for the table, writing and reading a chunk's header, grid and table, cutting an array into chunks
-  and blocks, the frame, and putting each decoded batch in its place in the result.
-- **The encoder isn't proved not to panic.** It checks on every call that the sample's cuts are in
-  order and that each offset fits its bin's width, and the proofs above rest on those checks.
-- **That no array is larger with grids on is only proved of the choice for a chunk.** That the sizes
+- **That a whole array comes back** is only tested. The steps between the proved ones are numbering
+  the bins, writing and reading a chunk's header, grid and table, cutting an array into chunks and blocks,
+  the array's header and checksum, and putting the decoded numbers in their places.
+- **That a joined array can be read, and has its parts' numbers,** is only tested. So are its checksum,
+  finding whether a part has a grid, the reason that's given for a refusal, and all of joining a part in
+  version 1. That joining in stages gives the same bytes is proved of the chunks, and tested of the rest.
+- **The encoder checks two things on every call,** and panics if either is false: that the sample's cuts
+  are in order, and that each offset fits its bin. The proofs above rest on those checks.
+- **That no array is larger with grids on** is only proved of the choice for each chunk. That the sizes
   it compares are those of the bytes that are written is tested.
-- **That the ticks of floats keep their order** is only tested.
-- **The estimated cost is taken as given.** Its fixed-point logarithm is tested for every count, and
-  its price for a table entry for every kind.
+- **That the step counts of floats keep their order** is only tested.
+- **The estimated cost is taken as given.** Its logarithm is tested for every count, and its price for
+  a table entry for every kind.
 - **Version 1 is only proved safe.** That it gives the right numbers is tested.
 
 ## What's only tested, or checked as it runs
