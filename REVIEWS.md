@@ -52,3 +52,58 @@ The README or NOTES.md names each of these gaps. They were tried, and could hurt
 - **Is a slow join of short parts acceptable?** A million F64s that were joined from parts of 10 decode
   at about 120 MB/s, and from parts of 1 at 19. For u8s it's 26 and 3. This is an open question in NOTES.md.
 - **Should there be a default `max_bytes`?** Without one, an array of 522 bytes decoded to 1 GiB.
+
+## 2027-01-09, again, at 4990cc3
+This looked where the review above didn't. It found one bug, a panic in `decode`, and no wrong number.
+The code hasn't changed, so the two bugs above still stand.
+
+### What was tried
+- 453,000 arrays of all ten kinds, most of them with an order: ramps, cycles, interleaved columns and
+  blocks. They had keys at each kind's ends, counts of lumps around the limits on bins, and common values
+  just either side of seven in eight. Each came back, and the floats did so both typed and raw.
+- The same 11,500 arrays in a plain build, a development build, one without AVX-512 and one for Wasm,
+  and 1,500 of them in JavaScript. The checksums of all their encoded bytes were the same.
+- 3,000 joins, read by a new decoder in Python that follows FORMAT.md. They had all five scales, with
+  and without strays. 10,100 arrays from the real version 1 release, some of several chunks, were
+  decoded, and joined at once and in stages.
+- 128,000 columns on grids that were sorted, or had their markers and strays in blocks or cycles. Only 54
+  were over 5% larger than the README allows for, by 1.3 times at worst. Nearly all of those are
+  mostly common values or short, which its "now and then" covers.
+- 55 lumpy or long-tailed columns at three lengths, against bins merged from 64 equal stripes. None was
+  over 3% larger, and a column's mirror image took about the same size.
+- Decoding speed for bytes and u16s with markers, for subnormal floats and for version 1. Joining's
+  speed for parts of 1 to a million values, and the memory for 100 million F64s.
+- A caller's own `Element`, from another project.
+
+### Bugs
+**1. `decode` panics on a good array, if the caller's own `Element` has no value whose bits are all zero.**
+- Input: identifiers that start at 1.
+  ```stet
+  import astro/bins { Element }
+
+  type Id = Int where it >= 1
+  data SourceId { number: Id }
+
+  SourceId is Element {
+    kind = :int64
+    fn pattern(self) -> u64 { u64(@number) }
+    fn from_pattern(bits: u64) -> SourceId { SourceId { number: Int.wrap(bits) } }
+  }
+
+  fn main() {
+    encoded = bins.encode([SourceId { number: 5 }, SourceId { number: 7 }, SourceId { number: 9 }])
+    Console.print("{bins.decode<SourceId>(encoded).size}")
+  }
+  ```
+- Right answer: the three identifiers, by rule 1 in NOTES.md. `Element` is public, and NOTES.md allows a
+  caller's own. This one gives back each of its values from its pattern, and nothing says that it has to
+  accept a pattern that was never encoded. The README only says that the proof doesn't cover such a type.
+- What it did: it stopped with "not a valid Id", in `from_pattern` under `decode`, and exit code 101. So
+  does an empty array. No data is lost, since `decode<Int>` gives [5, 7, 9] from the same bytes.
+
+### For the owner to decide
+- **Is it acceptable that plain, dense integers can take 20 times as long to encode?** With the draws and
+  the timing as above, a million u32s `r % 30000` take 41 ms, where `r % 1000` takes 2.5 and `r % 1000000`
+  takes 2. Tiles of 100,000 pixels of 12 bits, as the u16s `16 * (r % 4096)`, encode at 14 MB/s, which is
+  over a minute for a gigabyte. Both are as slow with grids off, so they break no rule. The README warns of
+  "10 ms a chunk" and 50 MB/s, but these are worse, even for a machine that's twice as slow.
