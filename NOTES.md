@@ -1,12 +1,7 @@
 # Notes
 
 ## Open questions about the spec
-- **Must a part in version 1 be joined?** We take it that it must, since it's a saved array. Its chunks
-  can't stand in a later version, so they're decoded and encoded again, without grids. That can be
-  slower than doing it by hand, and such a part gives new bytes even when it's joined alone.
-- **Does "hundreds of megabytes a second" cover a long array that was joined from short ones?** We take
-  it that it doesn't, as it doesn't cover those parts. A join's size and its bytes leave no room to
-  merge their chunks, so it decodes at about the speed that they do.
+None.
 
 ## Rules that must always hold
 1. Every number comes back bit for bit, on any machine, even an extreme that the sample missed, and
@@ -72,3 +67,10 @@
 - **"A long column on a grid" doesn't include those that were slow to encode before grids.** Only the
   real size without a grid shows that one is no larger, so a grid never speeds up encoding. A million
   u16s in steps of 4 encode at about 120 MB/s, and at 130 with grids off.
+- **A part in version 1 is joined,** by encoding it again without grids. That can be slower than doing
+  it by hand, and such a part gives new bytes even when it's joined alone.
+- **"Hundreds of megabytes a second" doesn't cover an array that was joined from short parts.** It
+  decodes at about the speed that they do.
+- **Joining doesn't decode a part in version 2 or 3,** so a forged one may only be refused when the
+  result is decoded.
+- **There's no size limit by default.**
