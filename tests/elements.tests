@@ -1,6 +1,10 @@
 // Checks arrays of a caller's own types, which refuse some numbers.
 
 import bins { Element, decode, encode }
+import crc
+import random
+import ../codec/columns
+import ../codec/version1/writing
 
 type Positive = Int where it >= 1
 data Id { number: Positive }
@@ -27,4 +31,64 @@ test "identifiers on a grid come back" {
 
   encoded = encode(many)
   expect encoded[4] == 3 and decode<Id>(encoded) == many
+}
+
+// Most of these are on a grid, and the last two are strays.
+const labels: List<u32> = List.filled_by(150, i => u32(70_017 + 1009 * i)) + [333, 4_000_000_001]
+
+// Refuses any number but those, so an array that has them all shows if it's given another.
+data Label { number: u32 }
+
+Label is Element {
+  kind = :uint32
+  fn pattern(self) -> u64 { @number }
+
+  fn from_pattern(bits: u64) -> Label {
+    if not labels.has(u32.wrap(bits)) { panic("{bits} isn't in the array") }
+    Label { number: u32.wrap(bits) }
+  }
+}
+
+// Each label once, and some again, in any order. One of them may nearly fill the array.
+fn any_labels(seed: u32) -> List<Label> {
+  var rng = random.new(seed), numbers = copy labels
+  for _ in 0..rng.below(1 << rng.below(12)) { numbers.push(labels[rng.below(labels.size)]) }
+  if rng.chance(0.3) {
+    numbers.grow_by(12 * numbers.size, labels[rng.below(labels.size)])
+  }
+
+  rng.shuffle(edit numbers)
+  numbers.map(number => Label { number })
+}
+
+fn sealed(body: [u8]) -> List<u8> { concat([body, crc.crc32c(0, body).le_bytes()]) }
+
+fn in_version1(values: [Label]) -> List<u8> {
+  var body = copy "BINS\x01\x02".bytes
+  packed = values.flat_map(value => value.number.le_bytes().list())
+  writing.write_chunk(columns.of_keys(packed, 4), edit body)
+  sealed(body)
+}
+
+test "a type only has to accept the numbers that are in the array" (seed: u32, cut: u16) {
+  values = any_labels(seed)
+  (head, tail) = (values[..cut % values.size], values[cut % values.size..])
+  arrays = [
+    encode(values),
+    encode(values, use_grids: false),
+    in_version1(values),
+    bins.join([encode(head), encode(tail)]),
+  ]
+  for encoded in arrays { expect decode<Label>(encoded) == values }
+}
+
+// This package starts each bin at one of its numbers, but the format doesn't ask for that.
+test "a type needn't accept the lowest number that a bin could hold" {
+  var body = copy encode([5, 7, 9].map(number => Id { number }))
+  body.truncate(body.size - 4)
+
+  // The one bin now starts at 0 and not 5, and its first offset is 1 and not 0.
+  (body[12], body[22]) = (0, body[22] | 0x40)
+  expect decode<Int>(sealed(body)) == [1, 2, 4]
+  expect decode<Id>(sealed(body)).map(id => id.number) == [1, 2, 4]
 }
