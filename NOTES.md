@@ -5,7 +5,8 @@ None.
 
 ## Rules that must always hold
 1. Every number comes back bit for bit, on any machine, even an extreme that the sample missed, and
-   whether it's on its chunk's grid or off it.
+   whether it's on its chunk's grid or off it. That's so in a caller's own type too, which is only
+   given numbers that are in the array, or 0 if it says that it accepts that.
 2. Numbers keep their order when they're mapped to integers, and no two share an integer. On a grid,
    that's so of the numbers that are on it, and of those that are off it, which are binned apart.
 3. Each value belongs to exactly one bin.

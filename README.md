@@ -44,6 +44,17 @@ fn main() {
 
 demo/main.stet compresses a made-up catalog. Build it with `stet build demo/main.stet -o tmp/demo`.
 
+## Your own types
+`encode` and `decode` also take a type of your own that says `is bins.Element`, and gives its `kind`,
+its bit `pattern` and `from_pattern`. It only has to accept the numbers that are in the array, so it
+may be an identifier that starts at 1.
+
+- **If it refuses one of those, `decode` panics,** where `from_pattern` did. A forged array may give it
+  any number, even one that then turns out to be malformed. So decode what you don't trust as the
+  built-in type of that kind, and check the numbers yourself.
+- If `from_pattern(0)` is safe, say `accepts_zero = true`. Otherwise decoding first looks for a number
+  to fill the list with, which adds 10 to 30%, or up to about 2 us for a short array.
+
 ## Joining
 `join` makes one array of saved ones, such as a survey's nights or a column's tiles, without decoding
 them. The result has all of their numbers in order, and can be described, decoded or joined again.
@@ -203,6 +214,8 @@ rules hold whatever the sample missed. On a grid, they hold for the step counts 
 ## What's only tested, or checked as it runs
 - The whole round trip, on generated arrays of every type, on arrays of several chunks, and against a
   slow decoder that was written from FORMAT.md.
+- That a caller's own type is only given the numbers that are in the array. Looking for the first of
+  them is proved never to panic.
 - That saved arrays are still read. The tests keep bytes that each version wrote, and a
   change to the format mustn't rewrite them.
 - That damage is refused. A CRC-32C is checked on every call.

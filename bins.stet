@@ -6,6 +6,7 @@
 pub module
 
 import cursor
+import parallel
 import system
 import ./codec/columns { Column, Raw }
 import ./codec/frame { Frame }
@@ -75,9 +76,21 @@ pub fn decode<T: Element>(encoded: [u8], max_bytes: Int = system.default_decode_
   if array.kind != T.kind { fail :wrong_kind(array.kind) }
   array.check_size(max_bytes)
 
-  var values = List.filled(array.count, T.from_pattern(0))
+  var values = room_for<T>(array)
   array.decode(Values<T> {}, edit values)
   values
+}
+
+// The cores each decode into their own part of a list, so it has to be full to begin with. Zeros
+// cost the least, but a caller's own type may refuse any number that isn't in the array.
+fn room_for<T: Element>(array: Frame) -> List<T> fails Error {
+  claim if succeeds { result.size == array.count }
+
+  if T.accepts_zero { return List.filled(array.count, T.from_pattern(0)) }
+  key = array.any_key() else return []
+  value = T.from_pattern(keys.from_key(T.kind, key))
+  if array.count <= 1 << 17 { return List.filled(array.count, value) }
+  parallel.filled_by(array.count, _ => value)
 }
 
 type Values<T: Element> {}
@@ -210,69 +223,83 @@ pub fn join(parts: [[u8]], max_bytes: Int = system.default_decode_limit) -> List
 }
 
 // A type that can be compressed. Its bit pattern is in as many low bits as its kind has. The other
-// bits are zero in what `pattern` returns, and `from_pattern` ignores them.
+// bits are zero in what `pattern` returns, and `from_pattern` ignores them. That only has to
+// accept the numbers that are in an array, and if it panics on one, so does `decode`.
 pub trait Element: Plain {
   const kind: Kind
+
+  // Whether `from_pattern` may be given 0 even if no number has that pattern, which is quicker.
+  const accepts_zero: Bool = false
   pure pattern(self) -> u64
   pure from_pattern(bits: u64) -> Self
 }
 
 pub u8 is Element {
   kind = :uint8
+  accepts_zero = true
   fn pattern(self) -> u64 { self }
   fn from_pattern(bits: u64) -> u8 { u8.wrap(bits) }
 }
 
 pub u16 is Element {
   kind = :uint16
+  accepts_zero = true
   fn pattern(self) -> u64 { self }
   fn from_pattern(bits: u64) -> u16 { u16.wrap(bits) }
 }
 
 pub u32 is Element {
   kind = :uint32
+  accepts_zero = true
   fn pattern(self) -> u64 { self }
   fn from_pattern(bits: u64) -> u32 { u32.wrap(bits) }
 }
 
 pub u64 is Element {
   kind = :uint64
+  accepts_zero = true
   fn pattern(self) -> u64 { self }
   fn from_pattern(bits: u64) -> u64 { bits }
 }
 
 pub i8 is Element {
   kind = :int8
+  accepts_zero = true
   fn pattern(self) -> u64 { u8.wrap(self) }
   fn from_pattern(bits: u64) -> i8 { i8.wrap(bits) }
 }
 
 pub i16 is Element {
   kind = :int16
+  accepts_zero = true
   fn pattern(self) -> u64 { u16.wrap(self) }
   fn from_pattern(bits: u64) -> i16 { i16.wrap(bits) }
 }
 
 pub i32 is Element {
   kind = :int32
+  accepts_zero = true
   fn pattern(self) -> u64 { u32.wrap(self) }
   fn from_pattern(bits: u64) -> i32 { i32.wrap(bits) }
 }
 
 pub Int is Element {
   kind = :int64
+  accepts_zero = true
   fn pattern(self) -> u64 { u64.wrap(self) }
   fn from_pattern(bits: u64) -> Int { Int.wrap(bits) }
 }
 
 pub F32 is Element {
   kind = :float32
+  accepts_zero = true
   fn pattern(self) -> u64 { @bits() }
   fn from_pattern(bits: u64) -> F32 { F32.from_bits(u32.wrap(bits)) }
 }
 
 pub F64 is Element {
   kind = :float64
+  accepts_zero = true
   fn pattern(self) -> u64 { @bits() }
   fn from_pattern(bits: u64) -> F64 { F64.from_bits(bits) }
 }

@@ -463,6 +463,24 @@ pub inline fn Decoder.read(self, block: [u8], count: Count, emit: fn(Int, [u8]))
   stream.is_end(position)
 }
 
+// Reads as `read` does, but stops after one batch. Returns none if the block is malformed so far.
+pub fn Decoder.first_key(self, block: [u8], count: Count) -> u64? {
+  claim never panics
+
+  head_size = if @coder is none { 0 } else { 2 + Int(try block.first()) }
+  if head_size > block.size { return none }
+  var (stream, position) = try Stream.open(block[head_size..])
+  var symbols = List.filled(count + max_lanes, u8(0))
+  if @coder is some(coder) {
+    coder.read(block[1..head_size], count, edit stream, edit position, edit symbols)
+  }
+
+  var packed = [u8(0); 8 * batch_size], labels = [u8(0); 2 * batch_size], room = Room(0)
+  size = min(count, batch_size)
+  @read_batch(symbols, size, stream, edit position, edit room, edit labels, edit packed)
+  columns.load(packed, 0, @key_bins.size)
+}
+
 inline fn Decoder.read_batch(
   self,
   classes: [u8],

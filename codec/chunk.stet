@@ -210,6 +210,19 @@ fn Body.find(edit input: Cursor, count: Count, key_size: KeySize) -> Body? {
   Body { key_size, count, block_bits, classes: groups, entries, blocks: parts }
 }
 
+// Returns the key of one of the chunk's numbers.
+pub fn Chunk.any_key(self) -> u64 fails Malformed {
+  claim never panics
+
+  if @common is some(common) { return common.key }
+  @body?.first_key() else fail Malformed { at: @at }
+}
+
+fn Body.first_key(self) -> u64? {
+  decoder = blocks.Decoder(try @read_table())
+  decoder.first_key(try @blocks.first(), min(@count, 1 << @block_bits))
+}
+
 // Fills `out` with the chunk's numbers. If this fails, what's in `out` means nothing.
 pub fn Chunk.decode<O: Output>(self, to: O, edit out: [O.Item]) fails Malformed {
   require to.key_size() == @key_size, out.size == @count * to.stride()

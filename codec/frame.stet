@@ -182,6 +182,7 @@ const most_in_group = 64
 // the last are full, as an encoder's are.
 type Group { kind: Kind, chunks: List<AnyChunk>, count: Size, rest: Cursor }
   claim @chunks.size <= most_in_group and @chunks.size == @count.ceil_div(max_keys)
+  claim @count > 0 or @rest.is_at_end()
   claim every i, next in @chunks {
     next.key_size() == @kind.size and next.count() == min(max_keys, @count - i * max_keys)
   }
@@ -273,6 +274,21 @@ pub fn Frame.read(bytes: [u8]) -> Frame fails Error {
 pub fn Frame.check_size(self, max_bytes: Int) fails Error {
   size = @count * @kind.size
   if size > max_bytes { fail :too_large(size) }
+}
+
+// Returns the key of one of the array's numbers, or none if it's empty. Little has to be decoded.
+pub fn Frame.any_key(self) -> u64? fails Error {
+  claim never panics
+  claim terminates
+  claim if succeeds { (result is none) == (@count == 0) }
+
+  match try @first.chunks.first() {
+    :plain(part) => part.any_key()
+    :on_grid(part) => part.any_key()
+    :version1(part) => part.any_key()
+  } catch e {
+    fail :malformed_chunk(e.at)
+  }
 }
 
 // Fills `out` with the array's numbers. If this fails, what's in `out` means nothing.

@@ -134,6 +134,13 @@ fn read_grid(edit input: Cursor, kind: Kind) -> Grid? {
   Grid { scale, places, origin, step, key_size: kind.size, tick_size }
 }
 
+// Returns the key of one of the chunk's numbers.
+pub fn Chunk.any_key(self) -> u64 fails Malformed {
+  claim never panics
+
+  @grid.key_at(@ticks.any_key() catch _ { fail Malformed { at: @at } })
+}
+
 // Fills `out` with the chunk's numbers. If this fails, what's in `out` means nothing.
 pub fn Chunk.decode<O: Output>(self, to: O, edit out: [O.Item]) fails Malformed {
   require to.key_size() == @grid.key_size, out.size == @count * to.stride()

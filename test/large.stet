@@ -92,25 +92,6 @@ fn check_joining() {
   }
 }
 
-type Positive = Int where it >= 1
-data Id { number: Positive }
-
-Id is Element {
-  kind = :int64
-  fn pattern(self) -> u64 { u64(@number) }
-  fn from_pattern(bits: u64) -> Id { Id { number: Int.wrap(bits) } }
-}
-
-fn check_own_type() {
-  var draw = 1
-  identifiers = List.filled_by(5_000_000, _ => {
-    draw = draw * 48_271 % 2_147_483_647
-    Id { number: draw }
-  })
-
-  check_column("a type that refuses 0", identifiers, 31.01)
-}
-
 fn main() {
   // Lone extremes, on both sides of a chunk's edge.
   var identifiers = catalog.column(2 * chunk_size + 3, catalog.source_id)
@@ -135,5 +116,4 @@ fn main() {
   check_many_chunks()
   check_grids()
   check_joining()
-  check_own_type()
 }

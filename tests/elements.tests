@@ -22,15 +22,25 @@ test "a few identifiers come back" {
   expect decode<Id>(bins.join([encode(few), encode(empty)])) == few
 }
 
-test "identifiers on a grid come back" {
+fn identifiers(count: Size, number: fn(Int) -> Int) -> List<Id> {
   var draw = 1
-  many = List.filled_by(100_000, _ => {
+  List.filled_by(count, _ => {
     draw = draw * 48_271 % 2_147_483_647
-    Id { number: 7 + 1000 * (draw % 1_000_003) }
+    Id { number: number(draw) }
   })
+}
 
+test "identifiers on a grid come back" {
+  many = identifiers(100_000, r => 7 + 1000 * (r % 1_000_003))
   encoded = encode(many)
   expect encoded[4] == 3 and decode<Id>(encoded) == many
+}
+
+// This can't be in a script, where the prover would rightly say that decoding an Id may panic.
+test "two chunks of identifiers come back" {
+  set_time_limit(120s)
+  many = identifiers(5_000_000, r => r)
+  expect decode<Id>(encode(many)) == many
 }
 
 // Most of these are on a grid, and the last two are strays.
@@ -91,4 +101,12 @@ test "a type needn't accept the lowest number that a bin could hold" {
   (body[12], body[22]) = (0, body[22] | 0x40)
   expect decode<Int>(sealed(body)) == [1, 2, 4]
   expect decode<Id>(sealed(body)).map(id => id.number) == [1, 2, 4]
+}
+
+test "a chunk that's malformed from its start is refused, and the type is given nothing" {
+  values = any_labels(1)
+  encoded = each(encode(values[..2]), in_version1(values))
+  var body = copy encoded[..encoded.size - 4]
+  body[16] = 33  // The first bin's offsets are now wider than a value.
+  expect decode<Label>(sealed(body)) fails :malformed_chunk(6)
 }

@@ -46,6 +46,18 @@ pub fn Chunk.read(edit input: Cursor, kind: Kind) -> Chunk fails Malformed {
 
 pub fn Chunk.bin_count(self) -> Size { @entries.size / entry_size(@kind) }
 
+// Returns the key of one of the chunk's numbers.
+pub fn Chunk.any_key(self) -> u64 fails Malformed {
+  claim never panics
+
+  (bins, weights) = @read_entries() else fail Malformed { at: @at }
+  var decoder = ans.Decoder(weights, @label_stream), reader = offsets.Reader(bins)
+  var labels = [u16(0); ans.lanes], first = [u64(0); 1]
+  decoder.read(@label_stream, edit labels)
+  reader.read(@offset_stream, labels[..1], edit first)
+  first[0] & keys.all_ones(@kind)
+}
+
 // Keys are decoded this many at a time, so that they stay in the nearest cache between the passes.
 const batch_size = 512
 
