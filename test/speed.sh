@@ -9,3 +9,5 @@ stet build bench/grids.stet -o tmp/grids
 tmp/grids
 stet build bench/joining.stet -o tmp/joining
 tmp/joining
+stet build bench/encoding.stet -o tmp/encoding
+tmp/encoding

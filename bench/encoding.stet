@@ -1,0 +1,49 @@
+// Checks that no column takes far longer to encode than one that's like it. The best tries count,
+// so a busy machine passes.
+
+import bins { Element }
+import ./cases
+
+const tries = 30
+
+fn seconds<T: Element>(values: [T], use_grids: Bool) -> F64 {
+  calls = 100_000.ceil_div(values.size)
+  start = Clock.monotonic()
+  for _ in 0..calls { _ = bins.encode(values, use_grids) }
+  (Clock.monotonic() - start).float_seconds() / F64(calls)
+}
+
+// Both functions return a time. They take turns, since the machine's speed drifts.
+fn check_ratio(name: Str, most: F64, timed: fn() -> F64, usual: fn() -> F64) {
+  var ratio = 0.0
+  for _ in 0..tries {
+    var best = F64.infinity(), usual_best = F64.infinity()
+    for _ in 0..8 {
+      (best, usual_best) = (min(best, timed()), min(usual_best, usual()))
+    }
+
+    ratio = best / usual_best
+    if ratio <= most { break }
+  }
+
+  Console.print("{name}: {ratio.to_fixed(2)} times as long, of {most} allowed")
+  if ratio > most { panic("a column is too slow to encode") }
+}
+
+// Compares grids on with grids off.
+fn check_grids<T: Element>(name: Str, most: F64, values: [T]) {
+  check_ratio(
+    "{values.size} {name}",
+    most,
+    () => seconds(values, true),
+    () => seconds(values, false),
+  )
+}
+
+fn check_sightings() {
+  for (sources, count) in [(5000, 100_000), (10_000, 300_000), (10_000, 500_000)] {
+    check_grids("sightings of {sources} sources", 3.0, cases.sightings(sources, count))
+  }
+}
+
+fn main() { check_sightings() }

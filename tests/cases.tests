@@ -1,0 +1,16 @@
+// Checks that columns which were made quicker to encode didn't pay for that in size.
+
+import bins { Element }
+import ../bench/cases
+
+// `before` is the column's size when it was slow. It may grow by 2%.
+fn expect_size<T: Element + Equal>(values: [T], before: Int, use_grids: Bool = true) {
+  encoded = bins.encode(values, use_grids)
+  expect encoded.size <= before + before / 50 and bins.decode<T>(encoded) == values
+}
+
+test "sources that are seen again" {
+  expect_size(cases.sightings(5000, 100_000), 216_285)
+  expect_size(cases.sightings(10_000, 300_000), 696_201)
+  expect_size(cases.sightings(10_000, 500_000), 1_146_964)
+}
