@@ -2,9 +2,13 @@
 // so a busy machine passes.
 
 import bins { Element }
+import random
 import ./cases
 
 const tries = 30
+
+// How many columns of each kind are drawn. For a longer search, raise this.
+const drawn = 20
 
 fn seconds<T: Element>(values: [T], use_grids: Bool) -> F64 {
   calls = 100_000.ceil_div(values.size)
@@ -43,6 +47,20 @@ fn check_grids<T: Element>(name: Str, most: F64, values: [T]) {
 fn check_sightings() {
   for (sources, count) in [(5000, 100_000), (10_000, 300_000), (10_000, 500_000)] {
     check_grids("sightings of {sources} sources", 3.0, cases.sightings(sources, count))
+  }
+
+  // Any number of sources, seen any number of times, and spread in any way.
+  var rng = random.new(1)
+  for _ in 0..drawn {
+    (sources, shape) = (rng.between(1000, 2000 << rng.below(5)), rng.below(3))
+    (spread, power) = (F64(sources << rng.between(2, 12)), F64(10.pow(rng.between(1, 6))))
+    decimals = List.filled_by(sources, _ => {
+      (spread * [rng.float(), rng.normal() / 4.0, rng.normal().exp() / 8.0][shape]).round() / power
+    })
+
+    count = (sources * rng.between(4, 8 << rng.below(5))).clamp(50_000, 1_000_000)
+    values = List.filled_by(count, _ => decimals[rng.below(sources)])
+    check_grids("sightings of {sources} sources", 3.0, values)
   }
 }
 
