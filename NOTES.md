@@ -30,6 +30,8 @@ None.
 - A column of 1,000 values or more on a grid takes about what its step counts, or its 32-bit floats,
   take with grids off. A marker for missing data may fill nine tenths of it, and costs about what any
   common value does. One value in a hundred may be any stray, and costs a few bytes over its own size.
+- Decimals for thousands of sources that are seen again take at most three times as long to encode as
+  with grids off. Keeping their size outranks that, so under 100,000 values can take 3.5 times.
 - A long column on a grid encodes at hundreds of megabytes a second. Looking for a grid slows the
   encoding of 10,000 or more values that have none by a tenth at most.
 - A grid isn't looked for if it could save only about 20 bytes, or half a percent of the chunk.

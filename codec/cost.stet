@@ -32,8 +32,12 @@ pub spec fn Prices.estimate(self, span: Int, count: Int) -> Int {
 pub inline fn Prices.bin_cost(self, span: u64, count: Count) -> Int {
   claim result == @estimate(span, count)
 
-  per_key = max(@log_total - log2(count), 0) + span.bit_width() * one_bit
-  Int(@entry_bits) * one_bit + count * per_key
+  Int(@entry_bits) * one_bit + count * @key_cost(span, count)
+}
+
+// What each key of such a bin costs.
+pub inline fn Prices.key_cost(self, span: u64, count: Count) -> Int {
+  max(@log_total - log2(count), 0) + span.bit_width() * one_bit
 }
 
 // A bin whose offsets have at least this many bytes costs at least this much.
@@ -60,4 +64,31 @@ pub inline fn log2(n: Count) -> Logarithm {
   (index, between) = (n >> shift, n & ((1 << shift) - 1))
   rise = Int(log_table[index + 1]) - log_table[index]
   shift * one_bit + log_table[index] + ((rise * between) >> shift)
+}
+
+pub proof fn log2_never_falls(a: Count, b: Count) {
+  require a <= b
+  claim log2(a) <= log2(b)
+  decreases b
+
+  if a < b {
+    log2_never_falls(a, b - 1)
+    next_log_is_no_less(b - 1)
+  }
+}
+
+proof fn next_log_is_no_less(n: Count) {
+  require n < max_keys
+
+  spec shift = max(u32(n).bit_width() - table_bits, 0)
+  claim log2(n) <= log2(n + 1) by {
+    table_never_falls(n >> shift)
+    cases shift
+  }
+}
+
+proof fn table_never_falls(index: Int) {
+  require 0 <= index < 1 << table_bits
+  claim log_table[index] <= log_table[index + 1]
+  claim log_table[1 << (table_bits - 1)] + one_bit == log_table[1 << table_bits]
 }

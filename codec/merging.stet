@@ -1,7 +1,8 @@
 // Merges neighboring ranges into the cheapest set of bins, by dynamic programming.
 
-import ./cost { Prices, one_byte }
-import ./ranges { Partition, Range, add_up, are_counted, is_ascending, max_keys, total }
+import ./cost { Prices, one_bit, one_byte }
+import ./ranges { Count, Partition, Range, add_up, are_counted, is_ascending, max_keys, total }
+import ./stretches { Row, Stretch, lengths, shortest }
 
 // Returns the partition whose ranges are the cheapest bins.
 pub fn merge(start: Partition, prices: Prices) -> Partition {
@@ -95,20 +96,34 @@ simd fn plan(ranges: [Range], prices: Prices) -> Plan {
 
   var costs = List.filled(ranges.size + 1, 0), first_ends = List.filled(ranges.size, 0)
   var floors = List<Floor>.filled(ranges.size + 1, [0; 9])
+  var rows = List<Row>.filled(ranges.size / shortest + 1, [Stretch {}; lengths])
+  before = counts_before(ranges)
   for start in reverse 0..ranges.size {
     // The later starts are solved, so the best first bin and what follows it are the best of all.
     invariant is_best_from(start, costs, first_ends, ranges, prices)
 
-    // Their floors are what let the search for a first bin stop early.
+    // Their floors let the search for a first bin stop early, and their stretches let it skip.
     invariant every i in start..=ranges.size { is_floor(floors[i], i, costs, ranges) }
+    invariant are_rows(rows, start, costs, before)
 
-    (least, first_end) = best_first_bin(start, costs, floors, ranges, prices)
+    (least, first_end) = best_first_bin(start, costs, floors, rows, before, ranges, prices)
     costs[start] = least
     first_ends[start] = first_end
     floors[start] = floor_before(floors[start + 1], start, costs, ranges)
+    if start > 0 and start % shortest == 0 {
+      rows[start / shortest] = stretches.row_at(start, costs, before)
+    }
   }
 
   Plan { costs, first_ends }
+}
+
+inline fn counts_before(ranges: [Range]) -> List<Count> {
+  claim are_counts_before(result, ranges)
+
+  var before = List<Count>.filled(ranges.size + 1, 0)
+  for i, range in ranges { before[i + 1] = before[i] + range.count }
+  before
 }
 
 // Returns the least cost of ranges[start..], and where its first bin ends.
@@ -116,12 +131,16 @@ inline fn best_first_bin(
   start: Int,
   costs: [Int],
   floors: [Floor],
+  rows: [Row],
+  before: [Count],
   ranges: [Range],
   prices: Prices,
 ) -> (Int, Int) {
-  require 0 <= start < ranges.size, costs.size == ranges.size + 1, floors.size == costs.size
-  proved require is_ascending(ranges), total(ranges) <= max_keys
+  require 0 <= start < ranges.size, costs.size == ranges.size + 1
+  require floors.size == costs.size, before.size == costs.size
+  proved require is_ascending(ranges), total(ranges) <= max_keys, are_counts_before(before, ranges)
   proved require every i in start + 1..=ranges.size { is_floor(floors[i], i, costs, ranges) }
+  proved require are_rows(rows, start + 1, costs, before)
 
   claim start < result.1 <= ranges.size
   claim result.0 == run_cost(ranges, start, result.1, prices) + costs[result.1]
@@ -130,43 +149,153 @@ inline fn best_first_bin(
   }
 
   low = ranges[start].low
-  var count = 0, least = Int.max_value(), first_end = 0
-  for last in start..ranges.size {
-    invariant count == total(ranges[start..last])
-    invariant last > start or least == Int.max_value()
-    invariant if last > start {
-      start < first_end <= last
-        and least == run_cost(ranges, start, first_end, prices) + costs[first_end]
+  var least = Int.max_value(), first_end = 0, next = start + 1, last = min(start + 2, ranges.size)
+  while next <= ranges.size {
+    invariant start < next and (next > ranges.size or next <= last <= ranges.size)
+    invariant is_best_before(next, start, least, first_end, costs, ranges, prices)
+
+    for end in next..last + 1 {
+      invariant is_best_before(end, start, least, first_end, costs, ranges, prices)
+
+      // A tie goes to the wider bin.
+      cost = prices.bin_cost(ranges[end - 1].high - low, before[end] - before[start]) + costs[end]
+      if cost <= least { (least, first_end) = (cost, end) }
     }
 
-    invariant every end in start + 1..=last {
-      least <= run_cost(ranges, start, end, prices) + costs[end]
-    }
-
-    count += ranges[last].count
-    span = ranges[last].high - low
-
-    // A tie goes to the wider bin.
-    cost = prices.bin_cost(span, count) + costs[last + 1]
-    if cost <= least { (least, first_end) = (cost, last + 1) }
-
-    // A bin only gets wider, so once it has crossed a large gap, no later end can be the best.
-    // That's only tested now and then, since it's seldom so in a smooth spread.
-    if (last - start) & 7 == 1 {
-      bytes = span.bit_width() / 8
-      if prices.least_cost(bytes, count) + floors[last + 1][bytes] > least {
-        prove every end in last + 1..=ranges.size {
-          least <= run_cost(ranges, start, end, prices) + costs[end]
-        } by {
-          wider_costs_more(ranges, start, last + 1, end, bytes, prices)
-        }
-
-        break
-      }
-    }
+    next =
+      next_to_try(start, last + 1, least, proof_only(costs), floors, rows, before, ranges, prices)
+    last = min((next + 1).round_up(shortest) - 1, ranges.size)
   }
 
   (least, first_end)
+}
+
+// Skips the ends from `first` on, for as long as they're sure to cost more than `least`.
+inline fn next_to_try(
+  start: Int,
+  first: Int,
+  least: Int,
+  costs: ProofOnly<List<Int>>,
+  floors: [Floor],
+  rows: [Row],
+  before: [Count],
+  ranges: [Range],
+  prices: Prices,
+) -> Int {
+  require 0 <= start < first, start < ranges.size
+  require floors.size == ranges.size + 1, before.size == floors.size
+  proved require is_ascending(ranges), total(ranges) <= max_keys, are_counts_before(before, ranges)
+  proved require every i in start + 1..=ranges.size { is_floor(floors[i], i, costs, ranges) }
+  proved require first <= ranges.size + 1, are_rows(rows, start + 1, costs, before)
+
+  claim first <= result <= ranges.size + 1
+  claim every end in first..result { least <= run_cost(ranges, start, end, prices) + costs[end] }
+
+  var next = first
+  while next <= ranges.size {
+    invariant first <= next <= ranges.size + 1
+    invariant every end in first..next {
+      least <= run_cost(ranges, start, end, prices) + costs[end]
+    }
+
+    // A bin only gets wider, so once it has crossed a large gap, no later end can be the best.
+    bytes = (ranges[next - 1].high - ranges[start].low).bit_width() / 8
+    if prices.least_cost(bytes, before[next] - before[start]) + floors[next][bytes] > least {
+      prove every end in next..=ranges.size {
+        least <= run_cost(ranges, start, end, prices) + costs[end]
+      } by {
+        wider_costs_more(ranges, start, next, end, bytes, prices)
+      }
+
+      return ranges.size + 1
+    }
+
+    row = rows[next / shortest][..stretches.in_row(next)]
+    skipped = row.last_where(stretch => {
+      stretch.last >= next and least_in(stretch, start, next, costs, before, ranges, prices) > least
+    }) else break
+
+    next = skipped.last + 1
+  }
+
+  next
+}
+
+// Returns no more than ranges[start..] cost, if their first bin ends in the stretch, from `first`
+// on.
+inline fn least_in(
+  stretch: Stretch,
+  start: Int,
+  first: Int,
+  costs: ProofOnly<List<Int>>,
+  before: [Count],
+  ranges: [Range],
+  prices: Prices,
+) -> Int {
+  proved require is_ascending(ranges), total(ranges) <= max_keys, are_counts_before(before, ranges)
+  proved require 0 <= start < first <= stretch.last, stretch.holds(first, costs, before)
+
+  claim every end in first..=stretch.last {
+    result <= run_cost(ranges, start, end, prices) + costs[end]
+  } by {
+    keys_cost_no_less(ranges, before, start, first, end, stretch.last, prices)
+  }
+
+  // No such bin is narrower than the first, or has more keys than the last.
+  (earlier, most) = (before[start], before[stretch.last])
+  rate = prices.key_cost(ranges[first - 1].high - ranges[start].low, most - earlier)
+  Int(prices.entry_bits) * one_bit + stretch.least_at(rate, before[first], most) - rate * earlier
+}
+
+// Whether no end before `next` gives less than `least`, which is what `first_end` gives.
+spec fn is_best_before(
+  next: Int,
+  start: Int,
+  least: Int,
+  first_end: Int,
+  costs: [Int],
+  ranges: [Range],
+  prices: Prices,
+) -> Bool {
+  if next == start + 1 { return least == Int.max_value() }
+  0 <= start < first_end < next <= costs.size
+    and least == run_cost(ranges, start, first_end, prices) + costs[first_end]
+    and every end in start + 1..next { least <= run_cost(ranges, start, end, prices) + costs[end] }
+}
+
+// A bin that ends from `first` to `last` pays for at least the first's span and the last's count.
+proof fn keys_cost_no_less(
+  ranges: [Range],
+  before: [Count],
+  start: Int,
+  first: Int,
+  end: Int,
+  last: Int,
+  prices: Prices,
+) {
+  require is_ascending(ranges), total(ranges) <= max_keys, are_counts_before(before, ranges)
+  require 0 <= start < first <= end <= last <= ranges.size
+
+  spec span = u64(ranges[first - 1].high - ranges[start].low)
+  claim before[start] <= before[first] <= before[end] <= before[last]
+  claim run_cost(ranges, start, end, prices)
+    >= prices.entry_bits * one_bit
+      + (before[end] - before[start]) * prices.key_cost(span, before[last] - before[start])
+
+  cost.log2_never_falls(before[end] - before[start], before[last] - before[start])
+}
+
+spec fn are_counts_before(before: [Count], ranges: [Range]) -> Bool {
+  before.size == ranges.size + 1 and every i in 0..=ranges.size { before[i] == total(ranges[..i]) }
+}
+
+// Whether each stretch holds, and has no end before `solved`.
+spec fn are_rows(rows: [Row], solved: Int, costs: [Int], before: [Count]) -> Bool {
+  every i, row in rows {
+    every stretch in row {
+      stretch.last == 0 or solved <= shortest * i and stretch.holds(shortest * i, costs, before)
+    }
+  }
 }
 
 inline fn floor_before(next: Floor, start: Int, costs: [Int], ranges: [Range]) -> Floor {

@@ -72,13 +72,28 @@ fn plain_plan(start: [Range], prices: Prices) -> Plan {
   Plan { costs, first_ends }
 }
 
-test "stopping at large gaps doesn't change the plan" (seed: u32, entry_bits: u8) {
+test "stopping at large gaps and skipping ends don't change the plan" (seed: u32, entry_bits: u8) {
   var rng = random.new(seed), start = List<Range>(), next = u64(0)
   (gap_bits, span_bits, count_bits) = (rng.below(57), rng.below(57), rng.below(12))
-  for _ in 0..rng.below(60) {
+  for _ in 0..rng.below(60 << rng.below(3)) {
     low = next + u64(rng.below(1 << rng.between(0, gap_bits)))
     next = low + u64(rng.below(1 << rng.between(0, span_bits))) + 1
     start.push(range(low, next - 1, u16(1 + rng.below(1 << rng.between(0, count_bits)))))
+  }
+
+  prices = Prices(entry_bits, start.sum(each_range => each_range.count))
+  expect plan(start, prices) == plain_plan(start, prices)
+}
+
+// Many ends then nearly tie, so a bound that's slightly too high would skip the best.
+test "skipping ends doesn't change the plan for crowded ranges" (seed: u32, entry_bits: u8) {
+  var rng = random.new(seed), start = List<Range>(), next = u64(0)
+  (gap, span, count) = (1 << rng.below(9), 1 << rng.below(6), 1 << rng.below(10))
+  (noise, rise) = (1 + rng.below(count), rng.below(3))
+  for i in 0..rng.below(300) {
+    low = next + u64(rng.below(gap))
+    next = low + u64(rng.between(span.ceil_div(2), span))
+    start.push(range(low, next - 1, u16(count + rng.below(noise) + rise * i)))
   }
 
   prices = Prices(entry_bits, start.sum(each_range => each_range.count))
