@@ -15,3 +15,10 @@ pub fn sightings(sources: Size, count: Size) -> List<F64> {
   decimals = column(sources, r => F64(r % 1_000_000) / 1000.0)
   column(count, r => decimals[r % sources])
 }
+
+// Three quarters of these end in 00, and the rest in 01, 02 or 03.
+pub fn status_codes(count: Size) -> List<u32> {
+  column(count, r => u32(100 * (r % 100) + max(r / 100 % 12 - 8, 0)))
+}
+
+pub fn flags(count: Size) -> List<u32> { column(count, r => u32(1) << (r % 32)) }

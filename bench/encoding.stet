@@ -64,4 +64,16 @@ fn check_sightings() {
   }
 }
 
-fn main() { check_sightings() }
+// Most of these numbers share a step, but a grid would save nothing.
+fn check_codes() {
+  for count in [100_000, 1_000_000, 4_000_000] {
+    check_grids("status codes", 1.1, cases.status_codes(count))
+  }
+
+  check_grids("flags", 1.1, cases.flags(1_000_000))
+}
+
+fn main() {
+  check_codes()
+  check_sightings()
+}

@@ -14,3 +14,14 @@ test "sources that are seen again" {
   expect_size(cases.sightings(10_000, 300_000), 696_201)
   expect_size(cases.sightings(10_000, 500_000), 1_146_964)
 }
+
+test "status codes and flags" {
+  expect_size(cases.status_codes(100_000), 99_595)
+  expect_size(cases.status_codes(1_000_000), 982_868)
+  expect_size(cases.status_codes(4_000_000), 3_927_182)
+  expect_size(cases.flags(1_000_000), 625_261)
+}
+
+test "status codes keep their grid where it does pay" {
+  expect_size(cases.status_codes(10_000), 10_544)
+}
