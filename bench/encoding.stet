@@ -71,6 +71,21 @@ fn check_codes() {
   }
 
   check_grids("flags", 1.1, cases.flags(1_000_000))
+
+  var rng = random.new(1)
+  for _ in 0..drawn {
+    (count, step) = (rng.between(100_000, 200_000 << rng.below(4)), 10.pow(rng.between(1, 4)))
+    (classes, details, share) = (rng.between(2, 100), rng.between(1, 7), 0.1 + 0.2 * rng.float())
+    codes = List.filled_by(count, _ => {
+      u32(step * rng.below(classes) + if rng.chance(share) { rng.between(1, details) } else { 0 })
+    })
+
+    check_grids("codes of {classes} classes", 1.1, codes)
+
+    (bits, clear) = (rng.between(8, 64), 0.4 * F64(rng.below(3)))
+    flags = List.filled_by(count, _ => u64(not rng.chance(clear)) << rng.below(bits))
+    check_grids("flags of {bits} bits", 1.1, flags)
+  }
 }
 
 fn main() {
