@@ -33,8 +33,9 @@ None.
 - Decimals for thousands of sources that are seen again take at most three times as long to encode as
   with grids off. Keeping their size outranks that, so under 100,000 values can take 3.5 times.
 - A long column on a grid encodes at hundreds of megabytes a second. Looking for a grid slows the
-  encoding of 10,000 or more values that have none by a tenth at most.
-- A grid isn't looked for if it could save only about 20 bytes, or half a percent of the chunk.
+  encoding of 10,000 or more values that have none by a tenth at most, unless the sample misleads it.
+- A grid isn't tried if it could save only about 20 bytes and half a percent of the chunk, or one and
+  a half percent if over a tenth of the varied values are off it.
 - An array's kind, its count and `max_bytes` are those of the original numbers, grid or no grid.
 - A starting range reaches from its least value to its greatest, and one with no values is dropped.
 - A caller's own `Element` can't use a port in `pattern` or `from_pattern`, since other threads may

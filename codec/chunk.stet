@@ -13,7 +13,7 @@ import ./fields { Writer }
 import ./keys { KeySize, Kind }
 import ./offsets { Bin }
 import ./output { Output }
-import ./ranges { Count, max_keys, max_ranges }
+import ./ranges { Count, Range, max_keys, max_ranges }
 import ./runs { Divisor, Split }
 
 // The chunk that starts at this byte of the input isn't one that an encoder could have written.
@@ -26,9 +26,14 @@ const usual_block_bits = 17
 // A chunk's bytes, which are left in pieces so that they're only copied once.
 pub type Written { head: List<u8>, blocks: List<(List<u8>, Writer)>, pub readonly survey: Survey }
 
-// What encoding learned about the `count` keys that are in a chunk's bins. `sample` is in order,
-// and `spelling_bits` is what the bins' entries and offsets take.
-pub data Survey { count: Count = 0, sample: List<u64> = [], spelling_bits: Int = 0 }
+// What encoding learned about the `count` keys that are in a chunk's bins. `sample` and `bins` are
+// in order, and `spelling_bits` is what the bins' entries and offsets take.
+pub data Survey {
+  count: Count = 0,
+  sample: List<u64> = [],
+  bins: List<Range> = [],
+  spelling_bits: Int = 0,
+}
 
 pub fn Written.pieces(self) -> List<[u8]> {
   var pieces: List<[u8]> = [@head]
@@ -90,7 +95,7 @@ fn write_blocks<C: Column>(
   Written {
     head,
     blocks: encoded,
-    survey: Survey { count, sample: take binned.sample, spelling_bits },
+    survey: Survey { count, sample: take binned.sample, bins: take binned.bins, spelling_bits },
   }
 }
 

@@ -5,12 +5,14 @@
 
 import ./chunk { Survey }
 import ./fitting
+import ./gains
 import ./grids { Grid }
 import ./keys { KeySize, Kind, largest }
 import ./ranges { Count }
 
-// `count` is the chunk's, which is more than the survey's if a common key was taken out.
-pub fn find(survey: Survey, kind: Kind, count: Count) -> Grid? {
+// `count` is the chunk's, which is more than the survey's if a common key was taken out. `size`
+// is the bytes that it takes without a grid.
+pub fn find(survey: Survey, kind: Kind, count: Count, size: Int) -> Grid? {
   if survey.sample.size < group_size { return none }
 
   probe = Probe(survey, count)
@@ -33,7 +35,7 @@ pub fn find(survey: Survey, kind: Kind, count: Count) -> Grid? {
   if found.is_empty() { return none }
   few = spaced(probe.sorted, few_size)
   found.retain(grid => is_promising(grid, few))
-  if found.is_empty() { return none }
+  if found.is_empty() or not any_could_pay(found, few, survey, size) { return none }
 
   grid = try cheapest(found, few, survey, kind)
   fitting.narrowed(grid, parted(grid, survey.sample).0)
@@ -146,6 +148,16 @@ simd fn is_promising(grid: Grid, few: [u64]) -> Bool {
   }
 
   gaps >= 2 and saved_bits >= 10
+}
+
+fn any_could_pay(promising: [Grid], few: [u64], survey: Survey, size: Int) -> Bool {
+  enough = gains.least_worthwhile(size, has_many_strays: true)
+  in_offsets = gains.in_offsets(survey, enough)
+  in_offsets > enough or promising.any(grid => {
+    (ticks, strays) = parted(grid, few)
+    in_entries = gains.in_entries(fitting.narrowed(grid, ticks), survey.bins)
+    in_offsets + in_entries > gains.least_worthwhile(size, 10 * strays.size > few.size)
+  })
 }
 
 // Returns the ticks of the keys that are on the grid, and the other keys.

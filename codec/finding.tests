@@ -1,6 +1,7 @@
 import random { Rng }
 import ./columns
 import ./grids { Scale }
+import ./parting
 
 // Returns the scale, the places and the step of the grid that's found among these bit patterns.
 fn found_in(kind: Kind, count: Size, seed: u32, draw: fn(edit Rng) -> u64) -> (Scale, Int, u64)? {
@@ -9,7 +10,8 @@ fn found_in(kind: Kind, count: Size, seed: u32, draw: fn(edit Rng) -> u64) -> (S
     packed.extend(keys.to_key(kind, draw(edit rng)).le_bytes()[..kind.size])
   }
 
-  grid = try find(chunk.write(columns.of_keys(packed, kind.size)).survey, kind, count)
+  plain = chunk.write(columns.of_keys(packed, kind.size))
+  grid = try find(plain.survey, kind, count, plain.size())
   (grid.scale, Int(grid.places), u64(grid.step))
 }
 
@@ -85,4 +87,50 @@ test "noise has no grid" {
 test "nor have singles that use all their digits" {
   center = each(1e-3, 1.0, 1e4, 1e7, 1e12)
   expect found_in(:float32, 1000, 1, (edit rng) => F32(center * rng.normal().exp()).bits()) is none
+}
+
+test "nor have flags, or many codes that are mostly round" {
+  seed = u32(each(0..4))
+  expect found_in(:uint32, 10_000, seed, (edit rng) => u64(1) << rng.below(32)) is none
+  expect found_in(:uint32, 100_000, seed, (edit rng) => {
+    u64(100 * rng.below(100) + max(rng.below(12) - 8, 0))
+  }) is none
+}
+
+// The estimates lean on a sample, so this compares them with what the grid really saves.
+test "a grid is only turned down if it would save under 2%" (seed: u32) {
+  var rng = random.new(seed), packed = List<u8>()
+  kind = [Kind.uint16, :uint32, :uint64][rng.below(3)]
+  (step, spread, share) = (rng.between(2, 60), 2 << rng.below(10), 0.1 * F64(rng.below(3)))
+  common = List.filled_by(rng.between(2, 4 << rng.below(8)), _ => step * rng.below(spread))
+  (count, details) = (1000 << rng.below(5), 1 + rng.below(step - 1))
+  for _ in 0..count {
+    key = common[rng.below(common.size)] + Int(rng.chance(share)) * rng.between(1, details)
+    packed.extend(u64(key).le_bytes()[..kind.size])
+  }
+
+  column = columns.of_keys(packed, kind.size)
+  plain = chunk.write(column)
+  grid = Grid {
+    scale: :integer,
+    places: 0,
+    origin: 0,
+    step: u64(step),
+    key_size: kind.size,
+    tick_size: kind.size,
+  }
+
+  few = spaced(plain.survey.sample, few_size)
+  if not is_promising(grid, few) or any_could_pay([grid], few, plain.survey, plain.size()) {
+    return
+  }
+
+  parts = parting.split(column, fitting.narrowed(grid, parted(grid, plain.survey.sample).0))
+  var size = chunk.write(columns.of_keys(parts.ticks, parts.grid.tick_size), is_dense: true).size()
+  if not parts.strays.is_empty() {
+    size += chunk.write(columns.of_keys(parts.marks, 1)).size()
+    size += chunk.write(columns.of_keys(parts.strays, kind.size)).size()
+  }
+
+  expect plain.size() - size <= 30 + plain.size() / 50
 }

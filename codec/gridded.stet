@@ -6,6 +6,7 @@ import leb128
 import ./chunk { Malformed }
 import ./columns { Column }
 import ./finding
+import ./gains
 import ./grids { Grid, Places, Scale, Step }
 import ./keys { KeySize, Kind }
 import ./output { Output }
@@ -34,7 +35,7 @@ pub fn write<C: Column>(column: C, use_grids: Bool) -> Written {
 
   plain = chunk.write(column)
   grid = if use_grids and has_room_to_gain(plain) {
-    finding.find(plain.survey, column.kind(), column.count())
+    finding.find(plain.survey, column.kind(), column.count(), plain.size())
   } else {
     none
   }
@@ -56,7 +57,7 @@ fn smaller(take plain: chunk.Written, take on_grid: Written?) -> Written {
 // A grid can only shorten the entries and the offsets. If those are a sliver of the chunk, or no
 // more than the grid's own bytes might be, it isn't worth the time.
 fn has_room_to_gain(plain: chunk.Written) -> Bool {
-  plain.survey.spelling_bits / 8 > 20 + plain.size() / 200
+  plain.survey.spelling_bits > gains.least_worthwhile(plain.size())
 }
 
 // Returns none if no number is on the grid.
