@@ -22,3 +22,8 @@ pub fn status_codes(count: Size) -> List<u32> {
 }
 
 pub fn flags(count: Size) -> List<u32> { column(count, r => u32(1) << (r % 32)) }
+
+pub fn integers(count: Size, range: Int) -> List<u32> { column(count, r => u32(r % range)) }
+
+// Twelve bits each, in steps of 16.
+pub fn pixels() -> List<u16> { column(100_000, r => u16(16 * (r % 4096))) }

@@ -88,7 +88,27 @@ fn check_codes() {
   }
 }
 
+// Compares with the slower of two ranges that are quick, with grids on and off.
+fn check_spread<T: Element>(name: Str, values: [T], narrow: [T], wide: [T]) {
+  for use_grids in [true, false] {
+    check_ratio(
+      "{values.size} {name}",
+      3.0,
+      () => seconds(values, use_grids),
+      () => max(seconds(narrow, use_grids), seconds(wide, use_grids)),
+    )
+  }
+}
+
+fn check_integers() {
+  (narrow, wide) = (cases.integers(1_000_000, 1000), cases.integers(1_000_000, 1_000_000))
+  for range in [16_000, 30_000, 60_000] {
+    check_spread("integers below {range}", cases.integers(1_000_000, range), narrow, wide)
+  }
+}
+
 fn main() {
+  check_integers()
   check_codes()
   check_sightings()
 }

@@ -25,3 +25,14 @@ test "status codes and flags" {
 test "status codes keep their grid where it does pay" {
   expect_size(cases.status_codes(10_000), 10_544)
 }
+
+test "dense integers" {
+  (range, before) = each((16_000, 1_745_901), (30_000, 1_859_916), (60_000, 1_984_900))
+  expect_size(cases.integers(1_000_000, range), before, use_grids: each(true, false))
+}
+
+test "pixels" {
+  expect_size(cases.pixels(), 150_036)
+  expect_size(cases.pixels(), 179_865, use_grids: false)
+  expect bins.encode(cases.pixels(), use_grids: false)[4] == 2
+}
