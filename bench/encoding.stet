@@ -105,6 +105,18 @@ fn check_integers() {
   for range in [16_000, 30_000, 60_000] {
     check_spread("integers below {range}", cases.integers(1_000_000, range), narrow, wide)
   }
+
+  // What's slow depends on the range and the length together, so each length has many ranges.
+  var rng = random.new(1)
+  for count in [10_000, 30_000, 100_000, 300_000, 1_000_000, 4_000_000] {
+    first = rng.between(-1_000_000, 1_000_000)
+    spread = [1000, 1_000_000].map(range => List.filled_by(count, _ => first + rng.below(range)))
+    for i in 0..drawn {
+      range = Int(F64(1 << 20).pow((F64(i) + rng.float()) / F64(drawn)).ceil())
+      values = List.filled_by(count, _ => first + rng.below(range))
+      check_spread("integers in a range of {range}", values, spread[0], spread[1])
+    }
+  }
 }
 
 fn main() {

@@ -77,6 +77,14 @@ test "keys that repeat are set apart even if there are more of them than stripes
   for point in 1..=300 { expect is_set_apart(u64(10 * point), cuts) }
 }
 
+// Each cut costs time, and there can be 4,093.
+test "evenly spread integers get few cuts, whatever their range" (seed: u32) {
+  var rng = random.new(seed)
+  (count, range) = (rng.between(1000, 2000 << rng.below(6)), rng.between(1, 2 << rng.below(18)))
+  first = rng.next() >> rng.between(1, 63)
+  expect cuts_for(List.filled_by(count, _ => first + u64(rng.below(range)))).size <= 400
+}
+
 test "dense keys aren't cut where the sample only missed some, but a common one is set apart" {
   var rng = random.new(1)
   keys = List.filled_by(20_000, i => u64(if i % 4 == 0 { 5 } else { 7 + rng.below(2500) }))
