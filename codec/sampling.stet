@@ -21,12 +21,13 @@ pub fn propose<C: Column>(column: C, is_dense: Bool = false) -> Proposal {
 
   count = column.count()
   root = min(count.isqrt(), 1023)
-  var sample = sorted_sample(column, max(8 * root, 256)), edges = lump_edges(sample, 5 * root)
+  var sample = sorted_sample(column, max(8 * root, 256))
+  var edges = without_chance(lump_edges(sample, 5 * root), sample)
 
   // If even two lumps were barely seen, others were missed.
   if sample.size < count and count_faint_lumps(edges) > 1 {
     sample = sorted_sample(column, 32 * root)
-    edges = lump_edges(sample, 5 * root)
+    edges = without_chance(lump_edges(sample, 5 * root), sample)
   }
 
   if is_dense { edges.retain(i => not may_be_missed_keys(sample, i)) }
@@ -97,10 +98,58 @@ simd fn lump_edges(sample: [u64], most: Size) -> List<u32> {
 // Whether the gap after sample[i] is short, and has no common key beside it. Among dense keys,
 // there can be thousands of those, and cutting at them makes the merging slow for nothing.
 fn may_be_missed_keys(sample: [u64], i: Int) -> Bool {
-  sample[i + 1] - sample[i] < 8
-    and sample.get(i - 5) != sample[i]
-    and sample.get(i + 6) != sample[i + 1]
+  sample[i + 1] - sample[i] < 8 and not is_beside_common_key(sample, i)
 }
+
+fn is_beside_common_key(sample: [u64], i: Int) -> Bool {
+  sample.get(i - 5) == sample[i] or sample.get(i + 6) == sample[i + 1]
+}
+
+// A spread is about even within this many samples.
+const window = 256
+
+// A sample of evenly spread integers has some of them three times and misses others, and those pass
+// for lumps. So this drops the edges in each window whose repeats are only what chance would give.
+fn without_chance(take edges: List<u32>, sample: [u64]) -> List<u32> {
+  windows = sample.size / window
+  if edges.is_empty() or windows == 0 { return edges }
+
+  var all = Repeats { excess: 0.0, variance: 0.0 }
+  is_even = List.filled_by(windows, i => {
+    end = if i < windows - 1 { (i + 1) * window + 1 } else { sample.size }
+    found = Repeats.among(sample[i * window..end]) else return false
+
+    // One common key mustn't outweigh all the other windows.
+    all.excess += min(found.excess, found.most_by_chance())
+    all.variance += found.variance
+    found.excess <= found.most_by_chance()
+  })
+
+  // Holes that are too few to show in one window may show in all of them together.
+  if all.excess > all.most_by_chance() { return edges }
+  edges.into_filtered(i => {
+    not is_even[min(Int(i) / window, windows - 1)] or is_beside_common_key(sample, i)
+  })
+}
+
+// How many more repeats some samples have than an even spread would, and how much that varies.
+data Repeats { excess: F64, variance: F64 }
+
+// Returns none if the keys are too far apart to repeat by chance, since any lumps are then real.
+simd fn Repeats.among(sorted: [u64]) -> Repeats? {
+  span = sorted[sorted.size - 1] - sorted[0]
+  if span > 128 * sorted.size { return none }
+
+  var distinct = 1
+  for i in 1..sorted.size { distinct += Int(sorted[i] != sorted[i - 1]) }
+
+  (size, integers) = (F64(sorted.size), F64(span + 1))
+  likely = integers * (1.0 - (-size / integers).exp())
+  Repeats { excess: likely - F64(distinct), variance: min(size, integers) - likely }
+}
+
+// This allows three standard deviations, and a little more for a spread that's smooth but not flat.
+fn Repeats.most_by_chance(self) -> F64 { 3.0 * @variance.sqrt() + 0.05 * @variance }
 
 fn count_faint_lumps(edges: [u32]) -> Int {
   var count = 0

@@ -89,6 +89,19 @@ test "dense keys aren't cut where the sample only missed some, but a common one 
   var rng = random.new(1)
   keys = List.filled_by(20_000, i => u64(if i % 4 == 0 { 5 } else { 7 + rng.below(2500) }))
   bytes = keys.flat_map(key => key.le_bytes().list())
-  cuts = propose(columns.of_keys(bytes, 8), is_dense: true).cuts
-  expect is_set_apart(5, cuts) and 3 * cuts.size < cuts_for(keys).size
+  cuts = propose(columns.of_keys(bytes, 8), is_dense: each(true, false)).cuts
+  expect is_set_apart(5, cuts) and cuts.size <= 50
+}
+
+test "short gaps that are real are cut, unless the keys are said to be dense" {
+  var rng = random.new(1)
+  keys = List.filled_by(20_000, _ => u64(3 * rng.below(2500)))
+  bytes = keys.flat_map(key => key.le_bytes().list())
+  expect 3 * propose(columns.of_keys(bytes, 8), is_dense: true).cuts.size < cuts_for(keys).size
+}
+
+test "holes that only show in the whole sample are cut" {
+  // One integer in five is never used.
+  var rng = random.new(1)
+  expect cuts_for(List.filled_by(100_000, _ => u64(rng.below(1800) * 5 / 4))).size > 600
 }
