@@ -90,6 +90,9 @@ data Plan { costs: List<Int>, first_ends: List<Int> }
 // an earlier bin for n bytes a key.
 type Floor = [Int; 9]
 
+// Among this many ranges, it's quicker to try each end than to look for some to skip.
+const few = 64
+
 simd fn plan(ranges: [Range], prices: Prices) -> Plan {
   proved require is_ascending(ranges), total(ranges) <= max_keys
   claim is_best_from(0, result.costs, result.first_ends, ranges, prices)
@@ -110,7 +113,7 @@ simd fn plan(ranges: [Range], prices: Prices) -> Plan {
     costs[start] = least
     first_ends[start] = first_end
     floors[start] = floor_before(floors[start + 1], start, costs, ranges)
-    if start > 0 and start % shortest == 0 {
+    if ranges.size > few and start > 0 and start % shortest == 0 {
       rows[start / shortest] = stretches.row_at(start, costs, before)
     }
   }
@@ -164,7 +167,8 @@ inline fn best_first_bin(
 
     next =
       next_to_try(start, last + 1, least, proof_only(costs), floors, rows, before, ranges, prices)
-    last = min((next + 1).round_up(shortest) - 1, ranges.size)
+    last = ranges.size
+    if ranges.size > few { last = min((next + 1).round_up(shortest) - 1, last) }
   }
 
   (least, first_end)
