@@ -30,10 +30,15 @@ None.
 - A column of 1,000 values or more on a grid takes about what its step counts, or its 32-bit floats,
   take with grids off. A marker for missing data may fill nine tenths of it, and costs about what any
   common value does. One value in a hundred may be any stray, and costs a few bytes over its own size.
-- Decimals for thousands of sources that are seen again take at most three times as long to encode as
-  with grids off. Keeping their size outranks that, so under 100,000 values can take 3.5 times.
-- A long column on a grid encodes at hundreds of megabytes a second. Looking for a grid slows the
-  encoding of 10,000 or more values that have none by a tenth at most, unless the sample misleads it.
+- A long column on a grid encodes at hundreds of megabytes a second. Decimals for thousands of sources
+  that are seen again take at most three times as long as with grids off. Their size comes first, so
+  a column of under 100,000 may take 3.5 times.
+- Looking for a grid slows the encoding of 10,000 or more values that have none by a tenth at most,
+  unless the sample misleads it. It can where most values share a step and the bins leave bits to
+  spare, as in masks of several bits. That takes 2 to 6 times as long, or 12 if the column is nearly
+  constant.
+- Evenly spread integers take at most three times as long to encode as those below 1,000 or below a
+  million, whichever is slower, whatever their range and with grids on or off.
 - A grid isn't tried if it could save only about 20 bytes and half a percent of the chunk, or one and
   a half percent if over a tenth of the varied values are off it.
 - An array's kind, its count and `max_bytes` are those of the original numbers, grid or no grid.
@@ -70,7 +75,7 @@ None.
   Multiples of 0.003 from 20,000 to 30,000 are encoded without a grid.
 - **"A long column on a grid" doesn't include those that were slow to encode before grids.** Only the
   real size without a grid shows that one is no larger, so a grid never speeds up encoding. A million
-  u16s in steps of 4 encode at about 120 MB/s, and at 130 with grids off.
+  u16s that have thousands of distinct values can encode at only 120 MB/s.
 - **A part in version 1 is joined,** by encoding it again without grids. That can be slower than doing
   it by hand, and such a part gives new bytes even when it's joined alone.
 - **"Hundreds of megabytes a second" doesn't cover an array that was joined from short parts.** It

@@ -36,8 +36,8 @@ fn main() {
 - **To keep a NaN's sign and payload, use the raw calls.** Stet's own floats have only one NaN.
 - **Set `max_bytes` for input that you don't trust.** There's no limit by default, and 16 bytes can
   stand for 32 MB.
-- **Pass `use_grids: false` if a reader has the release before grids.** That gives just the bytes that
-  it wrote. An array that uses a grid is in version 3, which it refuses with `unknown_version`.
+- **Pass `use_grids: false` if a reader has the release before grids.** That gives version 2,
+  which it reads. An array that uses a grid is in version 3, which it refuses with `unknown_version`.
 - It makes no use of order, so take differences first if your values are sorted or smooth.
 - It keeps up to about 1,500 lumps or 2,000 scattered values apart, but only about 500 in an array of
   10,000. With more than that, the commonest are kept apart, and the rest share bins and cost more bits.
@@ -114,8 +114,9 @@ It doesn't find:
 - A second grid in the same chunk, or one that a third of the varied values are off.
 - A step of 0.003 among 32-bit floats that are all near 20,000, or others like it, where no float is
   fine enough to show the last digit. Steps such as 0.005 and 0.0025 are found even then.
-- A grid that could save only about 20 bytes, or half a percent. That's usual for a column with few
-  distinct values, since each has its own bin already.
+- A grid that could save only about 20 bytes and half a percent, or one and a half percent if over a
+  tenth of the varied values are off it. That's usual for a column with few distinct values, such as
+  status codes or flags, since each has its own bin already.
 
 It goes by a sample, so now and then it misses a grid or takes a poorer one, mostly where nearly all
 of the values are a few common ones, or are rounder than the rest. That only costs size.
@@ -139,10 +140,20 @@ measure your own machine, run `stet build bench/main.stet -o tmp/bench && tmp/be
 - A chunk with a grid is encoded both ways, to keep the smaller. For 4 million values, that runs at
   1,500 to 2,200 MB/s for 8-byte numbers, 550 for F32 magnitudes and 300 for u16 pixels. They decode
   at 1,500 or more, on one core for each chunk. bench/grids.stet measures these.
-- Thousands of distinct, evenly spread values can take 10 ms a chunk to merge, with grids on or off.
-  So 100,000 F32 magnitudes encode at only 50 MB/s.
-- Where there's no grid, looking for one adds 2 to 5% to the time for 10,000 values, and up to 9% for
-  the quickest columns. It adds up to about 2 us to a shorter array.
+- Decimals for thousands of sources that are seen again take 2 to 3 times as long as with grids off,
+  or up to 3.5 times in a column of under 100,000. Other columns on a grid can take 6 times as long,
+  and nearly constant ones 10, since those are so quick without one.
+- Evenly spread integers take about the same time whatever their range.
+- Where there's no grid, looking for one adds 2 to 5% to the time for 10,000 values, and up to about a
+  tenth for the quickest columns. It adds up to about 2 us to a shorter array.
+- **The sample can mislead that search,** if about two thirds of the varied values share a step and the
+  bins leave bits to spare. The chunk is then encoded on a grid for nothing, and takes 2 to 6 times as
+  long as with grids off. The worst that we've found is about 12 times, for a nearly constant column,
+  which still ran at over 400 MB/s. It happens to:
+  - Masks that have several bits set.
+  - A few round values with some noise among them.
+  - Values that are round only a little more often than chance, such as three quarters even.
+  - Codes with so many distinct values, for their length, that the bins' table is 2% of the result.
 - Joining copies thousands of MB/s of encoded bytes, for parts of 10,000 values or more. That's about
   2% of the time to decode and encode magnitudes again, 10% for identifiers, 20% for F64 fluxes and 30%
   for noise. bench/joining.stet measures the first three. A part in version 1 can take four times as
@@ -151,6 +162,23 @@ measure your own machine, run `stet build bench/main.stet -o tmp/bench && tmp/be
 - A call takes at least about 1.3 us to encode, and 0.4 us to decode.
 - Short arrays of bytes are the slowest. A mask of 1,000 zeros and ones can decode at 200 MB/s, or 90
   with AVX2 alone.
+
+### The slowest encoding
+**Encoding can fall to a few MB/s.** It's slowest for narrow numbers that have hundreds or thousands of
+distinct values with gaps between them, since those take longest to merge into bins. These are the
+worst of some 30,000 generated columns, with grids on, on four cores of a 2.7 GHz Xeon.
+
+| Values in a call | The slowest that we've found | MB/s |
+|-:|-|-:|
+| 10 | F32 decimals. A shorter array is slower still, since any call takes a microsecond or two | 3 |
+| 100 | Bytes in steps of 4, with a few others | 5 |
+| 1,000 | u16s that are drawn from 450 scattered multiples of a step | 7 |
+| 10,000 | u16s in a bell curve, in steps of 58 | 15 |
+| 100,000 | u16s of which most are multiples of 4 | 30 |
+| 1,000,000 | u16s with a long tail, in steps of 14, with a few others | 120 |
+
+Tiles of 100,000 12-bit pixels in steps of 16 encode at about 100 MB/s there, and as many F32
+magnitudes at about 200.
 
 ## What's proved
 Decoding is proved safe, and the main steps of getting a number back are proved right. The whole trip
@@ -226,11 +254,16 @@ rules hold whatever the sample missed. On a grid, they hold for the step counts 
   and a small share of the time to decode and encode four columns again.
 - That forged chunks take under 400 ns for each byte that's read or returned, whatever their tables.
 - That typed and raw arrays of the same numbers encode to the same bytes.
-- That the bytes with grids off are those of the release before grids, by their sizes and checksums.
+- That the bytes with grids off are in version 2, by the slow decoder. For eleven columns, they're
+  just those of the release before grids, by their sizes and checksums.
 - Which grid is found, where the sample puts its cuts, and whether a common value is taken out. They
-  only affect the size.
+  only affect the size and the speed.
+- That a grid which is turned down, for having too little to save, would have saved under 2%.
 - That sizes are close to the entropy of some known sources, and within 2% of those recorded in
-  test/sizes.stet. No test uses a real survey's data.
+  test/sizes.stet and tests/cases.tests. No test uses a real survey's data.
 - That five of the catalog's columns decode at 200 MB/s or more. So do six columns on grids, which
   encode at 25 million values a second or more.
-- That looking for a grid slows six columns that have none by a tenth at most.
+- That looking for a grid slows six columns that have none by a tenth at most. So it does drawn
+  columns of codes and flags, of 100,000 values or more.
+- That sources which are seen again take at most three times as long as with grids off, and evenly
+  spread integers three times as long as a narrow or a wide range. bench/encoding.stet draws these.
