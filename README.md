@@ -242,8 +242,8 @@ rules hold whatever the sample missed. On a grid, they hold for the step counts 
 ## What's only tested, or checked as it runs
 - The whole round trip, on generated arrays of every type, on arrays of several chunks, and against a
   slow decoder that was written from FORMAT.md.
-- That a caller's own type is only given the numbers that are in the array. Looking for the first of
-  them is proved never to panic.
+- That a caller's own type is only given the numbers that are in the array. Looking for one to fill
+  the list with is proved never to panic.
 - That saved arrays are still read. The tests keep bytes that each version wrote, and a
   change to the format mustn't rewrite them.
 - That damage is refused. A CRC-32C is checked on every call.
@@ -258,7 +258,8 @@ rules hold whatever the sample missed. On a grid, they hold for the step counts 
   just those of the release before grids, by their sizes and checksums.
 - Which grid is found, where the sample puts its cuts, and whether a common value is taken out. They
   only affect the size and the speed.
-- That a grid which is turned down, for having too little to save, would have saved under 2%.
+- That a grid which is turned down, for having too little to save, would have saved no more than
+  30 bytes and 2%, on drawn columns of integers.
 - That sizes are close to the entropy of some known sources, and within 2% of those recorded in
   test/sizes.stet and tests/cases.tests. No test uses a real survey's data.
 - That five of the catalog's columns decode at 200 MB/s or more. So do six columns on grids, which
