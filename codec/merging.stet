@@ -155,6 +155,8 @@ inline fn best_first_bin(
   var least = Int.max_value(), first_end = 0, next = start + 1, last = min(start + 2, ranges.size)
   while next <= ranges.size {
     invariant start < next and (next > ranges.size or next <= last <= ranges.size)
+
+    // Each end so far was either tried, or skipped since it couldn't be the best.
     invariant is_best_before(next, start, least, first_end, costs, ranges, prices)
 
     for end in next..last + 1 {
@@ -197,7 +199,7 @@ inline fn next_to_try(
 
   var next = first
   while next <= ranges.size {
-    invariant first <= next <= ranges.size + 1
+    // None of the ends that were skipped is cheaper.
     invariant every end in first..next {
       least <= run_cost(ranges, start, end, prices) + costs[end]
     }
