@@ -1,7 +1,9 @@
 # Notes
 
 ## Open questions about the spec
-None.
+- **Does "decoding gets no slower" cover a caller's own type?** We take it that accepting only the
+  array's numbers comes first. Such a type decodes 10 to 30% slower than a built-in one, or up to 2 us
+  for a short array, unless it says `accepts_zero = true`.
 
 ## Rules that must always hold
 1. Every number comes back bit for bit, on any machine, even an extreme that the sample missed, and
@@ -12,7 +14,8 @@ None.
 3. Each value belongs to exactly one bin.
 4. No other way of merging the starting ranges has a lower estimated cost than the chosen bins.
 5. Damage is refused, not decoded. Hostile input never makes the decoder panic, return more than
-   the caller's `max_bytes`, or take time out of proportion to the input and that limit.
+   the caller's `max_bytes`, or take time out of proportion to the input and that limit. But if a
+   caller's own type panics on a number that it's given, so does `decode`.
 6. Decoding runs at hundreds of megabytes a second.
 7. Arrays that were saved in version 1, 2 or 3 of the format still decode.
 8. No array is larger with grids on than with grids off.
