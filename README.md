@@ -261,7 +261,7 @@ rules hold whatever the sample missed. On a grid, they hold for the step counts 
 - That a grid which is turned down, for having too little to save, would have saved no more than
   30 bytes and 2%, on drawn columns of integers.
 - That sizes are close to the entropy of some known sources, and within 2% of those recorded in
-  test/sizes.stet and tests/cases.tests. No test uses a real survey's data.
+  test/sizes.stet and tests/timed_columns.tests. No test uses a real survey's data.
 - That five of the catalog's columns decode at 200 MB/s or more. So do six columns on grids, which
   encode at 25 million values a second or more.
 - That looking for a grid slows six columns that have none by a tenth at most. So it does drawn

@@ -3,7 +3,7 @@
 
 import bins { Element }
 import random
-import ./cases
+import ../support/draws
 
 const tries = 30
 
@@ -46,7 +46,7 @@ fn check_grids<T: Element>(name: Str, most: F64, values: [T]) {
 
 fn check_sightings() {
   for (sources, count) in [(5000, 100_000), (10_000, 300_000), (10_000, 500_000)] {
-    check_grids("sightings of {sources} sources", 3.0, cases.sightings(sources, count))
+    check_grids("sightings of {sources} sources", 3.0, draws.sightings(sources, count))
   }
 
   // Any number of sources, seen any number of times, and spread in any way.
@@ -67,10 +67,10 @@ fn check_sightings() {
 // Most of these numbers share a step, but a grid would save nothing.
 fn check_codes() {
   for count in [100_000, 1_000_000, 4_000_000] {
-    check_grids("status codes", 1.1, cases.status_codes(count))
+    check_grids("status codes", 1.1, draws.status_codes(count))
   }
 
-  check_grids("flags", 1.1, cases.flags(1_000_000))
+  check_grids("flags", 1.1, draws.flags(1_000_000))
 
   var rng = random.new(1)
   for _ in 0..drawn {
@@ -101,9 +101,9 @@ fn check_spread<T: Element>(name: Str, values: [T], narrow: [T], wide: [T]) {
 }
 
 fn check_integers() {
-  (narrow, wide) = (cases.integers(1_000_000, 1000), cases.integers(1_000_000, 1_000_000))
+  (narrow, wide) = (draws.integers(1_000_000, 1000), draws.integers(1_000_000, 1_000_000))
   for range in [16_000, 30_000, 60_000] {
-    check_spread("integers below {range}", cases.integers(1_000_000, range), narrow, wide)
+    check_spread("integers below {range}", draws.integers(1_000_000, range), narrow, wide)
   }
 
   // What's slow depends on the range and the length together, so each length has many ranges.

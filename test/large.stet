@@ -3,6 +3,7 @@
 import bins { Element }
 import crc
 import ../demo/catalog
+import ../support/draws
 
 const chunk_size = 1 << 22
 
@@ -49,15 +50,10 @@ fn check_many_chunks() {
 
 // Each chunk has its own grid, or none.
 fn check_grids() {
-  var draw = 1
-  var magnitudes = List.filled_by(chunk_size + 100_000, i => {
-    draw = draw * 48_271 % 2_147_483_647
-    if i < chunk_size { F64(14_000 + draw % 8000) / 1e3 } else { F64(draw % 2_000_000) / 1e6 }
-  })
-
+  var magnitudes = draws.two_grids()
   check_column("two grids", magnitudes, 8.0 * 7_220_000.0 / F64(magnitudes.size))
 
-  // This is the size and the checksum that the release before grids gave.
+  // The size and the checksum stand for all of the bytes.
   plain = bins.encode(magnitudes, use_grids: false)
   if plain.size != 21_408_351 or plain.le32(plain.size - 4) != 0x5afb_0061 {
     panic("the bytes with grids off have changed")
@@ -70,12 +66,8 @@ fn check_grids() {
 }
 
 fn check_joining() {
-  var draw = 1, tiles = List<List<u8>>()
-  magnitudes = List.filled_by(5_000_000, _ => {
-    draw = draw * 48_271 % 2_147_483_647
-    F64(14_000 + draw % 8000) / 1000.0
-  })
-
+  magnitudes = draws.magnitudes(5_000_000)
+  var tiles = List<List<u8>>()
   for tile in magnitudes.chunks(10_000) { tiles.push(bins.encode(tile)) }
   joined = bins.join(tiles.map(tile => tile[..]))
   if tiles.sum(tile => tile.size) != 8_145_500 or joined.size != 8_140_510 {

@@ -7,7 +7,7 @@ import ../demo/catalog
 
 const lengths = [10_000, 100_000, 1_000_000, 4_000_000]
 
-// `usual_bits` has what a value takes today at each length, with grids off. A column may grow by 2%
+// `usual_bits` has what a value takes at each length, with grids off. A column may grow by 2%
 // from that.
 fn check_sizes<T: Element + Equal>(name: Str, usual_bits: [F64; 4], draw: fn(edit Rng) -> T) {
   for i, length in lengths {

@@ -5,6 +5,7 @@ import crc
 import random
 import ../codec/columns
 import ../codec/version1/writing
+import ../support/draws
 
 type Positive = Int where it >= 1
 data Id { number: Positive }
@@ -23,11 +24,7 @@ test "a few identifiers come back" {
 }
 
 fn identifiers(count: Size, number: fn(Int) -> Int) -> List<Id> {
-  var draw = 1
-  List.filled_by(count, _ => {
-    draw = draw * 48_271 % 2_147_483_647
-    Id { number: number(draw) }
-  })
+  draws.column(count, r => Id { number: number(r) })
 }
 
 test "identifiers on a grid come back" {

@@ -1,24 +1,16 @@
-// Checks joined arrays, with the sizes that their owner asked for.
+// Checks the numbers, the sizes and the versions of joined arrays, and which lists are refused.
 
 import bins { Kind, Summary, decode, decode_raw, describe, encode, encode_raw, join }
 import crc
-import math { pi }
 import random
 import ../codec/columns { Raw }
 import ../codec/version1/writing
+import ../support/draws
 import ./reading { lumpy_array }
 
-fn column(value: fn(Int) -> F64) -> List<F64> {
-  var draw = 1
-  List.filled_by(10_000, _ => {
-    draw = draw * 48_271 % 2_147_483_647
-    value(draw)
-  })
-}
-
 // The first of these is on a grid, and the second isn't.
-fn magnitudes() -> List<F64> { column(r => F64(14_000 + r % 8000) / 1000.0) }
-fn products() -> List<F64> { column(r => pi * F64(r)) }
+fn magnitudes() -> List<F64> { draws.magnitudes(10_000) }
+fn products() -> List<F64> { draws.products(10_000) }
 
 fn sealed(body: [u8]) -> List<u8> { concat([body, crc.crc32c(0, body).le_bytes()]) }
 

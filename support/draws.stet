@@ -1,7 +1,9 @@
-// Columns that were once slow to encode, as their owner gave them. bench/encoding.stet checks their
-// speed, and tests/cases.tests their sizes.
+// Columns for the tests and the benchmarks, which are made from one fixed sequence of draws. The
+// tests record the bytes that these encode to, so the draws mustn't change.
 
-// Has a value for each of the first draws of a Lehmer generator.
+import math { pi }
+
+// Has a value for each of the first draws: 48271, and then 48271 times the last, modulo 2^31 - 1.
 pub fn column<T: Plain>(count: Size, value: fn(Int) -> T) -> List<T> {
   var draw = 1
   List.filled_by(count, _ => {
@@ -9,6 +11,20 @@ pub fn column<T: Plain>(count: Size, value: fn(Int) -> T) -> List<T> {
     value(draw)
   })
 }
+
+// Decimals from 14 to 22, with three places.
+pub fn magnitudes(count: Size) -> List<F64> { column(count, magnitude) }
+
+fn magnitude(r: Int) -> F64 { F64(14_000 + r % 8000) / 1000.0 }
+
+// A full chunk of magnitudes, and then a short one of decimals with six places.
+pub fn two_grids() -> List<F64> {
+  draws = column((1 << 22) + 100_000, r => r)
+  draws[..1 << 22].map(magnitude) + draws[1 << 22..].map(r => F64(r % 2_000_000) / 1e6)
+}
+
+// Multiples of pi, which are on no grid.
+pub fn products(count: Size) -> List<F64> { column(count, r => pi * F64(r)) }
 
 // Decimals for some sources, each of which is seen many times.
 pub fn sightings(sources: Size, count: Size) -> List<F64> {
