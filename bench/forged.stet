@@ -2,9 +2,9 @@
 // limit is many times the usual time, and the best try counts, so a busy machine passes.
 
 import bins
-import crc
 import leb128
 import random
+import ../support/arrays { chunks_in, repeated }
 
 // For each byte that's read or returned.
 const most_seconds = 400e-9
@@ -12,10 +12,7 @@ const most_seconds = 400e-9
 // Repeats a chunk of `count` u8s, and times the array. A table that has more entries than the chunk
 // has values may be refused, but any other has to be decoded.
 fn check_time(name: Str, version: u8, chunk: [u8], count: Size, entries: Size) {
-  var encoded = concat(["BINS", [version, 0]])
-  for _ in 0..20_000.ceil_div(chunk.size + count) { encoded.extend(chunk) }
-  encoded.put_le32(crc.crc32c(0, encoded))
-
+  encoded = repeated(concat(["BINS", [version, 0]]), chunk, 20_000.ceil_div(chunk.size + count))
   for _ in 0..20 {
     start = Clock.monotonic()
     decoded = bins.decode<u8>(encoded) catch e {
@@ -65,11 +62,7 @@ fn with_grid(count: Size) -> List<u8> {
     List.filled(count, u8(7)),
   ]
   var chunk: List<u8> = [0, 0, 2, 2, 1, 1]
-  for part in parts {
-    alone = bins.encode(part, use_grids: false)
-    chunk.extend(alone[6..alone.size - 4])
-  }
-
+  for part in parts { chunk.extend(chunks_in(bins.encode(part, use_grids: false))) }
   chunk
 }
 
@@ -99,7 +92,7 @@ fn main() {
 
       for use_grids in [false, true] {
         alone = bins.encode(values, use_grids)
-        check_time("2^{bits} values", alone[4], alone[6..alone.size - 4], count, 0)
+        check_time("2^{bits} values", alone[4], chunks_in(alone), count, 0)
       }
     }
   }

@@ -1,8 +1,8 @@
-import crc
+import ../support/arrays { sealed }
 import ./columns { Raw }
 import ./keys { KeySize }
 import ./unpacking { Keys }
-import ./version1/writing
+import ./version1/writing { in_version1 }
 
 fn decoded(bytes: [u8]) -> List<u64> {
   frame = Frame.read(bytes)
@@ -16,8 +16,6 @@ fn encoded(kind: Kind, numbers: [u64], chunk_size: Size = max_keys) -> List<u8> 
   write(Raw { bytes, of_kind: kind, order: :little }, true, chunk_size)
 }
 
-fn sealed(body: [u8]) -> List<u8> { concat([body, crc.crc32c(0, body).le_bytes()]) }
-
 fn two_chunks() -> List<u8> {
   encoded(:uint16, List.filled_by(120, i => u64(i % 3 * 9000 + i % 7)), 100)
 }
@@ -29,14 +27,13 @@ fn nearly_constant() -> List<u8> {
   )
 }
 
-fn two_old_chunks() -> List<u8> {
-  packed = decoded(two_chunks()).flat_map(key => u16(key).le_bytes().list())
-  var body = copy "BINS\x01\x01".bytes
-  for part in packed.chunks(200) { writing.write_chunk(columns.of_keys(part, 2), edit body) }
-  sealed(body)
+fn two_version1_chunks() -> List<u8> {
+  in_version1(decoded(two_chunks()).flat_map(key => u16(key).le_bytes().list()), :uint16, 100)
 }
 
-test "chunks in version 1 join up" { expect decoded(two_old_chunks()) == decoded(two_chunks()) }
+test "chunks in version 1 join up" {
+  expect decoded(two_version1_chunks()) == decoded(two_chunks())
+}
 
 // Forty copies of 7 + 10 * 2.
 const on_grid: List<u8> = [0, 0, 14, 10, 1, 0, 40, 40, 2]
@@ -111,7 +108,7 @@ Visits is Output {
 
 // An attacker can mend the checksum, and so reach the rest of the decoder.
 test "a forged array is refused, or has as many keys as it says" (edits: List<(u8, u8)>) {
-  bytes = each(two_chunks(), two_old_chunks(), nearly_constant())
+  bytes = each(two_chunks(), two_version1_chunks(), nearly_constant())
   var body = copy bytes[..bytes.size - checksum_size]
   for (at, byte) in edits.first_items(3) {
     body[header_size + at % (body.size - header_size)] = byte

@@ -3,10 +3,10 @@
 // makes.
 
 import bins { Kind }
-import crc
 import random { Rng }
+import ../support/arrays { sealed }
 
-const arrays = 700
+const mixtures = 700
 const grid_arrays = 500
 const forgeries = 40
 const joined_forgeries = 10
@@ -72,8 +72,7 @@ fn forged(edit rng: Rng, encoded: [u8]) -> List<u8> {
   }
 
   if rng.chance(0.1) { body.truncate(6 + rng.below(body.size - 5)) }
-  body.put_le32(crc.crc32c(0, body))
-  body
+  sealed(body)
 }
 
 // Returns none if the array is refused.
@@ -96,9 +95,9 @@ fn joins_as_it_decodes(part: [u8]) -> Bool {
 
 fn main() {
   var rng = random.new(1), on_grids = 0
-  for number in 0..arrays + grid_arrays {
+  for number in 0..mixtures + grid_arrays {
     kind = Kind.all[rng.below(Kind.all.size)]
-    bytes = if number < arrays { any_mixture(edit rng, kind) } else { any_grid(edit rng, kind) }
+    bytes = if number < mixtures { any_mixture(edit rng, kind) } else { any_grid(edit rng, kind) }
     encoded = bins.encode_raw(bytes, kind, :little)
     if bins.decode_raw(encoded, :little) != bytes { panic("array {number} came back wrong") }
 

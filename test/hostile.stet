@@ -1,26 +1,13 @@
 // Checks that an array of millions of tiny chunks takes little memory beyond its result.
 
 import bins
-import crc
-import unix { Process }
+import ../support/arrays { repeated }
+import ../support/memory { peak_memory }
 
 const chunks = 3_000_000
 
 // The input is 9 MB in version 2. Keeping each chunk that was found would take over 400 MB.
 const most_growth = 64 << 20
-
-fn array_of(header: [u8], chunk: [u8]) -> List<u8> {
-  var bytes = copy header
-  bytes.reserve_exact(chunks * chunk.size + 4)
-  for _ in 0..chunks { bytes.extend(chunk) }
-  bytes.put_le32(crc.crc32c(0, bytes))
-  bytes
-}
-
-fn peak_memory() -> Int {
-  :ok(_, _, bytes) = Process.resource_usage() else panic("the process knows its own usage")
-  bytes
-}
 
 fn check_sevens(encoded: [u8]) {
   before = peak_memory()
@@ -37,7 +24,9 @@ fn check_sevens(encoded: [u8]) {
 
 fn main() {
   // Each chunk has one value, which is its common key, a tick or the start of its only bin.
-  check_sevens(array_of("BINS\x02\x00", [1, 1, 7]))
-  check_sevens(array_of("BINS\x03\x00", [0, 0, 2, 2, 1, 0, 1, 1, 3]))
-  check_sevens(array_of("BINS\x01\x00", [1, 0, 0, 0, 1, 0, 7, 0, 1, 0, 0, 0, 0, 0, 0, 0, 0, 0]))
+  check_sevens(repeated("BINS\x02\x00", [1, 1, 7], chunks))
+  check_sevens(repeated("BINS\x03\x00", [0, 0, 2, 2, 1, 0, 1, 1, 3], chunks))
+  check_sevens(
+    repeated("BINS\x01\x00", [1, 0, 0, 0, 1, 0, 7, 0, 1, 0, 0, 0, 0, 0, 0, 0, 0, 0], chunks)
+  )
 }

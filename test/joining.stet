@@ -1,22 +1,10 @@
 // Checks that a join takes little memory beyond its result, and none for all the plain numbers.
 
 import bins
-import crc
-import unix { Process }
+import ../support/arrays { repeated }
+import ../support/memory { peak_memory }
 
 const most_growth = 96 << 20
-
-fn peak_memory() -> Int {
-  :ok(_, _, bytes) = Process.resource_usage() else panic("the process knows its own usage")
-  bytes
-}
-
-fn repeated(header: [u8], chunk: [u8], times: Size) -> List<u8> {
-  var bytes = copy header
-  for _ in 0..times { bytes.extend(chunk) }
-  bytes.put_le32(crc.crc32c(0, bytes))
-  bytes
-}
 
 fn main() {
   before = peak_memory()

@@ -1,8 +1,8 @@
 // Checks arrays that fill the largest chunk or need several, which are too slow for a unit test.
 
 import bins { Element }
-import crc
 import ../demo/catalog
+import ../support/arrays { chunks_in, fingerprint, sealed }
 import ../support/draws
 
 const chunk_size = 1 << 22
@@ -33,14 +33,12 @@ fn check_column<T: Element>(name: Str, values: [T], max_bits: F64) {
 // Chunks are decoded up to 64 at a time, and a short one ends its group.
 fn check_many_chunks() {
   counts = List.filled_by(68, i => if i == 66 { 100 } else { chunk_size })
-  var encoded = copy "BINS\x02\x00".bytes
+  var body = copy "BINS\x02\x00".bytes
   for i, count in counts {
-    alone = bins.encode(List.filled(count, u8(i)))
-    encoded.extend(alone[6..alone.size - 4])
+    body.extend(chunks_in(bins.encode(List.filled(count, u8(i)))))
   }
 
-  encoded.put_le32(crc.crc32c(0, encoded))
-  decoded = bins.decode<u8>(encoded)
+  decoded = bins.decode<u8>(sealed(body))
   if decoded.size != counts.sum() { panic("many chunks came back with {decoded.size} values") }
   for i, count in counts {
     part = decoded[counts[..i].sum()..][..count]
@@ -53,9 +51,7 @@ fn check_grids() {
   var magnitudes = draws.two_grids()
   check_column("two grids", magnitudes, 8.0 * 7_220_000.0 / F64(magnitudes.size))
 
-  // The size and the checksum stand for all of the bytes.
-  plain = bins.encode(magnitudes, use_grids: false)
-  if plain.size != 21_408_351 or plain.le32(plain.size - 4) != 0x5afb_0061 {
+  if fingerprint(bins.encode(magnitudes, use_grids: false)) != (21_408_351, 0x5afb_0061) {
     panic("the bytes with grids off have changed")
   }
 

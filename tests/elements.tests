@@ -1,10 +1,9 @@
 // Checks arrays of a caller's own types, which refuse some numbers.
 
 import bins { Element, decode, encode }
-import crc
 import random
-import ../codec/columns
 import ../codec/version1/writing
+import ../support/arrays { sealed }
 import ../support/draws
 
 type Positive = Int where it >= 1
@@ -68,13 +67,8 @@ fn any_labels(seed: u32) -> List<Label> {
   numbers.map(number => Label { number })
 }
 
-fn sealed(body: [u8]) -> List<u8> { concat([body, crc.crc32c(0, body).le_bytes()]) }
-
-fn in_version1(values: [Label]) -> List<u8> {
-  var body = copy "BINS\x01\x02".bytes
-  packed = values.flat_map(value => value.number.le_bytes().list())
-  writing.write_chunk(columns.of_keys(packed, 4), edit body)
-  sealed(body)
+fn labels_in_version1(values: [Label]) -> List<u8> {
+  writing.in_version1(values.flat_map(value => value.number.le_bytes().list()), :uint32)
 }
 
 test "a type only has to accept the numbers that are in the array" (seed: u32, cut: u16) {
@@ -83,7 +77,7 @@ test "a type only has to accept the numbers that are in the array" (seed: u32, c
   arrays = [
     encode(values),
     encode(values, use_grids: false),
-    in_version1(values),
+    labels_in_version1(values),
     bins.join([encode(head), encode(tail)]),
   ]
   for encoded in arrays { expect decode<Label>(encoded) == values }
@@ -102,7 +96,7 @@ test "a type needn't accept the lowest number that a bin could hold" {
 
 test "a chunk that's malformed from its start is refused, and the type is given nothing" {
   values = any_labels(1)
-  encoded = each(encode(values[..2]), in_version1(values))
+  encoded = each(encode(values[..2]), labels_in_version1(values))
   var body = copy encoded[..encoded.size - 4]
   body[16] = 33  // The first bin's offsets are now wider than a value.
   expect decode<Label>(sealed(body)) fails :malformed_chunk(6)

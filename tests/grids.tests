@@ -2,6 +2,7 @@
 
 import bins { Element }
 import math { pi }
+import ../support/arrays { fingerprint }
 import ../support/draws { column, magnitudes }
 
 const count = 100_000
@@ -19,9 +20,6 @@ fn packed<T: Element>(values: [T], order: bins.ByteOrder) -> List<u8> {
 
   bytes
 }
-
-// An array's size and its checksum, which stand for its bytes.
-fn fingerprint(encoded: [u8]) -> (Int, u32) { (encoded.size, encoded.load_le32(encoded.size - 4)) }
 
 // `without_grids` is the fingerprint with grids off.
 fn expect_size<T: Element + Equal>(values: [T], most: Int, without_grids: (Int, u32)) {

@@ -1,18 +1,15 @@
 // Checks the numbers, the sizes and the versions of joined arrays, and which lists are refused.
 
 import bins { Kind, Summary, decode, decode_raw, describe, encode, encode_raw, join }
-import crc
 import random
-import ../codec/columns { Raw }
-import ../codec/version1/writing
+import ../codec/version1/writing { in_version1 }
+import ../support/arrays { sealed }
 import ../support/draws
 import ./reading { lumpy_array }
 
 // The first of these is on a grid, and the second isn't.
 fn magnitudes() -> List<F64> { draws.magnitudes(10_000) }
 fn products() -> List<F64> { draws.products(10_000) }
-
-fn sealed(body: [u8]) -> List<u8> { concat([body, crc.crc32c(0, body).le_bytes()]) }
 
 test "three small parts" {
   (a, b, c) = (encode([i16(3), -1, 4]), encode(List<i16>()), encode([i16(-32_768), 32_767]))
@@ -130,16 +127,6 @@ test "a refusal says why, and which part it was" {
   expect refusal([one, one, one[..11]])
     == "part 2 is refused: the array is damaged or cut short, since its checksum is wrong"
   expect refusal([one, one]) == "the parts would decode to 16 bytes, which is more than max_bytes"
-}
-
-// An array in version 1, with `chunk_size` of these little-endian numbers in each chunk.
-fn in_version1(bytes: [u8], kind: Kind, chunk_size: Size = 1 << 22) -> List<u8> {
-  var body = concat(["BINS", [1, u8(Int(kind))]])
-  for part in bytes.chunks(chunk_size * kind.size) {
-    writing.write_chunk(Raw { bytes: part, of_kind: kind, order: :little }, edit body)
-  }
-
-  sealed(body)
 }
 
 test "a part in version 1 is encoded again, without a grid" {

@@ -1,10 +1,8 @@
-// Checks that arrays in version 1 are still read: some that the last release wrote, and generated
+// Checks that arrays in version 1 are still read: some that the first release wrote, and generated
 // ones, which are compared with a slow decoder that follows codec/version1/FORMAT.md.
 
 import bins { Kind }
 import codec
-import crc
-import ../codec/columns { Raw }
 import ../codec/version1/writing
 import ./reading { Bits, lumpy_array, read_array }
 
@@ -64,12 +62,7 @@ fn plain_chunk(edit input: Bits, bits: Int) -> List<i128> {
 }
 
 fn expect_both_read(bytes: [u8], kind: Kind) {
-  var encoded = concat(["BINS", [1, u8(Int(kind))]])
-  if not bytes.is_empty() {
-    writing.write_chunk(Raw { bytes, of_kind: kind, order: :little }, edit encoded)
-  }
-
-  encoded.put_le32(crc.crc32c(0, encoded))
+  encoded = writing.in_version1(bytes, kind)
   expect read_array(encoded, 1, plain_chunk) == bytes and bins.decode_raw(encoded, :little) == bytes
 }
 
@@ -88,7 +81,7 @@ fn saved<T: bins.Element>(hex: Str) -> List<T> {
   bins.decode<T>(encoded)
 }
 
-test "arrays that the last release wrote are read, and joined" {
+test "arrays that the first release wrote are read, and joined" {
   expect saved<F64>("42494e530109d9d9dbe7") == []
   expect saved<u8>(
     "42494e5301003c0000000200000003000107010006000000"

@@ -1,5 +1,6 @@
 # The format, version 1
-Arrays in this version are still decoded, but no longer written. The FORMAT.md at the top has version 2.
+Arrays in this version are still decoded, but no longer written. The FORMAT.md at the top has
+versions 2 and 3.
 
 Numbers are little-endian. Bit streams are read lowest bit first, and padded with zeros to a byte.
 

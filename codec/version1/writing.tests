@@ -1,13 +1,25 @@
 // The encoder for version 1, which makes arrays to test its decoder with.
 
 import cursor/low_bits
+import ../../support/arrays { sealed }
 import ../binning
-import ../columns { Column }
+import ../columns { Column, Raw }
 import ../cost { log2, one_bit }
+import ../keys { Kind }
 import ../ranges { Count, max_keys, max_ranges }
 import ./ans { lanes, spread }
 import ./offsets { Bin }
 import ./weights { Weights, max_state_bits }
+
+// Returns an array of these little-endian numbers, with `chunk_size` of them in each chunk.
+pub fn in_version1(bytes: [u8], kind: Kind, chunk_size: Size = max_keys) -> List<u8> {
+  var body = concat(["BINS", [1, u8(Int(kind))]])
+  for part in bytes.chunks(chunk_size * kind.size) {
+    write_chunk(Raw { bytes: part, of_kind: kind, order: :little }, edit body)
+  }
+
+  sealed(body)
+}
 
 pub fn write_chunk<C: Column>(column: C, edit out: List<u8>) {
   keys = column.keys_at(List.filled_by(column.count(), i => u32(i)))
