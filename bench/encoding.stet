@@ -2,19 +2,25 @@
 // so a busy machine passes.
 
 import bins { Element }
-import random
+import random { Rng }
+import ../demo/catalog
 import ../support/draws
+import ../support/timing { seconds }
 
 const tries = 30
 
 // How many columns of each kind are drawn. For a longer search, raise this.
 const drawn = 20
 
-fn seconds<T: Element>(values: [T], use_grids: Bool) -> F64 {
-  calls = 100_000.ceil_div(values.size)
-  start = Clock.monotonic()
-  for _ in 0..calls { _ = bins.encode(values, use_grids) }
-  (Clock.monotonic() - start).float_seconds() / F64(calls)
+// The time to encode a column, with `tile_size` values in each call. A short column is repeated,
+// since once is too quick to time.
+fn encoding_time<T: Element>(values: [T], use_grids: Bool, tile_size: Size? = none) -> F64 {
+  rounds = 100_000.ceil_div(values.size)
+  seconds(() => {
+    for _ in 0..rounds {
+      for tile in values.chunks(tile_size else values.size) { _ = bins.encode(tile, use_grids) }
+    }
+  }) / F64(rounds)
 }
 
 // Both functions return a time. They take turns, since the machine's speed drifts.
@@ -35,13 +41,27 @@ fn check_ratio(name: Str, most: F64, timed: fn() -> F64, usual: fn() -> F64) {
 }
 
 // Compares grids on with grids off.
-fn check_grids<T: Element>(name: Str, most: F64, values: [T]) {
+fn check_grids<T: Element>(name: Str, most: F64, values: [T], tile_size: Size? = none) {
   check_ratio(
     "{values.size} {name}",
     most,
-    () => seconds(values, true),
-    () => seconds(values, false),
+    () => encoding_time(values, true, tile_size),
+    () => encoding_time(values, false, tile_size),
   )
+}
+
+// These columns have no grid, and short tiles have the least time to spare for seeking one.
+fn check_catalog() {
+  check_tiles("fluxes", catalog.flux)
+  check_tiles("F32 fluxes", (edit rng) => F32(catalog.flux(edit rng)))
+  check_tiles("identifiers", catalog.source_id)
+  check_tiles("pixels", catalog.pixel)
+  check_tiles("flags", catalog.flags)
+  check_tiles("noise", (edit rng) => rng.next())
+}
+
+fn check_tiles<T: Element>(name: Str, draw: fn(edit Rng) -> T) {
+  check_grids("{name} in tiles", 1.1, catalog.column(500_000, draw), tile_size: 10_000)
 }
 
 fn check_sightings() {
@@ -94,8 +114,8 @@ fn check_spread<T: Element>(name: Str, values: [T], narrow: [T], wide: [T]) {
     check_ratio(
       "{values.size} {name}",
       3.0,
-      () => seconds(values, use_grids),
-      () => max(seconds(narrow, use_grids), seconds(wide, use_grids)),
+      () => encoding_time(values, use_grids),
+      () => max(encoding_time(narrow, use_grids), encoding_time(wide, use_grids)),
     )
   }
 }
@@ -120,6 +140,7 @@ fn check_integers() {
 }
 
 fn main() {
+  check_catalog()
   check_integers()
   check_codes()
   check_sightings()

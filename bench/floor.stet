@@ -3,16 +3,16 @@
 
 import bins { Element }
 import ../demo/catalog
+import ../support/timing { seconds }
 
 const rows = 1 << 22
 const least_speed = 200e6
 
 fn check_speed<T: Element>(name: Str, values: [T]) {
   encoded = bins.encode(values)
+  size = F64(T.kind.size * values.size)
   for _ in 0..20 {
-    start = Clock.monotonic()
-    size = T.kind.size * bins.decode<T>(encoded).size
-    if F64(size) / (Clock.monotonic() - start).float_seconds() >= least_speed { return }
+    if size / seconds(() => { _ = bins.decode<T>(encoded) }) >= least_speed { return }
   }
 
   panic("decoding {name} never reached 200 MB/s")

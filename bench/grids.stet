@@ -1,10 +1,10 @@
-// Checks that long columns on a grid are encoded and decoded at hundreds of megabytes a second, and
-// that looking for a grid costs little where there's none. The best try counts, so a busy machine
-// passes.
+// Checks that long columns on a grid are encoded and decoded at hundreds of megabytes a second. The
+// best try counts, so a busy machine passes.
 
 import bins { Element }
 import random { Rng }
-import ../demo/catalog
+import ../demo/catalog { magnitude }
+import ../support/timing { seconds }
 
 const least_decoding = 200e6
 
@@ -12,14 +12,7 @@ const least_decoding = 200e6
 // of the usual speed on one core.
 const least_values_encoded = 25e6
 
-const most_slowing = 1.1
 const tries = 40
-
-fn seconds<E>(work: fn() fails E) -> F64 {
-  start = Clock.monotonic()
-  work()
-  (Clock.monotonic() - start).float_seconds()
-}
 
 fn check_speed<T: Element>(name: Str, draw: fn(edit Rng) -> T) {
   values = catalog.column(1 << 22, draw)
@@ -45,33 +38,6 @@ fn check_speed<T: Element>(name: Str, draw: fn(edit Rng) -> T) {
   panic("a column on a grid is encoded and decoded at hundreds of megabytes a second")
 }
 
-fn time_tiles<T: Element>(values: [T], use_grids: Bool) -> F64 {
-  seconds(() => {
-    for tile in values.chunks(10_000) { _ = bins.encode(tile, use_grids) }
-  })
-}
-
-fn check_slowing<T: Element>(name: Str, draw: fn(edit Rng) -> T) {
-  values = catalog.column(500_000, draw)
-  for _ in 0..tries {
-    var looking = F64.infinity(), plain = F64.infinity()
-    for _ in 0..10 {
-      looking = min(looking, time_tiles(values, true))
-      plain = min(plain, time_tiles(values, false))
-    }
-
-    if looking <= most_slowing * plain {
-      Console.print("{name}: {(looking / plain).to_fixed(2)} times as long as with grids off")
-      return
-    }
-  }
-
-  Console.print("{name} are too slow")
-  panic("looking for a grid slows encoding by a tenth at most")
-}
-
-fn magnitude(edit rng: Rng) -> F64 { F64(14_000 + rng.below(8000)) / 1000.0 }
-
 fn main() {
   check_speed("magnitudes", magnitude)
   check_speed("F32 magnitudes", (edit rng) => F32(magnitude(edit rng)))
@@ -90,11 +56,4 @@ fn main() {
   check_speed("pixels with gaps", (edit rng) => {
     if rng.chance(0.5) { u16(65_535) } else { u16(4 * rng.below(16_384)) }
   })
-
-  check_slowing("fluxes", catalog.flux)
-  check_slowing("F32 fluxes", (edit rng) => F32(catalog.flux(edit rng)))
-  check_slowing("identifiers", catalog.source_id)
-  check_slowing("pixels", catalog.pixel)
-  check_slowing("flags", catalog.flags)
-  check_slowing("noise", (edit rng) => rng.next())
 }

@@ -4,15 +4,10 @@
 import bins { Element }
 import random { Rng }
 import ../demo/catalog
+import ../support/timing { seconds }
 
 const rows = 5_000_000
 const tries = 40
-
-fn seconds<E>(work: fn() fails E) -> F64 {
-  start = Clock.monotonic()
-  work()
-  (Clock.monotonic() - start).float_seconds()
-}
 
 fn check_share<T: Element>(name: Str, most_share: F64, draw: fn(edit Rng) -> T) {
   values = catalog.column(rows, draw)
@@ -44,7 +39,7 @@ fn best_share<T: Element>(values: [T], parts: [[u8]], most_share: F64) -> F64 {
 
 // A join's time goes by the encoded bytes, so it gains least on the columns that shrink least.
 fn main() {
-  check_share("magnitudes", 0.1, (edit rng) => F64(14_000 + rng.below(8000)) / 1000.0)
+  check_share("magnitudes", 0.1, catalog.magnitude)
   check_share("pixels", 0.25, catalog.pixel)
   check_share("identifiers", 0.25, catalog.source_id)
   check_share("fluxes", 0.5, catalog.flux)

@@ -8,6 +8,9 @@ pub fn flux(edit rng: Rng) -> F64 {
   20.0 * (1.0 - rng.float()).pow(-1.0 / 1.5) + 8.0 * rng.normal()
 }
 
+// A magnitude from 14 to 22, to three places.
+pub fn magnitude(edit rng: Rng) -> F64 { F64(14_000 + rng.below(8000)) / 1000.0 }
+
 // An error in magnitudes, to three places. It's -9999 where there's no measurement.
 pub fn magnitude_error(edit rng: Rng) -> F32 {
   if rng.chance(0.05) { return -9999.0 }
