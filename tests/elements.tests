@@ -1,4 +1,4 @@
-// Checks arrays of a caller's own types, which refuse some numbers.
+// Checks arrays of a caller's own types, most of which refuse some numbers.
 
 import bins { Element, decode, encode }
 import random
@@ -100,4 +100,37 @@ test "a chunk that's malformed from its start is refused, and the type is given 
   var body = copy encoded[..encoded.size - 4]
   body[16] = 33  // The first bin's offsets are now wider than a value.
   expect decode<Label>(sealed(body)) fails :malformed_chunk(6)
+}
+
+data Magnitude { number: F32 }
+
+Magnitude is Element {
+  kind = :float32
+  accepts_zero = true
+  fn pattern(self) -> u64 { @number.bits() }
+  fn from_pattern(bits: u64) -> Magnitude { Magnitude { number: F32.from_bits(u32.wrap(bits)) } }
+}
+
+test "a type that accepts zero comes back, and has the bytes of its plain numbers" {
+  plain = draws.magnitudes(10_000).map(number => F32(number))
+  values = plain.map(number => Magnitude { number })
+  encoded = encode(values)
+  expect (encoded.size, encoded[4]) == (16_291, 3) and encoded == encode(plain)
+  expect decode<Magnitude>(encoded) == values
+}
+
+data Exposure { seconds: F64 } where seconds > 0.0
+
+Exposure is Element {
+  kind = :float64
+  fn pattern(self) -> u64 { @seconds.bits() }
+  fn from_pattern(bits: u64) -> Exposure { Exposure { seconds: F64.from_bits(bits) } }
+}
+
+test "a type of positive floats comes back, and has the bytes of its plain numbers" {
+  plain = draws.column(200_000, r => if r % 100 == 0 { F64(1 + r % 6000) / 10.0 } else { 30.0 })
+  values = plain.map(seconds => Exposure { seconds })
+  encoded = encode(values)
+  expect (encoded.size, encoded[4]) == (3506, 3) and encoded == encode(plain)
+  expect decode<Exposure>(encoded) == values
 }
