@@ -9,6 +9,7 @@ import cursor
 import parallel
 import system
 import ./codec/columns { Column, Raw }
+import ./codec/errors
 import ./codec/frame { Frame }
 import ./codec/joining
 import ./codec/keys { KeySize }
@@ -17,7 +18,7 @@ import ./codec/vectors { number_at }
 
 pub type Kind = keys.Kind
 pub type Family = keys.Family
-pub type Error = frame.Error
+pub type Error = errors.Error
 pub type JoinError = joining.Error
 pub type ByteOrder = cursor.ByteOrder
 
@@ -73,7 +74,7 @@ pub fn decode<T: Element>(encoded: [u8], max_bytes: Int = system.default_decode_
   claim if succeeds { result.size * T.kind.size <= max_bytes }
 
   array = Frame.read(encoded)
-  if array.kind != T.kind { fail :wrong_kind(array.kind) }
+  if array.format.kind != T.kind { fail :wrong_kind(array.format.kind) }
   array.check_size(max_bytes)
 
   var values = room_for<T>(array)
@@ -198,8 +199,8 @@ pub fn decode_raw(
   array = Frame.read(encoded)
   array.check_size(max_bytes)
 
-  var bytes = List.filled(array.count * array.kind.size, u8(0))
-  array.decode(Packed { kind: array.kind, order }, edit bytes)
+  var bytes = List.filled(array.count * array.format.kind.size, u8(0))
+  array.decode(Packed { kind: array.format.kind, order }, edit bytes)
   bytes
 }
 
@@ -211,7 +212,7 @@ pub fn describe(encoded: [u8]) -> Summary fails Error {
   claim terminates
 
   array = Frame.read(encoded)
-  Summary { kind: array.kind, count: array.count }
+  Summary { kind: array.format.kind, count: array.count }
 }
 
 // Returns one array with the numbers of all these, in order. They have to be of one kind. Each is

@@ -2,51 +2,22 @@
 
 import cursor { Cursor }
 import parallel
-import ./checksum
 import ./chunk { Chunk, Malformed }
 import ./columns { Column, Raw }
+import ./errors { Error }
 import ./gridded
+import ./header { Format, checksum_size, header_size }
 import ./keys { Kind }
 import ./output { Output, Packed }
 import ./ranges { Count, max_keys }
-import ./version1/chunk as old_chunk
-
-const magic = "BINS"
-const plain_version = 2
-const grid_version = 3
-const header_size = 6
-const checksum_size = 4
-
-pub type Error =
-  | not_this_format
-  | unknown_version(u8)
-  | unknown_kind(u8)
-  | bad_checksum
-  | malformed_chunk(Size)  // Where the chunk starts
-  | wrong_kind(Kind)       // What the array holds
-  | too_large(Int)         // How many bytes it would decode to
-
-Error is Shown {
-  fn text(self) -> Text {
-    match self {
-      :not_this_format => "this isn't an array that bins encoded"
-      :unknown_version(number) =>
-        "the array is in version {number} of the format, not {grid_version} or earlier"
-      :unknown_kind(number) => "the array holds an unknown kind of number, {number}"
-      :bad_checksum => "the array is damaged or cut short, since its checksum is wrong"
-      :malformed_chunk(at) => "the chunk at byte {at} is malformed"
-      :wrong_kind(kind) => "the array holds {kind.name}, which isn't the type that was asked for"
-      :too_large(size) => "the array would decode to {size} bytes, which is more than max_bytes"
-    }
-  }
-}
+import ./version1/chunk as version1_chunk
 
 pub fn write<C: Column>(column: C, use_grids: Bool, chunk_size: Size = max_keys) -> List<u8> {
   require 1 <= chunk_size <= max_keys
 
   count = column.count()
   var out = List<u8>(), size: Size = header_size, done: Size = 0, at_once = 1
-  var version: u8 = plain_version
+  var has_grid = false
   while done < count {
     left = count - done
     chunks = parallel.filled_by(min(at_once, left.ceil_div(chunk_size)), i => {
@@ -54,7 +25,7 @@ pub fn write<C: Column>(column: C, use_grids: Bool, chunk_size: Size = max_keys)
       gridded.write(part, use_grids)
     })
 
-    if chunks.any(written => written.has_grid()) { version = grid_version }
+    has_grid = has_grid or chunks.any(written => written.has_grid())
     var pieces = List<[u8]>()
     for written in chunks { pieces.append(written.pieces()) }
     added = pieces.sum(piece => piece.size)
@@ -78,7 +49,7 @@ pub fn write<C: Column>(column: C, use_grids: Bool, chunk_size: Size = max_keys)
   out.grow_to(size + checksum_size, 0)
   out.truncate(size + checksum_size)
   if is_far_too_large { out.shrink_to_fit() }
-  seal(edit out, version, column.kind())
+  header.seal(edit out, Format.to_write(column.kind(), has_grid))
   out
 }
 
@@ -89,7 +60,7 @@ pub fn around(pieces: [[u8]], kind: Kind, has_grid: Bool) -> List<u8> {
   size = header_size + pieces.sum(piece => piece.size)
   var out = List.filled(size + checksum_size, u8(0))
   copy_pieces(pieces, edit out[header_size..size])
-  seal(edit out, if has_grid { grid_version } else { plain_version }, kind)
+  header.seal(edit out, Format.to_write(kind, has_grid))
   out
 }
 
@@ -102,16 +73,6 @@ pub spec fn is_headed(array: [u8], kind: Kind, has_grid: Bool) -> Bool {
 
 // Returns the bytes of an array's chunks.
 pub fn inside(array: [u8]) -> [u8] { array[header_size..array.size - checksum_size] }
-
-pub fn is_version1(array: [u8]) -> Bool { array[4] == 1 }
-
-// Fills in the header and the checksum.
-fn seal(edit out: [u8], version: u8, kind: Kind) {
-  size = out.size - checksum_size
-  out[..4].copy_from(magic)
-  (out[4], out[5]) = (version, u8(Int(kind)))
-  out.store_le32(size, checksum.crc32c(out[..size]))
-}
 
 // Several chunks keep the cores busier than one does, but their bytes wait to be copied.
 const most_at_once = 4
@@ -143,12 +104,12 @@ fn copy_pieces(pieces: [[u8]], edit out: [u8]) {
   }
 }
 
-type AnyChunk = plain(Chunk) | on_grid(gridded.Chunk) | version1(old_chunk.Chunk)
+type AnyChunk = plain(Chunk) | on_grid(gridded.Chunk) | version1(version1_chunk.Chunk)
 
 fn AnyChunk.read(edit input: Cursor, format: Format) -> AnyChunk fails Malformed {
-  if format.version == 1 {
-    :version1(old_chunk.Chunk.read(edit input, format.kind))
-  } else if format.version == grid_version and input.rest.first() == gridded.first_byte {
+  if format.version is :original {
+    :version1(version1_chunk.Chunk.read(edit input, format.kind))
+  } else if format.version is :with_grids and input.rest.first() == gridded.first_byte {
     :on_grid(gridded.Chunk.read(edit input, format.kind))
   } else {
     :plain(Chunk.read(edit input, format.kind))
@@ -170,9 +131,6 @@ spec fn AnyChunk.key_size(self) -> Int {
     :version1(part) => part.kind.size
   }
 }
-
-// What the header says.
-data Format { version: u8, kind: Kind }
 
 // A chunk that's been found can take far more memory than its bytes do, and hostile input can have
 // millions of them. So no more than this many are found at a time.
@@ -228,31 +186,19 @@ spec fn count_in(rest: Cursor, format: Format) -> Int {
 // An array whose checksum is right, and whose chunks have been counted. Only the first group is
 // kept, which is usually all of them.
 pub type Frame {
-  pub readonly kind: Kind,
+  pub readonly format: Format,
   pub readonly count: Size,
   pub readonly has_grid: Bool,
-  version: u8,
   first: Group,
 }
-  claim @first.kind == @kind
-  claim @count == @first.count + count_in(@first.rest, Format { version: @version, kind: @kind })
+  claim @first.kind == @format.kind
+  claim @count == @first.count + count_in(@first.rest, @format)
 
 pub fn Frame.read(bytes: [u8]) -> Frame fails Error {
   claim never panics
   claim terminates
 
-  if not bytes.starts_with(magic) { fail :not_this_format }
-  if bytes.size < header_size + checksum_size { fail :bad_checksum }
-
-  // A later version may have another checksum.
-  if not (1 <= bytes[4] <= grid_version) { fail :unknown_version(bytes[4]) }
-  body = bytes[..bytes.size - checksum_size]
-  if checksum.crc32c(body) != bytes.load_le32(body.size) { fail :bad_checksum }
-  kind = Kind.all.get(body[5]) else fail :unknown_kind(body[5])
-
-  var input = cursor.new(body)
-  _ = input.bytes(header_size) catch _ { panic("the header's size was checked") }
-  format = Format { version: body[4], kind }
+  (format, input) = header.open(bytes)
   first = Group.read(input, format)
   var count = first.count, has_grid = first.has_grid(), rest = first.rest
   while not rest.is_at_end() {
@@ -261,18 +207,18 @@ pub fn Frame.read(bytes: [u8]) -> Frame fails Error {
 
     group = Group.read(rest, format)
     total = count + group.count
-    count = Size.of(total) else fail :too_large(total * kind.size)
+    count = Size.of(total) else fail :too_large(total * format.kind.size)
     has_grid = has_grid or group.has_grid()
     rest = group.rest
   }
 
-  Frame { kind, count, has_grid, version: format.version, first }
+  Frame { format, count, has_grid, first }
 }
 
 // A chunk of a few bytes can stand for millions of numbers, so call this before making room for
 // them.
 pub fn Frame.check_size(self, max_bytes: Int) fails Error {
-  size = @count * @kind.size
+  size = @count * @format.kind.size
   if size > max_bytes { fail :too_large(size) }
 }
 
@@ -293,10 +239,10 @@ pub fn Frame.any_key(self) -> u64? fails Error {
 
 // Fills `out` with the array's numbers. If this fails, what's in `out` means nothing.
 pub fn Frame.decode<O: Output>(self, to: O, edit out: [O.Item]) fails Error {
-  require to.key_size() == @kind.size, out.size == @count * to.stride()
+  require to.key_size() == @format.kind.size, out.size == @count * to.stride()
   claim never panics
 
-  (stride, format) = (to.stride(), Format { version: @version, kind: @kind })
+  (stride, format) = (to.stride(), @format)
   @first.decode(to, edit out[..@first.count * stride])
   var done = @first.count, rest = @first.rest
   while not rest.is_at_end() {
@@ -334,16 +280,16 @@ pub fn Frame.rewrite_chunks(self) -> List<u8> fails Error {
   var out = List<u8>(), group = @first
   loop {
     for next in group.chunks {
-      var bytes = List.filled(next.count() * @kind.size, u8(0))
-      next.decode(Packed { kind: @kind, order: :little }, edit bytes) catch e {
+      var bytes = List.filled(next.count() * @format.kind.size, u8(0))
+      next.decode(Packed { kind: @format.kind, order: :little }, edit bytes) catch e {
         fail :malformed_chunk(e.at)
       }
 
-      written = chunk.write(Raw { bytes, of_kind: @kind, order: :little })
+      written = chunk.write(Raw { bytes, of_kind: @format.kind, order: :little })
       for piece in written.pieces() { out.extend(piece) }
     }
 
     if group.rest.is_at_end() { return out }
-    group = Group.read(group.rest, Format { version: @version, kind: @kind })
+    group = Group.read(group.rest, @format)
   }
 }

@@ -7,7 +7,7 @@ import ./version1/writing { in_version1 }
 fn decoded(bytes: [u8]) -> List<u64> {
   frame = Frame.read(bytes)
   var all_keys = List.filled(frame.count, u64(0))
-  frame.decode(Keys { size: frame.kind.size }, edit all_keys)
+  frame.decode(Keys { size: frame.format.kind.size }, edit all_keys)
   all_keys
 }
 
@@ -118,6 +118,9 @@ test "a forged array is refused, or has as many keys as it says" (edits: List<(u
   frame = Frame.read(forged) catch :malformed_chunk(_) { return }
   frame.check_size(10_000) catch :too_large(_) { return }
   var visits = List.filled(frame.count, 0)
-  frame.decode(Visits { size: frame.kind.size }, edit visits) catch :malformed_chunk(_) { return }
+  frame.decode(Visits { size: frame.format.kind.size }, edit visits) catch :malformed_chunk(_) {
+    return
+  }
+
   expect visits.all(count => count == 1)
 }

@@ -1,13 +1,15 @@
 // Joins encoded arrays. A chunk needs nothing from its neighbors, so the parts' chunks are put end
 // to end in one frame.
 
+import ./errors
 import ./frame { Frame }
+import ./header
 import ./keys { Kind }
 
 pub type Error =
   | no_parts
-  | bad_part(Size, frame.Error)  // Which part, counting from 0, and why it's refused
-  | too_large(Int)               // How many bytes all the parts would decode to
+  | bad_part(Size, errors.Error)  // Which part, counting from 0, and why it's refused
+  | too_large(Int)                // How many bytes all the parts would decode to
 
 Error is Shown {
   fn text(self) -> Text {
@@ -34,7 +36,7 @@ pub fn join(parts: [[u8]], max_bytes: Int) -> List<u8> fails Error {
   }
 
   whole = check(parts, max_bytes)
-  rewritten = List.filled_by(parts.size, index => rewrite_if_old(parts, index))
+  rewritten = List.filled_by(parts.size, index => rewrite_if_version1(parts, index))
 
   var pieces = List<[u8]>()
   for index, part in parts {
@@ -51,10 +53,10 @@ pub fn join(parts: [[u8]], max_bytes: Int) -> List<u8> fails Error {
 // Version 1's chunks can't stand in a later version, so they're encoded again. They get no grids,
 // which would keep older readers out. That's so whatever the other parts are, or joining in stages
 // would give other bytes.
-fn rewrite_if_old(parts: [[u8]], index: Size) -> List<u8>? fails Error {
+fn rewrite_if_version1(parts: [[u8]], index: Size) -> List<u8>? fails Error {
   claim if parts[index].get(4) != 1 { succeeds and result is none }
 
-  if not frame.is_version1(parts[index]) { return none }
+  if header.version_of(parts[index]) != :original { return none }
   Frame.read(parts[index]).rewrite_chunks() catch e { fail :bad_part(index, e) }
 }
 
@@ -104,13 +106,13 @@ fn read_part(parts: [[u8]], index: Size) -> Whole fails Error {
   claim if fails e { e is :bad_part(i, _) and i == index }
 
   array = Frame.read(parts[index]) catch e { fail :bad_part(index, e) }
-  Whole { kind: array.kind, count: array.count, has_grid: array.has_grid }
+  Whole { kind: array.format.kind, count: array.count, has_grid: array.has_grid }
 }
 
 // What the decoder finds in a part, or none if it refuses it before decoding.
 spec fn whole_of(part: [u8]) -> Whole? {
   if part.size <= 1 << 48 and Frame.read(part) returns array {
-    Whole { kind: array.kind, count: array.count, has_grid: array.has_grid }
+    Whole { kind: array.format.kind, count: array.count, has_grid: array.has_grid }
   } else {
     none
   }
