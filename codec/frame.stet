@@ -1,16 +1,15 @@
 // The header and checksum around an array's chunks. FORMAT.md has the layout.
 
-import cursor { Cursor }
 import parallel
-import ./chunk { Chunk, Malformed }
+import ./chunk
 import ./columns { Column, Raw }
 import ./errors { Error }
 import ./gridded
+import ./groups { Group }
 import ./header { Format, checksum_size, header_size }
 import ./keys { Kind }
 import ./output { Output, Packed }
-import ./ranges { Count, max_keys }
-import ./version1/chunk as version1_chunk
+import ./ranges { max_keys }
 
 pub fn write<C: Column>(column: C, use_grids: Bool, chunk_size: Size = max_keys) -> List<u8> {
   require 1 <= chunk_size <= max_keys
@@ -104,85 +103,6 @@ fn copy_pieces(pieces: [[u8]], edit out: [u8]) {
   }
 }
 
-type AnyChunk = plain(Chunk) | on_grid(gridded.Chunk) | version1(version1_chunk.Chunk)
-
-fn AnyChunk.read(edit input: Cursor, format: Format) -> AnyChunk fails Malformed {
-  if format.version is :original {
-    :version1(version1_chunk.Chunk.read(edit input, format.kind))
-  } else if format.version is :with_grids and input.rest.first() == gridded.first_byte {
-    :on_grid(gridded.Chunk.read(edit input, format.kind))
-  } else {
-    :plain(Chunk.read(edit input, format.kind))
-  }
-}
-
-fn AnyChunk.count(self) -> Count {
-  match self {
-    :plain(part) => part.count
-    :on_grid(part) => part.count
-    :version1(part) => part.count
-  }
-}
-
-spec fn AnyChunk.key_size(self) -> Int {
-  match self {
-    :plain(part) => part.key_size
-    :on_grid(part) => part.grid.key_size
-    :version1(part) => part.kind.size
-  }
-}
-
-// A chunk that's been found can take far more memory than its bytes do, and hostile input can have
-// millions of them. So no more than this many are found at a time.
-const most_in_group = 64
-
-// Some chunks in a row, which have `count` numbers in all, and the input that follows them. All but
-// the last are full, as an encoder's are.
-type Group { kind: Kind, chunks: List<AnyChunk>, count: Size, rest: Cursor }
-  claim @chunks.size <= most_in_group and @chunks.size == @count.ceil_div(max_keys)
-  claim @count > 0 or @rest.is_at_end()
-  claim every i, next in @chunks {
-    next.key_size() == @kind.size and next.count() == min(max_keys, @count - i * max_keys)
-  }
-
-fn Group.read(start: Cursor, format: Format) -> Group fails Error {
-  claim never panics
-  claim terminates
-  claim if succeeds {
-    result.kind == format.kind
-      and (start.is_at_end() or result.rest.remaining() < start.remaining())
-  }
-
-  var rest = start, chunks = List<AnyChunk>(), count: Size = 0
-  while chunks.size < most_in_group and count % max_keys == 0 and not rest.is_at_end() {
-    invariant chunks.size <= most_in_group and chunks.size == count.ceil_div(max_keys)
-    invariant rest.remaining() + chunks.size <= start.remaining()
-
-    decreases most_in_group - chunks.size
-
-    next = AnyChunk.read(edit rest, format) catch e { fail :malformed_chunk(e.at) }
-    count += next.count()
-    chunks.push(next)
-  }
-
-  Group { kind: format.kind, chunks, count, rest }
-}
-
-fn Group.has_grid(self) -> Bool { @chunks.any(next => next is :on_grid(_)) }
-
-// How many numbers the rest of the input has, up to any group that's malformed.
-spec fn count_in(rest: Cursor, format: Format) -> Int {
-  claim result >= 0
-  decreases rest.remaining()
-
-  if rest.is_at_end() { return 0 }
-  if Group.read(rest, format) returns group and group.rest.remaining() < rest.remaining() {
-    group.count + count_in(group.rest, format)
-  } else {
-    0
-  }
-}
-
 // An array whose checksum is right, and whose chunks have been counted. Only the first group is
 // kept, which is usually all of them.
 pub type Frame {
@@ -191,8 +111,7 @@ pub type Frame {
   pub readonly has_grid: Bool,
   first: Group,
 }
-  claim @first.kind == @format.kind
-  claim @count == @first.count + count_in(@first.rest, @format)
+  claim @first.format == @format and @count == @first.count_to_end()
 
 pub fn Frame.read(bytes: [u8]) -> Frame fails Error {
   claim never panics
@@ -200,18 +119,8 @@ pub fn Frame.read(bytes: [u8]) -> Frame fails Error {
 
   (format, input) = header.open(bytes)
   first = Group.read(input, format)
-  var count = first.count, has_grid = first.has_grid(), rest = first.rest
-  while not rest.is_at_end() {
-    invariant count + count_in(rest, format) == first.count + count_in(first.rest, format)
-    decreases rest.remaining()
-
-    group = Group.read(rest, format)
-    total = count + group.count
-    count = Size.of(total) else fail :too_large(total * format.kind.size)
-    has_grid = has_grid or group.has_grid()
-    rest = group.rest
-  }
-
+  var has_grid = false
+  count = first.walk((_, group) => { has_grid = has_grid or group.has_grid() })
   Frame { format, count, has_grid, first }
 }
 
@@ -228,13 +137,7 @@ pub fn Frame.any_key(self) -> u64? fails Error {
   claim terminates
   claim if succeeds { (result is none) == (@count == 0) }
 
-  match try @first.chunks.first() {
-    :plain(part) => part.any_key()
-    :on_grid(part) => part.any_key()
-    :version1(part) => part.any_key()
-  } catch e {
-    fail :malformed_chunk(e.at)
-  }
+  @first.chunks.first()?.any_key()
 }
 
 // Fills `out` with the array's numbers. If this fails, what's in `out` means nothing.
@@ -242,54 +145,24 @@ pub fn Frame.decode<O: Output>(self, to: O, edit out: [O.Item]) fails Error {
   require to.key_size() == @format.kind.size, out.size == @count * to.stride()
   claim never panics
 
-  (stride, format) = (to.stride(), @format)
-  @first.decode(to, edit out[..@first.count * stride])
-  var done = @first.count, rest = @first.rest
-  while not rest.is_at_end() {
-    invariant done + count_in(rest, format) == @count
-    decreases rest.remaining()
-
-    group = Group.read(rest, format)
-    group.decode(to, edit out[done * stride..(done + group.count) * stride])
-    (done, rest) = (done + group.count, group.rest)
-  }
-}
-
-fn Group.decode<O: Output>(self, to: O, edit out: [O.Item]) fails Error {
-  require to.key_size() == @kind.size, out.size == @count * to.stride()
-  claim never panics
-
-  chunk_items = max_keys * to.stride()
-  out.parallel_chunks(chunk_items, (first, edit items) => {
-    @chunks[first / chunk_items].decode(to, edit items)
-  }) catch e {
-    fail :malformed_chunk(e.at)
-  }
-}
-
-fn AnyChunk.decode<O: Output>(self, to: O, edit out: [O.Item]) fails Malformed {
-  match self {
-    :plain(part) => part.decode(to, edit out)
-    :on_grid(part) => part.decode(to, edit out)
-    :version1(part) => part.decode(to, edit out)
-  }
+  stride = to.stride()
+  _ = @first.walk((start, group) => {
+    group.decode(to, edit out[start * stride..(start + group.count) * stride])
+  })
 }
 
 // Returns the array's chunks as plain ones in version 2. Only one is decoded at a time.
 pub fn Frame.rewrite_chunks(self) -> List<u8> fails Error {
-  var out = List<u8>(), group = @first
-  loop {
+  kind = @format.kind
+  var out = List<u8>()
+  _ = @first.walk((_, group) => {
     for next in group.chunks {
-      var bytes = List.filled(next.count() * @format.kind.size, u8(0))
-      next.decode(Packed { kind: @format.kind, order: :little }, edit bytes) catch e {
-        fail :malformed_chunk(e.at)
-      }
-
-      written = chunk.write(Raw { bytes, of_kind: @format.kind, order: :little })
+      var bytes = List.filled(next.count() * kind.size, u8(0))
+      next.decode(Packed { kind, order: :little }, edit bytes)
+      written = chunk.write(Raw { bytes, of_kind: kind, order: :little })
       for piece in written.pieces() { out.extend(piece) }
     }
+  })
 
-    if group.rest.is_at_end() { return out }
-    group = Group.read(group.rest, @format)
-  }
+  out
 }

@@ -1,5 +1,6 @@
 import ../support/arrays { sealed }
 import ./columns { Raw }
+import ./groups { most_in_group }
 import ./keys { KeySize }
 import ./unpacking { Keys }
 import ./version1/writing { in_version1 }
