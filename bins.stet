@@ -9,6 +9,7 @@ import cursor
 import parallel
 import system
 import ./codec/columns { Column, Raw }
+import ./codec/encoding
 import ./codec/errors
 import ./codec/frame { Frame }
 import ./codec/joining
@@ -26,7 +27,7 @@ pub type ByteOrder = cursor.ByteOrder
 // spaced, such as decimals, are coded by their steps on a grid. Without `use_grids`, the result may
 // be larger, but a release that only knows version 2 of the format can read it.
 pub fn encode<T: Element>(values: [T], use_grids: Bool = true) -> List<u8> {
-  frame.write(Typed { values }, use_grids)
+  encoding.write(Typed { values }, use_grids)
 }
 
 type Typed<T: Element> { values: [T] }
@@ -182,7 +183,7 @@ PartialNumber is Shown {
 pub fn encode_raw(bytes: [u8], kind: Kind, order: ByteOrder, use_grids: Bool = true) -> List<u8>
     fails PartialNumber {
   if bytes.size % kind.size != 0 { fail PartialNumber { extra_bytes: bytes.size % kind.size } }
-  frame.write(Raw { bytes, of_kind: kind, order }, use_grids)
+  encoding.write(Raw { bytes, of_kind: kind, order }, use_grids)
 }
 
 // Decodes an array of any kind, from encode or encode_raw, to packed numbers in this byte order.

@@ -1,7 +1,10 @@
 import ../support/arrays { sealed }
 import ./columns { Raw }
+import ./encoding
 import ./groups { most_in_group }
-import ./keys { KeySize }
+import ./header { checksum_size, header_size }
+import ./keys { KeySize, Kind }
+import ./ranges { max_keys }
 import ./unpacking { Keys }
 import ./version1/writing { in_version1 }
 
@@ -14,7 +17,7 @@ fn decoded(bytes: [u8]) -> List<u64> {
 
 fn encoded(kind: Kind, numbers: [u64], chunk_size: Size = max_keys) -> List<u8> {
   bytes = numbers.flat_map(number => copy number.le_bytes()[..kind.size])
-  write(Raw { bytes, of_kind: kind, order: :little }, true, chunk_size)
+  encoding.write(Raw { bytes, of_kind: kind, order: :little }, true, chunk_size)
 }
 
 fn two_chunks() -> List<u8> {

@@ -1,10 +1,14 @@
 // Joins encoded arrays. A chunk needs nothing from its neighbors, so the parts' chunks are put end
 // to end in one frame.
 
+import ./chunk
+import ./columns { Raw }
+import ./encoding
 import ./errors
 import ./frame { Frame }
-import ./header
+import ./header { Format, checksum_size, header_size }
 import ./keys { Kind }
+import ./output { Packed }
 
 pub type Error =
   | no_parts
@@ -28,7 +32,7 @@ pub fn join(parts: [[u8]], max_bytes: Int) -> List<u8> fails Error {
   claim if can_be_joined(parts, max_bytes) and has_no_version1(parts) { succeeds }
   claim if succeeds {
     whole_of(parts[0]) is some(first)
-      and frame.is_headed(result, first.kind, parts.any(part => uses_grid(part)))
+      and is_headed(result, first.kind, parts.any(part => uses_grid(part)))
   }
 
   claim if succeeds and has_no_version1(parts) {
@@ -44,10 +48,24 @@ pub fn join(parts: [[u8]], max_bytes: Int) -> List<u8> fails Error {
       joined_end_to_end(pieces) == parts[..index].flat_map(earlier => chunks_of(earlier))
     }
 
-    pieces.push(if rewritten[index] is some(chunks) { chunks[..] } else { frame.inside(part) })
+    pieces.push(if rewritten[index] is some(chunks) { chunks[..] } else { inside(part) })
   }
 
-  frame.around(pieces, whole.kind, whole.has_grid)
+  around(pieces, whole.kind, whole.has_grid)
+}
+
+// Returns the bytes of an array's chunks.
+fn inside(array: [u8]) -> [u8] { array[header_size..array.size - checksum_size] }
+
+// Makes an array of chunks that are already encoded.
+fn around(pieces: [[u8]], kind: Kind, has_grid: Bool) -> List<u8> {
+  claim is_headed(result, kind, has_grid) and inside(result) == joined_end_to_end(pieces)
+
+  size = header_size + pieces.sum(piece => piece.size)
+  var out = List.filled(size + checksum_size, u8(0))
+  encoding.copy_pieces(pieces, edit out[header_size..size])
+  header.seal(edit out, Format.to_write(kind, has_grid))
+  out
 }
 
 // Version 1's chunks can't stand in a later version, so they're encoded again. They get no grids,
@@ -57,7 +75,23 @@ fn rewrite_if_version1(parts: [[u8]], index: Size) -> List<u8>? fails Error {
   claim if parts[index].get(4) != 1 { succeeds and result is none }
 
   if header.version_of(parts[index]) != :original { return none }
-  Frame.read(parts[index]).rewrite_chunks() catch e { fail :bad_part(index, e) }
+  rewrite_chunks(Frame.read(parts[index])) catch e { fail :bad_part(index, e) }
+}
+
+// Returns the array's chunks as plain ones in version 2. Only one is decoded at a time.
+fn rewrite_chunks(array: Frame) -> List<u8> fails errors.Error {
+  kind = array.format.kind
+  var out = List<u8>()
+  _ = array.first.walk((_, group) => {
+    for next in group.chunks {
+      var bytes = List.filled(next.count() * kind.size, u8(0))
+      next.decode(Packed { kind, order: :little }, edit bytes)
+      written = chunk.write(Raw { bytes, of_kind: kind, order: :little })
+      for piece in written.pieces() { out.extend(piece) }
+    }
+  })
+
+  out
 }
 
 // What the parts hold between them.
@@ -141,6 +175,13 @@ spec fn can_be_joined(parts: [[u8]], max_bytes: Int) -> Bool {
 
 pub spec fn has_no_version1(parts: [[u8]]) -> Bool {
   every part in parts { part.get(4) != 1 }
+}
+
+spec fn is_headed(array: [u8], kind: Kind, has_grid: Bool) -> Bool {
+  array.size >= 10
+    and array[..4] == "BINS".bytes
+    and array[4] == (if has_grid { 3 } else { 2 })
+    and array[5] == Int(kind)
 }
 
 pub spec fn chunks_of(array: [u8]) -> List<u8> {
