@@ -405,24 +405,7 @@ pub inline fn Decoder.read(self, block: [u8], count: Count, emit: fn(Int, [u8]))
   spec keys = @layout.keys_in(block, count)
   claim keys is none or result
 
-  head_size = if @coder is none { 0 } else { 2 + Int(block.first() else return false) }
-  if head_size > block.size { return false }
-  var (stream, position) = Stream.open(block[head_size..]) else return false
-  var symbols = List.filled(count + max_lanes, u8(0))
-  if @coder is some(coder) {
-    coder.read(block[1..head_size], count, edit stream, edit position, edit symbols)
-  } else {
-    prove symbols[..count] == repeated_byte(0, count)
-  }
-
-  prove if keys is not none {
-    @layout.classes(block, count) == Classes {
-      all: symbols[..count],
-      unread: position.unread(stream.bytes()),
-      loan_size: stream.loan_size,
-    }
-  }
-
+  var (stream, position, symbols) = @open(block, count) else return false
   spec whole = @layout.batches(position.unread(stream.bytes()), symbols[..count], 0)
   key_size = @key_bins.size
   var packed = List.filled(min(count, batch_size).round_up(vector_size) * key_size, u8(0))
@@ -463,9 +446,31 @@ pub inline fn Decoder.read(self, block: [u8], count: Count, emit: fn(Int, [u8]))
   stream.is_end(position)
 }
 
-// Reads as `read` does, but stops after one batch. Returns none if the block is malformed so far.
+// Reads only the first batch. Returns none if the block is malformed so far.
 pub fn Decoder.first_key(self, block: [u8], count: Count) -> u64? {
   claim never panics
+
+  var (stream, position, symbols) = try @open(block, count)
+  var packed = [u8(0); 8 * batch_size], labels = [u8(0); 2 * batch_size], room = Room(0)
+  size = min(count, batch_size)
+  @read_batch(symbols, size, stream, edit position, edit room, edit labels, edit packed)
+  columns.load(packed, 0, @key_bins.size)
+}
+
+// Returns a block's stream, the position of its first batch, and its keys' classes.
+inline fn Decoder.open(self, block: [u8], count: Count) -> (Stream, Position, List<u8>)? {
+  claim if result is some((_, position, symbols)) {
+    symbols.size == count + max_lanes and position.at <= max_lanes * count
+  }
+
+  claim if @layout.keys_in(block, count) is not none {
+    result is some((stream, position, symbols))
+      and @layout.classes(block, count) == Classes {
+        all: symbols[..count],
+        unread: position.unread(stream.bytes()),
+        loan_size: stream.loan_size,
+      }
+  }
 
   head_size = if @coder is none { 0 } else { 2 + Int(try block.first()) }
   if head_size > block.size { return none }
@@ -473,12 +478,11 @@ pub fn Decoder.first_key(self, block: [u8], count: Count) -> u64? {
   var symbols = List.filled(count + max_lanes, u8(0))
   if @coder is some(coder) {
     coder.read(block[1..head_size], count, edit stream, edit position, edit symbols)
+  } else {
+    prove symbols[..count] == repeated_byte(0, count)
   }
 
-  var packed = [u8(0); 8 * batch_size], labels = [u8(0); 2 * batch_size], room = Room(0)
-  size = min(count, batch_size)
-  @read_batch(symbols, size, stream, edit position, edit room, edit labels, edit packed)
-  columns.load(packed, 0, @key_bins.size)
+  (stream, position, symbols)
 }
 
 inline fn Decoder.read_batch(

@@ -3,7 +3,7 @@
 // The rest of the codec handles keys packed: each in as many bytes as its number, lowest first.
 
 import cursor { ByteOrder }
-import ./keys { Flips, Kind }
+import ./keys { Flips, KeySize, Kind, largest }
 import ./vectors { Vector, number_at, of64, same_numbers, swapped, vector_size }
 
 // Numbers that are to be encoded.
@@ -105,6 +105,48 @@ pub inline fn store(edit packed: [u8], index: Int, size: Int, number: u64) {
     4 => packed.store_le32(4 * index, u32.wrap(number))
     else => packed.store_le64(8 * index, number)
   }
+}
+
+// Reads the packed numbers from the one at `first` on.
+pub simd fn unpack(packed: [u8], first: Size, size: KeySize, edit numbers: [u64]) {
+  require (first + numbers.size) * size <= packed.size
+  claim never panics
+  claim every i, number in numbers { number == number_at(packed, first + i, size) }
+
+  match size {
+    1 => unpack_as<1>(packed, first, edit numbers)
+    2 => unpack_as<2>(packed, first, edit numbers)
+    4 => unpack_as<4>(packed, first, edit numbers)
+    else => unpack_as<8>(packed, first, edit numbers)
+  }
+}
+
+inline fn unpack_as<size>(packed: [u8], first: Size, edit numbers: [u64]) {
+  require (first + numbers.size) * size <= packed.size
+  claim every i, number in numbers { number == number_at(packed, first + i, size) }
+
+  for i, edit number in numbers { number = load(packed, first + i, size) }
+}
+
+// Keeps only as many of each number's low bytes as fit.
+pub simd fn pack(numbers: [u64], size: KeySize, edit packed: [u8]) {
+  require packed.size == numbers.size * size
+  claim never panics
+  claim every i, number in numbers { number_at(packed, i, size) == number & largest(size) }
+
+  match size {
+    1 => pack_as<1>(numbers, edit packed)
+    2 => pack_as<2>(numbers, edit packed)
+    4 => pack_as<4>(numbers, edit packed)
+    else => pack_as<8>(numbers, edit packed)
+  }
+}
+
+inline fn pack_as<size>(numbers: [u64], edit packed: [u8]) {
+  require packed.size == numbers.size * size
+  claim every i, number in numbers { number_at(packed, i, size) == number & largest(size) }
+
+  for i, number in numbers { store(edit packed, i, size, number) }
 }
 
 type Direction = to_key | from_key

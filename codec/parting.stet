@@ -84,7 +84,7 @@ fn Parted.add(edit self, packed: [u8], edit room: Room, keys: ProofOnly<List<u64
 
   spec earlier = self
   (start, size) = (@marks.size, packed.size / @grid.key_size)
-  unpack(packed, 0, @grid.key_size, edit room.keys[..size])
+  columns.unpack(packed, 0, @grid.key_size, edit room.keys[..size])
   var marks = [u8(0); batch_size]
   @grid.locate(room.keys[..size], edit room.ticks[..size], edit marks[..size])
 
@@ -164,7 +164,7 @@ fn append(numbers: [u64], size: KeySize, edit packed: List<u8>, first: ProofOnly
 
   at = packed.size
   packed.grow_by(numbers.size * size, 0)
-  pack(numbers, size, edit packed[at..])
+  columns.pack(numbers, size, edit packed[at..])
 }
 
 // Whether there's a tick or a stray for each mark, and no more.
@@ -212,9 +212,9 @@ fn Parted.read(
   marks = @marks[start..start + size]
   off = count_strays(marks)
   on = size - off
-  unpack(@ticks, start - earlier_strays, @grid.tick_size, edit room.ticks[..on])
+  columns.unpack(@ticks, start - earlier_strays, @grid.tick_size, edit room.ticks[..on])
   @grid.keys_at(room.ticks[..on], edit room.keys[..on])
-  unpack(@strays, earlier_strays, @grid.key_size, edit room.keys[on..size])
+  columns.unpack(@strays, earlier_strays, @grid.key_size, edit room.keys[on..size])
   prove every i in 0..size {
     room.keys[rank(marks, i) + if marks[i] == 0 { 0 } else { on }] == @key(start + i)
   } by {
@@ -222,11 +222,11 @@ fn Parted.read(
   }
 
   if off == 0 {
-    pack(room.keys[..size], @grid.key_size, edit packed)
+    columns.pack(room.keys[..size], @grid.key_size, edit packed)
   } else {
     // The ticks are done with, so their space is free.
     interleave(room.keys[..size], marks, edit room.ticks[..size])
-    pack(room.ticks[..size], @grid.key_size, edit packed)
+    columns.pack(room.ticks[..size], @grid.key_size, edit packed)
   }
 
   off
@@ -249,45 +249,4 @@ fn interleave(sorted: [u64], marks: [u8], edit numbers: [u64]) {
     numbers[i] = sorted[is_stray * (first_stray + off) + (1 - is_stray) * (i - off)]
     off += is_stray
   }
-}
-
-// Reads the packed numbers from the one at `first` on.
-simd fn unpack(packed: [u8], first: Size, size: KeySize, edit numbers: [u64]) {
-  require (first + numbers.size) * size <= packed.size
-  claim never panics
-  claim every i, number in numbers { number == number_at(packed, first + i, size) }
-
-  match size {
-    1 => unpack_as<1>(packed, first, edit numbers)
-    2 => unpack_as<2>(packed, first, edit numbers)
-    4 => unpack_as<4>(packed, first, edit numbers)
-    else => unpack_as<8>(packed, first, edit numbers)
-  }
-}
-
-inline fn unpack_as<size>(packed: [u8], first: Size, edit numbers: [u64]) {
-  require (first + numbers.size) * size <= packed.size
-  claim every i, number in numbers { number == number_at(packed, first + i, size) }
-
-  for i, edit number in numbers { number = columns.load(packed, first + i, size) }
-}
-
-simd fn pack(numbers: [u64], size: KeySize, edit packed: [u8]) {
-  require packed.size == numbers.size * size
-  claim never panics
-  claim every i, number in numbers { number_at(packed, i, size) == number & largest(size) }
-
-  match size {
-    1 => pack_as<1>(numbers, edit packed)
-    2 => pack_as<2>(numbers, edit packed)
-    4 => pack_as<4>(numbers, edit packed)
-    else => pack_as<8>(numbers, edit packed)
-  }
-}
-
-inline fn pack_as<size>(numbers: [u64], edit packed: [u8]) {
-  require packed.size == numbers.size * size
-  claim every i, number in numbers { number_at(packed, i, size) == number & largest(size) }
-
-  for i, number in numbers { columns.store(edit packed, i, size, number) }
 }

@@ -2,8 +2,9 @@
 
 import cursor { Cursor }
 import ../chunk { Malformed }
+import ../columns
 import ../cost { Width }
-import ../keys { KeySize, Kind }
+import ../keys { Kind }
 import ../output { Output }
 import ../ranges { Count }
 import ./ans
@@ -50,11 +51,8 @@ pub fn Chunk.bin_count(self) -> Size { @entries.size / entry_size(@kind) }
 pub fn Chunk.any_key(self) -> u64 fails Malformed {
   claim never panics
 
-  (bins, weights) = @read_entries() else fail Malformed { at: @at }
-  var decoder = ans.Decoder(weights, @label_stream), reader = offsets.Reader(bins)
-  var labels = [u16(0); ans.lanes], first = [u64(0); 1]
-  decoder.read(@label_stream, edit labels)
-  reader.read(@offset_stream, labels[..1], edit first)
+  var reader = @open(), labels = [u16(0); ans.lanes], first = [u64(0); 1]
+  reader.read(edit labels, edit first)
   first[0] & keys.all_ones(@kind)
 }
 
@@ -66,37 +64,47 @@ pub fn Chunk.decode<O: Output>(self, to: O, edit out: [O.Item]) fails Malformed 
   require to.key_size() == @kind.size, out.size == @count * to.stride()
   claim never panics
 
-  (bins, weights) = @read_entries() else fail Malformed { at: @at }
-  var decoder = ans.Decoder(weights, @label_stream), reader = offsets.Reader(bins)
-  var labels = [u16(0); batch_size], batch = [u64(0); batch_size]
+  var reader = @open(), labels = [u16(0); batch_size], batch = [u64(0); batch_size]
   var packed = [u8(0); 8 * batch_size]
   for start in 0..@count by batch_size {
-    invariant decoder.position <= 64 + 16 * start and reader.position <= 64 * start
-    invariant decoder.symbol_count == reader.bins.size
+    invariant reader.labels.position <= 64 + 16 * start and reader.offsets.position <= 64 * start
 
     size = min(batch_size, @count - start)
-    decoder.read(@label_stream, edit labels[..size.round_up(ans.lanes)])
-    reader.read(@offset_stream, labels[..size], edit batch[..size])
-    pack(batch[..size], @kind.size, edit packed)
+    reader.read(edit labels[..size.round_up(ans.lanes)], edit batch[..size])
+    columns.pack(batch[..size], @kind.size, edit packed[..size * @kind.size])
     to.put_at(start, packed[..size * @kind.size], edit out)
   }
 
-  if not decoder.is_finished(@label_stream) or not reader.is_finished(@offset_stream) {
-    fail Malformed { at: @at }
+  if not reader.is_finished() { fail Malformed { at: @at } }
+}
+
+// A chunk's two streams, and how far each has been read.
+type Reader {
+  label_stream: [u8],
+  offset_stream: [u8],
+  labels: ans.Decoder,
+  offsets: offsets.Reader,
+}
+  claim @labels.symbol_count == @offsets.bins.size
+
+inline fn Chunk.open(self) -> Reader fails Malformed {
+  (bins, weights) = @read_entries() else fail Malformed { at: @at }
+  Reader {
+    label_stream: @label_stream,
+    offset_stream: @offset_stream,
+    labels: ans.Decoder(weights, @label_stream),
+    offsets: offsets.Reader(bins),
   }
 }
 
-// Only as many of a key's low bits count as its kind has.
-simd fn pack(batch: [u64], key_size: KeySize, edit packed: [u8]) {
-  require key_size * batch.size <= packed.size
-  claim never panics
+// Fills `found` with the next keys. `labels` is room for theirs, in whole turns of the lanes.
+inline fn Reader.read(edit self, edit labels: [u16], edit found: [u64]) {
+  @labels.read(@label_stream, edit labels)
+  @offsets.read(@offset_stream, labels[..found.size], edit found)
+}
 
-  match key_size {
-    1 => for i, key in batch { packed[i] = u8.wrap(key) }
-    2 => for i, key in batch { packed.store_le16(2 * i, u16.wrap(key)) }
-    4 => for i, key in batch { packed.store_le32(4 * i, u32.wrap(key)) }
-    else => for i, key in batch { packed.store_le64(8 * i, key) }
-  }
+inline fn Reader.is_finished(self) -> Bool {
+  @labels.is_finished(@label_stream) and @offsets.is_finished(@offset_stream)
 }
 
 fn Chunk.read_entries(self) -> (List<Bin>, Weights)? {

@@ -1,4 +1,3 @@
-import ../columns
 import ../unpacking { Keys }
 import ./writing { write_chunk }
 
