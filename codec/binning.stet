@@ -6,19 +6,13 @@ import ./keys { Kind }
 import ./merging
 import ./ranges { Count, Partition, Range, Slot, max_keys }
 import ./ranges { are_counted, is_ascending, is_tally, slot_of, starting_ranges }
-import ./sampling { Proposal }
 import ./tables { index_size }
 import ./tally { Tally }
 import ./vectors { number_at }
 
 // Each key has a slot, which tells its bin. The slots are packed as indexes of `bin_of_slot`, and
-// padded to a multiple of 64. `sample` has the keys that the cuts were chosen from, in order.
-pub data Binned {
-  bins: List<Range>,
-  bin_of_slot: List<u16>,
-  slot_of_key: List<u8>,
-  sample: List<u64>,
-}
+// padded to a multiple of 64.
+pub data Binned { bins: List<Range>, bin_of_slot: List<u16>, slot_of_key: List<u8> }
 
 pub fn Binned.slots_from(self, index: Size) -> [u8] {
   @slot_of_key[index * index_size(@bin_of_slot.size)..]
@@ -52,7 +46,8 @@ spec fn are_cheapest(bins: [Range], keys: [u64], cuts: [u64], kind: Kind) -> Boo
     )
 }
 
-pub fn choose<C: Column>(column: C, is_dense: Bool = false) -> Binned {
+// The starting ranges lie between the cuts, which are in ascending order.
+pub fn choose<C: Column>(column: C, cuts: [u64]) -> Binned {
   require 1 <= column.count() <= max_keys
 
   spec keys = column.all_keys()
@@ -60,22 +55,21 @@ pub fn choose<C: Column>(column: C, is_dense: Bool = false) -> Binned {
   // Each key is in exactly one bin, whatever the sample missed.
   claim result.has_each_once(keys)
   claim is_ascending(result.bins) and are_counted(result.bins, keys)
-  claim are_cheapest(result.bins, keys, sampling.propose(column, is_dense).cuts, column.kind())
+  claim are_cheapest(result.bins, keys, cuts, column.kind())
 
-  Proposal { cuts, sample } = sampling.propose(column, is_dense)
   Tally { slots, slot_of_key } = tally.of_column(column, cuts)
   Partition { ranges: bins, labels: bin_of_slot } =
     merge_slots(slots, column.kind(), column.count(), proof_only(keys), proof_only(cuts))
-  Binned { bins, bin_of_slot, slot_of_key, sample }
+  Binned { bins, bin_of_slot, slot_of_key }
 }
 
 // Learns the bins of a column from which `count` copies of a key were taken. Returns none if that
 // key would share a bin.
 pub fn choose_beside<C: Column>(
   others: C,
+  take proposed: List<u64>,
   key: u64,
   count: Count,
-  is_dense: Bool = false,
 ) -> Binned? {
   require count > 0, others.count() + count <= max_keys
 
@@ -93,17 +87,14 @@ pub fn choose_beside<C: Column>(
       are_cheapest(
         binned.bins[..at] + [own] + binned.bins[at..],
         keys + copies(key, count),
-        cuts_around(key, sampling.propose(others, is_dense).cuts),
+        cuts_around(key, old proposed),
         others.kind(),
       )
     }
   }
 
-  if others.count() == 0 {
-    return Binned { bins: [], bin_of_slot: [], slot_of_key: [], sample: [] }
-  }
+  if others.count() == 0 { return Binned { bins: [], bin_of_slot: [], slot_of_key: [] } }
 
-  Proposal { cuts: proposed, sample } = sampling.propose(others, is_dense)
   cuts = cuts_around(key, proposed)
   var Tally { slots, slot_of_key } = tally.of_column(others, cuts)
   slot = cuts.partition_point(cut => cut < key)
@@ -129,7 +120,7 @@ pub fn choose_beside<C: Column>(
   spec all_bins = merged.ranges
   Partition { ranges: bins, labels: bin_of_slot } = without_bin(merged, label)
   prove bins[..label] + [own] + bins[label..] == all_bins
-  Binned { bins, bin_of_slot, slot_of_key, sample }
+  Binned { bins, bin_of_slot, slot_of_key }
 }
 
 // Gives the key a slot of its own.

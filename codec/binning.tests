@@ -1,8 +1,17 @@
+import ./sampling
+
 fn packed(keys: [u64]) -> List<u8> { keys.flat_map(key => key.le_bytes().list()) }
+
+fn cuts_for(keys: [u64]) -> List<u64> { sampling.propose(columns.of_keys(packed(keys), 8)).cuts }
+fn binned(keys: [u64]) -> Binned { choose(columns.of_keys(packed(keys), 8), cuts_for(keys)) }
+
+fn binned_beside(keys: [u64], key: u64, count: Count) -> Binned? {
+  choose_beside(columns.of_keys(packed(keys), 8), cuts_for(keys), key, count)
+}
 
 test "each key is in exactly one bin" (first: u64, rest: List<u64>) {
   keys = [first].list() + rest
-  chosen = choose(columns.of_keys(packed(keys), 8))
+  chosen = binned(keys)
   for i, key in keys {
     expect chosen.bins[chosen.bin_at(i)].has(key) and chosen.bins.count(bin => bin.has(key)) == 1
   }
@@ -13,9 +22,8 @@ test "each key is in exactly one bin" (first: u64, rest: List<u64>) {
 test "extremes that the sample missed don't widen a busy bin" {
   var keys = List.filled_by(20_000, i => u64(1000 + i % 16))
   (keys[7001], keys[13_001]) = (0, u64.max_value())
-  bytes = packed(keys)
-  expect not sampling.propose(columns.of_keys(bytes, 8)).cuts.any(cut => cut < 999 or cut > 1015)
-  expect choose(columns.of_keys(bytes, 8)).bins.map(bin => (bin.low, bin.high))
+  expect not cuts_for(keys).any(cut => cut < 999 or cut > 1015)
+  expect binned(keys).bins.map(bin => (bin.low, bin.high))
     == [(0, 0), (1000, 1015), (u64.max_value(), u64.max_value())]
 }
 
@@ -25,7 +33,7 @@ test "no bin reaches across a common key that was taken out" (
   count: u16,
 ) {
   keys = others.filter(other => other != key)
-  chosen = choose_beside(columns.of_keys(packed(keys), 8), key, Int(count) + 1) else return
+  chosen = binned_beside(keys, key, Int(count) + 1) else return
   expect not chosen.bins.any(bin => bin.has(key))
   for i, other in keys {
     expect chosen.bins[chosen.bin_at(i)].has(other)
@@ -34,9 +42,8 @@ test "no bin reaches across a common key that was taken out" (
 }
 
 test "a key is only taken out if that's cheapest" {
-  bytes = packed([4, 6, 4, 6])
-  expect choose_beside(columns.of_keys(bytes, 8), 5, 30) is none
-  expect choose_beside(columns.of_keys(bytes, 8), 5, 3000)?.bins.size == 2
+  expect binned_beside([4, 6, 4, 6], 5, 30) is none
+  expect binned_beside([4, 6, 4, 6], 5, 3000)?.bins.size == 2
 }
 
 test "an entry is priced at a value's size and three bytes" {

@@ -15,6 +15,7 @@ import ./offsets { Bin }
 import ./output { Output }
 import ./ranges { Count, Range, max_keys, max_ranges }
 import ./runs { Divisor, Split }
+import ./sampling { Proposal, ShortGaps }
 
 // The chunk that starts at this byte of the input isn't one that an encoder could have written.
 pub data Malformed { at: Size }
@@ -45,11 +46,10 @@ pub fn Written.size(self) -> Int {
   @head.size + @blocks.sum(((head, writer)) => head.size + writer.written().size)
 }
 
-// `is_dense` is as for sampling.propose.
 pub fn write<C: Column>(
   column: C,
   block_bits: BlockBits = usual_block_bits,
-  is_dense: Bool = false,
+  short_gaps: ShortGaps = :cut,
 ) -> Written {
   require 1 <= column.count() <= max_keys
 
@@ -57,24 +57,27 @@ pub fn write<C: Column>(
   leb128.put(edit head, u64(column.count()))
   if runs.split(column) is some(split) {
     others = columns.of_keys(split.others, column.kind().size)
-    if binning.choose_beside(others, split.key, split.count, is_dense) is some(binned) {
+    Proposal { cuts, sample } = sampling.propose(others, short_gaps)
+    if binning.choose_beside(others, cuts, split.key, split.count) is some(binned) {
       (divisor, lengths) = split.encode()
       leb128.put(edit head, u64(split.count))
       head.extend(split.key.le_bytes()[..column.kind().size])
       if split.places.is_empty() { return Written { head, blocks: [], survey: Survey {} } }
       leb128.put(edit head, u64(divisor))
       cursor.put_length_prefixed(edit head, lengths)
-      return write_blocks(others, binned, block_bits, head)
+      return write_blocks(others, binned, sample, block_bits, head)
     }
   }
 
   head.push(0)
-  write_blocks(column, binning.choose(column, is_dense), block_bits, head)
+  Proposal { cuts, sample } = sampling.propose(column, short_gaps)
+  write_blocks(column, binning.choose(column, cuts), sample, block_bits, head)
 }
 
 fn write_blocks<C: Column>(
   column: C,
   take binned: Binned,
+  take sample: List<u64>,
   block_bits: BlockBits,
   take head: List<u8>,
 ) -> Written {
@@ -95,7 +98,7 @@ fn write_blocks<C: Column>(
   Written {
     head,
     blocks: encoded,
-    survey: Survey { count, sample: take binned.sample, bins: take binned.bins, spelling_bits },
+    survey: Survey { count, sample, bins: take binned.bins, spelling_bits },
   }
 }
 

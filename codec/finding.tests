@@ -126,7 +126,8 @@ test "a grid is only turned down if it would save under 2%" (seed: u32) {
   }
 
   parts = parting.split(column, fitting.narrowed(grid, parted(grid, plain.survey.sample).0))
-  var size = chunk.write(columns.of_keys(parts.ticks, parts.grid.tick_size), is_dense: true).size()
+  var size =
+    chunk.write(columns.of_keys(parts.ticks, parts.grid.tick_size), short_gaps: :ignore).size()
   if not parts.strays.is_empty() {
     size += chunk.write(columns.of_keys(parts.marks, 1)).size()
     size += chunk.write(columns.of_keys(parts.strays, kind.size)).size()

@@ -73,7 +73,7 @@ fn write_on<C: Column>(column: C, grid: Grid) -> Written? {
   leb128.put(edit head, grid.step)
   head.extend([u8(grid.tick_size), u8(not strays.is_empty())])
 
-  var parts = [chunk.write(columns.of_keys(ticks, grid.tick_size), is_dense: true)].list()
+  var parts = [chunk.write(columns.of_keys(ticks, grid.tick_size), short_gaps: :ignore)].list()
   if not strays.is_empty() {
     parts.push(chunk.write(columns.of_keys(marks, 1)))
     parts.push(chunk.write(columns.of_keys(strays, grid.key_size)))

@@ -15,22 +15,29 @@ pub const max_cuts = max_ranges - 3
 // Both are in ascending order. A cut at n parts the keys up to n from those above it.
 pub data Proposal { cuts: List<u64>, sample: List<u64> }
 
-// `is_dense` says that the keys are likely to have few gaps, as a grid's ticks do.
-pub fn propose<C: Column>(column: C, is_dense: Bool = false) -> Proposal {
-  require column.count() > 0
+// Two filters drop the edges between lumps that would slow the merging for little gain. Neither can
+// do the other's job.
+//
+// - `without_chance` drops those that the sample made up. That costs little size, so every column
+//   gets it. But it keeps holes that are real, however short and many they are.
+// - `without_short_gaps` drops real ones too. That costs size where integers have holes, so it has
+//   to be asked for. A grid's ticks ask, since their step is already gone, and the time to merge
+//   them comes on top of the plain chunk's.
+pub type ShortGaps = cut | ignore
 
+pub fn propose<C: Column>(column: C, short_gaps: ShortGaps = :cut) -> Proposal {
   count = column.count()
-  root = min(count.isqrt(), 1023)
-  var sample = sorted_sample(column, max(8 * root, 256))
-  var edges = without_chance(lump_edges(sample, 5 * root), sample)
+  if count == 0 { return Proposal { cuts: [], sample: [] } }
+
+  sizes = Sizes(count)
+  var (sample, edges) = sample_with_edges(column, sizes.first_sample, sizes.most_edges)
 
   // If even two lumps were barely seen, others were missed.
   if sample.size < count and count_faint_lumps(edges) > 1 {
-    sample = sorted_sample(column, 32 * root)
-    edges = without_chance(lump_edges(sample, 5 * root), sample)
+    (sample, edges) = sample_with_edges(column, sizes.full_sample, sizes.most_edges)
   }
 
-  if is_dense { edges.retain(i => not may_be_missed_keys(sample, i)) }
+  if short_gaps is :ignore { edges = without_short_gaps(edges, sample) }
 
   var cutter = Cutter {
     stripe: max(sample.size / stripes_for(count), 1),
@@ -39,6 +46,33 @@ pub fn propose<C: Column>(column: C, is_dense: Bool = false) -> Proposal {
 
   cutter.cut_all(sample, edges, keys.all_ones(column.kind()))
   Proposal { cuts: take cutter.cuts, sample }
+}
+
+// How much work a column is worth. Sorting and merging are slow for each key, so these grow only as
+// the root of its count, up to about a million. The multiples trade time against size, and a change
+// to one changes the encoded bytes.
+data Sizes { first_sample: Size, full_sample: Size, most_edges: Size }
+
+fn Sizes.new(count: Size) -> Sizes {
+  root = min(count.isqrt(), 1023)
+  Sizes {
+    // A smooth spread only needs some tens of samples in each stripe. The shortest columns are
+    // taken whole.
+    first_sample: max(8 * root, 256),
+
+    // A lump has to be seen about three times. The largest sample has eight keys for each cut.
+    full_sample: 32 * root,
+
+    // Past this many edges, the lumps have under about six keys each in the full sample, and
+    // `lump_edges` leaves out the least sure.
+    most_edges: 5 * root,
+  }
+}
+
+fn sample_with_edges<C: Column>(column: C, size: Size, most_edges: Size) -> (List<u64>, List<u32>) {
+  sample = sorted_sample(column, size)
+  edges = without_chance(lump_edges(sample, most_edges), sample)
+  (sample, edges)
 }
 
 // The best number of bins for a smooth spread grows as the cube root of its count.
@@ -95,12 +129,17 @@ simd fn lump_edges(sample: [u64], most: Size) -> List<u32> {
   edges
 }
 
-// Whether the gap after sample[i] is short, and has no common key beside it. Among dense keys,
-// there can be thousands of those, and cutting at them makes the merging slow for nothing.
-fn may_be_missed_keys(sample: [u64], i: Int) -> Bool {
-  sample[i + 1] - sample[i] < 8 and not is_beside_common_key(sample, i)
+// Cutting out a gap that's narrower than this saves under three bits for each key beside it.
+const short_gap = 8
+
+// Drops the edges at short gaps, but for those that set a common key apart.
+fn without_short_gaps(take edges: List<u32>, sample: [u64]) -> List<u32> {
+  edges.into_filtered(i => {
+    sample[Int(i) + 1] - sample[i] >= short_gap or is_beside_common_key(sample, i)
+  })
 }
 
+// Whether a key on either side of the gap after sample[i] was sampled six times or more.
 fn is_beside_common_key(sample: [u64], i: Int) -> Bool {
   sample.get(i - 5) == sample[i] or sample.get(i + 6) == sample[i + 1]
 }

@@ -89,15 +89,15 @@ test "dense keys aren't cut where the sample only missed some, but a common one 
   var rng = random.new(1)
   keys = List.filled_by(20_000, i => u64(if i % 4 == 0 { 5 } else { 7 + rng.below(2500) }))
   bytes = keys.flat_map(key => key.le_bytes().list())
-  cuts = propose(columns.of_keys(bytes, 8), is_dense: each(true, false)).cuts
+  cuts = propose(columns.of_keys(bytes, 8), each(ShortGaps.all)).cuts
   expect is_set_apart(5, cuts) and cuts.size <= 50
 }
 
-test "short gaps that are real are cut, unless the keys are said to be dense" {
+test "short gaps that are real are cut, unless they're to be ignored" {
   var rng = random.new(1)
   keys = List.filled_by(20_000, _ => u64(3 * rng.below(2500)))
   bytes = keys.flat_map(key => key.le_bytes().list())
-  expect 3 * propose(columns.of_keys(bytes, 8), is_dense: true).cuts.size < cuts_for(keys).size
+  expect 3 * propose(columns.of_keys(bytes, 8), :ignore).cuts.size < cuts_for(keys).size
 }
 
 test "holes that only show in the whole sample are cut" {

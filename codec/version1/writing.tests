@@ -7,6 +7,7 @@ import ../columns { Column, Raw }
 import ../cost { log2, one_bit }
 import ../keys { Kind }
 import ../ranges { Count, max_keys, max_ranges }
+import ../sampling
 import ./ans { lanes, spread }
 import ./offsets { Bin }
 import ./weights { Weights, max_state_bits }
@@ -23,7 +24,7 @@ pub fn in_version1(bytes: [u8], kind: Kind, chunk_size: Size = max_keys) -> List
 
 pub fn write_chunk<C: Column>(column: C, edit out: List<u8>) {
   keys = column.keys_at(List.filled_by(column.count(), i => u32(i)))
-  chosen = binning.choose(column)
+  chosen = binning.choose(column, sampling.propose(column).cuts)
   labels = List.filled_by(keys.size, i => u16(chosen.bin_at(i)))
   bins = chosen.bins.map(range => Bin(range.low, (range.high - range.low).bit_width()))
   fitted = fit_weights(chosen.bins.map(range => range.count))
