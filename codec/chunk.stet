@@ -28,13 +28,8 @@ const usual_block_bits = 17
 pub type Written { head: List<u8>, blocks: List<(List<u8>, Writer)>, pub readonly survey: Survey }
 
 // What encoding learned about the `count` keys that are in a chunk's bins. `sample` and `bins` are
-// in order, and `spelling_bits` is what the bins' entries and offsets take.
-pub data Survey {
-  count: Count = 0,
-  sample: List<u64> = [],
-  bins: List<Range> = [],
-  spelling_bits: Int = 0,
-}
+// in order.
+pub data Survey { count: Count = 0, sample: List<u64> = [], bins: List<Range> = [] }
 
 pub fn Written.pieces(self) -> List<[u8]> {
   var pieces: List<[u8]> = [@head]
@@ -94,12 +89,7 @@ fn write_blocks<C: Column>(
     leb128.put(edit head, u64(block_head.size + writer.written().size))
   }
 
-  spelling_bits = offset_bits(binned) + 8 * (code.key_size + 1) * binned.bins.size
-  Written {
-    head,
-    blocks: encoded,
-    survey: Survey { count, sample, bins: take binned.bins, spelling_bits },
-  }
+  Written { head, blocks: encoded, survey: Survey { count, sample, bins: take binned.bins } }
 }
 
 // Labels the bins, commonest first, and groups them into classes.
@@ -116,15 +106,16 @@ fn plan(binned: Binned, kind: Kind) -> (Code, blocks.Encoder) {
     label_of_bin[number] = u64(label)
   }
 
-  groups = classes.fit(counts, 8 * (kind.size + 1), spare_bits: offset_bits(binned) / 768)
+  groups = classes.fit(counts, entry_bits(kind.size), spare_bits: offset_bits(binned.bins) / 768)
   bins.grow_to(bin_count(groups), Bin { low: 0, width: 0 })
   code = Code { key_size: kind.size, classes: groups, bins }
   (code, blocks.Encoder(code, binned.bin_of_slot.map(bin => label_of_bin[bin]), counts))
 }
 
-fn offset_bits(binned: Binned) -> Int {
-  binned.bins.sum(bin => bin.count * Bin.of_range(bin).width)
-}
+// A bin's entry in the table has its lowest key, and a byte for its width.
+pub inline fn entry_bits(key_size: KeySize) -> Int { 8 * (key_size + 1) }
+
+pub fn offset_bits(bins: [Range]) -> Int { bins.sum(bin => bin.count * Bin.of_range(bin).width) }
 
 fn write_table(code: Code, edit out: List<u8>) {
   out.push(u8(code.classes.size))

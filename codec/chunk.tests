@@ -79,12 +79,8 @@ test "a nearly constant chunk comes back, with the others in several blocks" {
 }
 
 test "the survey is of the keys that are in bins" {
-  expect write(columns.of_keys([13, 10, 11, 12], 1)).survey == Survey {
-    count: 4,
-    sample: [10, 11, 12, 13],
-    bins: [Range { low: 10, high: 13, count: 4 }],
-    spelling_bits: 16 + 4 * 2,
-  }
+  expect write(columns.of_keys([13, 10, 11, 12], 1)).survey
+    == Survey { count: 4, sample: [10, 11, 12, 13], bins: [Range { low: 10, high: 13, count: 4 }] }
 
   nearly_constant = [u8(13), 10, 11, 12].list() + List.filled(400, u8(99))
   expect write(columns.of_keys(nearly_constant, 1)).survey.sample == [10, 11, 12, 13]

@@ -3,16 +3,17 @@
 // Most chunks have none, and that has to be seen quickly. So grids are fitted to small groups of
 // numbers, some of which will have no stray, and are first tried on a few more.
 
-import ./chunk { Survey }
+import ./chunk { Survey, entry_bits }
 import ./fitting
-import ./gains
 import ./grids { Grid }
 import ./keys { KeySize, Kind, largest }
 import ./ranges { Count }
 
-// `count` is the chunk's, which is more than the survey's if a common key was taken out. `size`
-// is the bytes that it takes without a grid.
-pub fn find(survey: Survey, kind: Kind, count: Count, size: Int) -> Grid? {
+// The grids that most of the sample seems to lie on, and the few keys that they were tried on.
+pub data Candidates { grids: List<Grid>, few: List<u64> }
+
+// `count` is the chunk's, which is more than the survey's if a common key was taken out.
+pub fn candidates(survey: Survey, kind: Kind, count: Count) -> Candidates? {
   if survey.sample.size < group_size { return none }
 
   probe = Probe(survey, count)
@@ -35,10 +36,7 @@ pub fn find(survey: Survey, kind: Kind, count: Count, size: Int) -> Grid? {
   if found.is_empty() { return none }
   few = spaced(probe.sorted, few_size)
   found.retain(grid => is_promising(grid, few))
-  if found.is_empty() or not any_could_pay(found, few, survey, size) { return none }
-
-  grid = try cheapest(found, few, survey, kind)
-  fitting.narrowed(grid, parted(grid, survey.sample).0)
+  if found.is_empty() { none } else { Candidates { grids: found, few } }
 }
 
 const group_size = 5
@@ -127,7 +125,8 @@ simd fn is_crowded(sorted: [u64]) -> Bool {
   neighbors == sorted[sorted.size - 1] - sorted[0] or neighbors > sorted.size / 3 + 2
 }
 
-// Whether most of the keys are on the grid, and it shortens their gaps by more than chance would.
+// Whether two thirds of the keys are on the grid, and it shortens their gaps by more than chance
+// would. Any two keys fit a grid, so one gap shows nothing, and ten bits is a chance in a thousand.
 simd fn is_promising(grid: Grid, few: [u64]) -> Bool {
   require few.size <= few_size
 
@@ -150,18 +149,10 @@ simd fn is_promising(grid: Grid, few: [u64]) -> Bool {
   gaps >= 2 and saved_bits >= 10
 }
 
-fn any_could_pay(promising: [Grid], few: [u64], survey: Survey, size: Int) -> Bool {
-  enough = gains.least_worthwhile(size, has_many_strays: true)
-  in_offsets = gains.in_offsets(survey, enough)
-  in_offsets > enough or promising.any(grid => {
-    (ticks, strays) = parted(grid, few)
-    in_entries = gains.in_entries(fitting.narrowed(grid, ticks), survey.bins)
-    in_offsets + in_entries > gains.least_worthwhile(size, 10 * strays.size > few.size)
-  })
-}
+// The ticks of the keys that are on a grid, and the other keys. Each keeps the keys' order.
+pub data Located { ticks: List<u64>, strays: List<u64> }
 
-// Returns the ticks of the keys that are on the grid, and the other keys.
-fn parted(grid: Grid, sorted: [u64]) -> (List<u64>, List<u64>) {
+pub fn locate(grid: Grid, sorted: [u64]) -> Located {
   var ticks = List.filled(sorted.size, u64(0)), marks = List.filled(sorted.size, u8(0))
   grid.locate(sorted, edit ticks, edit marks)
 
@@ -170,35 +161,45 @@ fn parted(grid: Grid, sorted: [u64]) -> (List<u64>, List<u64>) {
     if mark == 0 { on.push(ticks[i]) } else { off.push(sorted[i]) }
   }
 
-  (on, off)
+  Located { ticks: on, strays: off }
 }
 
-// The groups may all have missed a rare digit. So each of their grids, and any that's better, is
-// also fitted to a few of its strays.
-fn cheapest(take found: List<Grid>, few: [u64], survey: Survey, kind: Kind) -> Grid? {
-  (picks, from_groups) = (spaced(survey.sample, (survey.count / 16).clamp(1024, 8192)), found.size)
-  var best: Grid? = none, least = Int.max_value(), tried = 0
-  while tried < found.size {
-    grid = found[tried]
-    tried += 1
-    if not is_promising(grid, few) { continue }
+// The groups may all have missed a rare digit. So each candidate is also fitted to a few of its
+// strays, which gives the grids for the next round. One of those is only refined in its turn if
+// it's the best so far.
+pub fn Candidates.cheapest(take self, survey: Survey, kind: Kind) -> Grid? {
+  picks = spaced(survey.sample, (survey.count / 16).clamp(1024, 8192))
+  var best: Grid? = none, least = Int.max_value()
+  var seen = copy @grids, round = take @grids, is_first_round = true
+  while not round.is_empty() {
+    first_new = seen.size
+    for grid in round {
+      located = locate(grid, picks)
+      if located.ticks.is_empty() { continue }
 
-    var (ticks, strays) = parted(grid, picks)
-    if ticks.is_empty() { continue }
-    bits = likely_bits(ticks, fitting.narrowed(grid, ticks).tick_size, survey.count, picks.size)
-      + likely_bits(strays, grid.key_size, survey.count, picks.size)
-    if bits < least { (best, least) = (grid, bits) } else if tried > from_groups { continue }
-
-    ticks.dedup()
-    strays.dedup()
-    var group = spaced(ticks, group_size).map(tick => grid.key_at(tick)) + [0]
-    for stray in spaced(strays, 6) {
-      group[group.size - 1] = stray
-      fitting.add_grids(group, kind, edit found)
+      tick_size = fitting.narrowed(grid, located.ticks).tick_size
+      bits = likely_bits(located.ticks, tick_size, survey.count, picks.size)
+        + likely_bits(located.strays, grid.key_size, survey.count, picks.size)
+      is_best = bits < least
+      if is_best { (best, least) = (grid, bits) }
+      if is_best or is_first_round { add_finer_grids(grid, located, kind, edit seen) }
     }
+
+    (round, is_first_round) = (seen[first_new..].filter(grid => is_promising(grid, @few)), false)
   }
 
-  best
+  best.map(grid => fitting.narrowed(grid, locate(grid, survey.sample).ticks))
+}
+
+// Adds the grids that pass through some of this one's numbers and one of its strays.
+fn add_finer_grids(grid: Grid, take located: Located, kind: Kind, edit found: List<Grid>) {
+  located.ticks.dedup()
+  located.strays.dedup()
+  var group = spaced(located.ticks, group_size).map(tick => grid.key_at(tick)) + [0]
+  for stray in spaced(located.strays, 6) {
+    group[group.size - 1] = stray
+    fitting.add_grids(group, kind, edit found)
+  }
 }
 
 // Estimates the part of the size that depends on the grid, if `picks` numbers stand for `count`. A
@@ -211,7 +212,7 @@ fn likely_bits(sorted: [u64], size: KeySize, count: Count, picks: Size) -> Int {
 
     offsets = (end - start) * count * (min(before, after).bit_width() - 1)
     bits += if end - start >= max(3, picks / 2048) {
-      min(offsets, 8 * (size + 1) * picks)
+      min(offsets, entry_bits(size) * picks)
     } else {
       offsets
     }

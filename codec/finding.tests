@@ -1,5 +1,6 @@
 import random { Rng }
 import ./columns
+import ./deciding { Needed }
 import ./grids { Scale }
 import ./parting
 
@@ -11,7 +12,7 @@ fn found_in(kind: Kind, count: Size, seed: u32, draw: fn(edit Rng) -> u64) -> (S
   }
 
   plain = chunk.write(columns.of_keys(packed, kind.size))
-  grid = try find(plain.survey, kind, count, plain.size())
+  grid = try deciding.grid_to_try(plain, kind, count)
   (grid.scale, Int(grid.places), u64(grid.step))
 }
 
@@ -121,11 +122,12 @@ test "a grid is only turned down if it would save under 2%" (seed: u32) {
   }
 
   few = spaced(plain.survey.sample, few_size)
-  if not is_promising(grid, few) or any_could_pay([grid], few, plain.survey, plain.size()) {
+  if not is_promising(grid, few) { return }
+  if deciding.any_could_pay(Candidates { grids: [grid], few }, plain.survey, Needed(plain.size())) {
     return
   }
 
-  parts = parting.split(column, fitting.narrowed(grid, parted(grid, plain.survey.sample).0))
+  parts = parting.split(column, fitting.narrowed(grid, locate(grid, plain.survey.sample).ticks))
   var size =
     chunk.write(columns.of_keys(parts.ticks, parts.grid.tick_size), short_gaps: :ignore).size()
   if not parts.strays.is_empty() {

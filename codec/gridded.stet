@@ -5,8 +5,7 @@ import cursor { Cursor }
 import leb128
 import ./chunk { Malformed }
 import ./columns { Column }
-import ./finding
-import ./gains
+import ./deciding
 import ./grids { Grid, Places, Scale, Step }
 import ./keys { KeySize, Kind }
 import ./output { Output }
@@ -34,12 +33,7 @@ pub fn write<C: Column>(column: C, use_grids: Bool) -> Written {
   require 1 <= column.count() <= max_keys
 
   plain = chunk.write(column)
-  grid = if use_grids and has_room_to_gain(plain) {
-    finding.find(plain.survey, column.kind(), column.count(), plain.size())
-  } else {
-    none
-  }
-
+  grid = if use_grids { deciding.grid_to_try(plain, column.kind(), column.count()) } else { none }
   smaller(plain, if grid is some(found) { write_on(column, found) } else { none })
 }
 
@@ -52,12 +46,6 @@ fn smaller(take plain: chunk.Written, take on_grid: Written?) -> Written {
 
   if on_grid is some(written) and written.size() < plain.size() { return written }
   Written { head: [], parts: [plain] }
-}
-
-// A grid can only shorten the entries and the offsets. If those are a sliver of the chunk, or no
-// more than the grid's own bytes might be, it isn't worth the time.
-fn has_room_to_gain(plain: chunk.Written) -> Bool {
-  plain.survey.spelling_bits > gains.least_worthwhile(plain.size())
 }
 
 // Returns none if no number is on the grid.
