@@ -1,5 +1,6 @@
 // Learns a chunk's bins.
 
+import ./cheapest { is_cheapest_merging }
 import ./columns { Column }
 import ./cost { Prices }
 import ./keys { Kind }
@@ -39,7 +40,7 @@ spec fn is_only_in(key: u64, bins: [Range], label: Int) -> Bool {
 // Whether the bins are a merging of the keys' starting ranges, and no other is cheaper.
 spec fn are_cheapest(bins: [Range], keys: [u64], cuts: [u64], kind: Kind) -> Bool {
   keys.size <= max_keys
-    and merging.is_cheapest_merging(
+    and is_cheapest_merging(
       bins,
       starting_ranges(keys, cuts, cuts.size + 1),
       prices_for(keys.size, kind),
