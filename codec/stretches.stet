@@ -10,12 +10,50 @@ pub data Stretch { last: Int = 0, slope: Int = 0, height: Int = 0 }
 
 // A row has the stretches that start at one end. Each is twice as long as the last, and starts at a
 // multiple of its length. Any others have no ends.
-pub const shortest = 8
-pub const lengths = 9
+const shortest = 8
+const lengths = 9
 pub type Row = [Stretch; lengths]
 
+// Among this many ranges, it's quicker to try each end than to look for some to skip.
+const few = 64
+
+// There's a row at each multiple of `shortest`, or none at all if the ranges are few.
+pub inline fn empty_rows(range_count: Size) -> List<Row> {
+  claim every row in result {
+    every stretch in row { stretch.last == 0 }
+  }
+
+  List<Row>.filled(
+    if range_count > few { range_count / shortest + 1 } else { 0 },
+    [Stretch {}; lengths],
+  )
+}
+
+// Fills in the row that starts at this end, if there is one. The costs from there on have to be
+// known.
+pub inline fn fill_row(edit rows: [Row], first: Size, costs: [Int], before: [Count]) {
+  require first < costs.size, before.size == costs.size
+  proved require are_rows(rows, first + 1, costs, before)
+  claim are_rows(rows, first, costs, before)
+
+  if first > 0 and first % shortest == 0 and first / shortest < rows.size {
+    rows[first / shortest] = row_at(first, costs, before)
+  }
+}
+
+// Returns the first end after this one at which a row starts.
+pub inline fn next_row(rows: [Row], end: Size) -> Int? {
+  index = end / shortest + 1
+  if index < rows.size { index * shortest } else { none }
+}
+
+// Returns the stretches of the row that this end is in, shortest first.
+pub inline fn around(rows: [Row], end: Size) -> [Stretch] {
+  if end / shortest < rows.size { rows[end / shortest][..in_row(end)] } else { [] }
+}
+
 // How many stretches this end's row can have.
-pub inline fn in_row(end: Size) -> Int { min((end / shortest).trailing_zeros() + 1, lengths) }
+inline fn in_row(end: Size) -> Int { min((end / shortest).trailing_zeros() + 1, lengths) }
 
 pub spec fn Stretch.holds(self, first: Int, costs: [Int], before: [Count]) -> Bool {
   first >= 0
@@ -23,7 +61,16 @@ pub spec fn Stretch.holds(self, first: Int, costs: [Int], before: [Count]) -> Bo
     and every end in first..=@last { @height - @slope * before[end] <= costs[end] }
 }
 
-pub inline fn row_at(first: Int, costs: [Int], before: [Count]) -> Row {
+// Whether each stretch holds, and has no end before `solved`.
+pub spec fn are_rows(rows: [Row], solved: Int, costs: [Int], before: [Count]) -> Bool {
+  every i, row in rows {
+    every stretch in row {
+      stretch.last == 0 or solved <= shortest * i and stretch.holds(shortest * i, costs, before)
+    }
+  }
+}
+
+inline fn row_at(first: Int, costs: [Int], before: [Count]) -> Row {
   require 0 < first < costs.size, before.size == costs.size
   claim every stretch in result { stretch.holds(first, costs, before) }
 
