@@ -9,6 +9,7 @@ const magic = "BINS"
 pub const header_size = 6
 pub const checksum_size = 4
 
+// These are in order, and numbered from 1.
 pub table Version | number: u8 {
   original        | 1  // It has its own kind of chunk, and is only read.
   plain           | 2
@@ -52,6 +53,4 @@ pub inline fn open(array: [u8]) -> (Format, Cursor) fails Error {
   (Format { version, kind }, input)
 }
 
-pub inline fn version_of(array: [u8]) -> Version? {
-  Version.all.first_where(version => version.number == array[4])
-}
+pub inline fn version_of(array: [u8]) -> Version? { Version.all.get(Int(array[4]) - 1) }
