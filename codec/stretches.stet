@@ -19,6 +19,7 @@ const few = 64
 
 // There's a row at each multiple of `shortest`, or none at all if the ranges are few.
 pub inline fn empty_rows(range_count: Size) -> List<Row> {
+  claim shortest * (result.size - 1) <= range_count
   claim every row in result {
     every stretch in row { stretch.last == 0 }
   }
@@ -61,9 +62,9 @@ pub spec fn Stretch.holds(self, first: Int, costs: [Int], before: [Count]) -> Bo
     and every end in first..=@last { @height - @slope * before[end] <= costs[end] }
 }
 
-// Whether each stretch holds, and has no end before `solved`.
+// Whether each row starts at an end, and each stretch holds and has no end before `solved`.
 pub spec fn are_rows(rows: [Row], solved: Int, costs: [Int], before: [Count]) -> Bool {
-  every i, row in rows {
+  shortest * (rows.size - 1) < costs.size and every i, row in rows {
     every stretch in row {
       stretch.last == 0 or solved <= shortest * i and stretch.holds(shortest * i, costs, before)
     }
