@@ -285,13 +285,18 @@ inline fn Encoder.write_row(
   edit bytes: [u8],
   given: ProofOnly<List<u8>>,
 ) -> Vector {
-  proved require row >= 0, given.size == lanes, is_active(active, row, lanes)
-  proved require every lane in row * vector_size..min((row + 1) * vector_size, lanes) {
-    given[lane] == @steps.width(state.at8(lane - row * vector_size), symbols.get(lane) else 0)
-  }
+  proved require row >= 0, is_active(active, row, lanes)
+
+  // This isn't a `proved require`, since a project that imports the package would have to prove
+  // that, and can't see what the caller's `given` is.
+  spec is_fair = @can_code(symbols, lanes)
+    and given.size == lanes
+    and every lane in row * vector_size..min((row + 1) * vector_size, lanes) {
+      given[lane] == @steps.width(state.at8(lane - row * vector_size), symbols.get(lane) else 0)
+    }
 
   claim @has_moved(state, result, symbols, lanes, row)
-  claim if (old place).can_write(old bytes) and @can_code(symbols, lanes) {
+  claim if (old place).can_write(old bytes) and is_fair {
     place.can_write(bytes)
       and has_shed(place.unread(bytes).fields(row_of(given, row, 1), 1), state, given, row)
       and place.unread(bytes).after(row_of(given, row, 1), 1) == (old place).unread(old bytes)
@@ -300,13 +305,13 @@ inline fn Encoder.write_row(
   class = Vector.load(symbols, row * vector_size)
   (widths, next) = @step(state, class, active)
   prove every k in 0..vector_size {
-    if @can_code(symbols, lanes) {
+    if is_fair {
       widths.at8(k) == width_at(given, row * vector_size + k) and widths.at8(k) <= 8
     }
   }
 
   shed = state.low_bits(widths, 1)
-  prove if @can_code(symbols, lanes) {
+  prove if is_fair {
     widths == row_of(given, row, 1) and fit(shed, widths, 1) and has_shed(shed, state, given, row)
   }
 

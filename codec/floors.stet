@@ -3,7 +3,7 @@
 // An end is a place between two ranges, and `costs` has the least cost of the ranges after each.
 
 import ./cheapest { run_cost }
-import ./cost { Prices, one_byte }
+import ./cost { Prices, one_bit, one_byte }
 import ./ranges { Range, is_ascending, max_keys, total }
 
 // For each n, no more than what some ranges could cost, if any number of the first ones could join
@@ -51,4 +51,12 @@ pub proof fn wider_costs_more(
   claim run_cost(ranges, start, end, prices)
     >= prices.least_cost(bytes, total(ranges[start..middle]))
       + joining_cost(ranges, middle, end, bytes)
+
+  // The keys on both sides of `middle` each pay for the wider bin's offsets.
+  spec count = total(ranges[start..end])
+  spec width = u64(ranges[end - 1].high - ranges[start].low).bit_width()
+  prove count == total(ranges[start..middle]) + total(ranges[middle..end])
+  prove 0 <= count <= max_keys and width >= 8 * bytes
+  prove run_cost(ranges, start, end, prices) >= (prices.entry_bits + count * width) * one_bit
+  prove count * width >= count * 8 * bytes
 }
