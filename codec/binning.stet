@@ -111,7 +111,6 @@ pub fn choose_beside<C: Column>(
 
   merged =
     merge_slots(slots, others.kind(), others.count() + count, proof_only(whole), proof_only(cuts))
-  prove whole[keys.size] == key and every i, other in keys { whole[i] == other }
   label = merged.labels[slot]
   if merged.ranges[label] != (Range { low: key, high: key, count }) { return none }
 

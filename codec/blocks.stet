@@ -478,8 +478,6 @@ inline fn Decoder.open(self, block: [u8], count: Count) -> (Stream, Position, Li
   var symbols = List.filled(count + max_lanes, u8(0))
   if @coder is some(coder) {
     coder.read(block[1..head_size], count, edit stream, edit position, edit symbols)
-  } else {
-    prove symbols[..count] == repeated_byte(0, count)
   }
 
   (stream, position, symbols)

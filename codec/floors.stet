@@ -52,7 +52,8 @@ pub proof fn wider_costs_more(
     >= prices.least_cost(bytes, total(ranges[start..middle]))
       + joining_cost(ranges, middle, end, bytes)
 
-  // The keys on both sides of `middle` each pay for the wider bin's offsets.
+  // The keys on both sides of `middle` each pay for the wider bin's offsets. Without these steps,
+  // the search may give up in a project that imports this package.
   spec count = total(ranges[start..end])
   spec width = u64(ranges[end - 1].high - ranges[start].low).bit_width()
   prove count == total(ranges[start..middle]) + total(ranges[middle..end])

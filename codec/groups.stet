@@ -85,6 +85,7 @@ pub fn Group.read(start: Cursor, format: Format) -> Group fails Error {
 
   var rest = start, chunks = List<AnyChunk>(), count: Size = 0
   while chunks.size < most_in_group and count % max_keys == 0 and not rest.is_at_end() {
+    // Each chunk but the last is full, and each took at least a byte.
     invariant chunks.size <= most_in_group and chunks.size == count.ceil_div(max_keys)
     invariant rest.remaining() + chunks.size <= start.remaining()
 
