@@ -96,6 +96,8 @@ the sample's cuts are in order, and that each offset fits its bin.
   10,000. With more than that, the rarer ones share bins and cost more bits.
 - A program that imports the package can't reuse the proof of safety, so `decode` doesn't pass its
   `must not panic`.
+- `stet prove` in your project proves some of the package's claims again, which takes a minute or two the
+  first time. After you encode another type it may give up in codec/ans.stet, and `--thorough` then gets past that.
 
 ### Your own types
 `encode` and `decode` also take a type that says `is bins.Element`, and gives its `kind`, its bit
