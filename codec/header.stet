@@ -9,7 +9,6 @@ const magic = "BINS"
 pub const header_size = 6
 pub const checksum_size = 4
 
-// These are in order, and numbered from 1.
 pub table Version | number: u8 {
   original        | 1  // It has its own kind of chunk, and is only read.
   plain           | 2
@@ -43,7 +42,8 @@ pub inline fn open(array: [u8]) -> (Format, Cursor) fails Error {
   if array.size < header_size + checksum_size { fail :bad_checksum }
 
   // A later version may have another checksum.
-  version = version_of(array) else fail :unknown_version(array[4])
+  version =
+    Version.all.first_where(known => has_version(array, known)) else fail :unknown_version(array[4])
   body = array[..array.size - checksum_size]
   if checksum.crc32c(body) != array.load_le32(body.size) { fail :bad_checksum }
   kind = Kind.all.get(body[5]) else fail :unknown_kind(body[5])
@@ -53,4 +53,4 @@ pub inline fn open(array: [u8]) -> (Format, Cursor) fails Error {
   (Format { version, kind }, input)
 }
 
-pub inline fn version_of(array: [u8]) -> Version? { Version.all.get(Int(array[4]) - 1) }
+pub fn has_version(array: [u8], version: Version) -> Bool { array[4] == version.number }

@@ -74,7 +74,7 @@ fn around(pieces: [[u8]], kind: Kind, has_grid: Bool) -> List<u8> {
 fn rewrite_if_version1(parts: [[u8]], index: Size) -> List<u8>? fails Error {
   claim if parts[index].get(4) != 1 { succeeds and result is none }
 
-  if header.version_of(parts[index]) != :original { return none }
+  if not header.has_version(parts[index], :original) { return none }
   rewrite_chunks(Frame.read(parts[index])) catch e { fail :bad_part(index, e) }
 }
 
